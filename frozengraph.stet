@@ -1,9 +1,13 @@
 // A heap of reference-counted objects. Each has a value of your own type, and a list of fields that
 // refer to other objects.
+//
+// Freezing an object makes all that it reaches immutable, and gives one count to each group of
+// objects that all reach one another. The groups form no cycles, so counting alone frees them.
 
 pub module
 
 import ./heap/field_pool { empty_field }
+import ./heap/freezer { Freezer }
 import ./heap/graph { Graph }
 
 // Names an object without keeping it alive. Once the object is freed, its id never finds anything
@@ -17,12 +21,13 @@ Id is Equal
 pub unique type Root<T> { pub readonly id: Id<T> }
 
 // Why a call was refused. A refused call changes nothing.
-pub type Refusal = freed | no_such_field | full
+pub type Refusal = freed | frozen | no_such_field | full
 
 pub Refusal is Shown {
   fn text(self) -> Text {
     match self {
       :freed => "the object has been freed"
+      :frozen => "the object is frozen"
       :no_such_field => "the object has no field with that number"
       :full => "the heap has run out of 32-bit addresses for objects or fields"
     }
@@ -32,13 +37,16 @@ pub Refusal is Shown {
 // It's unique because a copy would count roots that nobody holds.
 pub unique type GraphHeap<T: Owned> {
   graph: Graph,
+  freezer: Freezer,
   // These are kept apart from the headers, so that their size doesn't slow a walk over the graph.
   values: List<T?>,
   // The number of live objects.
   pub readonly size: Size,
 }
 
-pub fn GraphHeap.new() -> GraphHeap<T> { GraphHeap { graph: Graph {}, values: [], size: 0 } }
+pub fn GraphHeap.new() -> GraphHeap<T> {
+  GraphHeap { graph: Graph {}, freezer: Freezer(), values: [], size: 0 }
+}
 
 // Creates a mutable object whose fields are empty, and returns the only reference to it.
 pub fn GraphHeap.allocate(edit self, take value: T, field_count: Size = 0) -> Root<T>
@@ -63,10 +71,27 @@ pub fn GraphHeap.release(edit self, take root: Root<T>) -> ignorable Size {
   @release_index(root.id.index)
 }
 
+// Makes an object and all that it reaches immutable, and returns how many weren't frozen already.
+// It takes nearly linear time in those objects and their fields.
+pub fn GraphHeap.freeze(edit self, id: Id<T>) -> ignorable Size fails Refusal {
+  if @is_frozen(id) { return 0 }
+
+  // If id is in an abandoned cycle, this is its group's only reference, and releasing it frees it.
+  root = @retain(id)
+  frozen_count = @freezer.freeze(edit @graph.headers, @graph.pool.words, id.index)
+  @release(root)
+  frozen_count
+}
+
 // Whether an object is still alive.
 pub fn GraphHeap.has(self, id: Id<T>) -> Bool {
   header = @graph.headers.get(id.index) else return false
   header.generation == id.generation and header.state != :vacant
+}
+
+// Whether an object is alive and frozen.
+pub fn GraphHeap.is_frozen(self, id: Id<T>) -> Bool {
+  @has(id) and @graph.headers[id.index].state == :frozen
 }
 
 pub fn GraphHeap.value(self, id: Id<T>) -> read T fails Refusal {
@@ -83,25 +108,32 @@ pub fn GraphHeap.field(self, id: Id<T>, number: Int) -> Id<T>? fails Refusal {
   if target == empty_field { none } else { @id_at(target) }
 }
 
-// The number of roots and fields that refer to an object.
+// Returns the member that stands for an object's group, so two objects share a count exactly when
+// they have the same leader. A mutable object is its own.
+pub fn GraphHeap.group_leader(self, id: Id<T>) -> Id<T> fails Refusal {
+  @id_at(@graph.headers[@live_index(id)].leader)
+}
+
+// The number of roots and fields that enter a frozen object's group from outside it. For a mutable
+// object, it's all those that refer to it, even its own fields.
 pub fn GraphHeap.reference_count(self, id: Id<T>) -> Int fails Refusal {
-  @graph.headers[@live_index(id)].count
+  @graph.count(@live_index(id))
 }
 
 pub fn GraphHeap.set_value(edit self, id: Id<T>, take value: T) fails Refusal {
-  @values[@live_index(id)] = value
+  @values[@mutable_index(id)] = value
 }
 
 // Lets `change` edit an object's value in place.
 pub fn GraphHeap.edit_value(edit self, id: Id<T>, change: fn(edit T)) fails Refusal {
-  index = @live_index(id)
+  index = @mutable_index(id)
   edit value = @values[index] else panic("a live object has a value")
   change(edit value)
 }
 
 // Points a field at target, or empties it, and releases the reference that it held before.
 pub fn GraphHeap.set_field(edit self, id: Id<T>, number: Int, target: Id<T>?) fails Refusal {
-  position = @field_position(@live_index(id), number)
+  position = @field_position(@mutable_index(id), number)
   word = @field_word(target)
 
   // The new target is retained first, since the old one may be all that keeps it alive.
@@ -112,7 +144,7 @@ pub fn GraphHeap.set_field(edit self, id: Id<T>, number: Int, target: Id<T>?) fa
 
 // Gives an object one more field, after its others.
 pub fn GraphHeap.add_field(edit self, id: Id<T>, target: Id<T>?) fails Refusal {
-  index = @live_index(id)
+  index = @mutable_index(id)
   word = @field_word(target)
   block = @graph.pool.grow(@graph.headers[index].block) else fail :full
 
@@ -134,6 +166,12 @@ fn GraphHeap.id_at(self, index: u32) -> Id<T> {
 fn GraphHeap.live_index(self, id: Id<T>) -> u32 fails Refusal {
   if not @has(id) { fail :freed }
   id.index
+}
+
+// Every write starts here.
+fn GraphHeap.mutable_index(self, id: Id<T>) -> u32 fails Refusal {
+  if @is_frozen(id) { fail :frozen }
+  @live_index(id)
 }
 
 // Where in the pool one of an object's fields is.

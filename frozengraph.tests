@@ -76,3 +76,80 @@ test "a full heap refuses to grow, until something is freed" {
   heap.release(first)
   expect heap.allocate(3, field_count: 2) succeeds
 }
+
+// Builds a mutable cycle. Returns a root for its first object, and the ids of all of them.
+fn ring(edit heap: GraphHeap<Int>, size: Int) -> (Root<Int>, List<Id<Int>>) {
+  root = heap.allocate(0)
+  var ids: List<Id<Int>> = [root.id]
+  for value in 1..size {
+    next = heap.allocate(value)
+    heap.add_field(ids[value - 1], next.id)
+    ids.push(next.id)
+    heap.release(next)
+  }
+
+  heap.add_field(ids[size - 1], root.id)
+  (root, ids)
+}
+
+test "a frozen cycle has one count, whichever member is held" {
+  var heap = GraphHeap<Int>()
+  size = each(1, 2, 5)
+  (first, ids) = ring(edit heap, size)
+  expect heap.freeze(first.id) == size
+
+  last = heap.retain(ids[size - 1])
+  for id in ids {
+    expect heap.reference_count(id) == 2 and heap.group_leader(id) == heap.group_leader(ids[0])
+  }
+
+  expect heap.release(first) == 0 and heap.release(last) == size
+  expect heap.size == 0 and heap.values.all(value => value is none)
+}
+
+test "freeing a group passes the release on" {
+  var heap = GraphHeap<Int>()
+  (upper, upper_ids) = ring(edit heap, 2)
+  (lower, lower_ids) = ring(edit heap, 3)
+  heap.add_field(upper_ids[0], lower_ids[1])
+  heap.add_field(upper_ids[1], lower_ids[2])
+  expect heap.freeze(upper.id) == 5
+  expect heap.reference_count(upper.id) == 1 and heap.reference_count(lower.id) == 3
+  expect heap.release(lower) == 0 and heap.release(upper) == 5
+}
+
+test "a frozen object rejects every write" {
+  var heap = GraphHeap<Int>()
+  (root, ids) = ring(edit heap, 2)
+  heap.freeze(root.id)
+  expect heap.set_value(ids[1], 9) fails :frozen
+  expect heap.edit_value(ids[1], (edit value) => { value = 9 }) fails :frozen
+  expect heap.set_field(ids[1], 0, none) fails :frozen
+  expect heap.add_field(ids[1], none) fails :frozen
+  expect heap.value(ids[1]) == 1 and heap.field_count(ids[1]) == 1
+  expect heap.field(ids[1], 0) == root.id
+}
+
+test "freezing an abandoned cycle frees it" {
+  var heap = GraphHeap<Int>()
+  (root, ids) = ring(edit heap, 3)
+  expect heap.release(root) == 0
+  expect heap.freeze(ids[1]) == 3 and heap.size == 0
+  expect heap.freeze(ids[1]) fails :freed
+}
+
+test "a freeze neither follows nor changes a group that was already frozen" {
+  var heap = GraphHeap<Int>()
+  (base, base_ids) = ring(edit heap, 4)
+  heap.freeze(base.id)
+
+  // No object has this index, so following any field of the frozen group would panic.
+  heap.graph.pool.words.fill(1_000_000)
+
+  (layer, layer_ids) = ring(edit heap, 2)
+  for id in base_ids { heap.add_field(layer_ids[1], id) }
+  base_headers = copy heap.graph.headers[..4]
+  expect heap.freeze(layer.id) == 2 and heap.freeze(base.id) == 0
+  expect heap.graph.headers[..4] == base_headers
+  expect heap.reference_count(base.id) == 5
+}

@@ -9,10 +9,14 @@ const max_objects = 0xffff_ffff
 // A slot that reaches this generation is retired, since starting over at 0 would revive old ids.
 pub const last_generation: u32 = 0xffff_ffff
 
-pub type State = vacant | mutable
+// An object is only `freezing` during a freeze, until its group is sealed.
+pub type State = vacant | mutable | freezing | frozen
 
 pub data Header {
+  // In a leader, the references that enter its group. It means nothing in the other members.
   count: Int,
+  // The member that keeps this object's count. A mutable object leads a group of just itself.
+  leader: u32,
   block: Block,
   // How many objects have been freed from this slot.
   generation: u32,
@@ -33,32 +37,36 @@ pub fn Graph.allocate(edit self, field_count: Size) -> u32? {
   block = try @pool.allocate(field_count)
 
   if @vacant.pop() is some(index) {
-    @headers[index] = new_header(block, @headers[index].generation)
+    @headers[index] = new_header(index, block, @headers[index].generation)
     return index
   }
 
   index = u32(@headers.size)
-  @headers.push(new_header(block, 0))
+  @headers.push(new_header(index, block, 0))
   index
 }
 
-fn new_header(block: Block, generation: u32) -> Header {
-  Header { count: 1, block, generation, state: :mutable }
+fn new_header(index: u32, block: Block, generation: u32) -> Header {
+  Header { count: 1, leader: index, block, generation, state: :mutable }
 }
 
-pub fn Graph.retain(edit self, index: u32) { @headers[index].count += 1 }
+pub fn Graph.count(self, index: u32) -> Int { @headers[@headers[index].leader].count }
+
+pub fn Graph.retain(edit self, index: u32) { @headers[@headers[index].leader].count += 1 }
 
 // Removes one reference to an object, and frees whatever that leaves with none. Calls on_free for
 // each object that it frees, and returns how many there were.
 pub fn Graph.release(edit self, index: u32, on_free: fn(u32)) -> Int {
-  @headers[index].count -= 1
-  if @headers[index].count > 0 { 0 } else { @free(index, on_free) }
+  leader = @headers[index].leader
+  @headers[leader].count -= 1
+  if @headers[leader].count > 0 { 0 } else { @free(leader, on_free) }
 }
 
+// Frees a group that nothing refers to, and then each group that this leaves with no references.
 // The end of the vacant list doubles as the work queue, so a long chain needs no recursion.
-fn Graph.free(edit self, first: u32, on_free: fn(u32)) -> Int {
+fn Graph.free(edit self, leader: u32, on_free: fn(u32)) -> Int {
   queue_start = @vacant.size
-  @vacate(first)
+  @vacate(leader)
 
   var next = queue_start, has_worn_out_slot = false
   while next < @vacant.size {
@@ -85,8 +93,15 @@ fn Graph.free(edit self, first: u32, on_free: fn(u32)) -> Int {
 
 // Removes the reference that a freed object had to target.
 fn Graph.pass_release_to(edit self, target: u32) {
-  @headers[target].count -= 1
-  if @headers[target].count == 0 { @vacate(target) }
+  if @headers[target].state == :vacant { return }
+
+  // A leader is only vacated once nothing enters its group, so this field lies inside the group.
+  // The leader reaches every member by such fields, which is why a group needs no list of them.
+  leader = @headers[target].leader
+  if @headers[leader].state == :vacant { return @vacate(target) }
+
+  @headers[leader].count -= 1
+  if @headers[leader].count == 0 { @vacate(leader) }
 }
 
 fn Graph.vacate(edit self, index: u32) {
