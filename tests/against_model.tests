@@ -1,0 +1,228 @@
+// Makes the same calls on a real heap and on the model, and compares all that a caller can see.
+
+import frozengraph { GraphHeap, Id, Refusal, Root }
+import random
+import ./model { Model, Object }
+
+// An object is known by its position in both `ids` and the model.
+type Pair { heap: GraphHeap<Int>, model: Model, ids: List<Id<Int>>, roots: List<Root<Int>> }
+
+fn Pair.new() -> Pair {
+  Pair { heap: GraphHeap(), model: Model {}, ids: [], roots: [] }
+}
+
+fn Pair.allocate(edit self, field_count: Size) {
+  root = @heap.allocate(@ids.size, field_count)
+  expect not @ids.has(root.id)
+  @model.objects.push(Object { value: @ids.size, fields: List.filled(field_count, none) })
+  @ids.push(root.id)
+  @roots.push(root)
+}
+
+fn Pair.retain(edit self, object: Int) {
+  if not @model.objects[object].is_alive {
+    expect @heap.retain(@ids[object]) fails :freed
+    return
+  }
+
+  @roots.push(@heap.retain(@ids[object]))
+  @model.objects[object].roots += 1
+}
+
+fn Pair.release(edit self, root_number: Int) {
+  root = @roots.remove(root_number)
+  object = @ids.find(root.id) else panic("each root's id was recorded")
+  @model.objects[object].roots -= 1
+  expect @heap.release(root) == @model.free_unreferenced()
+}
+
+fn Pair.freeze(edit self, object: Int) {
+  if not @model.objects[object].is_alive {
+    expect @heap.freeze(@ids[object]) fails :freed
+    return
+  }
+
+  expect @heap.freeze(@ids[object]) == @model.freeze(object)
+  _ = @model.free_unreferenced()
+}
+
+fn Pair.set_value(edit self, object: Int, value: Int) {
+  if @write_refusal(object) is some(refusal) {
+    expect refusal_of(() => @heap.set_value(@ids[object], value)) == refusal
+    return
+  }
+
+  @heap.set_value(@ids[object], value)
+  @model.objects[object].value = value
+}
+
+fn Pair.add_field(edit self, object: Int, target: Int?) {
+  target_id = target.map(at => @ids[at])
+  if @write_refusal(object, target) is some(refusal) {
+    expect refusal_of(() => @heap.add_field(@ids[object], target_id)) == refusal
+    return
+  }
+
+  @heap.add_field(@ids[object], target_id)
+  @model.objects[object].fields.push(target)
+}
+
+fn Pair.set_field(edit self, object: Int, number: Int, target: Int?) {
+  target_id = target.map(at => @ids[at])
+  if @write_refusal(object, target, number) is some(refusal) {
+    expect refusal_of(() => @heap.set_field(@ids[object], number, target_id)) == refusal
+    return
+  }
+
+  @heap.set_field(@ids[object], number, target_id)
+  @model.objects[object].fields[number] = target
+  _ = @model.free_unreferenced()
+}
+
+fn Pair.write_refusal(self, object: Int, target: Int? = none, number: Int? = none) -> Refusal? {
+  source = @model.objects[object]
+  if not source.is_alive { return :freed }
+  if source.is_frozen { return :frozen }
+  if number is some(n) and n >= source.fields.size { return :no_such_field }
+  if target is some(at) and not @model.objects[at].is_alive { return :freed }
+  none
+}
+
+fn refusal_of(call: fn() fails Refusal) -> Refusal? {
+  call() catch refusal { return refusal }
+  none
+}
+
+fn Pair.expect_agreement(self) {
+  expect @heap.size == @model.objects.count(object => object.is_alive)
+  for at, object in @model.objects {
+    id = @ids[at]
+    expect @heap.has(id) == object.is_alive
+    expect @heap.is_frozen(id) == (object.is_alive and object.is_frozen)
+    if not object.is_alive { continue }
+
+    expect @heap.value(id) == object.value and @heap.field_count(id) == object.fields.size
+    for number, target in object.fields {
+      expect @heap.field(id, number) == target.map(other => @ids[other])
+    }
+
+    expect @heap.reference_count(id) == @model.reference_count(at)
+    leader = @heap.group_leader(id)
+    group = @ids.filter(other => @heap.has(other) and @heap.group_leader(other) == leader)
+    expect Set.of(group) == Set.of(@model.group(at).map(member => @ids[member]))
+    expect group.has(leader)
+  }
+
+  @expect_no_harm()
+}
+
+// This doesn't rely on any counting. Whatever a root reaches is alive, and nothing else is, unless
+// a mutable object that was abandoned reaches it.
+fn Pair.expect_no_harm(self) {
+  var needed = Set<Int>()
+  for at, object in @model.objects {
+    if object.roots > 0 or (@heap.has(@ids[at]) and not object.is_frozen) {
+      needed.add_all(@model.reachable_from(at))
+    }
+  }
+
+  for at, id in @ids { expect @heap.has(id) == needed.has(at) }
+}
+
+// Once everything has been frozen and released, nothing may be left.
+fn Pair.expect_no_leak(edit self) {
+  for object in 0..@ids.size { @freeze(object) }
+  while @roots.size > 0 {
+    @expect_agreement()
+    @release(@roots.size - 1)
+  }
+
+  expect @heap.size == 0
+}
+
+// A u8 picks one of the objects so far, even a freed one, or a root or a field.
+type Step =
+  | allocate(u8)
+  | retain(u8)
+  | release(u8)
+  | freeze(u8)
+  | set_value(u8, Int)
+  | add_field(u8, u8?)
+  | set_field(u8, u8, u8?)
+
+fn Pair.apply(edit self, step: Step) {
+  match step {
+    :allocate(field_count) => @allocate(field_count % 4)
+    :retain(object) => @retain(@pick(object))
+    :release(root) => if @roots.size > 0 { @release(Int(root) % @roots.size) }
+    :freeze(object) => @freeze(@pick(object))
+    :set_value(object, value) => @set_value(@pick(object), value)
+    :add_field(object, target) => @add_field(@pick(object), target.map(n => @pick(n)))
+    :set_field(object, number, target) => {
+      @set_field(@pick(object), number % 3, target.map(n => @pick(n)))
+    }
+  }
+}
+
+// Counts back from the newest object.
+fn Pair.pick(self, n: u8) -> Int { @ids.size - 1 - Int(n) % @ids.size }
+
+test "any calls give the model's results" (steps: List<Step>) {
+  var pair = Pair()
+  for _ in 0..4 { pair.allocate(2) }
+  for step in steps {
+    pair.apply(step)
+    pair.expect_agreement()
+  }
+
+  pair.expect_no_leak()
+}
+
+// Generated steps seldom build nested cycles, or one graph on top of another, so this does.
+test "tangled layers give the model's results" (seed: u32) {
+  var pair = Pair(), rng = random.new(seed)
+  for _ in 0..4 {
+    size = 1 + rng.below(12)
+    for _ in 0..size { pair.allocate(rng.below(2)) }
+    for _ in 0..size + rng.below(2 * size) {
+      pair.apply(:add_field(u8(rng.below(size)), u8(rng.below(size + 4))))
+    }
+
+    for _ in 0..size {
+      pair.apply(match rng.below(5) {
+        0 => :freeze(u8(rng.below(size)))
+        1 => :set_field(u8(rng.below(size)), u8(rng.below(3)), u8(rng.below(size + 4)))
+        else => :release(u8(rng.below(256)))
+      })
+    }
+
+    pair.expect_agreement()
+  }
+
+  pair.expect_no_leak()
+}
+
+// Builds the graph that has the links whose bits are set.
+fn graph_of(size: Int, links: [(Int, Int)], bits: Int) -> Pair {
+  var pair = Pair()
+  for _ in 0..size { pair.allocate(0) }
+  for bit, (source, target) in links {
+    if ((bits >> bit) & 1) == 1 { pair.add_field(source, target) }
+  }
+
+  pair
+}
+
+test "every graph of three objects, or of four with no links to themselves" {
+  size = each(3, 4)
+  links = List
+    .filled_by(size * size, n => (n / size, n % size))
+    .filter(((source, target)) => size == 3 or source != target)
+
+  for bits in 0..(1 << links.size) {
+    var pair = graph_of(size, links, bits)
+    pair.freeze(0)
+    pair.expect_agreement()
+    pair.expect_no_leak()
+  }
+}
