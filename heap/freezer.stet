@@ -10,7 +10,7 @@
 // so the search doesn't follow it.
 
 import ./field_pool { empty_field }
-import ./graph { Header }
+import ./graph { Header, prefetch_targets }
 
 // An object on the search's path. Its fields at next..end in the pool are still to be followed.
 type Frame { next: u32, end: u32, member: u32 }
@@ -30,7 +30,7 @@ pub fn Freezer.new() -> Freezer { Freezer { path: [], groups: [], members: [] } 
 
 // Freezes a mutable object and all that it reaches. Returns how many objects that froze.
 pub fn Freezer.freeze(edit self, edit headers: [Header], fields: [u32], start: u32) -> Int {
-  var frame = @open_group(edit headers, start), frozen_count = 1
+  var frame = @open_group(edit headers, fields, start), frozen_count = 1
   loop {
     while frame.next < frame.end {
       target = fields[frame.next]
@@ -40,7 +40,7 @@ pub fn Freezer.freeze(edit self, edit headers: [Header], fields: [u32], start: u
       match headers[target].state {
         :mutable => {
           @path.push(frame)
-          frame = @open_group(edit headers, target)
+          frame = @open_group(edit headers, fields, target)
           frozen_count += 1
         }
         :freezing => @close_cycle(edit headers, find_leader(edit headers, target))
@@ -54,13 +54,16 @@ pub fn Freezer.freeze(edit self, edit headers: [Header], fields: [u32], start: u
   }
 }
 
-fn Freezer.open_group(edit self, edit headers: [Header], index: u32) -> Frame {
+fn Freezer.open_group(edit self, edit headers: [Header], fields: [u32], index: u32) -> Frame {
   edit header = headers[index]
   header.state = :freezing
   member = u32(@members.size)
   @members.push(index)
   @groups.push(OpenGroup { leader: index, first_member: member, count: header.count })
-  Frame { next: header.block.start, end: header.block.end(), member }
+
+  block = header.block
+  prefetch_targets(headers, fields, block)
+  Frame { next: block.start, end: block.end(), member }
 }
 
 // Handles a field that leads from the newest open group to the open group with this leader.

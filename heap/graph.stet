@@ -9,6 +9,9 @@ const max_objects = 0xffff_ffff
 // A slot that reaches this generation is retired, since starting over at 0 would revive old ids.
 pub const last_generation: u32 = 0xffff_ffff
 
+// How many objects ahead a walk starts to load what it will need.
+const prefetch_distance = 8
+
 // An object is only `freezing` during a freeze, until its group is sealed.
 pub type State = vacant | mutable | freezing | frozen
 
@@ -72,6 +75,7 @@ fn Graph.free(edit self, leader: u32, on_free: fn(u32)) -> Int {
   while next < @vacant.size {
     index = @vacant[next]
     next += 1
+    @prefetch_queue(next)
 
     block = @headers[index].block
     for at in block.start..block.end() {
@@ -89,6 +93,26 @@ fn Graph.free(edit self, leader: u32, on_free: fn(u32)) -> Int {
   }
 
   next - queue_start
+}
+
+// As an object nears the front of the queue, this loads its header, its fields and then their
+// targets, since each is needed to find the next.
+fn Graph.prefetch_queue(self, next: Size) {
+  near = @vacant.get(next + prefetch_distance) else return
+  prefetch_targets(@headers, @pool.words, @headers[near].block)
+
+  far = @vacant.get(next + 2 * prefetch_distance) else return
+  @pool.words.prefetch(@headers[far].block.start)
+
+  farthest = @vacant.get(next + 3 * prefetch_distance) else return
+  @headers.prefetch(farthest)
+}
+
+// Starts loading the headers that a block's first few fields lead to, so that the waits overlap.
+pub fn prefetch_targets(headers: [Header], fields: [u32], block: Block) {
+  for target in fields[block.start..block.end()].first_items(prefetch_distance) {
+    headers.prefetch(target)
+  }
 }
 
 // Removes the reference that a freed object had to target.
