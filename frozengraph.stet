@@ -121,11 +121,19 @@ pub fn GraphHeap.reference_count(self, id: Id<T>) -> Int fails Refusal {
 }
 
 pub fn GraphHeap.set_value(edit self, id: Id<T>, take value: T) fails Refusal {
+  claim if (old self).is_frozen(id) { fails :frozen }
+  claim if fails { identical(self, old self) }
+  claim succeeds == (old self).is_mutable(id)
+
   @values[@mutable_index(id)] = value
 }
 
 // Lets `change` edit an object's value in place.
 pub fn GraphHeap.edit_value(edit self, id: Id<T>, change: fn(edit T)) fails Refusal {
+  claim if (old self).is_frozen(id) { fails :frozen }
+  claim if fails { identical(self, old self) }
+  claim succeeds == (old self).is_mutable(id)
+
   index = @mutable_index(id)
   edit value = @values[index] else panic("a live object has a value")
   change(edit value)
@@ -133,6 +141,13 @@ pub fn GraphHeap.edit_value(edit self, id: Id<T>, change: fn(edit T)) fails Refu
 
 // Points a field at target, or empties it, and releases the reference that it held before.
 pub fn GraphHeap.set_field(edit self, id: Id<T>, number: Int, target: Id<T>?) fails Refusal {
+  claim if (old self).is_frozen(id) { fails :frozen }
+  claim if fails { identical(self, old self) }
+  claim succeeds
+    == ((old self).is_mutable(id)
+      and 0 <= number < (old self).graph.headers[id.index].block.size
+      and (old self).can_refer_to(target))
+
   position = @field_position(@mutable_index(id), number)
   word = @field_word(target)
 
@@ -144,6 +159,10 @@ pub fn GraphHeap.set_field(edit self, id: Id<T>, number: Int, target: Id<T>?) fa
 
 // Gives an object one more field, after its others.
 pub fn GraphHeap.add_field(edit self, id: Id<T>, target: Id<T>?) fails Refusal {
+  claim if (old self).is_frozen(id) { fails :frozen }
+  claim if fails { identical(self, old self) }
+  claim (succeeds or fails :full) == ((old self).is_mutable(id) and (old self).can_refer_to(target))
+
   index = @mutable_index(id)
   word = @field_word(target)
   block = @graph.pool.grow(@graph.headers[index].block) else fail :full
@@ -184,4 +203,12 @@ fn GraphHeap.field_position(self, index: u32, number: Int) -> Int fails Refusal 
 // What a field holds when it refers to target.
 fn GraphHeap.field_word(self, target: Id<T>?) -> u32 fails Refusal {
   if target is some(id) { @live_index(id) } else { empty_field }
+}
+
+// The claims on writes are worded in these terms.
+
+spec fn GraphHeap.is_mutable(self, id: Id<T>) -> Bool { @has(id) and not @is_frozen(id) }
+
+spec fn GraphHeap.can_refer_to(self, target: Id<T>?) -> Bool {
+  if target is some(id) { @has(id) } else { true }
 }
