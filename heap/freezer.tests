@@ -1,0 +1,29 @@
+import ./field_pool { Block }
+
+// Union by size and path halving only affect speed, so no other test would notice their loss.
+
+fn forest(leaders: [u32]) -> List<Header> {
+  leaders.map(leader => Header {
+    count: 1,
+    leader,
+    block: Block {},
+    generation: 0,
+    state: :freezing,
+  })
+}
+
+test "the larger group's leader leads a union" {
+  (older_size, winner) = each((u32(3), u32(0)), (u32(1), u32(3)))
+  var headers = forest([0, winner, winner, 3])
+  older = OpenGroup { leader: 0, first_member: 0, count: 2 }
+  newer = OpenGroup { leader: 3, first_member: older_size, count: 3 }
+  expect unite(edit headers, older, newer, 4)
+    == OpenGroup { leader: winner, first_member: 0, count: 4 }
+  expect headers.all(header => header.leader == winner)
+}
+
+test "finding a leader halves the path to it" {
+  var headers = forest([0, 0, 1, 2, 3])
+  expect find_leader(edit headers, 4) == 0
+  expect headers.map(header => header.leader) == [0, 0, 0, 2, 2]
+}
