@@ -226,3 +226,22 @@ test "every graph of three objects, or of four with no links to themselves" {
     pair.expect_no_leak()
   }
 }
+
+// Only merging groups of equal sizes makes union-find's trees deep, and random graphs seldom do it.
+test "cycles that join in pairs, and then in pairs of pairs, make one group" {
+  size = 32
+  var pair = Pair()
+  for _ in 0..size { pair.allocate(0) }
+  for object in 0..size {
+    for span in [2, 4, 8, 16, 32] {
+      if (object + 1) % span == 0 { pair.add_field(object, object + 1 - span) }
+    }
+
+    if object + 1 < size { pair.add_field(object, object + 1) }
+  }
+
+  for object in 0..size { pair.add_field(size - 1, object) }
+  pair.freeze(0)
+  pair.expect_agreement()
+  expect pair.heap.reference_count(pair.ids[0]) == size
+}
