@@ -12,3 +12,11 @@
 5. Releasing a group's last reference frees all of it, and passes the release on. Nothing that I can still reach is ever freed.
 6. Freezing takes nearly linear time in what's newly frozen, and never rescans a frozen group.
 7. The id of a freed object never finds another object.
+
+## Other rules
+- A heap is `:full` at 2^32 - 1 object slots, or 2^32 - 1 words of fields. An object's fields take the next power of two of words, so one object has at most 2^31.
+- A freed object's value is dropped at once. Its slot and fields are kept for reuse, as is the freezer's scratch space, so a heap doesn't shrink until it's dropped.
+- A write that's wrong in several ways reports its object first (`:freed` or `:frozen`), then its field number, and then its target.
+- Freezing a frozen object does nothing, and returns 0.
+- Which member leads a group is unspecified, but it never changes.
+- An id inside a value isn't a field: it isn't counted, and a freeze doesn't follow it.
