@@ -78,7 +78,7 @@ pub fn GraphHeap.freeze(edit self, id: Id<T>) -> ignorable Size fails Refusal {
 
   // If id is in an abandoned cycle, this is its group's only reference, and releasing it frees it.
   root = @retain(id)
-  frozen_count = @freezer.freeze(edit @graph.headers, @graph.pool.words, id.index)
+  frozen_count = @freezer.freeze(edit @graph, id.index)
   @release(root)
   frozen_count
 }
@@ -86,12 +86,12 @@ pub fn GraphHeap.freeze(edit self, id: Id<T>) -> ignorable Size fails Refusal {
 // Whether an object is still alive.
 pub fn GraphHeap.has(self, id: Id<T>) -> Bool {
   header = @graph.headers.get(id.index) else return false
-  header.generation == id.generation and header.state != :vacant
+  header.generation == id.generation and not header.is_vacant()
 }
 
 // Whether an object is alive and frozen.
 pub fn GraphHeap.is_frozen(self, id: Id<T>) -> Bool {
-  @has(id) and @graph.headers[id.index].state == :frozen
+  @has(id) and @graph.headers[id.index].is_frozen()
 }
 
 pub fn GraphHeap.value(self, id: Id<T>) -> read T fails Refusal {
@@ -99,40 +99,40 @@ pub fn GraphHeap.value(self, id: Id<T>) -> read T fails Refusal {
 }
 
 pub fn GraphHeap.field_count(self, id: Id<T>) -> Size fails Refusal {
-  @graph.headers[@live_index(id)].block.size
+  @graph.fields(@live_index(id)).size
 }
 
 // Returns the object that a field refers to, or none if it's empty. Fields are numbered from 0.
 pub fn GraphHeap.field(self, id: Id<T>, number: Int) -> Id<T>? fails Refusal {
-  target = @graph.pool.words[@field_position(@live_index(id), number)]
+  target = @graph.fields(@live_index(id)).get(number) else fail :no_such_field
   if target == empty_field { none } else { @id_at(target) }
 }
 
 // Returns the member that stands for an object's group, so two objects share a count exactly when
 // they have the same leader. A mutable object is its own.
 pub fn GraphHeap.group_leader(self, id: Id<T>) -> Id<T> fails Refusal {
-  @id_at(@graph.headers[@live_index(id)].leader)
+  @id_at(@graph.leader(@live_index(id)))
 }
 
 // The number of roots and fields that enter a frozen object's group from outside it. For a mutable
 // object, it's all those that refer to it, even its own fields.
 pub fn GraphHeap.reference_count(self, id: Id<T>) -> Int fails Refusal {
-  @graph.count(@live_index(id))
+  @graph.count(@graph.leader(@live_index(id)))
 }
 
 pub fn GraphHeap.set_value(edit self, id: Id<T>, take value: T) fails Refusal {
-  claim if (old self).is_frozen(id) { fails :frozen }
-  claim if fails { identical(self, old self) }
-  claim succeeds == (old self).is_mutable(id)
+  tested claim if (old self).is_frozen(id) { fails :frozen }
+  tested claim if fails { identical(self, old self) }
+  tested claim succeeds == (old self).is_mutable(id)
 
   @values[@mutable_index(id)] = value
 }
 
 // Lets `change` edit an object's value in place.
 pub fn GraphHeap.edit_value(edit self, id: Id<T>, change: fn(edit T)) fails Refusal {
-  claim if (old self).is_frozen(id) { fails :frozen }
-  claim if fails { identical(self, old self) }
-  claim succeeds == (old self).is_mutable(id)
+  tested claim if (old self).is_frozen(id) { fails :frozen }
+  tested claim if fails { identical(self, old self) }
+  tested claim succeeds == (old self).is_mutable(id)
 
   index = @mutable_index(id)
   edit value = @values[index] else panic("a live object has a value")
@@ -141,34 +141,33 @@ pub fn GraphHeap.edit_value(edit self, id: Id<T>, change: fn(edit T)) fails Refu
 
 // Points a field at target, or empties it, and releases the reference that it held before.
 pub fn GraphHeap.set_field(edit self, id: Id<T>, number: Int, target: Id<T>?) fails Refusal {
-  claim if (old self).is_frozen(id) { fails :frozen }
-  claim if fails { identical(self, old self) }
-  claim succeeds
+  tested claim if (old self).is_frozen(id) { fails :frozen }
+  tested claim if fails { identical(self, old self) }
+  tested claim succeeds
     == ((old self).is_mutable(id)
-      and 0 <= number < (old self).graph.headers[id.index].block.size
+      and 0 <= number < (old self).graph.fields(id.index).size
       and (old self).can_refer_to(target))
 
-  position = @field_position(@mutable_index(id), number)
+  index = @mutable_index(id)
+  if not 0 <= number < @graph.fields(index).size { fail :no_such_field }
   word = @field_word(target)
 
   // The new target is retained first, since the old one may be all that keeps it alive.
   if word != empty_field { @graph.retain(word) }
-  previous = replace(edit @graph.pool.words[position], word)
+  previous = @graph.replace_field(index, number, word)
   if previous != empty_field { _ = @release_index(previous) }
 }
 
 // Gives an object one more field, after its others.
 pub fn GraphHeap.add_field(edit self, id: Id<T>, target: Id<T>?) fails Refusal {
-  claim if (old self).is_frozen(id) { fails :frozen }
-  claim if fails { identical(self, old self) }
-  claim (succeeds or fails :full) == ((old self).is_mutable(id) and (old self).can_refer_to(target))
+  tested claim if (old self).is_frozen(id) { fails :frozen }
+  tested claim if fails { identical(self, old self) }
+  tested claim (succeeds or fails :full)
+    == ((old self).is_mutable(id) and (old self).can_refer_to(target))
 
   index = @mutable_index(id)
   word = @field_word(target)
-  block = @graph.pool.grow(@graph.headers[index].block) else fail :full
-
-  @graph.headers[index].block = block
-  @graph.pool.words[block.end() - 1] = word
+  if not @graph.push_field(index, word) { fail :full }
   if word != empty_field { @graph.retain(word) }
 }
 
@@ -191,13 +190,6 @@ fn GraphHeap.live_index(self, id: Id<T>) -> u32 fails Refusal {
 fn GraphHeap.mutable_index(self, id: Id<T>) -> u32 fails Refusal {
   if @is_frozen(id) { fail :frozen }
   @live_index(id)
-}
-
-// Where in the pool one of an object's fields is.
-fn GraphHeap.field_position(self, index: u32, number: Int) -> Int fails Refusal {
-  block = @graph.headers[index].block
-  if not 0 <= number < block.size { fail :no_such_field }
-  Int(block.start) + number
 }
 
 // What a field holds when it refers to target.

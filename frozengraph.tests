@@ -1,5 +1,5 @@
 import ./heap/field_pool { FieldPool }
-import ./heap/graph { last_generation }
+import ./heap/graph { large_count, last_generation }
 
 test "an object holds a value and its fields" {
   var heap = GraphHeap<Text>()
@@ -64,17 +64,18 @@ test "a slot is retired before its generation can wrap around" {
 
 test "a full heap refuses to grow, until something is freed" {
   var heap = GraphHeap<Int>()
-  heap.graph = Graph { max_slots: 2, pool: FieldPool(max_size: 2) }
-  first = heap.allocate(1, field_count: 2)
-  expect heap.allocate(2, field_count: 1) fails :full
+  heap.graph = Graph { max_slots: 2, pool: FieldPool(max_size: 8) }
+  first = heap.allocate(1, field_count: 8)
+  expect heap.allocate(2, field_count: 5) fails :full
 
-  second = heap.allocate(2)
+  second = heap.allocate(2, field_count: 4)
   expect heap.allocate(3) fails :full
   expect heap.add_field(first.id, second.id) fails :full
+  expect heap.add_field(second.id, second.id) fails :full
   expect heap.size == 2 and heap.reference_count(second.id) == 1
 
   heap.release(first)
-  expect heap.allocate(3, field_count: 2) succeeds
+  expect heap.allocate(3, field_count: 8) succeeds
 }
 
 // Builds a mutable cycle. Returns a root for its first object, and the ids of all of them.
@@ -144,7 +145,7 @@ test "a freeze neither follows nor changes a group that was already frozen" {
   heap.freeze(base.id)
 
   // No object has this index, so following any field of the frozen group would panic.
-  heap.graph.pool.words.fill(1_000_000)
+  for edit row in heap.graph.rows { row.fill(1_000_000) }
 
   (layer, layer_ids) = ring(edit heap, 2)
   for id in base_ids { heap.add_field(layer_ids[1], id) }
@@ -152,4 +153,32 @@ test "a freeze neither follows nor changes a group that was already frozen" {
   expect heap.freeze(layer.id) == 2 and heap.freeze(base.id) == 0
   expect heap.graph.headers[..4] == base_headers
   expect heap.reference_count(base.id) == 5
+}
+
+// No test could retain an object 2^32 times, so this starts just short of that.
+test "a count can outgrow its header, and shrink again" {
+  var heap = GraphHeap<Int>()
+  (root, ids) = ring(edit heap, 2)
+  start = Int(large_count) - 2
+  for id in ids { heap.graph.set_count(id.index, start) }
+
+  var roots = List<Root<Int>>()
+  for extra in 1..=4 {
+    roots.push(heap.retain(root.id))
+    heap.add_field(root.id, ids[1])
+    for id in ids { expect heap.reference_count(id) == start + extra }
+  }
+
+  while roots.pop() is some(extra) {
+    expect heap.release(extra) == 0 and heap.reference_count(root.id) == start + roots.size
+  }
+
+  // The ring's two fields and the four new ones are now inside the group.
+  heap.freeze(root.id)
+  expect heap.reference_count(root.id) == 2 * start - 2
+
+  holder = heap.allocate(0)
+  heap.add_field(holder.id, ids[1])
+  expect heap.reference_count(root.id) == 2 * start - 1
+  expect heap.release(holder) == 1 and heap.reference_count(root.id) == 2 * start - 2
 }

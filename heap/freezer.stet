@@ -10,10 +10,11 @@
 // so the search doesn't follow it.
 
 import ./field_pool { empty_field }
-import ./graph { Header, prefetch_targets }
+import ./graph { Graph }
+import ./header { Header }
 
-// An object on the search's path. Its fields at next..end in the pool are still to be followed.
-type Frame { next: u32, end: u32, member: u32 }
+// An object on the search's path. Its fields from next on are still to be followed.
+type Frame { index: u32, next: u32, member: u32 }
 
 // Its members are those from first_member up to the next open group's.
 type OpenGroup { leader: u32, first_member: u32, count: Int }
@@ -29,41 +30,34 @@ pub type Freezer {
 pub fn Freezer.new() -> Freezer { Freezer { path: [], groups: [], members: [] } }
 
 // Freezes a mutable object and all that it reaches. Returns how many objects that froze.
-pub fn Freezer.freeze(edit self, edit headers: [Header], fields: [u32], start: u32) -> Int {
-  var frame = @open_group(edit headers, fields, start), frozen_count = 1
+pub fn Freezer.freeze(edit self, edit graph: Graph, start: u32) -> Int {
+  var frame = @open_group(edit graph, start), frozen_count = 1
   loop {
-    while frame.next < frame.end {
-      target = fields[frame.next]
+    while graph.fields(frame.index).get(frame.next) is some(target) {
       frame.next += 1
       if target == empty_field { continue }
 
-      match headers[target].state {
-        :mutable => {
-          @path.push(frame)
-          frame = @open_group(edit headers, fields, target)
-          frozen_count += 1
-        }
-        :freezing => @close_cycle(edit headers, find_leader(edit headers, target))
-        :frozen => {}
-        :vacant => panic("a field keeps its target alive")
+      if graph.headers[target].is_mutable() {
+        @path.push(frame)
+        frame = @open_group(edit graph, target)
+        frozen_count += 1
+      } else if graph.headers[target].is_freezing() {
+        @close_cycle(edit graph.headers, find_leader(edit graph.headers, target))
       }
     }
 
-    if @groups[@groups.size - 1].first_member == frame.member { @seal_group(edit headers) }
+    if @groups[@groups.size - 1].first_member == frame.member { @seal_group(edit graph) }
     frame = @path.pop() else return frozen_count
   }
 }
 
-fn Freezer.open_group(edit self, edit headers: [Header], fields: [u32], index: u32) -> Frame {
-  edit header = headers[index]
-  header.state = :freezing
+inline fn Freezer.open_group(edit self, edit graph: Graph, index: u32) -> Frame {
   member = u32(@members.size)
   @members.push(index)
-  @groups.push(OpenGroup { leader: index, first_member: member, count: header.count })
-
-  block = header.block
-  prefetch_targets(headers, fields, block)
-  Frame { next: block.start, end: block.end(), member }
+  @groups.push(OpenGroup { leader: index, first_member: member, count: graph.count(index) })
+  graph.headers[index].start_freezing(index)
+  graph.prefetch_targets(index)
+  Frame { index, next: 0, member }
 }
 
 // Handles a field that leads from the newest open group to the open group with this leader.
@@ -90,7 +84,7 @@ fn unite(
   is_older_larger = newer.first_member - older.first_member >= member_count - newer.first_member
   leader = if is_older_larger { older.leader } else { newer.leader }
   follower = if is_older_larger { newer.leader } else { older.leader }
-  headers[follower].leader = leader
+  headers[follower].link = leader
 
   // The field that took the search from the older group to the newer is now inside.
   OpenGroup { leader, first_member: older.first_member, count: older.count + newer.count - 1 }
@@ -100,22 +94,22 @@ fn unite(
 fn find_leader(edit headers: [Header], index: u32) -> u32 {
   var at = index
   loop {
-    parent = headers[at].leader
-    grandparent = headers[parent].leader
+    parent = headers[at].link
+    grandparent = headers[parent].link
     if grandparent == parent { return parent }
-    headers[at].leader = grandparent
+    headers[at].link = grandparent
     at = grandparent
   }
 }
 
 // Points each member straight at the leader, so that finding its count never takes a search again.
-fn Freezer.seal_group(edit self, edit headers: [Header]) {
+fn Freezer.seal_group(edit self, edit graph: Graph) {
   group = @groups.pop() else panic("the search is inside an open group")
-  headers[group.leader].count = group.count
   for index in @members[group.first_member..] {
-    headers[index].leader = group.leader
-    headers[index].state = :frozen
+    graph.headers[index].freeze_as_follower(group.leader)
   }
 
+  graph.headers[group.leader].freeze_as_leader()
+  graph.set_count(group.leader, group.count)
   @members.truncate(group.first_member)
 }

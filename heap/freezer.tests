@@ -1,15 +1,7 @@
-import ./field_pool { Block }
-
 // Union by size and path halving only affect speed, so no other test would notice their loss.
 
 fn forest(leaders: [u32]) -> List<Header> {
-  leaders.map(leader => Header {
-    count: 1,
-    leader,
-    block: Block {},
-    generation: 0,
-    state: :freezing,
-  })
+  leaders.map(leader => Header { generation: 0, link: leader, tag: 0 })
 }
 
 test "the larger group's leader leads a union" {
@@ -19,11 +11,11 @@ test "the larger group's leader leads a union" {
   newer = OpenGroup { leader: 3, first_member: older_size, count: 3 }
   expect unite(edit headers, older, newer, 4)
     == OpenGroup { leader: winner, first_member: 0, count: 4 }
-  expect headers.all(header => header.leader == winner)
+  expect headers.all(header => header.link == winner)
 }
 
 test "finding a leader halves the path to it" {
   var headers = forest([0, 0, 1, 2, 3])
   expect find_leader(edit headers, 4) == 0
-  expect headers.map(header => header.leader) == [0, 0, 0, 2, 2]
+  expect headers.map(header => header.link) == [0, 0, 0, 2, 2]
 }

@@ -1,7 +1,9 @@
 // The shape of a heap: each object's header and fields, and the counts that decide when it's freed.
 // Objects are known here by their indexes, which the caller has checked.
 
+import hint
 import ./field_pool { Block, FieldPool, empty_field }
+import ./header { Header, pooled, row_size }
 
 // An index takes 32 bits, and the last one stands for an empty field.
 const max_objects = 0xffff_ffff
@@ -9,65 +11,143 @@ const max_objects = 0xffff_ffff
 // A slot that reaches this generation is retired, since starting over at 0 would revive old ids.
 pub const last_generation: u32 = 0xffff_ffff
 
+// A header has this in place of any count that's at least as large.
+pub const large_count: u32 = 0xffff_ffff
+
 // How many objects ahead a walk starts to load what it will need.
 const prefetch_distance = 8
 
-// An object is only `freezing` during a freeze, until its group is sealed.
-pub type State = vacant | mutable | freezing | frozen
+// An object's fields, and then empty ones. If they don't fit, it has their block's start and size.
+pub type Row = [u32; row_size]
 
-pub data Header {
-  // In a leader, the references that enter its group. It means nothing in the other members.
-  count: Int,
-  // The member that keeps this object's count. A mutable object leads a group of just itself.
-  leader: u32,
-  block: Block,
-  // How many objects have been freed from this slot.
-  generation: u32,
-  state: State,
-}
+const empty_row: Row = [empty_field; row_size]
+
+fn row_for(block: Block) -> Row { [block.start, block.size, empty_field, empty_field] }
 
 pub data Graph {
   headers: List<Header> = [],
+  rows: List<Row> = [],
   pool: FieldPool = FieldPool(),
+  // The true count of each leader whose header has `large_count`.
+  large_counts: Map<u32, Int> = Map(),
   // The slots that can be reused.
   vacant: List<u32> = [],
   max_slots: u32 = max_objects,
 }
 
 // Adds a mutable object with a count of 1, or returns none if there's no room.
-pub fn Graph.allocate(edit self, field_count: Size) -> u32? {
+pub inline fn Graph.allocate(edit self, field_count: Size) -> u32? {
   if @vacant.is_empty() and @headers.size >= @max_slots { return none }
-  block = try @pool.allocate(field_count)
+  if field_count <= row_size { return @occupy(u8(field_count)) }
 
+  block = try @pool.allocate(field_count)
+  index = @occupy(pooled)
+  @rows[index] = row_for(block)
+  index
+}
+
+inline fn Graph.occupy(edit self, size: u8) -> u32 {
   if @vacant.pop() is some(index) {
-    @headers[index] = new_header(index, block, @headers[index].generation)
+    @headers[index].link = 1
+    @headers[index].set_size(size)
+    @rows[index] = empty_row
     return index
   }
 
   index = u32(@headers.size)
-  @headers.push(new_header(index, block, 0))
+  @headers.push(Header { generation: 0, link: 1, tag: size })
+  @rows.push(empty_row)
   index
 }
 
-fn new_header(index: u32, block: Block, generation: u32) -> Header {
-  Header { count: 1, leader: index, block, generation, state: :mutable }
+fn Graph.block(self, index: u32) -> Block {
+  Block { start: @rows[index][0], size: @rows[index][1] }
 }
 
-pub fn Graph.count(self, index: u32) -> Int { @headers[@headers[index].leader].count }
+pub inline fn Graph.fields(self, index: u32) -> [u32] {
+  size = @headers[index].size()
+  if size <= row_size { @rows[index][..size] } else { @pool.fields(@block(index)) }
+}
 
-pub fn Graph.retain(edit self, index: u32) { @headers[@headers[index].leader].count += 1 }
+// Overwrites a field and returns what it held. It changes no counts.
+pub fn Graph.replace_field(edit self, index: u32, number: Int, word: u32) -> u32 {
+  if @headers[index].size() != pooled { return replace(edit @rows[index][number], word) }
+  replace(edit @pool.words[Int(@block(index).start) + number], word)
+}
+
+// Gives a mutable object one more field, or returns false if there's no room. It changes no counts.
+pub inline fn Graph.push_field(edit self, index: u32, word: u32) -> Bool {
+  if not @headers[index].has_room() { return @push_pooled_field(index, word) }
+
+  size = @headers[index].tag
+  @headers[index].set_size(size + 1)
+  @rows[index][size] = word
+  true
+}
+
+fn Graph.push_pooled_field(edit self, index: u32, word: u32) -> Bool {
+  hint.no_inline()
+  is_pooled = @headers[index].size() == pooled
+  grown = if is_pooled { @pool.grow(@block(index)) } else { @pool.allocate(row_size + 1) }
+  block = grown else return false
+  if not is_pooled {
+    @pool.words[block.start..block.start + row_size].copy_from(@rows[index])
+    @headers[index].set_size(pooled)
+  }
+
+  @pool.words[block.end() - 1] = word
+  @rows[index] = row_for(block)
+  true
+}
+
+pub fn Graph.leader(self, index: u32) -> u32 { @headers[index].leader(index) }
+
+pub inline fn Graph.count(self, leader: u32) -> Int {
+  count = @headers[leader].link
+  if count < large_count { count } else { @large_count_of(leader) }
+}
+
+pub inline fn Graph.set_count(edit self, leader: u32, count: Int) {
+  if 0 <= count < large_count {
+    @headers[leader].link = u32(count)
+  } else {
+    @set_large_count(leader, count)
+  }
+}
+
+fn Graph.large_count_of(self, leader: u32) -> Int {
+  hint.no_inline()
+  hint.cold_path()
+  @large_counts.get(leader) else panic("a large count is recorded as it's set")
+}
+
+fn Graph.set_large_count(edit self, leader: u32, count: Int) {
+  require count >= large_count
+
+  hint.no_inline()
+  hint.cold_path()
+  @headers[leader].link = large_count
+  @large_counts[leader] = count
+}
+
+pub inline fn Graph.retain(edit self, index: u32) {
+  leader = @leader(index)
+  @set_count(leader, @count(leader) + 1)
+}
 
 // Removes one reference to an object, and frees whatever that leaves with none. Calls on_free for
 // each object that it frees, and returns how many there were.
-pub fn Graph.release(edit self, index: u32, on_free: fn(u32)) -> Int {
-  leader = @headers[index].leader
-  @headers[leader].count -= 1
-  if @headers[leader].count > 0 { 0 } else { @free(leader, on_free) }
+pub inline fn Graph.release(edit self, index: u32, on_free: fn(u32)) -> Int {
+  leader = @leader(index)
+  count = @count(leader) - 1
+  @set_count(leader, count)
+  if count > 0 { 0 } else { @free(leader, on_free) }
 }
 
 // Frees a group that nothing refers to, and then each group that this leaves with no references.
 // The end of the vacant list doubles as the work queue, so a long chain needs no recursion.
 fn Graph.free(edit self, leader: u32, on_free: fn(u32)) -> Int {
+  hint.no_inline()
   queue_start = @vacant.size
   @vacate(leader)
 
@@ -77,13 +157,14 @@ fn Graph.free(edit self, leader: u32, on_free: fn(u32)) -> Int {
     next += 1
     @prefetch_queue(next)
 
-    block = @headers[index].block
-    for at in block.start..block.end() {
-      target = @pool.words[at]
-      if target != empty_field { @pass_release_to(target) }
+    if @headers[index].size() == pooled {
+      block = @block(index)
+      for at in block.start..block.end() { @pass_release_to(@pool.words[at]) }
+      @pool.free(block)
+    } else {
+      for target in copy @rows[index] { @pass_release_to(target) }
     }
 
-    @pool.free(block)
     on_free(index)
     if @headers[index].generation == last_generation { has_worn_out_slot = true }
   }
@@ -95,41 +176,36 @@ fn Graph.free(edit self, leader: u32, on_free: fn(u32)) -> Int {
   next - queue_start
 }
 
-// As an object nears the front of the queue, this loads its header, its fields and then their
-// targets, since each is needed to find the next.
+// As an object nears the front of the queue, this loads its row and then its targets.
 fn Graph.prefetch_queue(self, next: Size) {
   near = @vacant.get(next + prefetch_distance) else return
-  prefetch_targets(@headers, @pool.words, @headers[near].block)
+  @prefetch_targets(near)
 
   far = @vacant.get(next + 2 * prefetch_distance) else return
-  @pool.words.prefetch(@headers[far].block.start)
-
-  farthest = @vacant.get(next + 3 * prefetch_distance) else return
-  @headers.prefetch(farthest)
+  @headers.prefetch(far)
+  @rows.prefetch(far)
 }
 
-// Starts loading the headers that a block's first few fields lead to, so that the waits overlap.
-pub fn prefetch_targets(headers: [Header], fields: [u32], block: Block) {
-  for target in fields[block.start..block.end()].first_items(prefetch_distance) {
-    headers.prefetch(target)
-  }
+// Starts loading the headers that an object's first few fields lead to, so that the waits overlap.
+pub fn Graph.prefetch_targets(self, index: u32) {
+  for target in @fields(index).first_items(prefetch_distance) { @headers.prefetch(target) }
 }
 
 // Removes the reference that a freed object had to target.
-fn Graph.pass_release_to(edit self, target: u32) {
-  if @headers[target].state == :vacant { return }
+inline fn Graph.pass_release_to(edit self, target: u32) {
+  if target == empty_field or @headers[target].is_vacant() { return }
 
   // A leader is only vacated once nothing enters its group, so this field lies inside the group.
   // The leader reaches every member by such fields, which is why a group needs no list of them.
-  leader = @headers[target].leader
-  if @headers[leader].state == :vacant { return @vacate(target) }
+  leader = @leader(target)
+  if @headers[leader].is_vacant() { return @vacate(target) }
 
-  @headers[leader].count -= 1
-  if @headers[leader].count == 0 { @vacate(leader) }
+  count = @count(leader) - 1
+  @set_count(leader, count)
+  if count == 0 { @vacate(leader) }
 }
 
 fn Graph.vacate(edit self, index: u32) {
-  @headers[index].state = :vacant
-  @headers[index].generation += 1
+  @headers[index].vacate()
   @vacant.push(index)
 }
