@@ -6,9 +6,10 @@
 
 pub module
 
+import hint
 import ./heap/field_pool { empty_field }
 import ./heap/freezer { Freezer }
-import ./heap/graph { Graph }
+import ./heap/graph { Graph, large_count }
 
 // Names an object without keeping it alive. Once the object is freed, its id never finds anything
 // again. Nothing ties an id to one heap, so use it only with the heap that it came from.
@@ -49,7 +50,7 @@ pub fn GraphHeap.new() -> GraphHeap<T> {
 }
 
 // Creates a mutable object whose fields are empty, and returns the only reference to it.
-pub fn GraphHeap.allocate(edit self, take value: T, field_count: Size = 0) -> Root<T>
+pub inline fn GraphHeap.allocate(edit self, take value: T, field_count: Size = 0) -> Root<T>
     fails Refusal {
   index = @graph.allocate(field_count) else fail :full
   if index < @values.size { @values[index] = value } else { @values.push(value) }
@@ -58,15 +59,15 @@ pub fn GraphHeap.allocate(edit self, take value: T, field_count: Size = 0) -> Ro
 }
 
 // Returns another reference to an object.
-pub fn GraphHeap.retain(edit self, id: Id<T>) -> Root<T> fails Refusal {
+pub inline fn GraphHeap.retain(edit self, id: Id<T>) -> Root<T> fails Refusal {
   @graph.retain(@live_index(id))
   Root { id }
 }
 
 // Gives up a reference, and returns how many objects that freed.
-pub fn GraphHeap.release(edit self, take root: Root<T>) -> ignorable Size {
+pub inline fn GraphHeap.release(edit self, take root: Root<T>) -> ignorable Size {
   // A root keeps its object alive, so only one from another heap can break this.
-  require @has(root.id)
+  require @matches_header(root.id)
 
   @release_index(root.id.index)
 }
@@ -84,26 +85,23 @@ pub fn GraphHeap.freeze(edit self, id: Id<T>) -> ignorable Size fails Refusal {
 }
 
 // Whether an object is still alive.
-pub fn GraphHeap.has(self, id: Id<T>) -> Bool {
-  header = @graph.headers.get(id.index) else return false
-  header.generation == id.generation and not header.is_vacant()
-}
+pub fn GraphHeap.has(self, id: Id<T>) -> Bool { @is_original(id) or @matches_header(id) }
 
 // Whether an object is alive and frozen.
 pub fn GraphHeap.is_frozen(self, id: Id<T>) -> Bool {
   @has(id) and @graph.headers[id.index].is_frozen()
 }
 
-pub fn GraphHeap.value(self, id: Id<T>) -> read T fails Refusal {
+pub inline fn GraphHeap.value(self, id: Id<T>) -> read T fails Refusal {
   @values[@live_index(id)] else panic("a live object has a value")
 }
 
-pub fn GraphHeap.field_count(self, id: Id<T>) -> Size fails Refusal {
+pub inline fn GraphHeap.field_count(self, id: Id<T>) -> Size fails Refusal {
   @graph.fields(@live_index(id)).size
 }
 
 // Returns the object that a field refers to, or none if it's empty. Fields are numbered from 0.
-pub fn GraphHeap.field(self, id: Id<T>, number: Int) -> Id<T>? fails Refusal {
+pub inline fn GraphHeap.field(self, id: Id<T>, number: Int) -> Id<T>? fails Refusal {
   target = @graph.fields(@live_index(id)).get(number) else fail :no_such_field
   if target == empty_field { none } else { @id_at(target) }
 }
@@ -117,7 +115,7 @@ pub fn GraphHeap.group_leader(self, id: Id<T>) -> Id<T> fails Refusal {
 // The number of roots and fields that enter a frozen object's group from outside it. For a mutable
 // object, it's all those that refer to it, even its own fields.
 pub fn GraphHeap.reference_count(self, id: Id<T>) -> Int fails Refusal {
-  @graph.count(@graph.leader(@live_index(id)))
+  @graph.reference_count(@live_index(id))
 }
 
 pub fn GraphHeap.set_value(edit self, id: Id<T>, take value: T) fails Refusal {
@@ -150,28 +148,49 @@ pub fn GraphHeap.set_field(edit self, id: Id<T>, number: Int, target: Id<T>?) fa
 
   index = @mutable_index(id)
   if not 0 <= number < @graph.fields(index).size { fail :no_such_field }
-  word = @field_word(target)
 
   // The new target is retained first, since the old one may be all that keeps it alive.
-  if word != empty_field { @graph.retain(word) }
+  word = @retain_target(target)
   previous = @graph.replace_field(index, number, word)
   if previous != empty_field { _ = @release_index(previous) }
 }
 
 // Gives an object one more field, after its others.
-pub fn GraphHeap.add_field(edit self, id: Id<T>, target: Id<T>?) fails Refusal {
+pub inline fn GraphHeap.add_field(edit self, id: Id<T>, target: Id<T>?) fails Refusal {
   tested claim if (old self).is_frozen(id) { fails :frozen }
   tested claim if fails { identical(self, old self) }
   tested claim (succeeds or fails :full)
     == ((old self).is_mutable(id) and (old self).can_refer_to(target))
 
-  index = @mutable_index(id)
-  word = @field_word(target)
-  if not @graph.push_field(index, word) { fail :full }
-  if word != empty_field { @graph.retain(word) }
+  if @graph.headers.get(id.index) is some(header)
+      and header.generation == id.generation
+      and header.has_room() {
+    size = header.tag
+    word = @retain_target(target)
+    @graph.push_to_row(id.index, size, word)
+  } else {
+    hint.cold_path()
+    @add_pooled_field(id, target)
+  }
 }
 
-fn GraphHeap.release_index(edit self, index: u32) -> Size {
+fn GraphHeap.add_pooled_field(edit self, id: Id<T>, target: Id<T>?) fails Refusal {
+  hint.no_inline()
+  index = @mutable_index(id)
+  if target is some(other) and not @has(other) { fail :freed }
+  position = @graph.grow_in_pool(index) else fail :full
+  if target is some(other) {
+    @graph.pool.words[position] = other.index
+    @graph.retain(other.index)
+  }
+}
+
+inline fn GraphHeap.release_index(edit self, index: u32) -> Size {
+  if @graph.release_if_shared(index) { 0 } else { @release_slowly(index) }
+}
+
+fn GraphHeap.release_slowly(edit self, index: u32) -> Size {
+  hint.no_inline()
   freed_count = @graph.release(index, freed => { @values[freed] = none })
   @size -= freed_count
   freed_count
@@ -181,20 +200,49 @@ fn GraphHeap.id_at(self, index: u32) -> Id<T> {
   Id { index, generation: @graph.headers[index].generation }
 }
 
-fn GraphHeap.live_index(self, id: Id<T>) -> u32 fails Refusal {
-  if not @has(id) { fail :freed }
+// Whether an object is alive, and the first that its slot has held. It doesn't read the header.
+inline fn GraphHeap.is_original(self, id: Id<T>) -> Bool {
+  id.generation == 0 and @graph.originals.has(id.index)
+}
+
+// Whether an object is alive, for a caller that needs its header anyway.
+inline fn GraphHeap.matches_header(self, id: Id<T>) -> Bool {
+  header = @graph.headers.get(id.index) else return false
+  header.generation == id.generation and not header.is_vacant()
+}
+
+inline fn GraphHeap.live_index(self, id: Id<T>) -> u32 fails Refusal {
+  if not @matches_header(id) { fail :freed }
   id.index
 }
 
-// Every write starts here.
-fn GraphHeap.mutable_index(self, id: Id<T>) -> u32 fails Refusal {
-  if @is_frozen(id) { fail :frozen }
-  @live_index(id)
+inline fn GraphHeap.mutable_index(self, id: Id<T>) -> u32 fails Refusal {
+  if not @has(id) { fail :freed }
+  if @graph.headers[id.index].is_frozen() { fail :frozen }
+  id.index
 }
 
-// What a field holds when it refers to target.
-fn GraphHeap.field_word(self, target: Id<T>?) -> u32 fails Refusal {
-  if target is some(id) { @live_index(id) } else { empty_field }
+// Counts a new reference to target, and returns what a field holds when it refers to it.
+inline fn GraphHeap.retain_target(edit self, target: Id<T>?) -> u32 fails Refusal {
+  id = target else return empty_field
+  if id.generation == 0 and @graph.originals.has(id.index) {
+    @graph.retain_later(id.index)
+  } else if edit @graph.headers.get(id.index) is some(header)
+      and header.generation == id.generation
+      and header.is_mutable()
+      and header.link < large_count - 1 {
+    header.link += 1
+  } else {
+    hint.cold_path()
+    @retain_slowly(id)
+  }
+
+  id.index
+}
+
+fn GraphHeap.retain_slowly(edit self, id: Id<T>) fails Refusal {
+  hint.no_inline()
+  @graph.retain(@live_index(id))
 }
 
 // The claims on writes are worded in these terms.

@@ -149,6 +149,7 @@ test "a freeze neither follows nor changes a group that was already frozen" {
 
   (layer, layer_ids) = ring(edit heap, 2)
   for id in base_ids { heap.add_field(layer_ids[1], id) }
+  heap.graph.count_deferred()
   base_headers = copy heap.graph.headers[..4]
   expect heap.freeze(layer.id) == 2 and heap.freeze(base.id) == 0
   expect heap.graph.headers[..4] == base_headers
@@ -160,6 +161,7 @@ test "a count can outgrow its header, and shrink again" {
   var heap = GraphHeap<Int>()
   (root, ids) = ring(edit heap, 2)
   start = Int(large_count) - 2
+  heap.graph.count_deferred()
   for id in ids { heap.graph.set_count(id.index, start) }
 
   var roots = List<Root<Int>>()
@@ -181,4 +183,19 @@ test "a count can outgrow its header, and shrink again" {
   heap.add_field(holder.id, ids[1])
   expect heap.reference_count(root.id) == 2 * start - 1
   expect heap.release(holder) == 1 and heap.reference_count(root.id) == 2 * start - 2
+}
+
+test "a new field keeps its target alive, however many are waiting to be counted" {
+  var heap = GraphHeap<Int>()
+  (base, ids) = ring(edit heap, 3)
+  heap.freeze(base.id)
+
+  field_count = each(1, 63, 64, 65, 200)
+  holder = heap.allocate(0, field_count)
+  for number in 0..field_count {
+    heap.set_field(holder.id, number, ids[number % 3])
+    expect heap.reference_count(base.id) == number + 2
+  }
+
+  expect heap.release(base) == 0 and heap.release(holder) == 4
 }

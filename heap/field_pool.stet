@@ -2,6 +2,8 @@
 // its own. Each object has a block whose capacity is a power of two, and a block that's given back
 // goes to the next object that needs that capacity.
 
+import hint
+
 // A field holds an object's index, or this.
 pub const empty_field: u32 = 0xffff_ffff
 
@@ -38,12 +40,17 @@ pub fn FieldPool.allocate(edit self, size: Size) -> Block? {
 }
 
 // Adds an empty field to a block, which may move it. Returns none if there's no room.
-pub fn FieldPool.grow(edit self, block: Block) -> Block? {
+pub inline fn FieldPool.grow(edit self, block: Block) -> Block? {
   if block.size > 0 and not block.size.is_power_of_two() {
     @words[block.end()] = empty_field
     return Block { start: block.start, size: block.size + 1 }
   }
 
+  @move_to_larger(block)
+}
+
+fn FieldPool.move_to_larger(edit self, block: Block) -> Block? {
+  hint.no_inline()
   grown = try @allocate(Int(block.size) + 1)
   @words.copy_items(block.start, grown.start, block.size)
   @free(block)

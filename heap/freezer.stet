@@ -31,6 +31,7 @@ pub fn Freezer.new() -> Freezer { Freezer { path: [], groups: [], members: [] } 
 
 // Freezes a mutable object and all that it reaches. Returns how many objects that froze.
 pub fn Freezer.freeze(edit self, edit graph: Graph, start: u32) -> Int {
+  graph.count_deferred()
   var frame = @open_group(edit graph, start), frozen_count = 1
   loop {
     while graph.fields(frame.index).get(frame.next) is some(target) {

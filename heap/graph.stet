@@ -4,6 +4,7 @@
 import hint
 import ./field_pool { Block, FieldPool, empty_field }
 import ./header { Header, pooled, row_size }
+import ./originals { Originals }
 
 // An index takes 32 bits, and the last one stands for an empty field.
 const max_objects = 0xffff_ffff
@@ -16,6 +17,11 @@ pub const large_count: u32 = 0xffff_ffff
 
 // How many objects ahead a walk starts to load what it will need.
 const prefetch_distance = 8
+
+// How many references may wait to be counted.
+const max_deferred = 64
+
+type DeferredCount = Int where 0 <= it < max_deferred
 
 // An object's fields, and then empty ones. If they don't fit, it has their block's start and size.
 pub type Row = [u32; row_size]
@@ -30,10 +36,14 @@ pub data Graph {
   pool: FieldPool = FieldPool(),
   // The true count of each leader whose header has `large_count`.
   large_counts: Map<u32, Int> = Map(),
+  // The first deferred_count of these each have a reference that their counts don't include yet.
+  deferred: [u32; max_deferred] = [0; max_deferred],
+  deferred_count: DeferredCount = 0,
+  originals: Originals = Originals(),
   // The slots that can be reused.
   vacant: List<u32> = [],
   max_slots: u32 = max_objects,
-}
+} where rows.size == headers.size
 
 // Adds a mutable object with a count of 1, or returns none if there's no room.
 pub inline fn Graph.allocate(edit self, field_count: Size) -> u32? {
@@ -57,6 +67,7 @@ inline fn Graph.occupy(edit self, size: u8) -> u32 {
   index = u32(@headers.size)
   @headers.push(Header { generation: 0, link: 1, tag: size })
   @rows.push(empty_row)
+  @originals.add(index)
   index
 }
 
@@ -75,29 +86,32 @@ pub fn Graph.replace_field(edit self, index: u32, number: Int, word: u32) -> u32
   replace(edit @pool.words[Int(@block(index).start) + number], word)
 }
 
-// Gives a mutable object one more field, or returns false if there's no room. It changes no counts.
-pub inline fn Graph.push_field(edit self, index: u32, word: u32) -> Bool {
-  if not @headers[index].has_room() { return @push_pooled_field(index, word) }
-
-  size = @headers[index].tag
+// Gives a mutable object one more field in its row, which has room. It changes no counts.
+pub inline fn Graph.push_to_row(edit self, index: u32, size: u8, word: u32) {
   @headers[index].set_size(size + 1)
   @rows[index][size] = word
-  true
 }
 
-fn Graph.push_pooled_field(edit self, index: u32, word: u32) -> Bool {
-  hint.no_inline()
-  is_pooled = @headers[index].size() == pooled
-  grown = if is_pooled { @pool.grow(@block(index)) } else { @pool.allocate(row_size + 1) }
-  block = grown else return false
-  if not is_pooled {
-    @pool.words[block.start..block.start + row_size].copy_from(@rows[index])
-    @headers[index].set_size(pooled)
+// Gives a mutable object whose row is full one more field, and returns its position in the pool, or
+// none if there's no room. The caller has to write it.
+pub inline fn Graph.grow_in_pool(edit self, index: u32) -> u32? {
+  block = try if @headers[index].size() == pooled {
+    @pool.grow(@block(index))
+  } else {
+    @move_to_pool(index)
   }
 
-  @pool.words[block.end() - 1] = word
-  @rows[index] = row_for(block)
-  true
+  @rows[index][0] = block.start
+  @rows[index][1] = block.size
+  block.end() - 1
+}
+
+fn Graph.move_to_pool(edit self, index: u32) -> Block? {
+  hint.no_inline()
+  block = try @pool.allocate(row_size + 1)
+  @pool.words[block.start..block.start + row_size].copy_from(@rows[index])
+  @headers[index].set_size(pooled)
+  block
 }
 
 pub fn Graph.leader(self, index: u32) -> u32 { @headers[index].leader(index) }
@@ -135,10 +149,51 @@ pub inline fn Graph.retain(edit self, index: u32) {
   @set_count(leader, @count(leader) + 1)
 }
 
+// Retains an object whose header may not be in the cache. It starts to load now, and is changed
+// later.
+pub inline fn Graph.retain_later(edit self, index: u32) {
+  @headers.prefetch(index)
+  @deferred[@deferred_count] = index
+  if @deferred_count < max_deferred - 1 {
+    @deferred_count += 1
+  } else {
+    hint.cold_path()
+    @retain_deferred(max_deferred)
+  }
+}
+
+// Brings every count up to date.
+pub inline fn Graph.count_deferred(edit self) {
+  if @deferred_count > 0 { @retain_deferred(@deferred_count) }
+}
+
+fn Graph.retain_deferred(edit self, how_many: Size) {
+  require how_many <= max_deferred
+
+  hint.no_inline()
+  for at in 0..how_many { @retain(@deferred[at]) }
+  @deferred_count = 0
+}
+
+// The references that enter an object's group, with those that are deferred.
+pub fn Graph.reference_count(self, index: u32) -> Int {
+  leader = @leader(index)
+  @count(leader) + @deferred[..@deferred_count].count(other => @leader(other) == leader)
+}
+
+// Removes one reference to an object if its header shows that there's another.
+pub inline fn Graph.release_if_shared(edit self, index: u32) -> Bool {
+  edit count = @headers[@leader(index)].link
+  if not 1 < count < large_count { return false }
+  count -= 1
+  true
+}
+
 // Removes one reference to an object, and frees whatever that leaves with none. Calls on_free for
 // each object that it frees, and returns how many there were.
-pub inline fn Graph.release(edit self, index: u32, on_free: fn(u32)) -> Int {
+pub fn Graph.release(edit self, index: u32, on_free: fn(u32)) -> Int {
   leader = @leader(index)
+  @count_deferred()
   count = @count(leader) - 1
   @set_count(leader, count)
   if count > 0 { 0 } else { @free(leader, on_free) }
@@ -166,6 +221,7 @@ fn Graph.free(edit self, leader: u32, on_free: fn(u32)) -> Int {
     }
 
     on_free(index)
+    if @headers[index].generation == 1 { @originals.remove(index) }
     if @headers[index].generation == last_generation { has_worn_out_slot = true }
   }
 
