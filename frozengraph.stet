@@ -10,6 +10,7 @@ import hint
 import ./heap/field_pool { empty_field }
 import ./heap/freezer { Freezer }
 import ./heap/graph { Graph, large_count }
+import ./heap/sweeper { Sweeper }
 
 // Names an object without keeping it alive. Once the object is freed, its id never finds anything
 // again. Nothing ties an id to one heap, so use it only with the heap that it came from.
@@ -39,6 +40,7 @@ pub Refusal is Shown {
 pub unique type GraphHeap<T: Owned> {
   graph: Graph,
   freezer: Freezer,
+  sweeper: Sweeper,
   // These are kept apart from the headers, so that their size doesn't slow a walk over the graph.
   values: List<T?>,
   // The number of live objects.
@@ -46,7 +48,7 @@ pub unique type GraphHeap<T: Owned> {
 }
 
 pub fn GraphHeap.new() -> GraphHeap<T> {
-  GraphHeap { graph: Graph {}, freezer: Freezer(), values: [], size: 0 }
+  GraphHeap { graph: Graph {}, freezer: Freezer(), sweeper: Sweeper(), values: [], size: 0 }
 }
 
 // Creates a mutable object whose fields are empty, and returns the only reference to it.
@@ -191,7 +193,7 @@ inline fn GraphHeap.release_index(edit self, index: u32) -> Size {
 
 fn GraphHeap.release_slowly(edit self, index: u32) -> Size {
   hint.no_inline()
-  freed_count = @graph.release(index, freed => { @values[freed] = none })
+  freed_count = @sweeper.release(edit @graph, index, freed => { @values[freed] = none })
   @size -= freed_count
   freed_count
 }

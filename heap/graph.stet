@@ -71,7 +71,7 @@ inline fn Graph.occupy(edit self, size: u8) -> u32 {
   index
 }
 
-fn Graph.block(self, index: u32) -> Block {
+pub fn Graph.block(self, index: u32) -> Block {
   Block { start: @rows[index][0], size: @rows[index][1] }
 }
 
@@ -146,7 +146,12 @@ fn Graph.set_large_count(edit self, leader: u32, count: Int) {
 
 pub inline fn Graph.retain(edit self, index: u32) {
   leader = @leader(index)
-  @set_count(leader, @count(leader) + 1)
+  count = @headers[leader].link
+  if count < large_count - 1 {
+    @headers[leader].link = count + 1
+  } else {
+    @add_to_large_count(leader, 1)
+  }
 }
 
 // Retains an object whose header may not be in the cache. It starts to load now, and is changed
@@ -181,87 +186,27 @@ pub fn Graph.reference_count(self, index: u32) -> Int {
   @count(leader) + @deferred[..@deferred_count].count(other => @leader(other) == leader)
 }
 
-// Removes one reference to an object if its header shows that there's another.
+// Removes one reference to an object's group, unless it's the only one that has been counted.
 pub inline fn Graph.release_if_shared(edit self, index: u32) -> Bool {
-  edit count = @headers[@leader(index)].link
-  if not 1 < count < large_count { return false }
-  count -= 1
+  leader = @leader(index)
+  count = @headers[leader].link
+  if count <= 1 { return false }
+  if count < large_count {
+    @headers[leader].link = count - 1
+  } else {
+    @add_to_large_count(leader, -1)
+  }
+
   true
 }
 
-// Removes one reference to an object, and frees whatever that leaves with none. Calls on_free for
-// each object that it frees, and returns how many there were.
-pub fn Graph.release(edit self, index: u32, on_free: fn(u32)) -> Int {
-  leader = @leader(index)
-  @count_deferred()
-  count = @count(leader) - 1
-  @set_count(leader, count)
-  if count > 0 { 0 } else { @free(leader, on_free) }
-}
-
-// Frees a group that nothing refers to, and then each group that this leaves with no references.
-// The end of the vacant list doubles as the work queue, so a long chain needs no recursion.
-fn Graph.free(edit self, leader: u32, on_free: fn(u32)) -> Int {
+fn Graph.add_to_large_count(edit self, leader: u32, change: Int) {
   hint.no_inline()
-  queue_start = @vacant.size
-  @vacate(leader)
-
-  var next = queue_start, has_worn_out_slot = false
-  while next < @vacant.size {
-    index = @vacant[next]
-    next += 1
-    @prefetch_queue(next)
-
-    if @headers[index].size() == pooled {
-      block = @block(index)
-      for at in block.start..block.end() { @pass_release_to(@pool.words[at]) }
-      @pool.free(block)
-    } else {
-      for target in copy @rows[index] { @pass_release_to(target) }
-    }
-
-    on_free(index)
-    if @headers[index].generation == 1 { @originals.remove(index) }
-    if @headers[index].generation == last_generation { has_worn_out_slot = true }
-  }
-
-  if has_worn_out_slot {
-    @vacant.retain(index => @headers[index].generation < last_generation)
-  }
-
-  next - queue_start
-}
-
-// As an object nears the front of the queue, this loads its row and then its targets.
-fn Graph.prefetch_queue(self, next: Size) {
-  near = @vacant.get(next + prefetch_distance) else return
-  @prefetch_targets(near)
-
-  far = @vacant.get(next + 2 * prefetch_distance) else return
-  @headers.prefetch(far)
-  @rows.prefetch(far)
+  hint.cold_path()
+  @set_count(leader, @count(leader) + change)
 }
 
 // Starts loading the headers that an object's first few fields lead to, so that the waits overlap.
 pub fn Graph.prefetch_targets(self, index: u32) {
   for target in @fields(index).first_items(prefetch_distance) { @headers.prefetch(target) }
-}
-
-// Removes the reference that a freed object had to target.
-inline fn Graph.pass_release_to(edit self, target: u32) {
-  if target == empty_field or @headers[target].is_vacant() { return }
-
-  // A leader is only vacated once nothing enters its group, so this field lies inside the group.
-  // The leader reaches every member by such fields, which is why a group needs no list of them.
-  leader = @leader(target)
-  if @headers[leader].is_vacant() { return @vacate(target) }
-
-  count = @count(leader) - 1
-  @set_count(leader, count)
-  if count == 0 { @vacate(leader) }
-}
-
-fn Graph.vacate(edit self, index: u32) {
-  @headers[index].vacate()
-  @vacant.push(index)
 }
