@@ -14,7 +14,8 @@
 7. The id of a freed object never finds another object.
 
 ## Other rules
-- A heap is `:full` at 2^32 - 1 object slots, or 2^32 - 1 words of fields. An object's fields take the next power of two of words, so one object has at most 2^31.
+- A heap is `:full` at 2^32 - 1 object slots, or 2^32 - 1 words of fields. Up to four fields fit in an object's slot and take no words. More take the next power of two, so one object has at most 2^31.
+- A slot is retired once it has held 2^26 objects, so a heap loses at most 33 bytes for every 67 million that it frees.
 - A freed object's value is dropped at once. Its slot and fields are kept for reuse, as is the freezer's scratch space, so a heap doesn't shrink until it's dropped.
 - A write that's wrong in several ways reports its object first (`:freed` or `:frozen`), then its field number, and then its target.
 - Freezing a frozen object does nothing, and returns 0.

@@ -9,7 +9,8 @@ pub module
 import hint
 import ./heap/field_pool { empty_field }
 import ./heap/freezer { Freezer }
-import ./heap/graph { Graph, large_count }
+import ./heap/graph { Graph }
+import ./heap/header { pooled, row_size }
 import ./heap/sweeper { Sweeper }
 
 // Names an object without keeping it alive. Once the object is freed, its id never finds anything
@@ -91,7 +92,7 @@ pub fn GraphHeap.has(self, id: Id<T>) -> Bool { @is_original(id) or @matches_hea
 
 // Whether an object is alive and frozen.
 pub fn GraphHeap.is_frozen(self, id: Id<T>) -> Bool {
-  @has(id) and @graph.headers[id.index].is_frozen()
+  @has(id) and not @graph.headers[id.index].is_mutable_for(id.generation)
 }
 
 pub inline fn GraphHeap.value(self, id: Id<T>) -> read T fails Refusal {
@@ -150,10 +151,11 @@ pub fn GraphHeap.set_field(edit self, id: Id<T>, number: Int, target: Id<T>?) fa
 
   index = @mutable_index(id)
   if not 0 <= number < @graph.fields(index).size { fail :no_such_field }
+  if target is some(other) and not @has(other) { fail :freed }
 
   // The new target is retained first, since the old one may be all that keeps it alive.
-  word = @retain_target(target)
-  previous = @graph.replace_field(index, number, word)
+  @retain_target(target)
+  previous = @graph.replace_field(index, number, field_word(target))
   if previous != empty_field { _ = @release_index(previous) }
 }
 
@@ -164,27 +166,37 @@ pub inline fn GraphHeap.add_field(edit self, id: Id<T>, target: Id<T>?) fails Re
   tested claim (succeeds or fails :full)
     == ((old self).is_mutable(id) and (old self).can_refer_to(target))
 
-  if @graph.headers.get(id.index) is some(header)
-      and header.generation == id.generation
-      and header.has_room() {
-    size = header.tag
-    word = @retain_target(target)
-    @graph.push_to_row(id.index, size, word)
-  } else {
-    hint.cold_path()
-    @add_pooled_field(id, target)
+  if id.index < @graph.headers.size {
+    status = @graph.headers[id.index].status_for(id.generation)
+    if status < row_size and @retain_quickly(target) {
+      return @graph.push_to_row(id.index, status, field_word(target))
+    }
   }
+
+  hint.cold_path()
+  @add_pooled_field(id, target)
 }
 
 fn GraphHeap.add_pooled_field(edit self, id: Id<T>, target: Id<T>?) fails Refusal {
   hint.no_inline()
+  if id.index < @graph.headers.size
+      and @graph.headers[id.index].status_for(id.generation) == pooled
+      and @graph.block(id.index).has_room()
+      and @retain_quickly(target) {
+    return @graph.push_to_block(id.index, field_word(target))
+  }
+
+  @add_field_slowly(id, target)
+}
+
+// This handles every case, and the two above are shortcuts.
+fn GraphHeap.add_field_slowly(edit self, id: Id<T>, target: Id<T>?) fails Refusal {
+  hint.no_inline()
+  hint.cold_path()
   index = @mutable_index(id)
   if target is some(other) and not @has(other) { fail :freed }
-  position = @graph.grow_in_pool(index) else fail :full
-  if target is some(other) {
-    @graph.pool.words[position] = other.index
-    @graph.retain(other.index)
-  }
+  if not @graph.push_field(index, field_word(target)) { fail :full }
+  @retain_target(target)
 }
 
 inline fn GraphHeap.release_index(edit self, index: u32) -> Size {
@@ -199,7 +211,7 @@ fn GraphHeap.release_slowly(edit self, index: u32) -> Size {
 }
 
 fn GraphHeap.id_at(self, index: u32) -> Id<T> {
-  Id { index, generation: @graph.headers[index].generation }
+  Id { index, generation: @graph.headers[index].generation() }
 }
 
 // Whether an object is alive, and the first that its slot has held. It doesn't read the header.
@@ -209,8 +221,7 @@ inline fn GraphHeap.is_original(self, id: Id<T>) -> Bool {
 
 // Whether an object is alive, for a caller that needs its header anyway.
 inline fn GraphHeap.matches_header(self, id: Id<T>) -> Bool {
-  header = @graph.headers.get(id.index) else return false
-  header.generation == id.generation and not header.is_vacant()
+  id.index < @graph.headers.size and @graph.headers[id.index].is_alive_for(id.generation)
 }
 
 inline fn GraphHeap.live_index(self, id: Id<T>) -> u32 fails Refusal {
@@ -220,32 +231,27 @@ inline fn GraphHeap.live_index(self, id: Id<T>) -> u32 fails Refusal {
 
 inline fn GraphHeap.mutable_index(self, id: Id<T>) -> u32 fails Refusal {
   if not @has(id) { fail :freed }
-  if @graph.headers[id.index].is_frozen() { fail :frozen }
+  if @is_frozen(id) { fail :frozen }
   id.index
 }
 
-// Counts a new reference to target, and returns what a field holds when it refers to it.
-inline fn GraphHeap.retain_target(edit self, target: Id<T>?) -> u32 fails Refusal {
-  id = target else return empty_field
-  if id.generation == 0 and @graph.originals.has(id.index) {
-    @graph.retain_later(id.index)
-  } else if edit @graph.headers.get(id.index) is some(header)
-      and header.generation == id.generation
-      and header.is_mutable()
-      and header.link < large_count - 1 {
-    header.link += 1
-  } else {
-    hint.cold_path()
-    @retain_slowly(id)
-  }
-
-  id.index
+// Checks target and counts a new reference to it, in the common cases. If it returns false, it has
+// done nothing. It makes no calls, which would cost the caller's loop its registers.
+inline fn GraphHeap.retain_quickly(edit self, target: Id<T>?) -> Bool {
+  id = target else return true
+  if id.generation != 0 { return @graph.retain_if_mutable(id.index, id.generation) }
+  @is_original(id) and @graph.retain_later(id.index)
 }
 
-fn GraphHeap.retain_slowly(edit self, id: Id<T>) fails Refusal {
-  hint.no_inline()
-  @graph.retain(@live_index(id))
+// Counts a new reference to a target that has been checked.
+inline fn GraphHeap.retain_target(edit self, target: Id<T>?) {
+  if @retain_quickly(target) { return }
+  @graph.count_deferred()
+  @graph.retain(field_word(target))
 }
+
+// What a field holds when it refers to target.
+fn field_word<T>(target: Id<T>?) -> u32 { target?.index else empty_field }
 
 // The claims on writes are worded in these terms.
 

@@ -1,5 +1,6 @@
 import ./heap/field_pool { FieldPool }
-import ./heap/graph { large_count, last_generation }
+import ./heap/graph { large_count }
+import ./heap/header { generation_step, last_generation }
 
 test "an object holds a value and its fields" {
   var heap = GraphHeap<Text>()
@@ -57,7 +58,7 @@ test "a freed object isn't mistaken for the one that takes its slot" {
 test "a slot is retired before its generation can wrap around" {
   var heap = GraphHeap<Int>()
   heap.release(heap.allocate(0))
-  heap.graph.headers[0].generation = last_generation - 1
+  heap.graph.headers[0].stamp |= last_generation - generation_step
   expect heap.release(heap.allocate(1)) == 1
   expect heap.allocate(2).id.index == 1
 }

@@ -2,8 +2,6 @@
 // its own. Each object has a block whose capacity is a power of two, and a block that's given back
 // goes to the next object that needs that capacity.
 
-import hint
-
 // A field holds an object's index, or this.
 pub const empty_field: u32 = 0xffff_ffff
 
@@ -17,6 +15,9 @@ const no_block: u32 = 0xffff_ffff
 pub data Block { start: u32 = 0, size: u32 = 0 }
 
 pub fn Block.end(self) -> u32 { @start + @size }
+
+// A block is full when its size is 0 or a power of two.
+pub fn Block.has_room(self) -> Bool { (Int(@size) & (Int(@size) - 1)) != 0 }
 
 pub type FieldPool {
   pub words: List<u32> = [],
@@ -40,17 +41,12 @@ pub fn FieldPool.allocate(edit self, size: Size) -> Block? {
 }
 
 // Adds an empty field to a block, which may move it. Returns none if there's no room.
-pub inline fn FieldPool.grow(edit self, block: Block) -> Block? {
-  if block.size > 0 and not block.size.is_power_of_two() {
+pub fn FieldPool.grow(edit self, block: Block) -> Block? {
+  if block.has_room() {
     @words[block.end()] = empty_field
     return Block { start: block.start, size: block.size + 1 }
   }
 
-  @move_to_larger(block)
-}
-
-fn FieldPool.move_to_larger(edit self, block: Block) -> Block? {
-  hint.no_inline()
   grown = try @allocate(Int(block.size) + 1)
   @words.copy_items(block.start, grown.start, block.size)
   @free(block)

@@ -38,11 +38,13 @@ pub fn Freezer.freeze(edit self, edit graph: Graph, start: u32) -> Int {
       frame.next += 1
       if target == empty_field { continue }
 
-      if graph.headers[target].is_mutable() {
+      if graph.headers[target].is_frozen() { continue }
+
+      if not graph.headers[target].is_linked() {
         @path.push(frame)
         frame = @open_group(edit graph, target)
         frozen_count += 1
-      } else if graph.headers[target].is_freezing() {
+      } else {
         @close_cycle(edit graph.headers, find_leader(edit graph.headers, target))
       }
     }

@@ -1,7 +1,7 @@
 // Union by size and path halving only affect speed, so no other test would notice their loss.
 
 fn forest(leaders: [u32]) -> List<Header> {
-  leaders.map(leader => Header { generation: 0, link: leader, tag: 0 })
+  leaders.map(leader => Header { stamp: 0, link: leader })
 }
 
 test "the larger group's leader leads a union" {

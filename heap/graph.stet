@@ -9,9 +9,6 @@ import ./originals { Originals }
 // An index takes 32 bits, and the last one stands for an empty field.
 const max_objects = 0xffff_ffff
 
-// A slot that reaches this generation is retired, since starting over at 0 would revive old ids.
-pub const last_generation: u32 = 0xffff_ffff
-
 // A header has this in place of any count that's at least as large.
 pub const large_count: u32 = 0xffff_ffff
 
@@ -21,7 +18,7 @@ const prefetch_distance = 8
 // How many references may wait to be counted.
 const max_deferred = 64
 
-type DeferredCount = Int where 0 <= it < max_deferred
+type DeferredCount = Int where 0 <= it <= max_deferred
 
 // An object's fields, and then empty ones. If they don't fit, it has their block's start and size.
 pub type Row = [u32; row_size]
@@ -48,26 +45,27 @@ pub data Graph {
 // Adds a mutable object with a count of 1, or returns none if there's no room.
 pub inline fn Graph.allocate(edit self, field_count: Size) -> u32? {
   if @vacant.is_empty() and @headers.size >= @max_slots { return none }
-  if field_count <= row_size { return @occupy(u8(field_count)) }
-
-  block = try @pool.allocate(field_count)
-  index = @occupy(pooled)
-  @rows[index] = row_for(block)
-  index
+  if field_count <= row_size { return @occupy(u32(field_count), empty_row) }
+  @allocate_pooled(field_count)
 }
 
-inline fn Graph.occupy(edit self, size: u8) -> u32 {
+fn Graph.allocate_pooled(edit self, field_count: Size) -> u32? {
+  hint.no_inline()
+  block = try @pool.allocate(field_count)
+  @occupy(pooled, row_for(block))
+}
+
+inline fn Graph.occupy(edit self, size: u32, row: Row) -> u32 {
   if @vacant.pop() is some(index) {
-    @headers[index].link = 1
-    @headers[index].set_size(size)
-    @rows[index] = empty_row
+    @rows[index] = row
+    @headers[index] = @headers[index].successor(size)
     return index
   }
 
   index = u32(@headers.size)
-  @headers.push(Header { generation: 0, link: 1, tag: size })
-  @rows.push(empty_row)
   @originals.add(index)
+  @rows.push(row)
+  @headers.push(Header { stamp: size, link: 1 })
   index
 }
 
@@ -86,32 +84,37 @@ pub fn Graph.replace_field(edit self, index: u32, number: Int, word: u32) -> u32
   replace(edit @pool.words[Int(@block(index).start) + number], word)
 }
 
-// Gives a mutable object one more field in its row, which has room. It changes no counts.
-pub inline fn Graph.push_to_row(edit self, index: u32, size: u8, word: u32) {
-  @headers[index].set_size(size + 1)
+// Gives a mutable object one more field, or returns false if there's no room. It changes no counts.
+pub fn Graph.push_field(edit self, index: u32, word: u32) -> Bool {
+  size = @headers[index].size()
+  if size < row_size {
+    @push_to_row(index, size, word)
+    return true
+  }
+
+  grown = if size == pooled { @pool.grow(@block(index)) } else { @pool.allocate(row_size + 1) }
+  block = grown else return false
+  if size != pooled {
+    @pool.words[block.start..block.start + row_size].copy_from(@rows[index])
+    @headers[index].stamp |= pooled
+  }
+
+  @pool.words[block.end() - 1] = word
+  @rows[index] = row_for(block)
+  true
+}
+
+// The same for an object whose row has room.
+pub inline fn Graph.push_to_row(edit self, index: u32, size: u32, word: u32) {
+  @headers[index].stamp += 1
   @rows[index][size] = word
 }
 
-// Gives a mutable object whose row is full one more field, and returns its position in the pool, or
-// none if there's no room. The caller has to write it.
-pub inline fn Graph.grow_in_pool(edit self, index: u32) -> u32? {
-  block = try if @headers[index].size() == pooled {
-    @pool.grow(@block(index))
-  } else {
-    @move_to_pool(index)
-  }
-
-  @rows[index][0] = block.start
-  @rows[index][1] = block.size
-  block.end() - 1
-}
-
-fn Graph.move_to_pool(edit self, index: u32) -> Block? {
-  hint.no_inline()
-  block = try @pool.allocate(row_size + 1)
-  @pool.words[block.start..block.start + row_size].copy_from(@rows[index])
-  @headers[index].set_size(pooled)
-  block
+// The same for an object whose block in the pool has room.
+pub inline fn Graph.push_to_block(edit self, index: u32, word: u32) {
+  block = @block(index)
+  @rows[index][1] = block.size + 1
+  @pool.words[Int(block.start) + block.size] = word
 }
 
 pub fn Graph.leader(self, index: u32) -> u32 { @headers[index].leader(index) }
@@ -154,29 +157,33 @@ pub inline fn Graph.retain(edit self, index: u32) {
   }
 }
 
+// A shortcut that checks an id as it retains the object. If it returns false, it has done nothing.
+pub inline fn Graph.retain_if_mutable(edit self, index: u32, generation: u32) -> Bool {
+  edit header = @headers.get(index) else return false
+  if not header.is_mutable_for(generation) or header.link >= large_count - 1 { return false }
+  header.link += 1
+  true
+}
+
 // Retains an object whose header may not be in the cache. It starts to load now, and is changed
 // later.
-pub inline fn Graph.retain_later(edit self, index: u32) {
+// Returns false if too many are waiting already.
+pub inline fn Graph.retain_later(edit self, index: u32) -> Bool {
   @headers.prefetch(index)
+  if @deferred_count >= max_deferred { return false }
   @deferred[@deferred_count] = index
-  if @deferred_count < max_deferred - 1 {
-    @deferred_count += 1
-  } else {
-    hint.cold_path()
-    @retain_deferred(max_deferred)
-  }
+  @deferred_count += 1
+  true
 }
 
 // Brings every count up to date.
 pub inline fn Graph.count_deferred(edit self) {
-  if @deferred_count > 0 { @retain_deferred(@deferred_count) }
+  if @deferred_count > 0 { @retain_deferred() }
 }
 
-fn Graph.retain_deferred(edit self, how_many: Size) {
-  require how_many <= max_deferred
-
+fn Graph.retain_deferred(edit self) {
   hint.no_inline()
-  for at in 0..how_many { @retain(@deferred[at]) }
+  for at in 0..@deferred_count { @retain(@deferred[at]) }
   @deferred_count = 0
 }
 

@@ -1,62 +1,71 @@
-// What a heap knows about one slot, apart from its value and fields, packed into nine bytes.
+// What a heap knows about one slot, apart from its value and fields, packed into eight bytes.
 
 // How many fields fit in an object's own row.
 pub const row_size = 4
 
 // In place of a size, this says that an object's fields have moved to the pool.
-pub const pooled: u8 = 7
+pub const pooled: u32 = 7
 
-// A tag has the number of fields in its object's row, and these flags. A mutable object has none.
-const size_bits: u8 = 7
-const frozen_flag: u8 = 8
-const freezing_flag: u8 = 16
-const vacant_flag: u8 = 32
-const follower_flag: u8 = 64
+// The low bits of a stamp are a status: how many fields are in the object's row, and these flags.
+// A mutable object has no flags, and one that's being frozen is only linked.
+const size_bits: u32 = 7
+const linked_flag: u32 = 8
+const frozen_flag: u32 = 16
+const vacant_flag: u32 = 32
+const status_bits: u32 = 63
+
+// The rest of a stamp is its generation, which goes up by this each time that the slot is reused.
+pub const generation_step: u32 = 64
+
+// A slot isn't reused after this generation, since starting over at 0 would revive old ids.
+pub const last_generation: u32 = ~status_bits
 
 pub data Header {
-  // How many objects have been freed from this slot.
-  generation: u32,
-  // A mutable object or a frozen group's leader keeps its count here. The group's other members,
-  // its followers, keep the leader's index. During a freeze, it's an object's union-find parent.
+  stamp: u32,
+  // A mutable object or a frozen group's leader keeps its count here. A linked object keeps its
+  // union-find parent, which is the leader once the group is frozen.
   link: u32,
-  tag: u8,
 }
+
+pub fn Header.generation(self) -> u32 { @stamp & ~status_bits }
 
 // How many fields are in the object's row, or `pooled`.
-pub fn Header.size(self) -> u8 { @tag & size_bits }
+pub fn Header.size(self) -> u32 { @stamp & size_bits }
 
-pub fn Header.is_mutable(self) -> Bool { @tag <= size_bits }
-pub fn Header.is_freezing(self) -> Bool { (@tag & freezing_flag) != 0 }
-pub fn Header.is_frozen(self) -> Bool { (@tag & frozen_flag) != 0 }
-pub fn Header.is_vacant(self) -> Bool { (@tag & vacant_flag) != 0 }
+// The status as an id of this generation sees it. For a mutable object that's its size, and for any
+// other generation it's larger than every status, so one comparison can check both.
+pub fn Header.status_for(self, generation: u32) -> u32 { @stamp ^ generation }
 
-// Whether the object is mutable, and its row has room for another field.
-pub fn Header.has_room(self) -> Bool { @tag < row_size }
+pub fn Header.is_alive_for(self, generation: u32) -> Bool { @status_for(generation) < vacant_flag }
+pub fn Header.is_mutable_for(self, generation: u32) -> Bool { @status_for(generation) <= size_bits }
 
-// The member that keeps this object's count. It's chosen by a mask, as a branch would be a guess.
+pub fn Header.is_linked(self) -> Bool { (@stamp & linked_flag) != 0 }
+pub fn Header.is_frozen(self) -> Bool { (@stamp & frozen_flag) != 0 }
+pub fn Header.is_vacant(self) -> Bool { (@stamp & vacant_flag) != 0 }
+
+// The member that keeps this object's count.
 pub fn Header.leader(self, own_index: u32) -> u32 {
-  mask = 0 -% u32((@tag & follower_flag) / follower_flag)
-  own_index ^ ((own_index ^ @link) & mask)
+  link = @link
+  if @is_linked() { link } else { own_index }
 }
 
-// Only for a mutable object.
-pub fn Header.set_size(edit self, size: u8) { @tag = size }
-
 pub fn Header.start_freezing(edit self, own_index: u32) {
-  @tag |= freezing_flag
+  @stamp |= linked_flag
   @link = own_index
 }
 
 pub fn Header.freeze_as_follower(edit self, leader: u32) {
-  @tag = @size() | frozen_flag | follower_flag
+  @stamp |= frozen_flag
   @link = leader
 }
 
 // The caller then gives it its count.
-pub fn Header.freeze_as_leader(edit self) { @tag = @size() | frozen_flag }
+pub fn Header.freeze_as_leader(edit self) { @stamp = (@stamp & ~linked_flag) | frozen_flag }
 
-// The size is kept, since the object's fields have yet to be released.
-pub fn Header.vacate(edit self) {
-  @tag = @size() | vacant_flag
-  @generation += 1
+// The rest of the header is kept, since the release that frees the object still needs it.
+pub fn Header.vacate(edit self) { @stamp |= vacant_flag }
+
+// The header for the next object in a vacant slot.
+pub fn Header.successor(self, size: u32) -> Header {
+  Header { stamp: (@generation() + generation_step) | size, link: 1 }
 }

@@ -5,8 +5,8 @@
 // such fields, which is why a group needs no list of them.
 
 import ./field_pool { empty_field }
-import ./graph { Graph, last_generation }
-import ./header { pooled }
+import ./graph { Graph }
+import ./header { last_generation, pooled }
 
 // A target that's this many slots from its source is unlikely to be in the cache.
 const far_distance = 1024
@@ -50,8 +50,8 @@ pub fn Sweeper.release(edit self, edit graph: Graph, start: u32, on_free: fn(u32
     }
 
     on_free(index)
-    generation = graph.headers[index].generation
-    if generation == 1 { graph.originals.remove(index) }
+    generation = graph.headers[index].generation()
+    if generation == 0 { graph.originals.remove(index) }
     if generation == last_generation { has_worn_out_slot = true }
     if next == graph.vacant.size or @far_targets.size >= far_batch_size {
       for target in @far_targets { release_now(edit graph, target) }
@@ -60,7 +60,7 @@ pub fn Sweeper.release(edit self, edit graph: Graph, start: u32, on_free: fn(u32
   }
 
   if has_worn_out_slot {
-    graph.vacant.retain(index => graph.headers[index].generation < last_generation)
+    graph.vacant.retain(index => graph.headers[index].generation() < last_generation)
   }
 
   next - queue_start
