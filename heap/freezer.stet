@@ -3,78 +3,150 @@
 // Each object that the search visits starts a group of its own. A group is "open" while the search
 // is still inside it, so each open group reaches the next one that was opened. A field that leads
 // back to an open group therefore completes a cycle, and union-find merges that group with all the
-// later ones. When the search leaves a group's first object, the group can't grow and is sealed.
+// later ones. When all of a group's fields have been followed, it can't grow and is sealed.
+//
+// The search needs no path, only a stack of targets, since an open group acts as one object whose
+// fields can be followed in any order.
 //
 // A group's count is the sum of the counts that its members had, less one for each field that turns
 // out to lie inside it. A field that leads to a frozen group was counted there when it was written,
 // so the search doesn't follow it.
 
+import hint
 import ./field_pool { empty_field }
 import ./graph { Graph }
-import ./header { Header }
+import ./header { Header, pooled, row_size }
 
-// An object on the search's path. Its fields from next on are still to be followed.
-type Frame { index: u32, next: u32, member: u32 }
+// How many of an object's pooled fields are stacked at a time.
+const refill_size = 64
 
-// Its members are those from first_member up to the next open group's.
-type OpenGroup { leader: u32, first_member: u32, count: Int }
+// Past this many objects, a freeze is likely to miss the cache, and loads rows ahead of time. A
+// smaller one would waste more on the rows of frozen targets than it saved.
+const large_freeze = 1024
 
-// The stacks are empty between calls. They're kept so that a small freeze needn't allocate.
+// Its members are those from first_member up to the next open group's, and likewise its targets.
+type OpenGroup { leader: u32, first_member: u32, first_target: Int, count: Int }
+
+// The fields at next..end in the pool belong to a member, and have yet to be stacked.
+type PooledFields { member: u32, next: u32, end: u32 }
+
+// The stacks are kept between calls, so that a small freeze needn't allocate.
 pub type Freezer {
-  path: List<Frame>,
+  // Room for the stack of targets that have yet to be followed.
+  targets: List<u32>,
+  // The open groups, apart from the newest.
   groups: List<OpenGroup>,
-  // The objects of the open groups, in the order that they were visited.
-  members: List<u32>,
+  pooled_fields: List<PooledFields>,
 }
 
-pub fn Freezer.new() -> Freezer { Freezer { path: [], groups: [], members: [] } }
+pub fn Freezer.new() -> Freezer { Freezer { targets: [], groups: [], pooled_fields: [] } }
 
 // Freezes a mutable object and all that it reaches. Returns how many objects that froze.
+// The open groups' members are kept at the end of the vacant list, which will need that room to
+// free them anyway.
 pub fn Freezer.freeze(edit self, edit graph: Graph, start: u32) -> Int {
+  hint.no_inline()
   graph.count_deferred()
-  var frame = @open_group(edit graph, start), frozen_count = 1
+  var group = open_group(edit graph, start, 0), frozen_count = 1
+  var top = @stack_fields(graph, group)
   loop {
-    while graph.fields(frame.index).get(frame.next) is some(target) {
-      frame.next += 1
-      if target == empty_field { continue }
+    while top > group.first_target {
+      top -= 1
+      target = @targets[top]
+      header = graph.headers[target]
+      if header.is_frozen() { continue }
 
-      if graph.headers[target].is_frozen() { continue }
-
-      if not graph.headers[target].is_linked() {
-        @path.push(frame)
-        frame = @open_group(edit graph, target)
-        frozen_count += 1
+      if header.is_linked() {
+        @close_cycle(edit graph, edit group, target)
       } else {
-        @close_cycle(edit graph.headers, find_leader(edit graph.headers, target))
+        @groups.push(group)
+        group = open_group(edit graph, target, top)
+        top = @stack_fields(graph, group)
+        frozen_count += 1
+        if frozen_count > large_freeze { prefetch_rows(graph, target) }
       }
     }
 
-    if @groups[@groups.size - 1].first_member == frame.member { @seal_group(edit graph) }
-    frame = @path.pop() else return frozen_count
+    if @pooled_fields.last() is some(fields) and fields.member >= group.first_member {
+      top = @refill(graph, top)
+    } else {
+      seal_group(edit graph, group)
+      group = @groups.pop() else return frozen_count
+    }
   }
 }
 
-inline fn Freezer.open_group(edit self, edit graph: Graph, index: u32) -> Frame {
-  member = u32(@members.size)
-  @members.push(index)
-  @groups.push(OpenGroup { leader: index, first_member: member, count: graph.count(index) })
+inline fn open_group(edit graph: Graph, index: u32, first_target: Int) -> OpenGroup {
+  count = graph.count(index)
   graph.headers[index].start_freezing(index)
-  graph.prefetch_targets(index)
-  Frame { index, next: 0, member }
+  first_member = u32(graph.vacant.size)
+  graph.vacant.push(index)
+  OpenGroup { leader: index, first_member, first_target, count }
 }
 
-// Handles a field that leads from the newest open group to the open group with this leader.
-fn Freezer.close_cycle(edit self, edit headers: [Header], target_leader: u32) {
-  var at = @groups.size - 1
-  var merged = @groups[at]
-  while @groups[at].leader != target_leader {
-    at -= 1
-    merged = unite(edit headers, @groups[at], merged, @members.size)
+// Stacks the targets of a group that has just been opened, and returns the stack's new top.
+inline fn Freezer.stack_fields(edit self, graph: Graph, group: OpenGroup) -> Int {
+  var top = group.first_target
+  if graph.headers[group.leader].size() == pooled {
+    hint.cold_path()
+    block = graph.block(group.leader)
+    @pooled_fields.push(PooledFields {
+      member: group.first_member,
+      next: block.start,
+      end: block.end(),
+    })
+
+    return top
   }
 
-  merged.count -= 1
-  @groups[at] = merged
-  @groups.truncate(at + 1)
+  if top > @targets.size - row_size {
+    hint.cold_path()
+    @targets.grow_by(refill_size, 0)
+  }
+
+  for number in reverse 0..row_size { top = @stack(graph, graph.rows[group.leader][number], top) }
+  top
+}
+
+inline fn prefetch_rows(graph: Graph, source: u32) {
+  for number in 0..row_size {
+    target = graph.rows[source][number]
+    if target != empty_field { graph.rows.prefetch(target) }
+  }
+}
+
+// Stacks some more of the newest pooled fields, and returns the stack's new top.
+fn Freezer.refill(edit self, graph: Graph, old_top: Int) -> Int {
+  hint.no_inline()
+  fields = @pooled_fields.pop() else panic("the caller found some")
+  end = fields.next + min(fields.end - fields.next, refill_size)
+  if end < fields.end { @pooled_fields.push(PooledFields { ..fields, next: end }) }
+
+  var top = old_top
+  @targets.grow_to(top + refill_size, 0)
+  for target in reverse graph.pool.words[fields.next..end] { top = @stack(graph, target, top) }
+  top
+}
+
+inline fn Freezer.stack(edit self, graph: Graph, target: u32, top: Int) -> Int {
+  if target == empty_field { return top }
+
+  graph.headers.prefetch(target)
+  @targets[top] = target
+  top + 1
+}
+
+// Handles a field that leads from the newest open group to an object in an open group.
+inline fn Freezer.close_cycle(edit self, edit graph: Graph, edit newest: OpenGroup, target: u32) {
+  leader = find_leader(edit graph.headers, target)
+  var is_closed = newest.leader == leader
+  while not is_closed {
+    older = @groups.pop() else panic("the target's group is open")
+    is_closed = older.leader == leader
+    newest = unite(edit graph.headers, older, newest, graph.vacant.size)
+  }
+
+  newest.count -= 1
 }
 
 // Merges the newest open group with the one before it. The larger one's leader leads both.
@@ -90,7 +162,7 @@ fn unite(
   headers[follower].link = leader
 
   // The field that took the search from the older group to the newer is now inside.
-  OpenGroup { leader, first_member: older.first_member, count: older.count + newer.count - 1 }
+  OpenGroup { ..older, leader, count: older.count + newer.count - 1 }
 }
 
 // Follows an open object's links to its leader, halving the path on the way.
@@ -106,13 +178,12 @@ fn find_leader(edit headers: [Header], index: u32) -> u32 {
 }
 
 // Points each member straight at the leader, so that finding its count never takes a search again.
-fn Freezer.seal_group(edit self, edit graph: Graph) {
-  group = @groups.pop() else panic("the search is inside an open group")
-  for index in @members[group.first_member..] {
+inline fn seal_group(edit graph: Graph, group: OpenGroup) {
+  for index in graph.vacant[group.first_member..] {
     graph.headers[index].freeze_as_follower(group.leader)
   }
 
+  graph.vacant.truncate(group.first_member)
   graph.headers[group.leader].freeze_as_leader()
   graph.set_count(group.leader, group.count)
-  @members.truncate(group.first_member)
 }

@@ -7,10 +7,10 @@ fn forest(leaders: [u32]) -> List<Header> {
 test "the larger group's leader leads a union" {
   (older_size, winner) = each((u32(3), u32(0)), (u32(1), u32(3)))
   var headers = forest([0, winner, winner, 3])
-  older = OpenGroup { leader: 0, first_member: 0, count: 2 }
-  newer = OpenGroup { leader: 3, first_member: older_size, count: 3 }
+  older = OpenGroup { leader: 0, first_member: 0, first_target: 0, count: 2 }
+  newer = OpenGroup { leader: 3, first_member: older_size, first_target: 0, count: 3 }
   expect unite(edit headers, older, newer, 4)
-    == OpenGroup { leader: winner, first_member: 0, count: 4 }
+    == OpenGroup { leader: winner, first_member: 0, first_target: 0, count: 4 }
   expect headers.all(header => header.link == winner)
 }
 

@@ -12,9 +12,6 @@ const max_objects = 0xffff_ffff
 // A header has this in place of any count that's at least as large.
 pub const large_count: u32 = 0xffff_ffff
 
-// How many objects ahead a walk starts to load what it will need.
-const prefetch_distance = 8
-
 // How many references may wait to be counted.
 const max_deferred = 64
 
@@ -211,9 +208,4 @@ fn Graph.add_to_large_count(edit self, leader: u32, change: Int) {
   hint.no_inline()
   hint.cold_path()
   @set_count(leader, @count(leader) + change)
-}
-
-// Starts loading the headers that an object's first few fields lead to, so that the waits overlap.
-pub fn Graph.prefetch_targets(self, index: u32) {
-  for target in @fields(index).first_items(prefetch_distance) { @headers.prefetch(target) }
 }

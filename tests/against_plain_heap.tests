@@ -105,6 +105,22 @@ test "grammars on top of a large one give the plain heap's results" {
   expect twins.heap.size == 0
 }
 
+// A freeze takes a long list of fields in pieces, and groups can merge between one and the next.
+test "objects with many fields give the plain heap's results" (seed: u32) {
+  var twins = Twins(seed)
+  roots = List.filled_by(12, _ => twins.allocate(1 + twins.rng.below(200)))
+  for _ in 0..twins.rng.below(40) {
+    object = twins.rng.below(12)
+    number = twins.rng.below(twins.plain.objects[object].fields.size)
+    twins.set_field(object, number, twins.rng.below(12))
+  }
+
+  for object in 0..12 { twins.freeze(object) }
+  twins.expect_agreement()
+  for root in take roots { twins.release(root) }
+  expect twins.heap.size == 0
+}
+
 // Picks an object, which may have been freed. It's most often a recent one.
 fn Twins.pick(edit self) -> Int {
   reach = if @rng.below(4) == 0 { @ids.size } else { min(@ids.size, 12) }
