@@ -11,6 +11,7 @@ import ./heap/field_pool { empty_field }
 import ./heap/freezer { Freezer }
 import ./heap/graph { Graph }
 import ./heap/header { pooled, row_size }
+import ./heap/runs { Runs }
 import ./heap/sweeper { Sweeper }
 
 // Names an object without keeping it alive. Once the object is freed, its id never finds anything
@@ -42,6 +43,7 @@ pub unique type GraphHeap<T: Owned> {
   graph: Graph,
   freezer: Freezer,
   sweeper: Sweeper,
+  runs: Runs,
   // These are kept apart from the headers, so that their size doesn't slow a walk over the graph.
   values: List<T?>,
   // The number of live objects.
@@ -49,7 +51,14 @@ pub unique type GraphHeap<T: Owned> {
 }
 
 pub fn GraphHeap.new() -> GraphHeap<T> {
-  GraphHeap { graph: Graph {}, freezer: Freezer(), sweeper: Sweeper(), values: [], size: 0 }
+  GraphHeap {
+    graph: Graph {},
+    freezer: Freezer(),
+    sweeper: Sweeper(),
+    runs: Runs(),
+    values: [],
+    size: 0,
+  }
 }
 
 // Creates a mutable object whose fields are empty, and returns the only reference to it.
@@ -82,7 +91,7 @@ pub fn GraphHeap.freeze(edit self, id: Id<T>) -> ignorable Size fails Refusal {
 
   // If id is in an abandoned cycle, this is its group's only reference, and releasing it frees it.
   root = @retain(id)
-  frozen_count = @freezer.freeze(edit @graph, id.index)
+  frozen_count = @freezer.freeze(edit @graph, edit @runs, id.index)
   @release(root)
   frozen_count
 }
@@ -205,7 +214,7 @@ inline fn GraphHeap.release_index(edit self, index: u32) -> Size {
 
 fn GraphHeap.release_slowly(edit self, index: u32) -> Size {
   hint.no_inline()
-  freed_count = @sweeper.release(edit @graph, index, freed => { @values[freed] = none })
+  freed_count = @sweeper.release(edit @graph, @runs, index, freed => { @values[freed] = none })
   @size -= freed_count
   freed_count
 }

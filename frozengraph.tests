@@ -1,6 +1,7 @@
 import ./heap/field_pool { FieldPool }
 import ./heap/graph { large_count }
 import ./heap/header { generation_step, last_generation }
+import ./heap/runs { min_run_size }
 
 test "an object holds a value and its fields" {
   var heap = GraphHeap<Text>()
@@ -199,4 +200,43 @@ test "a new field keeps its target alive, however many are waiting to be counted
   }
 
   expect heap.release(base) == 0 and heap.release(holder) == 4
+}
+
+// Freeing a run in order only affects speed, so no other test would notice its loss.
+test "a graph that's frozen and released whole leaves its slots in order" {
+  var heap = GraphHeap<Int>()
+  for _ in 0..2 {
+    (root, ids) = ring(edit heap, min_run_size)
+    expect ids.map(id => id.index).is_sorted()
+    heap.freeze(root.id)
+    expect heap.release(root) == min_run_size and heap.values.all(value => value is none)
+  }
+}
+
+test "a run's slots aren't freed together once they hold other objects" {
+  var heap = GraphHeap<Int>()
+  top = heap.allocate(0)
+  for _ in 1..min_run_size {
+    leaf = heap.allocate(1)
+    heap.add_field(top.id, leaf.id)
+    heap.release(leaf)
+  }
+
+  heap.freeze(top.id)
+  heap.release(top)
+
+  // Only one reference enters these slots too, but it doesn't reach the abandoned cycle.
+  single = heap.allocate(0)
+  (cycle, _) = ring(edit heap, min_run_size - 1)
+  heap.freeze(single.id)
+  expect heap.release(cycle) == 0 and heap.release(single) == 1
+}
+
+test "a worn-out slot is retired from a run too" {
+  var heap = GraphHeap<Int>()
+  heap.release(heap.allocate(0))
+  heap.graph.headers[0].stamp |= last_generation - generation_step
+  (root, _) = ring(edit heap, min_run_size)
+  heap.freeze(root.id)
+  expect heap.release(root) == min_run_size and not heap.graph.vacant.has(0)
 }

@@ -16,6 +16,7 @@ import hint
 import ./field_pool { empty_field }
 import ./graph { Graph }
 import ./header { Header, pooled, row_size }
+import ./runs { Run, Runs, min_run_size }
 
 // How many of an object's pooled fields are stacked at a time.
 const refill_size = 64
@@ -44,11 +45,12 @@ pub fn Freezer.new() -> Freezer { Freezer { targets: [], groups: [], pooled_fiel
 // Freezes a mutable object and all that it reaches. Returns how many objects that froze.
 // The open groups' members are kept at the end of the vacant list, which will need that room to
 // free them anyway.
-pub fn Freezer.freeze(edit self, edit graph: Graph, start: u32) -> Int {
+pub fn Freezer.freeze(edit self, edit graph: Graph, edit runs: Runs, start: u32) -> Int {
   hint.no_inline()
   graph.count_deferred()
   var group = open_group(edit graph, start, 0), frozen_count = 1
   var top = @stack_fields(graph, group)
+  var lowest = start, highest = start, cycle_count = 0, group_count = 0
   loop {
     while top > group.first_target {
       top -= 1
@@ -58,10 +60,12 @@ pub fn Freezer.freeze(edit self, edit graph: Graph, start: u32) -> Int {
 
       if header.is_linked() {
         @close_cycle(edit graph, edit group, target)
+        cycle_count += 1
       } else {
         @groups.push(group)
         group = open_group(edit graph, target, top)
         top = @stack_fields(graph, group)
+        (lowest, highest) = (min(lowest, target), max(highest, target))
         frozen_count += 1
         if frozen_count > large_freeze { prefetch_rows(graph, target) }
       }
@@ -71,9 +75,18 @@ pub fn Freezer.freeze(edit self, edit graph: Graph, start: u32) -> Int {
       top = @refill(graph, top)
     } else {
       seal_group(edit graph, group)
-      group = @groups.pop() else return frozen_count
+      group_count += 1
+      group = @groups.pop() else break
     }
   }
+
+  if frozen_count >= min_run_size and highest - lowest + 1 == frozen_count {
+    // One field was found to lie inside a group for each cycle, and one for each union.
+    uncounted_fields = cycle_count + frozen_count - group_count
+    runs.add(graph, start, Run { first: lowest, end: highest + 1, uncounted_fields })
+  }
+
+  frozen_count
 }
 
 inline fn open_group(edit graph: Graph, index: u32, first_target: Int) -> OpenGroup {

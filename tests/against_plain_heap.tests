@@ -105,6 +105,34 @@ test "grammars on top of a large one give the plain heap's results" {
   expect twins.heap.size == 0
 }
 
+// A grammar in consecutive slots is freed all at once, but only if nothing else refers into it.
+test "what's still held outlives its grammar" (seed: u32) {
+  var twins = Twins(seed), held = List<Root<Int>>()
+  base = twins.grammar(80, 0)
+  for _ in 0..4 {
+    top = twins.ids.size
+    size = 60 + 20 * twins.rng.below(3)
+    grammar = twins.grammar(size, 80)
+    match twins.rng.below(4) {
+      0 => held.push(twins.retain(top + twins.rng.below(size + 1)))
+      1 => {
+        held.push(twins.allocate(0))
+        twins.add_field(twins.ids.size - 1, top + twins.rng.below(size + 1))
+      }
+      else => {}
+    }
+
+    twins.release(grammar)
+    twins.expect_agreement()
+  }
+
+  held.push(twins.grammar(80, 80))
+  twins.release(base)
+  twins.expect_agreement()
+  for root in take held { twins.release(root) }
+  expect twins.heap.size == 0
+}
+
 // A freeze takes a long list of fields in pieces, and groups can merge between one and the next.
 test "objects with many fields give the plain heap's results" (seed: u32) {
   var twins = Twins(seed)
