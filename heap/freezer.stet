@@ -21,8 +21,8 @@ import ./runs { Run, Runs, min_run_size }
 // How many of an object's pooled fields are stacked at a time.
 const refill_size = 64
 
-// Past this many objects, a freeze is likely to miss the cache, and loads rows ahead of time. A
-// smaller one would waste more on the rows of frozen targets than it saved.
+// Past this many objects, a freeze is likely to miss the cache, and loads its targets ahead of
+// time. A smaller one would spend more on that than it saved.
 const large_freeze = 1024
 
 // Its members are those from first_member up to the next open group's, and likewise its targets.
@@ -49,13 +49,17 @@ pub fn Freezer.freeze(edit self, edit graph: Graph, edit runs: Runs, start: u32)
   hint.no_inline()
   graph.count_deferred()
   var group = open_group(edit graph, start, 0), frozen_count = 1
-  var top = @stack_fields(graph, group)
+  var top = @stack_fields(graph, group, is_large: false)
   var lowest = start, highest = start, cycle_count = 0, group_count = 0
   loop {
     while top > group.first_target {
       top -= 1
       target = @targets[top]
-      header = graph.headers[target]
+      header = graph.headers.get(target) else {
+        if target == empty_field { continue }
+        panic("a field keeps its target alive")
+      }
+
       if header.is_frozen() { continue }
 
       if header.is_linked() {
@@ -64,10 +68,9 @@ pub fn Freezer.freeze(edit self, edit graph: Graph, edit runs: Runs, start: u32)
       } else {
         @groups.push(group)
         group = open_group(edit graph, target, top)
-        top = @stack_fields(graph, group)
+        top = @stack_fields(graph, group, frozen_count > large_freeze)
         (lowest, highest) = (min(lowest, target), max(highest, target))
         frozen_count += 1
-        if frozen_count > large_freeze { prefetch_rows(graph, target) }
       }
     }
 
@@ -98,9 +101,10 @@ inline fn open_group(edit graph: Graph, index: u32, first_target: Int) -> OpenGr
 }
 
 // Stacks the targets of a group that has just been opened, and returns the stack's new top.
-inline fn Freezer.stack_fields(edit self, graph: Graph, group: OpenGroup) -> Int {
+inline fn Freezer.stack_fields(edit self, graph: Graph, group: OpenGroup, is_large: Bool) -> Int {
   var top = group.first_target
-  if graph.headers[group.leader].size() == pooled {
+  size = graph.headers[group.leader].size()
+  if size == pooled {
     hint.cold_path()
     block = graph.block(group.leader)
     @pooled_fields.push(PooledFields {
@@ -117,15 +121,14 @@ inline fn Freezer.stack_fields(edit self, graph: Graph, group: OpenGroup) -> Int
     @targets.grow_by(refill_size, 0)
   }
 
+  if not is_large {
+    @targets[top..top + row_size].copy_from(graph.rows[group.leader])
+    return top + size
+  }
+
+  // The first field goes on top, as it most often leads to an object in a nearby slot.
   for number in reverse 0..row_size { top = @stack(graph, graph.rows[group.leader][number], top) }
   top
-}
-
-inline fn prefetch_rows(graph: Graph, source: u32) {
-  for number in 0..row_size {
-    target = graph.rows[source][number]
-    if target != empty_field { graph.rows.prefetch(target) }
-  }
 }
 
 // Stacks some more of the newest pooled fields, and returns the stack's new top.
@@ -145,6 +148,7 @@ inline fn Freezer.stack(edit self, graph: Graph, target: u32, top: Int) -> Int {
   if target == empty_field { return top }
 
   graph.headers.prefetch(target)
+  graph.rows.prefetch(target)
   @targets[top] = target
   top + 1
 }
