@@ -42,7 +42,7 @@ pub fn FieldPool.allocate(edit self, size: Size) -> Block? {
 
 // Adds an empty field to a block, which may move it. Returns none if there's no room.
 pub fn FieldPool.grow(edit self, block: Block) -> Block? {
-  if block.has_room() {
+  if block.has_room() or @double_in_place(block) {
     @words[block.end()] = empty_field
     return Block { start: block.start, size: block.size + 1 }
   }
@@ -51,6 +51,17 @@ pub fn FieldPool.grow(edit self, block: Block) -> Block? {
   @words.copy_items(block.start, grown.start, block.size)
   @free(block)
   grown
+}
+
+// Doubles a full block that ends the pool, which leaves no smaller block behind. A free block of
+// that size is used first, or the pool could grow forever.
+fn FieldPool.double_in_place(edit self, block: Block) -> Bool {
+  if block.size == 0 or block.end() != @words.size { return false }
+  if @words.size + block.size > @max_size { return false }
+  if @free_blocks[size_class(block.size + 1)] != no_block { return false }
+
+  @words.grow_by(block.size, empty_field)
+  true
 }
 
 pub fn FieldPool.free(edit self, block: Block) {

@@ -18,6 +18,18 @@ test "a freed block is reused, and comes back empty" {
   expect pool.fields(second).all(field => field == empty_field)
 }
 
+test "the last block grows in place, unless it can move to a free one" {
+  var pool = FieldPool(), sizes = List<Int>()
+  for _ in 0..8 {
+    var block = Block {}
+    for _ in 0..16 { block = try pool.grow(block) }
+    pool.free(block)
+    sizes.push(pool.words.size)
+  }
+
+  expect sizes == [16, 24, 28, 30, 31, 31, 31, 31]
+}
+
 test "a full pool refuses a block, and keeps the one that it couldn't grow" {
   var pool = FieldPool(max_size: 5)
   block = try pool.allocate(4)
