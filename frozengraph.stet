@@ -97,7 +97,7 @@ pub fn GraphHeap.freeze(edit self, id: Id<T>) -> ignorable Size fails Refusal {
 }
 
 // Whether an object is still alive.
-pub fn GraphHeap.has(self, id: Id<T>) -> Bool { @is_original(id) or @matches_header(id) }
+pub inline fn GraphHeap.has(self, id: Id<T>) -> Bool { @is_original(id) or @matches_header(id) }
 
 // Whether an object is alive and frozen.
 pub fn GraphHeap.is_frozen(self, id: Id<T>) -> Bool {
@@ -160,10 +160,13 @@ pub fn GraphHeap.set_field(edit self, id: Id<T>, number: Int, target: Id<T>?) fa
 
   index = @mutable_index(id)
   if not 0 <= number < @graph.fields(index).size { fail :no_such_field }
-  if target is some(other) and not @has(other) { fail :freed }
 
   // The new target is retained first, since the old one may be all that keeps it alive.
-  @retain_target(target)
+  if not @retain_quickly(target) {
+    @check_target(target)
+    @retain_slowly(target)
+  }
+
   previous = @graph.replace_field(index, number, field_word(target))
   if previous != empty_field { _ = @release_index(previous) }
 }
@@ -201,11 +204,10 @@ fn GraphHeap.add_pooled_field(edit self, id: Id<T>, target: Id<T>?) fails Refusa
 // This handles every case, and the two above are shortcuts.
 fn GraphHeap.add_field_slowly(edit self, id: Id<T>, target: Id<T>?) fails Refusal {
   hint.no_inline()
-  hint.cold_path()
   index = @mutable_index(id)
-  if target is some(other) and not @has(other) { fail :freed }
+  @check_target(target)
   if not @graph.push_field(index, field_word(target)) { fail :full }
-  @retain_target(target)
+  if not @retain_quickly(target) { @retain_slowly(target) }
 }
 
 inline fn GraphHeap.release_index(edit self, index: u32) -> Size {
@@ -240,7 +242,7 @@ inline fn GraphHeap.live_index(self, id: Id<T>) -> u32 fails Refusal {
 
 inline fn GraphHeap.mutable_index(self, id: Id<T>) -> u32 fails Refusal {
   if not @has(id) { fail :freed }
-  if @is_frozen(id) { fail :frozen }
+  if not @graph.headers[id.index].is_mutable_for(id.generation) { fail :frozen }
   id.index
 }
 
@@ -252,9 +254,12 @@ inline fn GraphHeap.retain_quickly(edit self, target: Id<T>?) -> Bool {
   @is_original(id) and @graph.retain_later(id.index)
 }
 
-// Counts a new reference to a target that has been checked.
-inline fn GraphHeap.retain_target(edit self, target: Id<T>?) {
-  if @retain_quickly(target) { return }
+inline fn GraphHeap.check_target(self, target: Id<T>?) fails Refusal {
+  if target is some(id) and not @has(id) { fail :freed }
+}
+
+// Counts a new reference to a checked target that retain_quickly turned down.
+inline fn GraphHeap.retain_slowly(edit self, target: Id<T>?) {
   @graph.count_deferred()
   @graph.retain(field_word(target))
 }

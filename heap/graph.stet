@@ -76,7 +76,7 @@ pub inline fn Graph.fields(self, index: u32) -> [u32] {
 }
 
 // Overwrites a field and returns what it held. It changes no counts.
-pub fn Graph.replace_field(edit self, index: u32, number: Int, word: u32) -> u32 {
+pub inline fn Graph.replace_field(edit self, index: u32, number: Int, word: u32) -> u32 {
   if @headers[index].size() != pooled { return replace(edit @rows[index][number], word) }
   replace(edit @pool.words[Int(@block(index).start) + number], word)
 }
@@ -186,8 +186,13 @@ fn Graph.retain_deferred(edit self) {
 
 // The references that enter an object's group, with those that are deferred.
 pub fn Graph.reference_count(self, index: u32) -> Int {
+  deferred = @deferred[..@deferred_count]
+  if not @headers[index].is_frozen() {
+    return @count(index) + deferred.count(other => other == index)
+  }
+
   leader = @leader(index)
-  @count(leader) + @deferred[..@deferred_count].count(other => @leader(other) == leader)
+  @count(leader) + deferred.count(other => @leader(other) == leader)
 }
 
 // Removes one reference to an object's group, unless it's the only one that has been counted.
