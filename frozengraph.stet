@@ -131,18 +131,18 @@ pub fn GraphHeap.reference_count(self, id: Id<T>) -> Int fails Refusal {
 }
 
 pub fn GraphHeap.set_value(edit self, id: Id<T>, take value: T) fails Refusal {
-  tested claim if (old self).is_frozen(id) { fails :frozen }
-  tested claim if fails { identical(self, old self) }
-  tested claim succeeds == (old self).is_mutable(id)
+  claim if (old self).is_frozen(id) { fails :frozen }
+  claim if fails { identical(self, old self) }
+  claim succeeds == (old self).is_mutable(id)
 
   @values[@mutable_index(id)] = value
 }
 
 // Lets `change` edit an object's value in place.
 pub fn GraphHeap.edit_value(edit self, id: Id<T>, change: fn(edit T)) fails Refusal {
-  tested claim if (old self).is_frozen(id) { fails :frozen }
-  tested claim if fails { identical(self, old self) }
-  tested claim succeeds == (old self).is_mutable(id)
+  claim if (old self).is_frozen(id) { fails :frozen }
+  claim if fails { identical(self, old self) }
+  claim succeeds == (old self).is_mutable(id)
 
   index = @mutable_index(id)
   edit value = @values[index] else panic("a live object has a value")
@@ -151,9 +151,9 @@ pub fn GraphHeap.edit_value(edit self, id: Id<T>, change: fn(edit T)) fails Refu
 
 // Points a field at target, or empties it, and releases the reference that it held before.
 pub fn GraphHeap.set_field(edit self, id: Id<T>, number: Int, target: Id<T>?) fails Refusal {
-  tested claim if (old self).is_frozen(id) { fails :frozen }
-  tested claim if fails { identical(self, old self) }
-  tested claim succeeds
+  claim if (old self).is_frozen(id) { fails :frozen }
+  claim if fails { identical(self, old self) }
+  claim succeeds
     == ((old self).is_mutable(id)
       and 0 <= number < (old self).graph.fields(id.index).size
       and (old self).can_refer_to(target))
@@ -173,10 +173,9 @@ pub fn GraphHeap.set_field(edit self, id: Id<T>, number: Int, target: Id<T>?) fa
 
 // Gives an object one more field, after its others.
 pub inline fn GraphHeap.add_field(edit self, id: Id<T>, target: Id<T>?) fails Refusal {
-  tested claim if (old self).is_frozen(id) { fails :frozen }
-  tested claim if fails { identical(self, old self) }
-  tested claim (succeeds or fails :full)
-    == ((old self).is_mutable(id) and (old self).can_refer_to(target))
+  claim if (old self).is_frozen(id) { fails :frozen }
+  claim if fails { identical(self, old self) }
+  claim (succeeds or fails :full) == ((old self).is_mutable(id) and (old self).can_refer_to(target))
 
   if id.index < @graph.headers.size {
     status = @graph.headers[id.index].status_for(id.generation)
