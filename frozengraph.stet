@@ -6,7 +6,6 @@
 
 pub module
 
-import hint
 import ./heap/field_pool { empty_field }
 import ./heap/freezer { Freezer }
 import ./heap/graph { Graph }
@@ -177,32 +176,26 @@ pub inline fn GraphHeap.add_field(edit self, id: Id<T>, target: Id<T>?) fails Re
   claim if fails { identical(self, old self) }
   claim (succeeds or fails :full) == ((old self).is_mutable(id) and (old self).can_refer_to(target))
 
-  if id.index < @graph.headers.size {
-    status = @graph.headers[id.index].status_for(id.generation)
-    if status < row_size and @retain_quickly(target) {
-      return @graph.push_to_row(id.index, status, field_word(target))
-    }
+  header = @graph.headers.get(id.index) else return @add_field_slowly(id, target)
+  status = header.status_for(id.generation)
+  if status < row_size and @retain_quickly(target) {
+    @graph.push_to_row(id.index, id.generation, status, field_word(target))
+  } else if not @add_pooled_field(id, target) {
+    @add_field_slowly(id, target)
   }
-
-  hint.cold_path()
-  @add_pooled_field(id, target)
 }
 
-fn GraphHeap.add_pooled_field(edit self, id: Id<T>, target: Id<T>?) fails Refusal {
-  hint.no_inline()
-  if id.index < @graph.headers.size
-      and @graph.headers[id.index].status_for(id.generation) == pooled
-      and @graph.block(id.index).has_room()
-      and @retain_quickly(target) {
-    return @graph.push_to_block(id.index, field_word(target))
-  }
+// A shortcut for an object whose block has room. If it returns false, it has done nothing.
+fn GraphHeap.add_pooled_field(edit self, id: Id<T>, target: Id<T>?) -> Bool {
+  if @graph.headers[id.index].status_for(id.generation) != pooled { return false }
+  if not (@graph.block(id.index).has_room() and @retain_quickly(target)) { return false }
 
-  @add_field_slowly(id, target)
+  @graph.push_to_block(id.index, field_word(target))
+  true
 }
 
-// This handles every case, and the two above are shortcuts.
+// Handles every case that the shortcuts don't.
 fn GraphHeap.add_field_slowly(edit self, id: Id<T>, target: Id<T>?) fails Refusal {
-  hint.no_inline()
   index = @mutable_index(id)
   @check_target(target)
   if not @graph.push_field(index, field_word(target)) { fail :full }
@@ -214,7 +207,6 @@ inline fn GraphHeap.release_index(edit self, index: u32) -> Size {
 }
 
 fn GraphHeap.release_slowly(edit self, index: u32) -> Size {
-  hint.no_inline()
   freed_count = @sweeper.release(edit @graph, @runs, index, freed => { @values[freed] = none })
   @size -= freed_count
   freed_count

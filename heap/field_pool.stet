@@ -1,6 +1,6 @@
-// Keeps the fields of all a heap's objects in one list, so that an object needs no allocation of
-// its own. Each object has a block whose capacity is a power of two, and a block that's given back
-// goes to the next object that needs that capacity.
+// Keeps the fields that don't fit their objects' rows in one list, so that an object needs no
+// allocation of its own. Each such object has a block whose capacity is a power of two, and a block
+// that's given back goes to the next object that needs that capacity.
 
 // A field holds an object's index, or this.
 pub const empty_field: u32 = 0xffff_ffff

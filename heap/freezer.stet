@@ -12,7 +12,6 @@
 // out to lie inside it. A field that leads to a frozen group was counted there when it was written,
 // so the search doesn't follow it.
 
-import hint
 import ./field_pool { empty_field }
 import ./graph { Graph }
 import ./header { Header, pooled, row_size }
@@ -46,7 +45,6 @@ pub fn Freezer.new() -> Freezer { Freezer { targets: [], groups: [], pooled_fiel
 // The open groups' members are kept at the end of the vacant list, which will need that room to
 // free them anyway.
 pub fn Freezer.freeze(edit self, edit graph: Graph, edit runs: Runs, start: u32) -> Int {
-  hint.no_inline()
   graph.count_deferred()
   var group = open_group(edit graph, start, 0), frozen_count = 1
   var top = @stack_fields(graph, group, is_large: false)
@@ -105,7 +103,6 @@ inline fn Freezer.stack_fields(edit self, graph: Graph, group: OpenGroup, is_lar
   var top = group.first_target
   size = graph.headers[group.leader].size()
   if size == pooled {
-    hint.cold_path()
     block = graph.block(group.leader)
     @pooled_fields.push(PooledFields {
       member: group.first_member,
@@ -116,10 +113,7 @@ inline fn Freezer.stack_fields(edit self, graph: Graph, group: OpenGroup, is_lar
     return top
   }
 
-  if top > @targets.size - row_size {
-    hint.cold_path()
-    @targets.grow_by(refill_size, 0)
-  }
+  if top > @targets.size - row_size { @targets.grow_by(refill_size, 0) }
 
   if not is_large {
     @targets[top..top + row_size].copy_from(graph.rows[group.leader])
@@ -133,7 +127,6 @@ inline fn Freezer.stack_fields(edit self, graph: Graph, group: OpenGroup, is_lar
 
 // Stacks some more of the newest pooled fields, and returns the stack's new top.
 fn Freezer.refill(edit self, graph: Graph, old_top: Int) -> Int {
-  hint.no_inline()
   fields = @pooled_fields.pop() else panic("the caller found some")
   end = fields.next + min(fields.end - fields.next, refill_size)
   if end < fields.end { @pooled_fields.push(PooledFields { ..fields, next: end }) }

@@ -1,7 +1,6 @@
 // The shape of a heap: each object's header and fields, and the counts that decide when it's freed.
 // Objects are known here by their indexes, which the caller has checked.
 
-import hint
 import ./field_pool { Block, FieldPool, empty_field }
 import ./header { Header, pooled, row_size }
 import ./originals { Originals }
@@ -17,7 +16,8 @@ const max_deferred = 64
 
 type DeferredCount = Int where 0 <= it <= max_deferred
 
-// An object's fields, and then empty ones. If they don't fit, it has their block's start and size.
+// An object's fields, padded with empty ones. If they don't fit, it has their block's start and
+// size.
 pub type Row = [u32; row_size]
 
 const empty_row: Row = [empty_field; row_size]
@@ -34,7 +34,7 @@ pub data Graph {
   deferred: [u32; max_deferred] = [0; max_deferred],
   deferred_count: DeferredCount = 0,
   originals: Originals = Originals(),
-  // The slots that can be reused.
+  // The slots that can be reused. A freeze or a release borrows its end while it runs.
   vacant: List<u32> = [],
   max_slots: u32 = max_objects,
 } where rows.size == headers.size
@@ -47,7 +47,6 @@ pub inline fn Graph.allocate(edit self, field_count: Size) -> u32? {
 }
 
 fn Graph.allocate_pooled(edit self, field_count: Size) -> u32? {
-  hint.no_inline()
   block = try @pool.allocate(field_count)
   @occupy(pooled, row_for(block))
 }
@@ -85,7 +84,7 @@ pub inline fn Graph.replace_field(edit self, index: u32, number: Int, word: u32)
 pub fn Graph.push_field(edit self, index: u32, word: u32) -> Bool {
   size = @headers[index].size()
   if size < row_size {
-    @push_to_row(index, size, word)
+    @push_to_row(index, @headers[index].generation(), size, word)
     return true
   }
 
@@ -102,9 +101,9 @@ pub fn Graph.push_field(edit self, index: u32, word: u32) -> Bool {
 }
 
 // The same for an object whose row has room.
-pub inline fn Graph.push_to_row(edit self, index: u32, size: u32, word: u32) {
-  @headers[index].stamp += 1
+pub inline fn Graph.push_to_row(edit self, index: u32, generation: u32, size: u32, word: u32) {
   @rows[index][size] = word
+  @headers[index].stamp = generation | (size + 1)
 }
 
 // The same for an object whose block in the pool has room.
@@ -130,16 +129,12 @@ pub inline fn Graph.set_count(edit self, leader: u32, count: Int) {
 }
 
 fn Graph.large_count_of(self, leader: u32) -> Int {
-  hint.no_inline()
-  hint.cold_path()
   @large_counts.get(leader) else panic("a large count is recorded as it's set")
 }
 
 fn Graph.set_large_count(edit self, leader: u32, count: Int) {
   require count >= large_count
 
-  hint.no_inline()
-  hint.cold_path()
   @headers[leader].link = large_count
   @large_counts[leader] = count
 }
@@ -163,8 +158,7 @@ pub inline fn Graph.retain_if_mutable(edit self, index: u32, generation: u32) ->
 }
 
 // Retains an object whose header may not be in the cache. It starts to load now, and is changed
-// later.
-// Returns false if too many are waiting already.
+// later. Returns false if too many are waiting already.
 pub inline fn Graph.retain_later(edit self, index: u32) -> Bool {
   @headers.prefetch(index)
   if @deferred_count >= max_deferred { return false }
@@ -179,7 +173,6 @@ pub inline fn Graph.count_deferred(edit self) {
 }
 
 fn Graph.retain_deferred(edit self) {
-  hint.no_inline()
   for at in 0..@deferred_count { @retain(@deferred[at]) }
   @deferred_count = 0
 }
@@ -210,7 +203,5 @@ pub inline fn Graph.release_if_shared(edit self, index: u32) -> Bool {
 }
 
 fn Graph.add_to_large_count(edit self, leader: u32, change: Int) {
-  hint.no_inline()
-  hint.cold_path()
   @set_count(leader, @count(leader) + change)
 }

@@ -1,8 +1,6 @@
 // Records which slots still hold the first object that they were given. It's small enough to stay
 // in the cache, so an id of generation 0 can be checked without waiting for its header.
 
-import hint
-
 const page_size = 1024
 
 pub type Originals {
@@ -18,7 +16,6 @@ pub inline fn Originals.has(self, index: u32) -> Bool {
   page = index / page_size
   if page < @intact_pages.size and @intact_pages[page] { return true }
 
-  hint.cold_path()
   @words.get(index / 64) is some(word) and ((word >> (index % 64)) & 1) != 0
 }
 
@@ -29,7 +26,6 @@ pub inline fn Originals.add(edit self, index: u32) {
 }
 
 fn Originals.add_word(edit self) {
-  hint.no_inline()
   page = @words[@intact_pages.size * (page_size / 64)..]
   if page.size * 64 == page_size { @intact_pages.push(page.all(word => ~word == 0)) }
   @words.push(0)

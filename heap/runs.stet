@@ -2,7 +2,6 @@
 // they're usually released together. A freeze notes such a "run" of slots here, so that a release
 // can free it in order, without following its fields from one group to the next.
 
-import hint
 import ./field_pool { empty_field }
 import ./graph { Graph, large_count }
 import ./header { Header, pooled, row_size }
@@ -46,8 +45,6 @@ pub fn Runs.find(self, graph: Graph, index: u32) -> Run? {
 // Whether just one reference enters the run from outside it. If so, this adds the targets of the
 // fields that leave it to `exits`.
 pub fn Run.has_one_reference(self, graph: Graph, edit exits: List<u32>) -> Bool {
-  hint.no_inline()
-
   // With this many, some header may not have its true count.
   counted = sum_of_counts(graph.headers[@first..@end])
   if counted >= large_count { return false }

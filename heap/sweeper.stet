@@ -4,7 +4,6 @@
 // to it then lies inside the group, and frees its target. Each member reaches all the others by
 // such fields, which is why a group needs no list of them.
 
-import hint
 import ./field_pool { empty_field }
 import ./graph { Graph }
 import ./header { last_generation, pooled, row_size }
@@ -91,7 +90,6 @@ inline fn Sweeper.release_fields(edit self, edit graph: Graph, index: u32) {
 }
 
 fn Sweeper.release_far_targets(edit self, edit graph: Graph) {
-  hint.no_inline()
   for at, target in @far_targets {
     if @far_targets.get(at + prefetch_distance) is some(later) { graph.headers.prefetch(later) }
     release_now(edit graph, target)
