@@ -51,13 +51,15 @@ fn group_count(shape: Shape, size: Size) -> Int {
   }
 }
 
-fn run_shape(shape: Shape, size: Size) {
+// A graph that's released by its own root is freed in slot order. One that's released through
+// another object is freed by following its fields.
+fn run_shape(shape: Shape, size: Size, has_holder: Bool) {
   started = Clock.monotonic()
   var heap = GraphHeap<Int>()
   var roots = List.filled_by(size, n => heap.allocate(n))
   ids = roots.map(root => root.id)
   link(edit heap, ids, shape)
-  first = roots.swap_remove(0)
+  var first = roots.swap_remove(0)
   for root in take roots { heap.release(root) }
 
   built = Clock.monotonic()
@@ -68,8 +70,14 @@ fn run_shape(shape: Shape, size: Size) {
   check(leader_count == group_count(shape, size), "{shape}: groups")
   check(ids.all(id => heap.reference_count(id) == 1), "{shape}: counts")
 
+  if has_holder {
+    holder = heap.allocate(-1)
+    heap.add_field(holder.id, first.id)
+    heap.release(replace(edit first, holder))
+  }
+
   checked = Clock.monotonic()
-  check(heap.release(first) == size and heap.size == 0, "{shape}: objects freed")
+  check(heap.release(first) == size + Int(has_holder) and heap.size == 0, "{shape}: objects freed")
   freed = Clock.monotonic()
 
   times = [built - started, frozen - built, freed - checked].map(time => column(time, size))
@@ -107,6 +115,9 @@ fn main() {
 
   if size < 1 { fail BadSize {} }
   Console.print("ns per object    build  freeze    free")
-  for shape in Shape.all { run_shape(shape, size) }
+  for shape in Shape.all { run_shape(shape, size, has_holder: false) }
   run_layers(size)
+
+  Console.print("released through another object")
+  for shape in Shape.all { run_shape(shape, size, has_holder: true) }
 }
