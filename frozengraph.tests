@@ -240,3 +240,29 @@ test "a worn-out slot is retired from a run too" {
   heap.freeze(root.id)
   expect heap.release(root) == min_run_size and not heap.graph.vacant.has(0)
 }
+
+test "releasing a run's neighbor leaves the run alone" {
+  var heap = GraphHeap<Int>()
+  neighbor = heap.allocate(0)
+  (root, _) = ring(edit heap, min_run_size)
+  top = heap.allocate(0)
+  heap.add_field(top.id, root.id)
+  heap.release(root)
+  other_neighbor = heap.allocate(0)
+  for id in [neighbor.id, top.id, other_neighbor.id] { heap.freeze(id) }
+
+  expect heap.release(neighbor) == 1 and heap.release(other_neighbor) == 1
+  expect heap.release(top) == min_run_size + 1
+}
+
+test "an object that's allocated in the middle of a graph isn't freed with it" {
+  var heap = GraphHeap<Int>()
+  (upper, _) = ring(edit heap, min_run_size)
+  (abandoned, ids) = ring(edit heap, 1)
+  (lower, _) = ring(edit heap, min_run_size)
+  heap.add_field(upper.id, lower.id)
+  expect heap.release(abandoned) == 0 and heap.release(lower) == 0
+
+  heap.freeze(upper.id)
+  expect heap.release(upper) == 2 * min_run_size and heap.has(ids[0])
+}
