@@ -47,12 +47,18 @@ A call that can't be done fails with a `Refusal`: `:frozen`, `:freed`, `:no_such
 ## Speed
 `freeze` is one depth-first search with union-find, and takes nearly linear time in the newly frozen objects and their fields. `release` and `set_field` take linear time in what they free, and `allocate` in its fields. The rest take constant time, amortized for `add_field`. Nothing recurses, so a graph can be of any depth.
 
-test/large_graphs.stet prints times. With four million objects, on one machine:
+The release that frees the object where a freeze started may also read all that it froze, once, to see whether it can all be freed together in slot order.
 
-| Nanoseconds per object | Freeze | Free |
-|-|-:|-:|
-| Chains, rings, stars and small cycles | 20 to 40 | 13 to 22 |
-| A tangle, with three random links from each object, which miss the cache | about 600 | about 110 |
+An object takes 24 bytes, which include up to four fields, and its value as an optional, so 33 for an Int. Freezing or freeing it takes 4 more, and scratch space that depends on the graph's shape.
+
+bench/grammars.stet is the load that the heap is tuned on. It freezes a grammar of two million rules, and then builds, freezes, reads and releases 50,000 small ones that point into it. Run it with `stet build bench/grammars.stet -o tmp/grammars && tmp/grammars`. On one shared machine it takes about 1.9 s and 114 MB, and over 40% of that time is the benchmark's own wait for a random id from its list.
+
+test/large_graphs.stet prints times for other shapes. With four million objects:
+
+| Nanoseconds per object | Freeze | Free in slot order | Free by following fields |
+|-|-:|-:|-:|
+| Chains, rings, stars and small cycles | 12 to 40 | 11 to 15 | 9 to 13 |
+| A tangle, with three random links from each object, which miss the cache | about 300 | 12 | about 75 |
 
 ## What's proved and what's tested
 **Proved,** for calls that return, on a heap of Int:
@@ -68,5 +74,7 @@ Those proofs go by what `has` and `is_frozen` say. That those two are right, wha
 - Nothing else, such as a write to another object, changes a frozen object's value or fields.
 - A group is freed when its last reference goes, and nothing that a root reaches is freed.
 - A freed object's id never finds another object.
+
+The same rules are tested against a plain counting heap on larger graphs, including grammars of 10,000 rules and long runs of random calls.
 
 That a freeze never rescans a frozen group is tested by spoiling that group's fields first. Running time is only tested, on graphs of a million objects. Indexes and arithmetic are checked at run time.
