@@ -2,6 +2,7 @@
 // in the cache, so an id of generation 0 can be checked without waiting for its header.
 
 const page_size = 1024
+const page_words = page_size / 64
 
 pub type Originals {
   // A bit for each slot.
@@ -10,9 +11,42 @@ pub type Originals {
   intact_pages: List<Bool>,
 }
 
-pub fn Originals.new() -> Originals { Originals { words: [], intact_pages: [] } }
+// Whether a slot's bit is set.
+pub spec fn Originals.lists(self, index: Int) -> Bool {
+  opaque
+
+  0 <= index < 64 * @words.size and has_bit(@words[index / 64], index % 64)
+}
+
+spec fn has_bit(word: u64, bit: Int) -> Bool {
+  opaque
+
+  0 <= bit < 64 and ((word >> bit) & 1) != 0
+}
+
+// It has a bit for each slot, and a page is only called intact if it is.
+pub spec fn Originals.is_valid(self, slot_count: Int) -> Bool {
+  opaque
+
+  @words.size == (slot_count + 63) / 64
+    and @intact_pages.size * page_size <= slot_count
+    and every at, word in @words {
+      if at / page_words < @intact_pages.size and @intact_pages[at / page_words] { ~word == 0 }
+    }
+}
+
+pub fn Originals.new() -> Originals {
+  claim result.is_valid(0)
+  claim every index: u32 { not result.lists(index) }
+
+  Originals { words: [], intact_pages: [] }
+}
 
 pub inline fn Originals.has(self, index: u32) -> Bool {
+  claim every slot_count: Size {
+    if @is_valid(slot_count) { result == @lists(index) }
+  }
+
   page = index / page_size
   if page < @intact_pages.size and @intact_pages[page] { return true }
 
@@ -21,17 +55,30 @@ pub inline fn Originals.has(self, index: u32) -> Bool {
 
 // Slots have to be added in order.
 pub inline fn Originals.add(edit self, index: u32) {
+  claim if (old self).is_valid(index) { @is_valid(index + 1) }
+  claim if (old self).is_valid(index) {
+    every other: u32 { @lists(other) == (other == index or (old self).lists(other)) }
+  }
+
   if index % 64 == 0 { @add_word() }
   @words[index / 64] |= u64(1) << (index % 64)
 }
 
 fn Originals.add_word(edit self) {
-  page = @words[@intact_pages.size * (page_size / 64)..]
+  page = @words[@intact_pages.size * page_words..]
   if page.size * 64 == page_size { @intact_pages.push(page.all(word => ~word == 0)) }
   @words.push(0)
 }
 
 pub inline fn Originals.remove(edit self, index: u32) {
+  claim every slot_count: Size {
+    if (old self).is_valid(slot_count) { @is_valid(slot_count) }
+  }
+
+  claim every other: u32 {
+    @lists(other) == (other != index and (old self).lists(other))
+  }
+
   @words[index / 64] &= ~(u64(1) << (index % 64))
   if edit @intact_pages.get(index / page_size) is some(is_intact) { is_intact = false }
 }
