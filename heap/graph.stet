@@ -77,7 +77,7 @@ pub inline fn Graph.fields(self, index: u32) -> [u32] {
 // Overwrites a field and returns what it held. It changes no counts.
 pub inline fn Graph.replace_field(edit self, index: u32, number: Int, word: u32) -> u32 {
   if @headers[index].size() != pooled { return replace(edit @rows[index][number], word) }
-  replace(edit @pool.words[Int(@block(index).start) + number], word)
+  @pool.replace(@block(index), number, word)
 }
 
 // Gives a mutable object one more field, or returns false if there's no room. It changes no counts.
@@ -88,14 +88,10 @@ pub fn Graph.push_field(edit self, index: u32, word: u32) -> Bool {
     return true
   }
 
-  grown = if size == pooled { @pool.grow(@block(index)) } else { @pool.allocate(row_size + 1) }
+  grown = if size == pooled { @pool.grow(@block(index)) } else { @pool.grow_from(@rows[index]) }
   block = grown else return false
-  if size != pooled {
-    @pool.words[block.start..block.start + row_size].copy_from(@rows[index])
-    @headers[index].stamp |= pooled
-  }
-
-  @pool.words[block.end() - 1] = word
+  _ = @pool.replace(block, block.size - 1, word)
+  @headers[index].move_to_pool()
   @rows[index] = row_for(block)
   true
 }
@@ -110,7 +106,7 @@ pub inline fn Graph.push_to_row(edit self, index: u32, generation: u32, size: u3
 pub inline fn Graph.push_to_block(edit self, index: u32, word: u32) {
   block = @block(index)
   @rows[index][1] = block.size + 1
-  @pool.words[Int(block.start) + block.size] = word
+  @pool.push(block, word)
 }
 
 pub fn Graph.leader(self, index: u32) -> u32 { @headers[index].leader(index) }

@@ -115,6 +115,12 @@ pub fn Header.leader(self, own_index: u32) -> u32 {
   if @is_linked() { link } else { own_index }
 }
 
+pub fn Header.move_to_pool(edit self) {
+  claim unpack(@stamp) == Stamp { ..unpack(old @stamp), size: pooled }
+
+  @stamp |= pooled
+}
+
 pub fn Header.start_freezing(edit self, own_index: u32) {
   claim unpack(@stamp) == Stamp { ..unpack(old @stamp), is_linked: true } and @link == own_index
 
