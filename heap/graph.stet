@@ -1,15 +1,24 @@
 // The shape of a heap: each object's header and fields, and the counts that decide when it's freed.
 // Objects are known here by their indexes, which the caller has checked.
 
+part proofs/storage
+
 import ./field_pool { Block, FieldPool, empty_field }
-import ./header { Header, pooled, row_size }
+import ./header {
+  Header, Stamp, is_generation, last_generation, mutable_stamp, pack, pooled, row_size, unpack,
+}
 import ./originals { Originals }
+import ./proofs/changes { fields_written, object_added }
+import ./proofs/lists { added, is_distinct, updated }
+import ./proofs/model { Model, Slot, is_in_group, share }
 
 // An index takes 32 bits, and the last one stands for an empty field.
 const max_objects = 0xffff_ffff
 
 // A header has this in place of any count that's at least as large.
 pub const large_count: u32 = 0xffff_ffff
+
+type LargeCount = Int where it >= large_count
 
 // How many references may wait to be counted.
 const max_deferred = 64
@@ -29,7 +38,7 @@ pub data Graph {
   rows: List<Row> = [],
   pool: FieldPool = FieldPool(),
   // The true count of each leader whose header has `large_count`.
-  large_counts: Map<u32, Int> = Map(),
+  large_counts: Map<u32, LargeCount> = Map(),
   // The first deferred_count of these each have a reference that their counts don't include yet.
   deferred: [u32; max_deferred] = [0; max_deferred],
   deferred_count: DeferredCount = 0,
@@ -37,31 +46,68 @@ pub data Graph {
   // The slots that can be reused. A freeze or a release borrows its end while it runs.
   vacant: List<u32> = [],
   max_slots: u32 = max_objects,
+  // These are the model's, and only proofs read them.
+  contents: ProofOnly<List<List<u32>?>> = proof_only([]),
+  roots: ProofOnly<List<u32>> = proof_only([]),
 } where rows.size == headers.size
 
 // Adds a mutable object with a count of 1, or returns none if there's no room.
 pub inline fn Graph.allocate(edit self, field_count: Size) -> u32? {
-  if @vacant.is_empty() and @headers.size >= @max_slots { return none }
-  if field_count <= row_size { return @occupy(u32(field_count), empty_row) }
+  claim if result is none { identical(self, old self) }
+  claim if (old self).is_valid([]) and result is some(index) {
+    @is_valid([index]) and @model().has_added((old self).model(), index, field_count)
+  }
+
+  if not @has_spare_slot() { return none }
+  if field_count <= row_size {
+    return @occupy(u32(field_count), empty_row, proof_only(field_count))
+  }
+
   @allocate_pooled(field_count)
 }
 
+inline fn Graph.has_spare_slot(self) -> Bool { @vacant.size > 0 or @headers.size < @max_slots }
+
 fn Graph.allocate_pooled(edit self, field_count: Size) -> u32? {
+  claim if result is none { identical(self, old self) }
+  claim if (old self).is_valid([])
+      and (old self).has_spare_slot()
+      and field_count > 0
+      and result is some(index) {
+    @is_valid([index]) and @model().has_added((old self).model(), index, field_count)
+  }
+
   block = try @pool.allocate(field_count)
-  @occupy(pooled, row_for(block))
+  prove if (old self).is_valid([]) { @storage().is_valid() }
+  @occupy(pooled, row_for(block), proof_only(field_count))
 }
 
-inline fn Graph.occupy(edit self, size: u32, row: Row) -> u32 {
+inline fn Graph.occupy(edit self, size: u32, row: Row, field_count: ProofOnly<Size>) -> u32 {
+  spec fields = empty_fields(field_count)
+  spec is_ready = (old self).is_valid([])
+    and (old self).has_spare_slot()
+    and (old self).storage().is_spare(size, row, fields)
+
+  claim if is_ready {
+    @is_valid([result]) and @model().has_added((old self).model(), result, field_count)
+  }
+
   if @vacant.pop() is some(index) {
     @rows[index] = row
     @headers[index] = @headers[index].successor(size)
+    @contents = proof_only(updated(@contents, index, some(fields)))
+    prove if is_ready { @storage().is_valid() }
+    proof if is_ready { slot_occupied(old self, self, index, field_count) }
     return index
   }
 
   index = u32(@headers.size)
   @originals.add(index)
   @rows.push(row)
-  @headers.push(Header { stamp: size, link: 1 })
+  @headers.push(Header { stamp: pack(0, size), link: 1 })
+  @contents = proof_only(@contents + [some(fields)])
+  prove if is_ready { @storage().is_valid() }
+  proof if is_ready { slot_occupied(old self, self, index, field_count) }
   index
 }
 
@@ -70,18 +116,34 @@ pub fn Graph.block(self, index: u32) -> Block {
 }
 
 pub inline fn Graph.fields(self, index: u32) -> [u32] {
+  claim if @storage().is_valid() and @model().has_contents(index) {
+    result == @model().fields(index)
+  }
+
   size = @headers[index].size()
   if size <= row_size { @rows[index][..size] } else { @pool.fields(@block(index)) }
 }
 
 // Overwrites a field and returns what it held. It changes no counts.
 pub inline fn Graph.replace_field(edit self, index: u32, number: Int, word: u32) -> u32 {
+  spec before = (old self).model().fields(index)
+  spec fields = updated(before, number, word)
+
+  claim if (old self).can_write(index, word) and 0 <= number < before.size {
+    @has_written(old self, index, fields) and result == before[number]
+  }
+
+  proof if @can_write(index, word) { fields_written(@model(), index, fields) }
+  @contents = proof_only(updated(@contents, index, some(fields)))
   if @headers[index].size() != pooled { return replace(edit @rows[index][number], word) }
   @pool.replace(@block(index), number, word)
 }
 
 // Gives a mutable object one more field, or returns false if there's no room. It changes no counts.
 pub fn Graph.push_field(edit self, index: u32, word: u32) -> Bool {
+  claim result or identical(self, old self)
+  claim if result and (old self).can_write(index, word) { @has_pushed(old self, index, word) }
+
   size = @headers[index].size()
   if size < row_size {
     @push_to_row(index, @headers[index].generation(), size, word)
@@ -93,30 +155,62 @@ pub fn Graph.push_field(edit self, index: u32, word: u32) -> Bool {
   _ = @pool.replace(block, block.size - 1, word)
   @headers[index].move_to_pool()
   @rows[index] = row_for(block)
+  @note_pushed(index, word)
+  proof if (old self).can_write(index, word) { pushed(old self, self, index, word) }
   true
 }
 
 // The same for an object whose row has room.
 pub inline fn Graph.push_to_row(edit self, index: u32, generation: u32, size: u32, word: u32) {
+  claim if (old self).can_write(index, word)
+      and unpack(old @headers[index].stamp) == mutable_stamp(generation, size) {
+    @has_pushed(old self, index, word)
+  }
+
   @rows[index][size] = word
-  @headers[index].stamp = generation | (size + 1)
+  @headers[index].stamp = pack(generation, size + 1)
+  @note_pushed(index, word)
+  proof if (old self).can_write(index, word) { pushed(old self, self, index, word) }
 }
 
 // The same for an object whose block in the pool has room.
 pub inline fn Graph.push_to_block(edit self, index: u32, word: u32) {
+  claim if (old self).can_write(index, word)
+      and (old @headers[index]).size() == pooled
+      and (old self).block(index).has_room() {
+    @has_pushed(old self, index, word)
+  }
+
   block = @block(index)
   @rows[index][1] = block.size + 1
   @pool.push(block, word)
+  @note_pushed(index, word)
+  proof if (old self).can_write(index, word) { pushed(old self, self, index, word) }
 }
 
-pub fn Graph.leader(self, index: u32) -> u32 { @headers[index].leader(index) }
+// Adds a field to the model too. It compiles to nothing.
+inline fn Graph.note_pushed(edit self, index: u32, word: u32) {
+  @contents = proof_only(updated(@contents, index, some(@model().fields(index) + [word])))
+}
+
+pub fn Graph.leader(self, index: u32) -> u32 {
+  claim result == @model().leader(index)
+
+  @headers[index].leader(index)
+}
 
 pub inline fn Graph.count(self, leader: u32) -> Int {
+  claim @stored_counts().get(leader) == result
+
   count = @headers[leader].link
   if count < large_count { count } else { @large_count_of(leader) }
 }
 
 pub inline fn Graph.set_count(edit self, leader: u32, count: Int) {
+  claim if not (old self).model().slot(leader).is_linked {
+    @has_stored(old self, updated((old self).stored_counts(), leader, count))
+  }
+
   if 0 <= count < large_count {
     @headers[leader].link = u32(count)
   } else {
@@ -136,6 +230,14 @@ fn Graph.set_large_count(edit self, leader: u32, count: Int) {
 }
 
 pub inline fn Graph.retain(edit self, index: u32) {
+  claim if (old self).is_well_formed() and (old self).model().is_alive(index) {
+    @has_counted(old self, index, 1)
+  }
+
+  claim if (old self).is_well_formed() and (old self).model().is_alive(index) {
+    @has_stored(old self, added((old self).stored_counts(), (old self).model().leader(index), 1))
+  }
+
   leader = @leader(index)
   count = @headers[leader].link
   if count < large_count - 1 {
@@ -147,6 +249,15 @@ pub inline fn Graph.retain(edit self, index: u32) {
 
 // A shortcut that checks an id as it retains the object. If it returns false, it has done nothing.
 pub inline fn Graph.retain_if_mutable(edit self, index: u32, generation: u32) -> Bool {
+  claim result or identical(self, old self)
+  claim if result {
+    index < old @headers.size and (old @headers[index]).is_mutable_for(generation)
+  }
+
+  claim if result and is_generation(generation) and (old self).is_well_formed() {
+    @has_counted(old self, index, 1)
+  }
+
   edit header = @headers.get(index) else return false
   if not header.is_mutable_for(generation) or header.link >= large_count - 1 { return false }
   header.link += 1
@@ -156,27 +267,65 @@ pub inline fn Graph.retain_if_mutable(edit self, index: u32, generation: u32) ->
 // Retains an object whose header may not be in the cache. It starts to load now, and is changed
 // later. Returns false if too many are waiting already.
 pub inline fn Graph.retain_later(edit self, index: u32) -> Bool {
+  claim result or identical(self, old self)
+  claim if result and (old self).is_well_formed() and (old self).model().is_alive(index) {
+    @has_counted(old self, index, 1)
+  }
+
   @headers.prefetch(index)
   if @deferred_count >= max_deferred { return false }
   @deferred[@deferred_count] = index
   @deferred_count += 1
+  prove @waiting() == (old self).waiting() + [index]
   true
 }
 
 // Brings every count up to date.
 pub inline fn Graph.count_deferred(edit self) {
+  claim @deferred_count == 0
+  claim if (old self).is_well_formed() {
+    @is_well_formed() and @model() == (old self).model() and @counts() == (old self).counts()
+  }
+
   if @deferred_count > 0 { @retain_deferred() }
 }
 
 fn Graph.retain_deferred(edit self) {
-  for at in 0..@deferred_count { @retain(@deferred[at]) }
+  claim @deferred_count == 0
+  claim if (old self).is_well_formed() {
+    @is_well_formed() and @model() == (old self).model() and @counts() == (old self).counts()
+  }
+
+  for at in 0..@deferred_count {
+    invariant if (old self).is_well_formed() {
+      @has_stored(
+        old self,
+        with_waiting((old self).stored_counts(), @deferred[..at], @model().slots),
+      )
+    }
+
+    @retain(@deferred[at])
+  }
+
   @deferred_count = 0
 }
 
 // The references that enter an object's group, with those that are deferred.
 pub fn Graph.reference_count(self, index: u32) -> Int {
+  spec is_ready = @is_well_formed() and @model().is_alive(index)
+
+  claim if is_ready { @counts().get(@model().leader(index)) == result }
+
   deferred = @deferred[..@deferred_count]
   if not @headers[index].is_frozen() {
+    proof if is_ready {
+      count_same(
+        deferred,
+        other => other == index,
+        other => is_in_group(other, @model().slots, index),
+      )
+    }
+
     return @count(index) + deferred.count(other => other == index)
   }
 
@@ -186,6 +335,19 @@ pub fn Graph.reference_count(self, index: u32) -> Int {
 
 // Removes one reference to an object's group, unless it's the only one that has been counted.
 pub inline fn Graph.release_if_shared(edit self, index: u32) -> Bool {
+  spec before = (old self).model()
+  spec counts = (old self).stored_counts()
+
+  claim result == (counts.get(before.leader(index)) is some(stored) and stored > 1)
+  claim result or identical(self, old self)
+  claim if result and not before.slot(before.leader(index)).is_linked {
+    @has_stored(old self, added(counts, before.leader(index), -1))
+  }
+
+  claim if result and (old self).is_valid([index]) and before.is_alive(index) {
+    @is_valid([]) and @model() == before
+  }
+
   leader = @leader(index)
   count = @headers[leader].link
   if count <= 1 { return false }
@@ -199,5 +361,9 @@ pub inline fn Graph.release_if_shared(edit self, index: u32) -> Bool {
 }
 
 fn Graph.add_to_large_count(edit self, leader: u32, change: Int) {
+  claim if not (old self).model().slot(leader).is_linked {
+    @has_stored(old self, added((old self).stored_counts(), leader, change))
+  }
+
   @set_count(leader, @count(leader) + change)
 }

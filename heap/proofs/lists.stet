@@ -22,3 +22,9 @@ pub spec fn without_one(items: [u32], item: u32) -> [u32] {
 
   if items.find(item) is some(at) { items.without(at) } else { items }
 }
+
+pub spec fn is_distinct(items: [u32]) -> Bool {
+  every later in 0..items.size {
+    every at in 0..later { items[at] != items[later] }
+  }
+}

@@ -162,7 +162,11 @@ pub spec fn Model.is_counted(self, counts: [Int], owed: [u32]) -> Bool {
 
 // How many of these targets are in one group.
 pub spec fn share(targets: [u32], slots: [Slot], leader: Int) -> Int {
-  targets.count(target => target < slots.size and slots[target].leader == leader)
+  targets.count(target => is_in_group(target, slots, leader))
+}
+
+pub spec fn is_in_group(target: u32, slots: [Slot], leader: Int) -> Bool {
+  target < slots.size and slots[target].leader == leader
 }
 
 // What any one call keeps. A slot is only reused with a later generation, and a frozen object
