@@ -2,9 +2,13 @@
 // they're usually released together. A freeze notes such a "run" of slots here, so that a release
 // can free it in order, without following its fields from one group to the next.
 
+part proofs/run_sums
+
 import ./field_pool { empty_field }
-import ./graph { Graph, large_count }
-import ./header { Header, pooled, row_size }
+import ./graph { Graph, large_count, row_is_padded }
+import ./header { Header, pooled, row_size, unpack }
+import ./proofs/model { Model, Reference, Slot, count_by_targets, same_items, those }
+import ./proofs/reach { frozen_paths_last }
 
 // A shorter run isn't worth looking up.
 pub const min_run_size = 64
@@ -24,9 +28,17 @@ type Entry { top_leader: u32, generation: u32, run: Run }
 // a key, which keeps the table small without anything having to clean it.
 pub type Runs { entries: Map<u32, Entry> }
 
-pub fn Runs.new() -> Runs { Runs { entries: Map() } }
+pub fn Runs.new() -> Runs {
+  claim every model: Model { result.is_valid(model) }
+
+  Runs { entries: Map() }
+}
 
 pub fn Runs.add(edit self, graph: Graph, top: u32, run: Run) {
+  spec model = graph.model()
+
+  claim if (old self).is_valid(model) and run.is_true(model, model.leader(top)) { @is_valid(model) }
+
   top_leader = graph.leader(top)
   generation = graph.headers[top_leader].generation()
   @entries[top_leader / min_run_size] = Entry { top_leader, generation, run }
@@ -34,6 +46,12 @@ pub fn Runs.add(edit self, graph: Graph, top: u32, run: Run) {
 
 // Returns the run whose top group has this live object, if there is one.
 pub fn Runs.find(self, graph: Graph, index: u32) -> Run? {
+  spec model = graph.model()
+
+  claim if @is_valid(model) and model.is_sound() and model.is_alive(index) and result is some(run) {
+    run.is_true(model, model.leader(index))
+  }
+
   if not graph.headers[index].is_frozen() { return none }
 
   leader = graph.leader(index)
@@ -45,20 +63,33 @@ pub fn Runs.find(self, graph: Graph, index: u32) -> Run? {
 // Whether just one reference enters the run from outside it. If so, this adds the targets of the
 // fields that leave it to `exits`.
 pub fn Run.has_one_reference(self, graph: Graph, edit exits: List<u32>) -> Bool {
+  spec model = graph.model()
+  spec is_ready = graph.storage().is_valid()
+    and every index in Int(@first)..@end { model.has_contents(index) }
+
+  claim if is_ready {
+    if result {
+      @sum(model, graph.stored_counts()) == 1 and exits == old exits + @leaving(@targets(model))
+    } else {
+      exits == old exits
+    }
+  }
+
   // With this many, some header may not have its true count.
   counted = sum_of_counts(graph.headers[@first..@end])
   if counted >= large_count { return false }
+  proof small_total_is_true(graph, @first, @end)
 
   old_size = exits.size
   var inner_fields = 0
   for index in @first..@end {
-    if graph.headers[index].size() == pooled {
-      for target in graph.fields(index) { inner_fields += @sort_field(target, edit exits) }
-    } else {
-      for number in 0..row_size {
-        inner_fields += @sort_field(graph.rows[index][number], edit exits)
-      }
+    spec done = model.targets_of_range(@first, index)
+
+    invariant if is_ready {
+      inner_fields == @staying(done) and exits == old exits + @leaving(done)
     }
+
+    inner_fields += @sort_fields(graph, index, edit exits)
   }
 
   if counted + @uncounted_fields - inner_fields == 1 { return true }
@@ -66,7 +97,32 @@ pub fn Run.has_one_reference(self, graph: Graph, edit exits: List<u32>) -> Bool 
   false
 }
 
-// Returns 1 for a field that stays inside the run, and adds one that leaves it to `exits`.
+// Returns how many of an object's fields stay inside the run, and adds those that leave to `exits`.
+inline fn Run.sort_fields(self, graph: Graph, index: u32, edit exits: List<u32>) -> Int {
+  spec fields = graph.model().fields(index)
+
+  claim if graph.storage().is_valid() and graph.model().has_contents(index) {
+    result == @staying(fields) and exits == old exits + @leaving(fields)
+  }
+
+  var inner_fields = 0
+  if graph.headers[index].size() == pooled {
+    for target in graph.fields(index) { inner_fields += @sort_field(target, edit exits) }
+  } else {
+    for number in 0..row_size {
+      spec done = graph.rows[index][..number]
+
+      invariant inner_fields == @staying(done) and exits == old exits + @leaving(done)
+
+      inner_fields += @sort_field(graph.rows[index][number], edit exits)
+    }
+
+    proof row_is_padded(graph, index)
+  }
+
+  inner_fields
+}
+
 inline fn Run.sort_field(self, target: u32, edit exits: List<u32>) -> Int {
   if @first <= target < @end { return 1 }
   if target != empty_field { exits.push(target) }
@@ -74,11 +130,71 @@ inline fn Run.sort_field(self, target: u32, edit exits: List<u32>) -> Int {
 }
 
 simd fn sum_of_counts(headers: [Header]) -> Int {
+  claim result == total_in_headers(headers)
+
   var sum = 0
-  for header in headers {
+  for at, header in headers {
+    invariant sum == total_in_headers(headers[..at])
+
     count = header.link
     sum += if header.is_linked() { 0 } else { count }
   }
 
   sum
+}
+
+// The claims above are worded in these terms.
+
+// Each entry is true for as long as its top leader is alive.
+pub spec fn Runs.is_valid(self, model: Model) -> Bool {
+  opaque
+
+  every _, entry in @entries {
+    entry.generation <= model.slot(entry.top_leader).generation
+      and if entry.is_current(model) { entry.run.is_true(model, entry.top_leader) }
+  }
+}
+
+spec fn Entry.is_current(self, model: Model) -> Bool {
+  model.is_alive(@top_leader) and model.slot(@top_leader).generation == @generation
+}
+
+// The run is made of whole frozen groups, which `top` reaches.
+pub spec fn Run.is_true(self, model: Model, top: Int) -> Bool {
+  opaque
+
+  @has(top)
+    and @end <= model.slots.size
+    and (every object in Int(@first)..@end {
+      model.is_frozen(object) and model.reaches(top, object)
+    })
+    and (every object in 0..model.slots.size {
+      if model.is_alive(object) { @has(object) == @has(model.leader(object)) }
+    })
+    and @uncounted_fields == @fields_inside_groups(model).size
+}
+
+pub spec fn Run.has(self, object: Int) -> Bool { @first <= object < @end }
+
+pub spec fn Run.fields_inside_groups(self, model: Model) -> [Reference] {
+  those(model.references(), it => @has(it.source) and model.is_inside_group(it))
+}
+
+pub spec fn Run.targets(self, model: Model) -> [u32] { model.targets_of_range(@first, @end) }
+
+spec fn Run.staying(self, targets: [u32]) -> Int { targets.count(target => @has(target)) }
+
+pub spec fn Run.leaving(self, targets: [u32]) -> [u32] {
+  targets.filter(target => not @has(target) and target != empty_field)
+}
+
+// The sum that has_one_reference goes by. `nothing_else_enters` says what it means.
+pub spec fn Run.sum(self, model: Model, counts: [Int]) -> Int {
+  total_count(model.slots, counts, @first, @end) + @uncounted_fields - @staying(@targets(model))
+}
+
+pub spec fn Run.is_unreferenced(self, model: Model) -> Bool {
+  every it: Reference {
+    if model.has(it) and @has(it.target) { @has(it.source) }
+  }
 }

@@ -100,3 +100,18 @@ pub spec fn those(items: [Reference], passes: fn(Reference) -> Bool) -> [Referen
   last = items.last() else return []
   those(items[..items.size - 1], passes) + if passes(last) { [last] } else { [] }
 }
+
+pub proof fn count_by_targets(
+  fields: [Reference],
+  targets: [u32],
+  f: fn(Reference) -> Bool,
+  g: fn(u32) -> Bool,
+) {
+  require fields.size == targets.size, every at, field in fields { f(field) == g(targets[at]) }
+
+  claim fields.count(f) == targets.count(g)
+
+  if fields.size > 0 {
+    count_by_targets(fields[..fields.size - 1], targets[..fields.size - 1], f, g)
+  }
+}

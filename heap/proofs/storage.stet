@@ -205,7 +205,7 @@ pub spec fn Graph.has_stored(self, before: Graph, counts: [Int]) -> Bool {
     and @stored_counts() == counts
 }
 
-spec fn empty_fields(count: Size) -> [u32] {
+pub spec fn empty_fields(count: Size) -> [u32] {
   opaque
 
   claim result.size == count and every field in result { field == empty_field }
@@ -248,4 +248,16 @@ proof fn pushed(before: Graph, after: Graph, index: u32, word: u32) {
   }
 
   fields_written(before.model(), index, fields)
+}
+
+// A walk can read a whole row, since the rest of it is empty.
+pub proof fn row_is_padded(graph: Graph, index: u32) {
+  spec fields = graph.model().fields(index)
+
+  require index < graph.headers.size, graph.headers[index].size() != pooled
+
+  claim if graph.storage().is_valid() and graph.model().has_contents(index) {
+    fields.size <= row_size
+      and graph.rows[index][..] == fields + empty_fields(row_size - fields.size)
+  }
 }
