@@ -218,3 +218,19 @@ pub spec fn Model.has_added(self, before: Model, object: Int, field_count: Int) 
           and before.contents.get(other) == some(@contents[other]))
     }
 }
+
+// The only change is that some objects have been freed, or are being freed.
+pub spec fn Model.has_only_freed(self, before: Model) -> Bool {
+  @slots.size == @contents.size == before.slots.size == before.contents.size
+    and @roots == before.roots
+    and every object, slot in @slots {
+      slot == Slot { ..before.slots[object], is_alive: slot.is_alive }
+        and if @has_contents(object) {
+          before.is_alive(object) and @contents[object] == before.contents[object]
+        } else {
+          not slot.is_alive
+        }
+    }
+}
+
+pub spec fn Model.live_count(self) -> Int { @slots.count(slot => slot.is_alive) }
