@@ -207,7 +207,7 @@ inline fn GraphHeap.release_index(edit self, index: u32) -> Size {
 }
 
 fn GraphHeap.release_slowly(edit self, index: u32) -> Size {
-  freed_count = @sweeper.release(edit @graph, @runs, index, freed => { @values[freed] = none })
+  freed_count = @sweeper.release(edit @graph, edit @values, @runs, index)
   @size -= freed_count
   freed_count
 }

@@ -116,9 +116,7 @@ pub fn Graph.block(self, index: u32) -> Block {
 }
 
 pub inline fn Graph.fields(self, index: u32) -> [u32] {
-  claim if @storage().is_valid() and @model().has_contents(index) {
-    result == @model().fields(index)
-  }
+  claim if @can_read(index) { result == @model().fields(index) }
 
   size = @headers[index].size()
   if size <= row_size { @rows[index][..size] } else { @pool.fields(@block(index)) }

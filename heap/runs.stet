@@ -101,7 +101,7 @@ pub fn Run.has_one_reference(self, graph: Graph, edit exits: List<u32>) -> Bool 
 inline fn Run.sort_fields(self, graph: Graph, index: u32, edit exits: List<u32>) -> Int {
   spec fields = graph.model().fields(index)
 
-  claim if graph.storage().is_valid() and graph.model().has_contents(index) {
+  claim if graph.can_read(index) {
     result == @staying(fields) and exits == old exits + @leaving(fields)
   }
 

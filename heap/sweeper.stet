@@ -4,10 +4,18 @@
 // to it then lies inside the group, and frees its target. Each member reaches all the others by
 // such fields, which is why a group needs no list of them.
 
+part proofs/queue
+
 import ./field_pool { empty_field }
-import ./graph { Graph }
+import ./graph { Graph, can_reuse, fields_are_pooled, row_is_padded }
 import ./header { last_generation, pooled, row_size }
-import ./runs { Runs }
+import ./proofs/lists { added, is_distinct, updated }
+import ./proofs/model { Model, Slot }
+import ./proofs/sweep {
+  Sweep, fields_dropped, has_freed_range, run_freed, sweep_begun, sweep_ended, target_released,
+  vacated,
+}
+import ./runs { Run, Runs, nothing_else_enters }
 
 // A target that's this many slots from its source is unlikely to be in the cache.
 const far_distance = 1024
@@ -21,38 +29,166 @@ const prefetch_distance = 32
 // The list is empty between calls. It's kept so that a small release needn't allocate.
 pub type Sweeper { far_targets: List<u32> }
 
-pub fn Sweeper.new() -> Sweeper { Sweeper { far_targets: [] } }
+pub fn Sweeper.new() -> Sweeper {
+  claim result.is_idle()
 
-// Removes one reference to an object, and frees whatever that leaves with none. Calls on_free for
+  Sweeper { far_targets: [] }
+}
+
+// Removes one reference to an object, and frees whatever that leaves with none. Drops the value of
 // each object that it frees, and returns how many there were.
-// The end of the vacant list doubles as the work queue, so a long chain needs no recursion.
-pub fn Sweeper.release(
+pub fn Sweeper.release<T: Owned>(
   edit self,
   edit graph: Graph,
+  edit values: [T?],
   runs: Runs,
   start: u32,
-  on_free: fn(u32),
 ) -> Int {
+  spec before = (old graph).model()
+  spec is_ready = (old self).is_idle()
+    and (old graph).is_valid([start])
+    and before.is_alive(start)
+    and runs.is_valid(before)
+
+  claim if is_ready { @is_idle() and graph.is_valid([]) }
+  claim if is_ready { graph.model().has_only_freed(before) }
+  claim if is_ready { result == before.live_count() - graph.model().live_count() }
+  claim if is_ready {
+    has_dropped_values(values, old values, graph.model(), before)
+  }
+
   graph.count_deferred()
   if graph.release_if_shared(start) { return 0 }
 
   first_freed = graph.vacant.size
   var next = first_freed, has_worn_out_slot = false
+  spec counted = graph
+  spec var swept = graph
+  prove if is_ready { can_sweep(graph, [start]) and has_no_worn_out_slot(graph) }
   if runs.find(graph, start) is some(run) and run.has_one_reference(graph, edit @far_targets) {
-    // In this order, the next objects get consecutive slots too.
-    for index in reverse run.first..run.end {
-      vacate(edit graph, index)
-      has_worn_out_slot |= clear_slot(edit graph, index)
-      on_free(index)
+    proof if is_ready {
+      nothing_else_enters(run, before, graph.stored_counts(), start)
     }
 
+    has_worn_out_slot = free_run(edit graph, edit values, run)
     next = graph.vacant.size
-    @release_far_targets(edit graph)
+    spec swept = graph
+    proof if is_ready {
+      run_freed(before, graph.model(), graph.stored_counts(), run, start)
+      sweep_begun(graph.model(), graph.stored_counts(), @far_targets)
+    }
+
+    @release_far_targets(edit graph, proof_only(progress_of(swept)))
   } else {
     vacate(edit graph, start)
+    proof if is_ready {
+      sweep_begun(before, swept.stored_counts(), [start])
+      released(progress_of(swept), swept, graph, [], [start], 0)
+    }
   }
 
+  prove if is_ready {
+    progress_of(swept).describes(graph, []) and has_same_fields(graph, swept)
+  }
+
+  prove if is_ready {
+    has_swept(swept, counted) and has_dropped_values(values, old values, swept.model(), before)
+  }
+
+  prove if is_ready { has_worn_out_slot or has_no_worn_out_slot(swept) }
+  has_worn_out_slot |= @drain(edit graph, edit values, next, proof_only(swept))
+  prove if is_ready { can_sweep(graph, []) and has_swept(graph, counted) }
+  prove if is_ready {
+    has_dropped_values(values, old values, graph.model(), before)
+  }
+
+  freed_count = graph.vacant.size - first_freed
+  if has_worn_out_slot { retire_worn_out_slots(edit graph) }
+  freed_count
+}
+
+pub spec fn Sweeper.is_idle(self) -> Bool { @far_targets.size == 0 }
+
+// Frees a run's objects, and returns whether any of their slots has to be retired.
+inline fn free_run<T: Owned>(edit graph: Graph, edit values: [T?], run: Run) -> Bool {
+  spec before = (old graph).model()
+  spec is_ready = (old graph).is_well_formed()
+    and run.first <= run.end
+    and every index in Int(run.first)..run.end { before.is_alive(index) }
+
+  claim if is_ready { has_cleared(graph, old graph, run.first, run.end, result) }
+  claim if is_ready {
+    has_dropped_values(values, old values, graph.model(), before)
+  }
+
+  // In this order, the next objects get consecutive slots too.
+  var has_worn_out_slot = false
+  for index in reverse run.first..run.end {
+    invariant if is_ready {
+      has_cleared(graph, old graph, index, run.end, has_worn_out_slot)
+    }
+
+    invariant if is_ready {
+      has_dropped_values(values, old values, graph.model(), before)
+    }
+
+    vacate(edit graph, index)
+    has_worn_out_slot |= clear_slot(edit graph, index)
+    values[index] = none
+  }
+
+  has_worn_out_slot
+}
+
+// Frees the objects that were vacated since `swept`, and any more that this leaves with no
+// references. Returns whether any of their slots has to be retired.
+// The end of the vacant list doubles as the work queue, so a long chain needs no recursion.
+inline fn Sweeper.drain<T: Owned>(
+  edit self,
+  edit graph: Graph,
+  edit values: [T?],
+  first: Size,
+  swept: ProofOnly<Graph>,
+) -> Bool {
+  spec is_ready = (old self).is_idle()
+    and progress_of(swept).describes(old graph, [])
+    and has_same_fields(old graph, swept)
+    and swept.storage().is_valid()
+    and swept.deferred_count == 0
+    and swept.vacant.size == first
+
+  claim if is_ready {
+    @is_idle() and can_sweep(graph, []) and has_swept(graph, swept)
+  }
+
+  claim if is_ready {
+    has_dropped_values(values, old values, graph.model(), swept.model())
+  }
+
+  claim if is_ready and has_no_worn_out_slot(swept) { result or has_no_worn_out_slot(graph) }
+
+  var next = first, has_worn_out_slot = false
+  spec var progress = progress_of(swept)
   while next < graph.vacant.size {
+    invariant progress.sweep.before == swept.model()
+      and progress.usable_count == usable_count(swept)
+    invariant if is_ready { progress.done.size == next }
+    invariant if is_ready {
+      progress.describes(graph, @far_targets) and graph.contents == progress.sweep.contents
+    }
+
+    invariant if is_ready {
+      graph.storage().is_valid() and (@is_idle() or next < graph.vacant.size)
+    }
+
+    invariant if is_ready {
+      has_dropped_values(values, old values, graph.model(), swept.model())
+    }
+
+    invariant if is_ready and has_no_worn_out_slot(swept) {
+      has_worn_out_slot or have_generations_left(progress.done, swept.model().slots)
+    }
+
     index = graph.vacant[next]
     next += 1
     if graph.vacant.get(next + prefetch_distance) is some(later) {
@@ -60,70 +196,156 @@ pub fn Sweeper.release(
       graph.rows.prefetch(later)
     }
 
-    @release_fields(edit graph, index)
+    proof if is_ready { taken(progress, graph, @far_targets, index) }
+    spec progress = progress.after_taking(index)
+    @release_fields(edit graph, index, proof_only(progress))
+    proof if is_ready { generation_is_kept(progress, graph, @far_targets, index) }
     has_worn_out_slot |= clear_slot(edit graph, index)
-    on_free(index)
+    values[index] = none
     waiting_limit = if next == graph.vacant.size { 0 } else { far_batch_size }
-    if @far_targets.size > waiting_limit { @release_far_targets(edit graph) }
+    if @far_targets.size > waiting_limit { @release_far_targets(edit graph, proof_only(progress)) }
   }
 
-  if has_worn_out_slot {
-    graph.vacant.retain(index => graph.headers[index].generation() < last_generation)
-  }
-
-  next - first_freed
+  proof if is_ready { drained(progress, graph) }
+  has_worn_out_slot
 }
 
-inline fn Sweeper.release_fields(edit self, edit graph: Graph, index: u32) {
-  if graph.headers[index].size() == pooled { return release_pooled_fields(edit graph, index) }
+fn retire_worn_out_slots(edit graph: Graph) {
+  claim if are_vacant(old graph.vacant, graph.model().slots) {
+    can_reuse(graph.vacant, graph.model().slots)
+  }
 
+  graph.vacant.retain(index => graph.headers[index].generation() < last_generation)
+}
+
+inline fn Sweeper.release_fields(
+  edit self,
+  edit graph: Graph,
+  index: u32,
+  progress: ProofOnly<Progress>,
+) {
+  spec fields = (old graph).model().fields(index)
+  spec is_ready =
+    (old graph).can_read(index) and progress.describes(old graph, old @far_targets + fields)
+
+  claim if is_ready {
+    progress.describes(graph, @far_targets) and has_same_fields(graph, old graph)
+  }
+
+  if graph.headers[index].size() == pooled {
+    return @release_pooled_fields(edit graph, index, progress)
+  }
+
+  proof row_is_padded(graph, index)
   for number in 0..row_size {
+    spec owed = @far_targets + fields[min(number, fields.size)..]
+
+    invariant if is_ready {
+      progress.describes(graph, owed) and has_same_fields(graph, old graph)
+    }
+
+    spec earlier = graph
     target = graph.rows[index][number]
-    if target == empty_field { continue }
+    if target == empty_field {
+      proof if is_ready and number < fields.size {
+        released(progress, graph, graph, @far_targets, fields, number)
+      }
+
+      continue
+    }
 
     if -far_distance < Int(target) - index < far_distance {
       release_now(edit graph, target)
+      proof if is_ready {
+        released(progress, earlier, graph, @far_targets, fields, number)
+      }
     } else {
       @far_targets.push(target)
     }
   }
 }
 
-fn Sweeper.release_far_targets(edit self, edit graph: Graph) {
+fn Sweeper.release_far_targets(edit self, edit graph: Graph, progress: ProofOnly<Progress>) {
+  spec is_ready = progress.describes(old graph, old @far_targets)
+
+  claim @is_idle()
+  claim if is_ready {
+    progress.describes(graph, []) and has_same_fields(graph, old graph)
+  }
+
   for at, target in @far_targets {
+    invariant if is_ready {
+      progress.describes(graph, @far_targets[at..]) and has_same_fields(graph, old graph)
+    }
+
     if @far_targets.get(at + prefetch_distance) is some(later) { graph.headers.prefetch(later) }
+    spec earlier = graph
     release_now(edit graph, target)
+    proof if is_ready { released(progress, earlier, graph, [], @far_targets, at) }
   }
 
   @far_targets.clear()
 }
 
-fn release_pooled_fields(edit graph: Graph, index: u32) {
+fn Sweeper.release_pooled_fields(
+  self,
+  edit graph: Graph,
+  index: u32,
+  progress: ProofOnly<Progress>,
+) {
+  spec fields = (old graph).model().fields(index)
+  spec is_ready =
+    (old graph).can_read(index) and progress.describes(old graph, @far_targets + fields)
+
+  proved require index < graph.headers.size and graph.headers[index].size() == pooled
+  claim if is_ready {
+    progress.describes(graph, @far_targets) and has_same_fields(graph, old graph)
+  }
+
+  proof fields_are_pooled(graph, index)
   block = graph.block(index)
   for at in block.start..block.end() {
+    invariant if is_ready {
+      progress.describes(graph, @far_targets + fields[at - block.start..])
+        and has_same_fields(graph, old graph)
+    }
+
     if block.end() - at > prefetch_distance {
       graph.headers.prefetch(graph.pool.words[at + prefetch_distance])
     }
 
+    spec earlier = graph
     target = graph.pool.words[at]
     if target != empty_field { release_now(edit graph, target) }
+    proof if is_ready {
+      released(progress, earlier, graph, @far_targets, fields, at - block.start)
+    }
   }
 }
 
 inline fn release_now(edit graph: Graph, target: u32) {
+  claim has_released(graph, old graph, target)
+
   if graph.release_if_shared(target) or graph.headers[target].is_vacant() { return }
   vacate(edit graph, target)
 }
 
 inline fn vacate(edit graph: Graph, index: u32) {
+  claim has_vacated(graph, old graph, index)
+
   graph.headers[index].vacate()
   graph.vacant.push(index)
 }
 
 // Gives back what a vacated object had, and returns whether its slot has to be retired.
 inline fn clear_slot(edit graph: Graph, index: u32) -> Bool {
+  claim result == (graph.model().slot(index).generation >= last_generation)
+  claim graph.contents == updated(old graph.contents, index, none)
+  claim if (old graph).can_read(index) { graph.storage().is_valid() }
+
   header = graph.headers[index]
   if header.size() == pooled { graph.pool.free(graph.block(index)) }
   if header.generation() == 0 { graph.originals.remove(index) }
+  graph.contents = proof_only(updated(graph.contents, index, none))
   header.generation() == last_generation
 }

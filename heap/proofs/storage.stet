@@ -190,6 +190,10 @@ pub spec fn Graph.has_pushed(self, before: Graph, index: Int, word: u32) -> Bool
   @has_written(before, index, before.model().fields(index) + [word])
 }
 
+pub spec fn Graph.can_read(self, index: Int) -> Bool {
+  @storage().is_valid() and @model().has_contents(index)
+}
+
 pub spec fn Graph.can_write(self, index: Int, word: u32) -> Bool {
   @is_well_formed()
     and @model().is_mutable(index)
@@ -256,8 +260,19 @@ pub proof fn row_is_padded(graph: Graph, index: u32) {
 
   require index < graph.headers.size, graph.headers[index].size() != pooled
 
-  claim if graph.storage().is_valid() and graph.model().has_contents(index) {
+  claim if graph.can_read(index) {
     fields.size <= row_size
       and graph.rows[index][..] == fields + empty_fields(row_size - fields.size)
+  }
+}
+
+pub proof fn fields_are_pooled(graph: Graph, index: u32) {
+  spec row = graph.rows[index]
+
+  require index < graph.headers.size, graph.headers[index].size() == pooled
+
+  claim if graph.can_read(index) {
+    row[0] + row[1] <= graph.pool.words.size
+      and graph.pool.words[row[0]..row[0] + row[1]] == graph.model().fields(index)
   }
 }

@@ -1,0 +1,194 @@
+// How the sweeper's graph and queue represent a Sweep.
+
+part of sweeper
+
+spec data Progress {
+  sweep: Sweep,
+  // The vacant slots that have left the queue, or were never in it.
+  done: List<u32>,
+  // The slots that are alive or vacant, which is all but those that were retired.
+  usable_count: Int,
+}
+
+spec fn progress_of(graph: Graph) -> Progress {
+  Progress {
+    sweep: Sweep { before: graph.model(), contents: graph.contents },
+    done: graph.vacant,
+    usable_count: usable_count(graph),
+  }
+}
+
+spec fn usable_count(graph: Graph) -> Int { graph.model().live_count() + graph.vacant.size }
+
+spec fn Progress.after_taking(self, index: u32) -> Progress {
+  Progress { ..self, sweep: @sweep.after_dropping(index), done: @done + [index] }
+}
+
+spec fn Progress.describes(self, graph: Graph, owed: [u32]) -> Bool {
+  @sweep.is_valid(graph.model().slots, graph.stored_counts(), owed)
+    and @has_queue(graph.vacant, graph.model().slots)
+    and @usable_count == usable_count(graph)
+}
+
+// The rest of the vacant list has each vacated object whose fields have yet to be dropped.
+spec fn Progress.has_queue(self, vacant: [u32], slots: [Slot]) -> Bool {
+  opaque
+
+  remaining = @sweep.remaining()
+  are_vacant(vacant, slots)
+    and @done.size <= vacant.size
+    and (every at, index in @done { vacant[at] == index })
+    and (every at, index in vacant { remaining.has_contents(index) == (at >= @done.size) })
+    and every object, slot in slots {
+      if remaining.has_contents(object) and not slot.is_alive {
+        any index in vacant { index == object }
+      }
+    }
+}
+
+spec fn are_vacant(vacant: [u32], slots: [Slot]) -> Bool {
+  is_distinct(vacant) and every index in vacant { index < slots.size and not slots[index].is_alive }
+}
+
+spec fn have_generations_left(indexes: [u32], slots: [Slot]) -> Bool {
+  every index in indexes {
+    index < slots.size and slots[index].generation < last_generation
+  }
+}
+
+// The graph is valid, but for worn-out slots in its vacant list.
+spec fn can_sweep(graph: Graph, owed: [u32]) -> Bool {
+  graph.storage().is_valid()
+    and graph.model().is_sound()
+    and graph.model().is_counted(graph.stored_counts(), owed)
+    and graph.deferred_count == 0
+    and are_vacant(graph.vacant, graph.model().slots)
+}
+
+spec fn has_no_worn_out_slot(graph: Graph) -> Bool {
+  have_generations_left(graph.vacant, graph.model().slots)
+}
+
+// What a release of a target leaves alone.
+spec fn has_same_fields(graph: Graph, before: Graph) -> Bool {
+  identical(graph.storage(), before.storage())
+    and graph.roots == before.roots
+    and graph.deferred_count == before.deferred_count
+}
+
+// Some objects have been freed, and their slots are in the vacant list.
+spec fn has_swept(graph: Graph, before: Graph) -> Bool {
+  graph.model().has_only_freed(before.model()) and usable_count(graph) == usable_count(before)
+}
+
+// The objects in first..end have been freed, and no count has changed.
+spec fn has_cleared(
+  graph: Graph,
+  before: Graph,
+  first: Int,
+  end: Int,
+  has_worn_out_slot: Bool,
+) -> Bool {
+  graph.storage().is_valid()
+    and has_freed_range(graph.model(), before.model(), first, end)
+    and graph.stored_counts() == before.stored_counts()
+    and are_vacant(graph.vacant, graph.model().slots)
+    and usable_count(graph) == usable_count(before)
+    and (has_worn_out_slot or has_no_worn_out_slot(graph))
+}
+
+// An object that has lost its contents has lost its value too, and the others keep theirs.
+pub spec fn has_dropped_values<T>(
+  values: [T?],
+  old_values: [T?],
+  model: Model,
+  before: Model,
+) -> Bool {
+  values.size == old_values.size and every object, value in values {
+    if before.has_contents(object) and not model.has_contents(object) {
+      value is none
+    } else {
+      identical(value, old_values[object])
+    }
+  }
+}
+
+// What release_now does.
+spec fn has_released(graph: Graph, before: Graph, target: u32) -> Bool {
+  opaque
+
+  model = before.model()
+  counts = before.stored_counts()
+  leader = model.leader(target)
+  if model.slot(leader).is_linked { return true }
+  if counts.get(leader) is some(count) and count > 1 {
+    return graph.has_stored(before, added(counts, leader, -1))
+  }
+
+  if model.is_alive(target) { has_vacated(graph, before, target) } else { identical(graph, before) }
+}
+
+spec fn has_vacated(graph: Graph, before: Graph, index: u32) -> Bool {
+  has_same_fields(graph, before)
+    and graph.model().slots == vacated(before.model().slots, index)
+    and graph.stored_counts() == before.stored_counts()
+    and graph.vacant == before.vacant + [index]
+}
+
+// `targets[at]` has been released, so it's no longer owed.
+proof fn released(
+  progress: Progress,
+  before: Graph,
+  after: Graph,
+  others: [u32],
+  targets: [u32],
+  at: Int,
+) {
+  spec owed = others + targets[at..]
+  spec rest = others + targets[at + 1..]
+
+  require 0 <= at < targets.size,
+    progress.describes(before, owed),
+    has_released(after, before, targets[at])
+
+  claim progress.describes(after, rest) and has_same_fields(after, before)
+
+  prove owed == others + [targets[at]] + targets[at + 1..]
+  target_released(
+    progress.sweep,
+    before.model().slots,
+    before.stored_counts(),
+    owed,
+    targets[at],
+    rest,
+  )
+}
+
+proof fn taken(progress: Progress, graph: Graph, owed: [u32], index: u32) {
+  require progress.describes(graph, owed), graph.vacant.get(progress.done.size) == index
+
+  claim progress.after_taking(index)
+    .describes(graph, owed + progress.sweep.remaining().fields(index))
+  claim progress.sweep.remaining().has_contents(index) and progress.sweep.before.has_contents(index)
+
+  fields_dropped(progress.sweep, graph.model().slots, graph.stored_counts(), owed, index)
+}
+
+proof fn generation_is_kept(progress: Progress, graph: Graph, owed: [u32], index: u32) {
+  require progress.describes(graph, owed)
+
+  claim graph.model().slot(index).generation == progress.sweep.before.slot(index).generation
+}
+
+proof fn drained(progress: Progress, graph: Graph) {
+  spec before = progress.sweep.before
+
+  require progress.describes(graph, []), progress.done.size >= graph.vacant.size
+  require graph.contents == progress.sweep.contents, graph.roots == before.roots
+  require graph.storage().is_valid(), graph.deferred_count == 0
+
+  claim can_sweep(graph, []) and graph.model().has_only_freed(before)
+  claim if have_generations_left(progress.done, before.slots) { has_no_worn_out_slot(graph) }
+
+  sweep_ended(progress.sweep, graph.model().slots, graph.stored_counts())
+}
