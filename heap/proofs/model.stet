@@ -234,3 +234,20 @@ pub spec fn Model.has_only_freed(self, before: Model) -> Bool {
 }
 
 pub spec fn Model.live_count(self) -> Int { @slots.count(slot => slot.is_alive) }
+
+pub spec fn Model.frozen_count(self) -> Int {
+  @slots.count(slot => slot.is_alive and slot.is_frozen)
+}
+
+// The only change is that the mutable objects which `start` reaches have been frozen and grouped.
+pub spec fn Model.has_frozen(self, before: Model, start: Int) -> Bool {
+  self == Model { ..before, slots: @slots }
+    and @slots.size == before.slots.size
+    and every object, was in before.slots {
+      if before.is_mutable(object) and before.reaches(start, object) {
+        @is_frozen(object) and @slots[object].generation == was.generation
+      } else {
+        @slots[object] == was
+      }
+    }
+}
