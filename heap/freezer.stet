@@ -12,10 +12,22 @@
 // out to lie inside it. A field that leads to a frozen group was counted there when it was written,
 // so the search doesn't follow it.
 
+part proofs/stacks, proofs/stack_steps, proofs/union_find
+
 import ./field_pool { empty_field }
-import ./graph { Graph }
-import ./header { Header, pooled, row_size }
-import ./runs { Run, Runs, min_run_size }
+import ./graph { Graph, can_reuse, fields_are_pooled, row_is_padded }
+import ./header { Header, Stamp, pooled, row_size, unpack }
+import ./proofs/agenda {
+  Agenda, Rest, agenda_outlasts_union, field_popped, fields_last_first, fields_listed,
+  fields_stacked, group_finished, have_targets, last_first,
+}
+import ./proofs/lists { added, updated }
+import ./proofs/model { Model, Reference, Slot, numbered, program }
+import ./proofs/search {
+  Node, Search, Tally, cycle_closed, group_opened, group_sealed, groups_united, run_found, sealed,
+  sealed_group_met, search_begun, search_ended,
+}
+import ./runs { Run, Runs, min_run_size, runs_last }
 
 // How many of an object's pooled fields are stacked at a time.
 const refill_size = 64
@@ -37,72 +49,160 @@ pub type Freezer {
   // The open groups, apart from the newest.
   groups: List<OpenGroup>,
   pooled_fields: List<PooledFields>,
+  // What the stacks stand for. Only proofs read these.
+  search: ProofOnly<Search> =
+    proof_only(Search.new(Model { slots: [], contents: [], roots: [] }, [], 0)),
+  agenda: ProofOnly<Agenda> = proof_only(Agenda {}),
+  vacant_before: ProofOnly<List<u32>> = proof_only([]),
 }
 
-pub fn Freezer.new() -> Freezer { Freezer { targets: [], groups: [], pooled_fields: [] } }
+pub fn Freezer.new() -> Freezer {
+  claim result.is_idle()
+
+  Freezer { targets: [], groups: [], pooled_fields: [] }
+}
+
+pub spec fn Freezer.is_idle(self) -> Bool { @groups.size == 0 and @pooled_fields.size == 0 }
 
 // Freezes a mutable object and all that it reaches. Returns how many objects that froze.
 // The open groups' members are kept at the end of the vacant list, which will need that room to
 // free them anyway.
 pub fn Freezer.freeze(edit self, edit graph: Graph, edit runs: Runs, start: u32) -> Int {
+  spec before = (old graph).model()
+  spec is_ready = (old self).is_idle()
+    and (old graph).is_valid([])
+    and (old runs).is_valid(before)
+    and before.is_mutable(start)
+    and before.roots.has(start)
+
+  claim if is_ready {
+    @is_idle() and graph.is_valid([]) and runs.is_valid(graph.model())
+  }
+
+  claim if is_ready { graph.model().has_frozen(before, start) }
+  claim if is_ready {
+    result == graph.model().frozen_count() - before.frozen_count()
+  }
+
   graph.count_deferred()
-  var group = open_group(edit graph, start, 0), frozen_count = 1
+  @begin(graph, start)
+  var group = @open_group(edit graph, start, 0), frozen_count = 1
   var top = @stack_fields(graph, group, is_large: false)
   var lowest = start, highest = start, cycle_count = 0, group_count = 0
   loop {
+    invariant if is_ready { @is_at(graph, @groups + [group], top) }
+    invariant if is_ready {
+      @search.tally.before == before and @search.tally.start == start
+    }
+
+    invariant @search.tally.agrees(frozen_count, cycle_count, group_count, lowest, highest)
+
     while top > group.first_target {
+      invariant if is_ready { @is_at(graph, @groups + [group], top) }
+      invariant if is_ready {
+        @search.tally.before == before and @search.tally.start == start
+      }
+
+      invariant @search.tally.agrees(frozen_count, cycle_count, group_count, lowest, highest)
+
       top -= 1
       target = @targets[top]
       header = graph.headers.get(target) else {
-        if target == empty_field { continue }
-        panic("a field keeps its target alive")
+        if target != empty_field { panic("a field keeps its target alive") }
+        @pass_over(graph, group, target)
+        continue
       }
 
-      if header.is_frozen() { continue }
-
-      if header.is_linked() {
+      if header.is_frozen() {
+        @pass_over(graph, group, target)
+      } else if header.is_linked() {
         @close_cycle(edit graph, edit group, target)
         cycle_count += 1
       } else {
+        proof if is_ready { field_reached(self, graph, group, target) }
         @groups.push(group)
-        group = open_group(edit graph, target, top)
+        group = @open_group(edit graph, target, top)
         top = @stack_fields(graph, group, frozen_count > large_freeze)
         (lowest, highest) = (min(lowest, target), max(highest, target))
         frozen_count += 1
       }
     }
 
-    if @pooled_fields.last() is some(fields) and fields.member >= group.first_member {
-      top = @refill(graph, top)
+    if @has_pooled_fields_in(group) {
+      top = @refill(graph, top, proof_only(group))
+      prove if is_ready { @is_at(graph, @groups + [group], top) }
     } else {
-      seal_group(edit graph, group)
+      @seal_group(edit graph, group)
       group_count += 1
+      spec sealer = self
       group = @groups.pop() else break
+      proof if is_ready { group_resumed(sealer, self, graph, group, top) }
     }
+  }
+
+  proof if is_ready {
+    freezer_finished(self, graph, top)
+    runs_last(runs, before, graph.model())
   }
 
   if frozen_count >= min_run_size and highest - lowest + 1 == frozen_count {
     // One field was found to lie inside a group for each cycle, and one for each union.
     uncounted_fields = cycle_count + frozen_count - group_count
-    runs.add(graph, start, Run { first: lowest, end: highest + 1, uncounted_fields })
+    run = Run { first: lowest, end: highest + 1, uncounted_fields }
+    proof if is_ready { run_found(@search, graph.model(), run) }
+    runs.add(graph, start, run)
   }
 
   frozen_count
 }
 
-inline fn open_group(edit graph: Graph, index: u32, first_target: Int) -> OpenGroup {
+inline fn Freezer.has_pooled_fields_in(self, newest: OpenGroup) -> Bool {
+  @pooled_fields.last() is some(fields) and fields.member >= newest.first_member
+}
+
+inline fn Freezer.open_group(
+  edit self,
+  edit graph: Graph,
+  index: u32,
+  first_target: Int,
+) -> OpenGroup {
+  spec entry = (old self).next_field()
+  spec is_ready = (old self).can_open(old graph, index, first_target)
+
+  claim @search.tally == Tally { ..old @search.tally, visited: old @search.tally.visited + [index] }
+  claim if is_ready { @has_opened(graph, result) }
+
+  proof if is_ready {
+    group_opened(@search, entry, index)
+    fields_listed(@agenda, @search, entry, index)
+  }
+
+  @search = proof_only(@search.after_opening(entry, index))
+  @agenda = proof_only(@agenda.after_opening(index))
+
   count = graph.count(index)
   graph.headers[index].start_freezing(index)
   first_member = u32(graph.vacant.size)
   graph.vacant.push(index)
-  OpenGroup { leader: index, first_member, first_target, count }
+  group = OpenGroup { leader: index, first_member, first_target, count }
+  prove identical(graph.storage(), (old graph).storage())
+  prove if is_ready {
+    has_headers(@search, graph.model().slots, graph.stored_counts())
+  }
+
+  proof if is_ready { group_stacked(old self, old graph, group) }
+  group
 }
 
 // Stacks the targets of a group that has just been opened, and returns the stack's new top.
 inline fn Freezer.stack_fields(edit self, graph: Graph, group: OpenGroup, is_large: Bool) -> Int {
-  var top = group.first_target
-  size = graph.headers[group.leader].size()
-  if size == pooled {
+  spec is_ready = (old self).has_opened(graph, group)
+  spec before = old @search.tally.before
+
+  claim if is_ready { @is_at(graph, @groups + [group], result) }
+
+  if graph.headers[group.leader].size() == pooled {
+    proof fields_are_pooled(graph, group.leader)
     block = graph.block(group.leader)
     @pooled_fields.push(PooledFields {
       member: group.first_member,
@@ -110,56 +210,205 @@ inline fn Freezer.stack_fields(edit self, graph: Graph, group: OpenGroup, is_lar
       end: block.end(),
     })
 
-    return top
+    return group.first_target
   }
 
-  if top > @targets.size - row_size { @targets.grow_by(refill_size, 0) }
+  top = stack_row(edit @targets, group.first_target, graph, group.leader, is_large)
+
+  spec targets = before.fields(group.leader)
+  spec fields = if is_large {
+    fields_last_first(Rest { source: group.leader, number: 0 }, targets)
+  } else {
+    numbered(group.leader, targets)
+  }
+
+  @agenda = proof_only(@agenda.after_stacking(before, fields, targets.size))
+  proof if is_ready {
+    targets_stacked(old self, self, graph, @groups + [group], fields, targets.size)
+  }
+
+  top
+}
+
+inline fn stack_row(
+  edit targets: List<u32>,
+  old_top: Int,
+  graph: Graph,
+  index: u32,
+  is_large: Bool,
+) -> Int {
+  spec fields = graph.model().fields(index)
+
+  proved require index < graph.headers.size and graph.headers[index].size() != pooled
+  claim if graph.can_read(index) {
+    has_stacked(
+      targets,
+      result,
+      old targets,
+      old_top,
+      if is_large { last_first(fields) } else { fields },
+    )
+  }
+
+  proof row_is_padded(graph, index)
+  if old_top > targets.size - row_size { targets.grow_by(refill_size, 0) }
 
   if not is_large {
-    @targets[top..top + row_size].copy_from(graph.rows[group.leader])
-    return top + size
+    targets[old_top..old_top + row_size].copy_from(graph.rows[index])
+    return old_top + graph.headers[index].size()
   }
 
   // The first field goes on top, as it most often leads to an object in a nearby slot.
-  for number in reverse 0..row_size { top = @stack(graph, graph.rows[group.leader][number], top) }
+  var top = old_top
+  for number in reverse 0..row_size {
+    invariant if graph.can_read(index) {
+      has_stacked(
+        targets,
+        top,
+        old targets,
+        old_top,
+        last_first(fields[min(number, fields.size)..]),
+      )
+    }
+
+    top = stack(edit targets, top, graph, graph.rows[index][number])
+  }
+
   top
 }
 
 // Stacks some more of the newest pooled fields, and returns the stack's new top.
-fn Freezer.refill(edit self, graph: Graph, old_top: Int) -> Int {
+fn Freezer.refill(edit self, graph: Graph, old_top: Int, newest: ProofOnly<OpenGroup>) -> Int {
+  spec is_ready = (old self).is_at(graph, old @groups + [newest], old_top)
+    and (old self).has_pooled_fields_in(newest)
+
+  claim if is_ready { @is_at(graph, @groups + [newest], result) }
+
   fields = @pooled_fields.pop() else panic("the caller found some")
   end = fields.next + min(fields.end - fields.next, refill_size)
   if end < fields.end { @pooled_fields.push(PooledFields { ..fields, next: end }) }
 
-  var top = old_top
-  @targets.grow_to(top + refill_size, 0)
-  for target in reverse graph.pool.words[fields.next..end] { top = @stack(graph, target, top) }
+  words = graph.pool.words[fields.next..end]
+  top = stack_words(edit @targets, old_top, graph, words)
+
+  spec rest = @agenda.rests.last() else Rest { source: 0, number: 0 }
+  spec stacked = fields_last_first(rest, words)
+  @agenda =
+    proof_only(@agenda.after_stacking(@search.tally.before, stacked, rest.number + words.size))
+  proof if is_ready {
+    rest_reached(old self, graph, newest, old_top)
+    targets_stacked(old self, self, graph, @groups + [newest], stacked, rest.number + words.size)
+  }
+
   top
 }
 
-inline fn Freezer.stack(edit self, graph: Graph, target: u32, top: Int) -> Int {
+inline fn stack_words(edit targets: List<u32>, old_top: Int, graph: Graph, words: [u32]) -> Int {
+  claim has_stacked(targets, result, old targets, old_top, last_first(words))
+
+  var top = old_top
+  targets.grow_to(top + refill_size, 0)
+  for at, target in reverse words {
+    invariant has_stacked(targets, top, old targets, old_top, last_first(words[at..]))
+
+    top = stack(edit targets, top, graph, target)
+  }
+
+  top
+}
+
+inline fn stack(edit targets: [u32], top: Int, graph: Graph, target: u32) -> Int {
   if target == empty_field { return top }
 
   graph.headers.prefetch(target)
   graph.rows.prefetch(target)
-  @targets[top] = target
+  targets[top] = target
   top + 1
 }
 
 // Handles a field that leads from the newest open group to an object in an open group.
 inline fn Freezer.close_cycle(edit self, edit graph: Graph, edit newest: OpenGroup, target: u32) {
-  leader = find_leader(edit graph.headers, target)
-  var is_closed = newest.leader == leader
-  while not is_closed {
-    older = @groups.pop() else panic("the target's group is open")
-    is_closed = older.leader == leader
-    newest = unite(edit graph.headers, older, newest, graph.vacant.size)
+  spec slot = (old graph).model().slot(target)
+  spec is_ready =
+    (old self).is_following(old graph, old newest, target) and slot.is_linked and not slot.is_frozen
+
+  claim @search.tally
+    == Tally { ..old @search.tally, cycle_count: old @search.tally.cycle_count + 1 }
+  claim if is_ready {
+    @is_at(graph, @groups + [newest], old @agenda.stacked.size - 1)
   }
 
+  proof if is_ready { field_reached(self, graph, newest, target) }
+  leader = find_leader(edit graph, target, @search)
+  var is_closed = newest.leader == leader
+  while not is_closed {
+    invariant @search.tally == old @search.tally
+    invariant if is_ready {
+      @is_following(graph, newest, target) and @search.is_open(target)
+    }
+
+    invariant if is_ready {
+      if is_closed {
+        @search.leader(target) == newest.leader
+      } else {
+        @search.leader(target) == leader and leader != newest.leader
+      }
+    }
+
+    is_closed = @merge_newest(edit graph, edit newest, proof_only(target)) == leader
+  }
+
+  spec merged = newest
   newest.count -= 1
+  proof if is_ready {
+    field_reached(self, graph, merged, target)
+    field_popped(@agenda, @search, @next_field())
+    cycle_closed(@search, @next_field())
+    target_popped(self, @search.after_cycle(@next_field()), graph, merged, newest, target)
+  }
+
+  @search = proof_only(@search.after_cycle(@next_field()))
+  @agenda = proof_only(@agenda.after_popping())
 }
 
-// Merges the newest open group with the one before it. The larger one's leader leads both.
+// Merges the newest open group with the one before it, and returns the leader that this one had.
+inline fn Freezer.merge_newest(
+  edit self,
+  edit graph: Graph,
+  edit newest: OpenGroup,
+  target: ProofOnly<u32>,
+) -> u32 {
+  spec leader = (old @search).leader(target)
+  spec is_ready = (old self).is_following(old graph, old newest, target)
+    and (old @search).is_open(target)
+    and leader != old newest.leader
+
+  claim @search.tally == old @search.tally
+  claim if is_ready {
+    @is_following(graph, newest, target) and @search.is_open(target)
+  }
+
+  claim if is_ready {
+    @search.leader(target) == if leader == result { Int(newest.leader) } else { leader }
+  }
+
+  proof if is_ready { field_reached(self, graph, newest, target) }
+  older = @groups.pop() else panic("the target's group is open")
+  prove old @groups + [newest] == @groups + [older, newest]
+  newest = unite(edit graph.headers, older, newest, graph.vacant.size)
+  proof if is_ready {
+    stacks_united(@search, @groups, older, old newest, newest, old self, graph.vacant)
+    headers_united(@search, old graph, graph, older.leader, old newest.leader, newest.leader)
+    groups_united(@search, @next_field(), newest.leader)
+    agenda_outlasts_union(@agenda, @search, newest.leader)
+  }
+
+  @search = proof_only(@search.after_union(newest.leader))
+  prove identical(graph.storage(), (old graph).storage())
+  older.leader
+}
+
+// The larger group's leader leads both.
 fn unite(
   edit headers: [Header],
   older: OpenGroup,
@@ -176,24 +425,68 @@ fn unite(
 }
 
 // Follows an open object's links to its leader, halving the path on the way.
-fn find_leader(edit headers: [Header], index: u32) -> u32 {
+inline fn find_leader(edit graph: Graph, index: u32, search: ProofOnly<Search>) -> u32 {
+  spec is_ready = has_headers(search, (old graph).model().slots, (old graph).stored_counts())
+    and search.is_open(index)
+
+  claim identical(graph.storage(), (old graph).storage())
+  claim if is_ready {
+    result == search.leader(index)
+      and has_headers(search, graph.model().slots, graph.stored_counts())
+  }
+
   var at = index
   loop {
-    parent = headers[at].link
-    grandparent = headers[parent].link
+    invariant identical(graph.storage(), (old graph).storage())
+    invariant if is_ready {
+      search.node(at) == search.node(index)
+        and has_headers(search, graph.model().slots, graph.stored_counts())
+    }
+
+    parent = graph.headers[at].link
+    grandparent = graph.headers[parent].link
     if grandparent == parent { return parent }
-    headers[at].link = grandparent
+    spec earlier = graph
+    graph.headers[at].link = grandparent
+    proof if is_ready { path_halved(search, earlier, graph, at, parent, grandparent) }
     at = grandparent
   }
 }
 
 // Points each member straight at the leader, so that finding its count never takes a search again.
-inline fn seal_group(edit graph: Graph, group: OpenGroup) {
-  for index in graph.vacant[group.first_member..] {
-    graph.headers[index].freeze_as_follower(group.leader)
-  }
+inline fn Freezer.seal_group(edit self, edit graph: Graph, group: OpenGroup) {
+  spec top = old @agenda.stacked.size
+  spec is_ready = (old self).is_at(old graph, old @groups + [group], top)
+    and top <= group.first_target
+    and not (old self).has_pooled_fields_in(group)
 
+  claim @search.tally
+    == Tally { ..old @search.tally, group_count: old @search.tally.group_count + 1 }
+  claim if is_ready { @is_at(graph, @groups, top) }
+
+  proof if is_ready { newest_finished(self, graph, group) }
+  freeze_members(edit graph, group)
   graph.vacant.truncate(group.first_member)
   graph.headers[group.leader].freeze_as_leader()
+  prove identical(graph.storage(), (old graph).storage())
   graph.set_count(group.leader, group.count)
+  proof if is_ready { headers_sealed(@search, old graph, graph, group.leader) }
+  @search = proof_only(@search.after_sealing())
+}
+
+inline fn freeze_members(edit graph: Graph, group: OpenGroup) {
+  claim group.first_member <= graph.vacant.size
+    and are_followers(
+      graph.headers,
+      old graph.headers,
+      graph.vacant[group.first_member..],
+      group.leader,
+    )
+
+  members = graph.vacant[group.first_member..]
+  for at, index in members {
+    invariant are_followers(graph.headers, old graph.headers, members[..at], group.leader)
+
+    graph.headers[index].freeze_as_follower(group.leader)
+  }
 }

@@ -15,7 +15,11 @@ test "the larger group's leader leads a union" {
 }
 
 test "finding a leader halves the path to it" {
-  var headers = forest([0, 0, 1, 2, 3])
-  expect find_leader(edit headers, 4) == 0
-  expect headers.map(header => header.link) == [0, 0, 0, 2, 2]
+  var graph = Graph {
+    headers: forest([0, 0, 1, 2, 3]),
+    rows: List.filled(5, [empty_field; row_size]),
+  }
+
+  expect find_leader(edit graph, 4, Freezer().search) == 0
+  expect graph.headers.map(header => header.link) == [0, 0, 0, 2, 2]
 }

@@ -34,7 +34,7 @@ pub spec fn Model.targets_of_range(self, first: Int, end: Int) -> [u32] {
   if end <= first { [] } else { @targets_of_range(first, end - 1) + @fields(end - 1) }
 }
 
-spec fn numbered(source: Int, fields: [u32]) -> [Reference] {
+pub spec fn numbered(source: Int, fields: [u32]) -> [Reference] {
   opaque
 
   claim result.size == fields.size and every at, field in result { field.target == fields[at] }

@@ -24,10 +24,27 @@ pub spec data Tally {
   group_count: Int = 0,
 }
 
+// The freezer keeps these numbers in place of a Tally.
+pub spec fn Tally.agrees(
+  self,
+  visited_count: Int,
+  cycle_count: Int,
+  group_count: Int,
+  lowest: u32,
+  highest: u32,
+) -> Bool {
+  @visited.size == visited_count
+    and @cycle_count == cycle_count
+    and @group_count == group_count
+    and every object in @visited { lowest <= object <= highest }
+}
+
 pub spec data Search {
   tally: Tally,
   nodes: List<Node>,
   counts: List<Int>,
+  // A union-find link always leads to a higher rank, so the links form no cycles.
+  ranks: List<Int>,
   followed: List<Reference> = [],
   // The reference by which the search entered each open group. The first is a root.
   entries: List<Reference> = [],
@@ -37,6 +54,7 @@ pub spec fn Search.node(self, object: Int) -> Node { @nodes.get(object) else Nod
 pub spec fn Search.depth(self, object: Int) -> Int { @node(object).depth }
 pub spec fn Search.leader(self, object: Int) -> Int { @node(object).leader }
 pub spec fn Search.count(self, object: Int) -> Int { @counts.get(@leader(object)) else 0 }
+pub spec fn Search.rank(self, object: Int) -> Int { @ranks.get(object) else 0 }
 pub spec fn Search.is_open(self, object: Int) -> Bool { @depth(object) >= 0 }
 pub spec fn Search.is_sealed(self, object: Int) -> Bool { @depth(object) == sealed }
 pub spec fn Search.newest(self) -> Int { @entries.size - 1 }
@@ -177,11 +195,8 @@ pub spec fn first_node(slot: Slot) -> Node {
 }
 
 pub spec fn Search.new(before: Model, counts: [Int], start: u32) -> Search {
-  Search {
-    tally: Tally { before, start },
-    nodes: before.slots.map(slot => first_node(slot)),
-    counts,
-  }
+  nodes = before.slots.map(slot => first_node(slot))
+  Search { tally: Tally { before, start }, nodes, counts, ranks: nodes.map(_ => 0) }
 }
 
 pub proof fn search_begun(before: Model, counts: [Int], start: u32) {

@@ -119,6 +119,11 @@ pub spec fn Search.after_union(self, leader: Int) -> Search {
       node
     }),
     counts: updated(@counts, leader, @count(entry.source) + @count(entry.target) - 1),
+    ranks: updated(
+      @ranks,
+      leader,
+      max(@rank(@leader(entry.source)), @rank(@leader(entry.target))) + 1,
+    ),
     entries: @entries[..@newest()],
   }
 }
