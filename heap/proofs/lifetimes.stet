@@ -1,0 +1,121 @@
+// What follows from exact counts: nothing that's reached is freed, and nothing else stays.
+
+import ./model { Model, Reference, program }
+import ./reach {
+  frozen_paths_last, paths_stay_in, reaches_further, reaches_itself, reaches_through,
+}
+
+// Each object that's alive was alive before, with the same fields.
+pub spec fn keeps_survivors(after: Model, before: Model) -> Bool {
+  every object in 0..after.slots.size {
+    if after.is_alive(object) {
+      before.is_alive(object) and after.fields(object) == before.fields(object)
+    }
+  }
+}
+
+pub proof fn reached_objects_survive(before: Model, after: Model) {
+  require after.is_sound(), keeps_survivors(after, before)
+
+  claim every from in 0..before.slots.size {
+    every to in 0..before.slots.size {
+      if after.is_alive(from) and before.reaches(from, to) { after.is_alive(to) }
+    }
+  } by {
+    paths_stay_in(before, after, object => after.is_alive(object), from, to)
+  }
+}
+
+// If any member outlived a release, some reference would still enter its group.
+pub proof fn unreferenced_group_dies(before: Model, after: Model, counts: [Int], leader: Int) {
+  require before.is_sound(), before.entering(leader).size == 0
+  require after.is_sound(), after.is_counted(counts, []), after.has_only_freed(before)
+
+  claim every member in 0..before.slots.size {
+    if before.leader(member) == leader { not after.is_alive(member) }
+  }
+
+  if after.entering(leader).first() is some(reference) {
+    prove after.entering(leader).count_of(reference) > 0
+    prove before.entering(leader).count_of(reference) > 0
+  }
+}
+
+// A root reaches it, or a mutable object does.
+pub spec fn is_needed(model: Model, object: Int) -> Bool {
+  any from in 0..model.slots.size {
+    (model.root_count(from) > 0 or model.is_mutable(from)) and model.reaches(from, object)
+  }
+}
+
+spec fn ancestor_count(model: Model, object: Int) -> Int {
+  claim result >= 0
+
+  range_list(0, model.slots.size).count(from => model.reaches(from, object))
+}
+
+// Some reference enters its group. If that's a frozen object's field, fewer objects reach that one.
+pub proof fn live_object_is_needed(model: Model, counts: [Int], object: Int) {
+  require model.is_sound(), model.is_counted(counts, []), model.is_alive(object)
+  decreases ancestor_count(model, object)
+
+  claim is_needed(model, object)
+
+  reaches_itself(model, object)
+  if model.is_mutable(object) { return }
+
+  entering = model.entering(model.leader(object))
+  prove entering.size > 0 and entering.count_of(entering[0]) > 0
+  Reference { source, target, .. } = entering[0]
+  prove model.is_frozen(target) and model.reaches(target, object)
+  if source == program { return }
+
+  reaches_itself(model, source)
+  reaches_further(model, source, source, target)
+  reaches_through(model, source, target, object)
+  if model.is_mutable(source) { return }
+
+  prove every from in 0..model.slots.size {
+    if model.reaches(from, source) { model.reaches(from, object) }
+  } by {
+    reaches_through(model, from, source, object)
+  }
+
+  count_is_less(
+    model.slots.size,
+    from => model.reaches(from, source),
+    from => model.reaches(from, object),
+    object,
+  )
+  live_object_is_needed(model, counts, source)
+}
+
+proof fn count_is_less(end: Int, fewer: fn(Int) -> Bool, more: fn(Int) -> Bool, extra: Int) {
+  require more(extra),
+    not fewer(extra),
+    every at in 0..end {
+      if fewer(at) { more(at) }
+    }
+
+  decreases end
+
+  claim range_list(0, end).count(fewer) + Int(0 <= extra < end) <= range_list(0, end).count(more)
+
+  if end > 0 { count_is_less(end - 1, fewer, more, extra) }
+}
+
+// How many of the objects below `end` are mutable, and reached from `start`.
+pub spec fn reached_count(model: Model, start: Int, end: Int) -> Int {
+  range_list(0, end).count(object => model.is_mutable(object) and model.reaches(start, object))
+}
+
+pub proof fn newly_frozen_counted(before: Model, after: Model, start: Int, end: Int) {
+  require after.has_frozen(before, start), 0 <= end <= before.slots.size
+  decreases end
+
+  claim Model { ..after, slots: after.slots[..end] }.frozen_count()
+    == Model { ..before, slots: before.slots[..end] }.frozen_count()
+      + reached_count(before, start, end)
+
+  if end > 0 { newly_frozen_counted(before, after, start, end - 1) }
+}
