@@ -6,16 +6,20 @@
 
 pub module
 
+part terms
+
 import ./heap/field_pool { empty_field }
 import ./heap/freezer { Freezer }
 import ./heap/graph { Graph }
-import ./heap/header { pooled, row_size }
+import ./heap/header { is_generation, pooled, row_size }
+import ./heap/proofs/model { Model, Slot }
 import ./heap/runs { Runs }
 import ./heap/sweeper { Sweeper }
 
 // Names an object without keeping it alive. Once the object is freed, its id never finds anything
 // again. Nothing ties an id to one heap, so use it only with the heap that it came from.
 pub type Id<T> { index: u32, generation: u32 }
+  claim is_generation(@generation)
 
 Id is Equal
 
@@ -50,6 +54,8 @@ pub unique type GraphHeap<T: Owned> {
 }
 
 pub fn GraphHeap.new() -> GraphHeap<T> {
+  claim result.is_valid() and result.size == 0
+
   GraphHeap {
     graph: Graph {},
     freezer: Freezer(),
@@ -96,23 +102,46 @@ pub fn GraphHeap.freeze(edit self, id: Id<T>) -> ignorable Size fails Refusal {
 }
 
 // Whether an object is still alive.
-pub inline fn GraphHeap.has(self, id: Id<T>) -> Bool { @is_original(id) or @matches_header(id) }
+pub inline fn GraphHeap.has(self, id: Id<T>) -> Bool {
+  claim if @is_valid() { result == @is_alive(id) }
+
+  @is_original(id) or @matches_header(id)
+}
 
 // Whether an object is alive and frozen.
 pub fn GraphHeap.is_frozen(self, id: Id<T>) -> Bool {
+  claim if @is_valid() { result == @is_alive_and_frozen(id) }
+
   @has(id) and not @graph.headers[id.index].is_mutable_for(id.generation)
 }
 
 pub inline fn GraphHeap.value(self, id: Id<T>) -> read T fails Refusal {
+  claim if @is_alive(id) {
+    succeeds and identical(some(result), @values[id.index])
+  } else {
+    fails :freed
+  }
+
   @values[@live_index(id)] else panic("a live object has a value")
 }
 
 pub inline fn GraphHeap.field_count(self, id: Id<T>) -> Size fails Refusal {
+  claim if @is_alive(id) { succeeds } else { fails :freed }
+  claim if succeeds and @is_valid() { result == @targets(id).size }
+
   @graph.fields(@live_index(id)).size
 }
 
 // Returns the object that a field refers to, or none if it's empty. Fields are numbered from 0.
 pub inline fn GraphHeap.field(self, id: Id<T>, number: Int) -> Id<T>? fails Refusal {
+  claim (fails :freed) == not @is_alive(id)
+  claim if @is_valid() and @is_alive(id) {
+    match @targets(id).get(number) {
+      none => fails :no_such_field
+      some(word) => succeeds and field_word(result) == word and @can_refer_to(result)
+    }
+  }
+
   target = @graph.fields(@live_index(id)).get(number) else fail :no_such_field
   if target == empty_field { none } else { @id_at(target) }
 }
@@ -120,12 +149,22 @@ pub inline fn GraphHeap.field(self, id: Id<T>, number: Int) -> Id<T>? fails Refu
 // Returns the member that stands for an object's group, so two objects share a count exactly when
 // they have the same leader. A mutable object is its own.
 pub fn GraphHeap.group_leader(self, id: Id<T>) -> Id<T> fails Refusal {
+  claim if @is_alive(id) { succeeds } else { fails :freed }
+  claim if succeeds and @is_valid() {
+    @is_alive(result) and result.index == @model().leader(id.index)
+  }
+
   @id_at(@graph.leader(@live_index(id)))
 }
 
 // The number of roots and fields that enter a frozen object's group from outside it. For a mutable
 // object, it's all those that refer to it, even its own fields.
 pub fn GraphHeap.reference_count(self, id: Id<T>) -> Int fails Refusal {
+  claim if @is_alive(id) { succeeds } else { fails :freed }
+  claim if succeeds and @is_valid() {
+    result > 0 and result == @model().entering(@model().leader(id.index)).size
+  }
+
   @graph.reference_count(@live_index(id))
 }
 
@@ -218,11 +257,15 @@ fn GraphHeap.id_at(self, index: u32) -> Id<T> {
 
 // Whether an object is alive, and the first that its slot has held. It doesn't read the header.
 inline fn GraphHeap.is_original(self, id: Id<T>) -> Bool {
+  claim if @graph.is_well_formed() { result == (@is_alive(id) and id.generation == 0) }
+
   id.generation == 0 and @graph.originals.has(id.index)
 }
 
 // Whether an object is alive, for a caller that needs its header anyway.
 inline fn GraphHeap.matches_header(self, id: Id<T>) -> Bool {
+  claim result == @is_alive(id)
+
   id.index < @graph.headers.size and @graph.headers[id.index].is_alive_for(id.generation)
 }
 
@@ -257,11 +300,3 @@ inline fn GraphHeap.retain_slowly(edit self, target: Id<T>?) {
 
 // What a field holds when it refers to target.
 fn field_word<T>(target: Id<T>?) -> u32 { target?.index else empty_field }
-
-// The claims on writes are worded in these terms.
-
-spec fn GraphHeap.is_mutable(self, id: Id<T>) -> Bool { @has(id) and not @is_frozen(id) }
-
-spec fn GraphHeap.can_refer_to(self, target: Id<T>?) -> Bool {
-  if target is some(id) { @has(id) } else { true }
-}
