@@ -6,14 +6,23 @@
 
 pub module
 
-part terms
+part terms, heap/proofs/calls
 
 import ./heap/field_pool { empty_field }
 import ./heap/freezer { Freezer }
 import ./heap/graph { Graph }
 import ./heap/header { is_generation, pooled, row_size }
+import ./heap/proofs/changes {
+  field_added, field_replaced, object_added, reference_counted, root_added, root_removed,
+}
+import ./heap/proofs/lifetimes {
+  frozen_reach_frozen, keeps_survivors, newly_frozen_counted, reached_count,
+  reached_objects_survive, unreferenced_group_dies,
+}
+import ./heap/proofs/lists { added, updated }
 import ./heap/proofs/model { Model, Slot }
-import ./heap/runs { Runs }
+import ./heap/proofs/reach { paths_kept }
+import ./heap/runs { Runs, runs_last }
 import ./heap/sweeper { Sweeper }
 
 // Names an object without keeping it alive. Once the object is freed, its id never finds anything
@@ -52,6 +61,10 @@ pub unique type GraphHeap<T: Owned> {
   // The number of live objects.
   pub readonly size: Size,
 }
+  // `release` claims the same, for a root of this heap's.
+  claim every pub method except [release] {
+    if (old self).is_valid() { @follows(old self) }
+  }
 
 pub fn GraphHeap.new() -> GraphHeap<T> {
   claim result.is_valid() and result.size == 0
@@ -69,41 +82,127 @@ pub fn GraphHeap.new() -> GraphHeap<T> {
 // Creates a mutable object whose fields are empty, and returns the only reference to it.
 pub inline fn GraphHeap.allocate(edit self, take value: T, field_count: Size = 0) -> Root<T>
     fails Refusal {
+  spec before = (old self).model()
+
+  claim if fails { fails :full and identical(self, old self) }
+  claim if succeeds and (old self).is_valid() {
+    @is_alive(result.id)
+      and not (old self).is_alive(result.id)
+      and not (old self).has_expired(result.id)
+  }
+
+  claim if succeeds and (old self).is_valid() {
+    @model().has_added(before.with_root(result.id.index), result.id.index, field_count)
+      and identical(@values[result.id.index], some(old value))
+      and @keeps_other_values(old self, result.id)
+  }
+
   index = @graph.allocate(field_count) else fail :full
   if index < @values.size { @values[index] = value } else { @values.push(value) }
   @size += 1
-  Root { id: @id_at(index) }
+  proof if (old self).is_valid() {
+    object_added(before, @model(), index, field_count)
+    runs_last(@runs, before, @model())
+    prove @is_valid_owing([index])
+  }
+
+  @new_root(@id_at(index))
 }
 
 // Returns another reference to an object.
 pub inline fn GraphHeap.retain(edit self, id: Id<T>) -> Root<T> fails Refusal {
+  claim if (old self).is_alive(id) {
+    succeeds and result.id == id
+  } else {
+    fails :freed and identical(self, old self)
+  }
+
+  claim if succeeds and (old self).is_valid() { @model() == (old self).model().with_root(id.index) }
+  claim identical(@values, old @values)
+
+  proof if @is_valid() and @is_alive(id) { reference_counted(@model(), @graph.counts(), id.index) }
   @graph.retain(@live_index(id))
-  Root { id }
+  @new_root(id)
 }
 
 // Gives up a reference, and returns how many objects that freed.
 pub inline fn GraphHeap.release(edit self, take root: Root<T>) -> ignorable Size {
+  spec is_own_root = (old self).is_valid() and (old self).root_count((old root).id) > 0
+  spec released = (old self).model().without_root((old root).id.index)
+
   // A root keeps its object alive, so only one from another heap can break this.
   require @matches_header(root.id)
 
+  claim if is_own_root { @follows(old self) and @keeps_values(old self) }
+  claim if is_own_root {
+    has_released(@model(), released, root.id.index) and result == old @size - @size
+  }
+
+  proof if is_own_root {
+    root_removed(@model(), @graph.counts(), root.id.index)
+    runs_last(@runs, @model(), released)
+  }
+
+  @graph.roots = proof_only(released.roots)
   @release_index(root.id.index)
 }
 
 // Makes an object and all that it reaches immutable, and returns how many weren't frozen already.
 // It takes nearly linear time in those objects and their fields.
 pub fn GraphHeap.freeze(edit self, id: Id<T>) -> ignorable Size fails Refusal {
-  if @is_frozen(id) { return 0 }
+  spec before = (old self).model()
+  spec is_ready = (old self).is_valid() and (old self).is_alive(id)
+
+  claim if (old self).is_valid() {
+    if is_ready { succeeds } else { fails :freed and identical(self, old self) }
+  }
+
+  claim if succeeds and is_ready { result == reached_count(before, id.index, before.slots.size) }
+  claim if is_ready {
+    every object in 0..before.slots.size {
+      @model().is_frozen(object)
+        == (@model().is_alive(object)
+          and (before.is_frozen(object) or before.reaches(id.index, object)))
+    }
+  }
+
+  // It changes no root, field or value, and frees nothing that a root reaches.
+  claim if is_ready {
+    is_permutation(@model().roots, before.roots) and @keeps_values(old self)
+  }
+
+  claim if is_ready {
+    keeps_survivors(@model(), before) and keeps_all_reached(@model(), before)
+  }
+
+  if @is_frozen(id) {
+    proof if is_ready {
+      frozen_reach_frozen(before, id.index)
+      reached_objects_survive(before, before)
+    }
+
+    return 0
+  }
 
   // If id is in an abandoned cycle, this is its group's only reference, and releasing it frees it.
   root = @retain(id)
+  spec retained = @model()
   frozen_count = @freezer.freeze(edit @graph, edit @runs, id.index)
+  spec frozen = @model()
+  proof if is_ready {
+    newly_frozen_counted(retained, frozen, id.index, before.slots.size)
+    values_outlast_freeze(retained, frozen, id.index, @values)
+    prove @is_valid() and @root_count(id) > 0
+  }
+
   @release(root)
+  proof if is_ready { frozen_and_released(before, frozen, @model(), id.index) }
   frozen_count
 }
 
 // Whether an object is still alive.
 pub inline fn GraphHeap.has(self, id: Id<T>) -> Bool {
-  claim if @is_valid() { result == @is_alive(id) }
+  claim if @graph.is_well_formed() { result == @is_alive(id) }
 
   @is_original(id) or @matches_header(id)
 }
@@ -172,6 +271,9 @@ pub fn GraphHeap.set_value(edit self, id: Id<T>, take value: T) fails Refusal {
   claim if (old self).is_frozen(id) { fails :frozen }
   claim if fails { identical(self, old self) }
   claim succeeds == (old self).is_mutable(id)
+  claim if succeeds {
+    @has_only_written_value(old self, id) and identical(@values[id.index], some(old value))
+  }
 
   @values[@mutable_index(id)] = value
 }
@@ -181,6 +283,7 @@ pub fn GraphHeap.edit_value(edit self, id: Id<T>, change: fn(edit T)) fails Refu
   claim if (old self).is_frozen(id) { fails :frozen }
   claim if fails { identical(self, old self) }
   claim succeeds == (old self).is_mutable(id)
+  claim @has_only_written_value(old self, id)
 
   index = @mutable_index(id)
   edit value = @values[index] else panic("a live object has a value")
@@ -189,12 +292,21 @@ pub fn GraphHeap.edit_value(edit self, id: Id<T>, change: fn(edit T)) fails Refu
 
 // Points a field at target, or empties it, and releases the reference that it held before.
 pub fn GraphHeap.set_field(edit self, id: Id<T>, number: Int, target: Id<T>?) fails Refusal {
+  spec before = (old self).model()
+  spec targets = (old self).targets(id)
+  spec written = before.with_fields(id.index, updated(targets, number, field_word(target)))
+
   claim if (old self).is_frozen(id) { fails :frozen }
   claim if fails { identical(self, old self) }
   claim succeeds
     == ((old self).is_mutable(id)
       and 0 <= number < (old self).graph.fields(id.index).size
       and (old self).can_refer_to(target))
+  claim if succeeds and (old self).is_valid() {
+    0 <= number < targets.size
+      and has_released(@model(), written, targets[number])
+      and @keeps_values(old self)
+  }
 
   index = @mutable_index(id)
   if not 0 <= number < @graph.fields(index).size { fail :no_such_field }
@@ -206,6 +318,13 @@ pub fn GraphHeap.set_field(edit self, id: Id<T>, number: Int, target: Id<T>?) fa
   }
 
   previous = @graph.replace_field(index, number, field_word(target))
+  proof if (old self).is_valid() {
+    reference_counted(before, old @graph.counts(), field_word(target))
+    field_replaced(before, @graph.counts(), id.index, number, field_word(target))
+    runs_last(@runs, before, written)
+    prove @is_valid_owing([previous]) and @model() == written
+  }
+
   if previous != empty_field { _ = @release_index(previous) }
 }
 
@@ -214,11 +333,20 @@ pub inline fn GraphHeap.add_field(edit self, id: Id<T>, target: Id<T>?) fails Re
   claim if (old self).is_frozen(id) { fails :frozen }
   claim if fails { identical(self, old self) }
   claim (succeeds or fails :full) == ((old self).is_mutable(id) and (old self).can_refer_to(target))
+  claim if succeeds and (old self).is_valid() {
+    @model()
+      == (old self).model().with_fields(id.index, (old self).targets(id) + [field_word(target)])
+  }
+
+  claim identical(@values, old @values)
 
   header = @graph.headers.get(id.index) else return @add_field_slowly(id, target)
   status = header.status_for(id.generation)
   if status < row_size and @retain_quickly(target) {
     @graph.push_to_row(id.index, id.generation, status, field_word(target))
+    proof if (old self).is_valid() {
+      field_pushed(old @graph, @graph, @runs, id.index, field_word(target))
+    }
   } else if not @add_pooled_field(id, target) {
     @add_field_slowly(id, target)
   }
@@ -226,29 +354,77 @@ pub inline fn GraphHeap.add_field(edit self, id: Id<T>, target: Id<T>?) fails Re
 
 // A shortcut for an object whose block has room. If it returns false, it has done nothing.
 fn GraphHeap.add_pooled_field(edit self, id: Id<T>, target: Id<T>?) -> Bool {
+  claim if result { @has_added_field(old self, id, target) } else { identical(self, old self) }
+
   if @graph.headers[id.index].status_for(id.generation) != pooled { return false }
   if not (@graph.block(id.index).has_room() and @retain_quickly(target)) { return false }
 
   @graph.push_to_block(id.index, field_word(target))
+  proof if (old self).is_valid() {
+    field_pushed(old @graph, @graph, @runs, id.index, field_word(target))
+  }
+
   true
 }
 
 // Handles every case that the shortcuts don't.
 fn GraphHeap.add_field_slowly(edit self, id: Id<T>, target: Id<T>?) fails Refusal {
+  claim if succeeds { @has_added_field(old self, id, target) } else { identical(self, old self) }
+
   index = @mutable_index(id)
   @check_target(target)
   if not @graph.push_field(index, field_word(target)) { fail :full }
   if not @retain_quickly(target) { @retain_slowly(target) }
+  proof if (old self).is_valid() {
+    field_pushed(old @graph, @graph, @runs, id.index, field_word(target))
+  }
 }
 
 inline fn GraphHeap.release_index(edit self, index: u32) -> Size {
+  claim if (old self).is_valid_owing([index]) and (old self).model().is_alive(index) {
+    @follows(old self)
+      and has_released(@model(), (old self).model(), index)
+      and @keeps_values(old self)
+  }
+
+  claim result == old @size - @size
+
   if @graph.release_if_shared(index) { 0 } else { @release_slowly(index) }
 }
 
 fn GraphHeap.release_slowly(edit self, index: u32) -> Size {
+  claim if (old self).is_valid_owing([index]) and (old self).model().is_alive(index) {
+    @follows(old self)
+      and has_released(@model(), (old self).model(), index)
+      and @keeps_values(old self)
+  }
+
+  claim result == old @size - @size
+
   freed_count = @sweeper.release(edit @graph, edit @values, @runs, index)
   @size -= freed_count
+  proof if (old self).is_valid_owing([index]) and (old self).model().is_alive(index) {
+    swept(old @graph, @graph, @runs, index)
+  }
+
   freed_count
+}
+
+// Makes the root for a reference that has just been counted.
+inline fn GraphHeap.new_root(edit self, id: Id<T>) -> Root<T> {
+  spec before = (old self).model()
+  spec is_ready = (old self).is_valid_owing([id.index]) and (old self).is_alive(id)
+
+  claim result.id == id and @model() == before.with_root(id.index)
+  claim if is_ready { @is_valid() }
+
+  proof if is_ready {
+    root_added(before, @graph.counts(), id.index)
+    runs_last(@runs, before, before.with_root(id.index))
+  }
+
+  @graph.roots = proof_only(@graph.roots + [id.index])
+  Root { id }
 }
 
 fn GraphHeap.id_at(self, index: u32) -> Id<T> {
@@ -275,6 +451,8 @@ inline fn GraphHeap.live_index(self, id: Id<T>) -> u32 fails Refusal {
 }
 
 inline fn GraphHeap.mutable_index(self, id: Id<T>) -> u32 fails Refusal {
+  claim if succeeds and @is_valid() { result == id.index and @model().is_mutable(result) }
+
   if not @has(id) { fail :freed }
   if not @graph.headers[id.index].is_mutable_for(id.generation) { fail :frozen }
   id.index
@@ -283,6 +461,11 @@ inline fn GraphHeap.mutable_index(self, id: Id<T>) -> u32 fails Refusal {
 // Checks target and counts a new reference to it, in the common cases. If it returns false, it has
 // done nothing. It makes no calls, which would cost the caller's loop its registers.
 inline fn GraphHeap.retain_quickly(edit self, target: Id<T>?) -> Bool {
+  claim if result { (old self).can_refer_to(target) } else { identical(self, old self) }
+  claim if result and old @graph.is_well_formed() {
+    @graph.has_counted(old @graph, field_word(target), 1)
+  }
+
   id = target else return true
   if id.generation != 0 { return @graph.retain_if_mutable(id.index, id.generation) }
   @is_original(id) and @graph.retain_later(id.index)
@@ -294,6 +477,10 @@ inline fn GraphHeap.check_target(self, target: Id<T>?) fails Refusal {
 
 // Counts a new reference to a checked target that retain_quickly turned down.
 inline fn GraphHeap.retain_slowly(edit self, target: Id<T>?) {
+  claim if old @graph.is_well_formed() and (old self).can_refer_to(target) {
+    @graph.has_counted(old @graph, field_word(target), 1)
+  }
+
   @graph.count_deferred()
   @graph.retain(field_word(target))
 }

@@ -46,3 +46,57 @@ spec fn GraphHeap.is_mutable(self, id: Id<T>) -> Bool { @has(id) and not @is_fro
 spec fn GraphHeap.can_refer_to(self, target: Id<T>?) -> Bool {
   if target is some(id) { @has(id) } else { true }
 }
+
+// How many of an object's roots have been returned, and not released.
+pub spec fn GraphHeap.root_count(self, id: Id<T>) -> Int {
+  if @is_alive(id) { @model().root_count(id.index) } else { 0 }
+}
+
+// What every call keeps: the heap is valid, no id comes back to life, and no frozen object changes.
+// proved.stet says the same in terms of the calls that read.
+pub spec fn GraphHeap.follows(self, before: GraphHeap<T>) -> Bool {
+  @is_valid() and @model().follows(before.model()) and every index, value in @values {
+    if before.model().is_frozen(index) and value is not none {
+      identical(some(value), before.values.get(index))
+    }
+  }
+}
+
+// The only change is to this object's value.
+spec fn GraphHeap.has_only_written_value(self, before: GraphHeap<T>, id: Id<T>) -> Bool {
+  @model() == before.model() and @keeps_other_values(before, id)
+}
+
+spec fn GraphHeap.keeps_other_values(self, before: GraphHeap<T>, id: Id<T>) -> Bool {
+  every index, value in before.values {
+    index == id.index or identical(@values.get(index), some(value))
+  }
+}
+
+// Each object that's alive has the value that it had.
+spec fn GraphHeap.keeps_values(self, before: GraphHeap<T>) -> Bool {
+  @values.size == before.values.size
+    and every index, value in @values { value is none or identical(value, before.values[index]) }
+}
+
+// What an object that still has a root reached in `before` is alive.
+spec fn keeps_all_reached(after: Model, before: Model) -> Bool {
+  every root in after.roots {
+    every object in 0..before.slots.size {
+      if before.reaches(root, object) { after.is_alive(object) }
+    }
+  }
+}
+
+// `before` has just lost a reference to target. If that was its group's last, all of the group has
+// been freed, and otherwise nothing has.
+spec fn has_released(after: Model, before: Model, target: u32) -> Bool {
+  leader = before.leader(target)
+  if target == empty_field or before.entering(leader).size > 0 { return after == before }
+
+  after.has_only_freed(before)
+    and keeps_all_reached(after, before)
+    and every member in 0..before.slots.size {
+      if before.leader(member) == leader { not after.is_alive(member) }
+    }
+}

@@ -52,6 +52,7 @@ pub fn Sweeper.release<T: Owned>(
 
   claim if is_ready { @is_idle() and graph.is_valid([]) }
   claim if is_ready { graph.model().has_only_freed(before) }
+  claim if is_ready and before.entering(before.leader(start)).size > 0 { graph.model() == before }
   claim if is_ready { result == before.live_count() - graph.model().live_count() }
   claim if is_ready {
     has_dropped_values(values, old values, graph.model(), before)

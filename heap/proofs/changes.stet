@@ -10,6 +10,16 @@ pub proof fn object_added(before: Model, after: Model, object: Int, field_count:
 
   claim after.is_sound() and after.follows(before)
   claim after.entering(object).size == 0
+  claim after.live_count() == before.live_count() + 1 by {
+    slot = after.slots[object]
+    prove after.slots
+      == if object < before.slots.size {
+        before.slots.with_item_at(object, slot)
+      } else {
+        before.slots + [slot]
+      }
+  }
+
   claim every leader in 0..before.slots.size {
     if before.is_leader(leader) { after.entering(leader).size == before.entering(leader).size }
   }

@@ -116,6 +116,24 @@ pub proof fn newly_frozen_counted(before: Model, after: Model, start: Int, end: 
   claim Model { ..after, slots: after.slots[..end] }.frozen_count()
     == Model { ..before, slots: before.slots[..end] }.frozen_count()
       + reached_count(before, start, end)
+  claim Model { ..after, slots: after.slots[..end] }.live_count()
+    == Model { ..before, slots: before.slots[..end] }.live_count()
 
   if end > 0 { newly_frozen_counted(before, after, start, end - 1) }
+}
+
+pub proof fn frozen_reach_frozen(model: Model, start: Int) {
+  require model.is_sound(), model.is_frozen(start)
+
+  claim every object in 0..model.slots.size {
+    if model.reaches(start, object) { model.is_frozen(object) }
+  }
+
+  claim reached_count(model, start, model.slots.size) == 0
+
+  prove every object in 0..model.slots.size {
+    if model.reaches(start, object) { model.is_frozen(object) }
+  } by {
+    frozen_paths_last(model, model, start, object)
+  }
 }

@@ -145,3 +145,14 @@ pub proof fn groups_last(before: Model, after: Model) {
     frozen_paths_last(before, after, a, b)
   }
 }
+
+pub proof fn paths_kept(before: Model, after: Model) {
+  require after.contents == before.contents
+
+  claim every a in 0..before.slots.size {
+    every b in 0..before.slots.size { after.reaches(a, b) == before.reaches(a, b) }
+  } by {
+    if before.reaches(a, b) { paths_stay_in(before, after, _ => true, a, b) }
+    if after.reaches(a, b) { paths_stay_in(after, before, _ => true, a, b) }
+  }
+}

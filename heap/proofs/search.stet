@@ -6,7 +6,7 @@ import ../field_pool { empty_field }
 import ../runs { Run }
 import ./lists { added, is_distinct, updated }
 import ./model { Model, Reference, Slot, program, same_items, those }
-import ./reach { paths_stay_in, reaches_further, reaches_itself, reaches_through }
+import ./reach { paths_kept, paths_stay_in, reaches_further, reaches_itself, reaches_through }
 
 // In place of a depth.
 pub const unvisited = -1

@@ -24,17 +24,6 @@ pub spec fn Search.slot(self, object: Int) -> Slot {
   }
 }
 
-proof fn paths_kept(before: Model, after: Model) {
-  require after.contents == before.contents
-
-  claim every a in 0..before.slots.size {
-    every b in 0..before.slots.size { after.reaches(a, b) == before.reaches(a, b) }
-  } by {
-    if before.reaches(a, b) { paths_stay_in(before, after, _ => true, a, b) }
-    if after.reaches(a, b) { paths_stay_in(after, before, _ => true, a, b) }
-  }
-}
-
 pub proof fn search_ended(search: Search, after: Model, counts: [Int]) {
   spec before = search.tally.before
 
