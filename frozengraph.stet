@@ -6,7 +6,7 @@
 
 pub module
 
-part terms, heap/proofs/calls
+part rules, terms, heap/proofs/calls
 
 import ./heap/field_pool { empty_field }
 import ./heap/freezer { Freezer }
@@ -16,12 +16,12 @@ import ./heap/proofs/changes {
   field_added, field_replaced, object_added, reference_counted, root_added, root_removed,
 }
 import ./heap/proofs/lifetimes {
-  frozen_reach_frozen, keeps_survivors, newly_frozen_counted, reached_count,
-  reached_objects_survive, unreferenced_group_dies,
+  frozen_reach_frozen, is_needed, keeps_survivors, live_object_is_needed, newly_frozen_counted,
+  reached_count, reached_objects_survive, unreferenced_group_dies,
 }
 import ./heap/proofs/lists { added, updated }
 import ./heap/proofs/model { Model, Slot }
-import ./heap/proofs/reach { paths_kept }
+import ./heap/proofs/reach { paths_kept, reaches_further, reaches_itself }
 import ./heap/runs { Runs, runs_last }
 import ./heap/sweeper { Sweeper }
 

@@ -41,6 +41,10 @@ spec fn GraphHeap.is_alive_and_frozen(self, id: Id<T>) -> Bool {
 // The index of each field's target, or `empty_field`.
 spec fn GraphHeap.targets(self, id: Id<T>) -> [u32] { @model().fields(id.index) }
 
+pub spec fn GraphHeap.reaches(self, from: Id<T>, to: Id<T>) -> Bool {
+  @model().reaches(from.index, to.index)
+}
+
 spec fn GraphHeap.is_mutable(self, id: Id<T>) -> Bool { @has(id) and not @is_frozen(id) }
 
 spec fn GraphHeap.can_refer_to(self, target: Id<T>?) -> Bool {

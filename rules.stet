@@ -1,0 +1,83 @@
+// NOTES.md's rules, in terms of the calls that read a heap.
+//
+// Each call on a valid heap claims that the heap then `follows` what it was, and so is valid again.
+// So these hold after any number of calls.
+
+part of frozengraph
+
+// Rule 2. Two frozen objects share a leader, and so a count, exactly when each reaches the other.
+pub proof fn groups_are_exact<T: Owned>(heap: GraphHeap<T>, a: Id<T>, b: Id<T>) {
+  require heap.is_valid(), heap.is_frozen(a), heap.is_frozen(b)
+
+  claim (heap.group_leader(a) == heap.group_leader(b))
+    == (heap.reaches(a, b) and heap.reaches(b, a))
+  claim if heap.reference_count(a) returns count and heap.reference_count(b) returns other_count {
+    count == other_count or not (heap.reaches(a, b) and heap.reaches(b, a))
+  }
+}
+
+// Rule 4. A frozen object that's still alive is frozen, with the same value, fields and leader.
+pub proof fn frozen_object_never_changes<T: Owned>(
+  before: GraphHeap<T>,
+  after: GraphHeap<T>,
+  id: Id<T>,
+  number: Int,
+) {
+  require before.is_valid(), after.follows(before), before.is_frozen(id), after.has(id)
+
+  claim after.is_frozen(id) and identical(after.value(id), before.value(id))
+  claim after.group_leader(id) == before.group_leader(id)
+  claim if before.field_count(id) returns was and after.field_count(id) returns now { now == was }
+  claim if before.field(id, number) returns was and after.field(id, number) returns now {
+    now == was
+  }
+
+  prove after.targets(id) == before.targets(id)
+}
+
+// Rule 5. An id stays good for as long as its slot has a root.
+pub proof fn held_object_stays<T: Owned>(before: GraphHeap<T>, after: GraphHeap<T>, id: Id<T>) {
+  require before.is_valid(),
+    after.follows(before),
+    before.has(id),
+    after.model().roots.has(id.index)
+
+  claim after.has(id) and after.root_count(id) > 0
+}
+
+// Rule 5. Each field of a live object is empty, or leads to a live object.
+pub proof fn no_field_dangles<T: Owned>(heap: GraphHeap<T>, id: Id<T>, number: Size) {
+  require heap.is_valid(), heap.has(id), number < heap.field_count(id)
+
+  claim if heap.field(id, number) is some(target) {
+    heap.has(target)
+      and heap.reaches(id, target)
+      and (heap.is_frozen(target) or not heap.is_frozen(id))
+  }
+
+  reaches_itself(heap.model(), id.index)
+  if heap.targets(id).get(number) is some(target) and target != empty_field {
+    reaches_further(heap.model(), id.index, id.index, target)
+  }
+}
+
+// Rule 5. An object is only alive if a root reaches it, or a mutable object does.
+pub proof fn nothing_frozen_leaks<T: Owned>(heap: GraphHeap<T>, id: Id<T>) {
+  require heap.is_valid(), heap.has(id)
+
+  claim is_needed(heap.model(), id.index)
+
+  live_object_is_needed(heap.model(), heap.graph.counts(), id.index)
+}
+
+// Rule 7. A freed object's id expires, stays expired, and finds nothing.
+pub proof fn freed_id_finds_nothing<T: Owned>(
+  before: GraphHeap<T>,
+  after: GraphHeap<T>,
+  id: Id<T>,
+) {
+  require before.is_valid(), after.follows(before)
+  require before.has_expired(id) or (before.has(id) and not after.has(id))
+
+  claim after.has_expired(id) and not after.has(id) and after.value(id) fails :freed
+}
