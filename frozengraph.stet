@@ -85,6 +85,10 @@ pub inline fn GraphHeap.allocate(edit self, take value: T, field_count: Size = 0
   spec before = (old self).model()
 
   claim if fails { fails :full and identical(self, old self) }
+  claim if fails and @is_valid() {
+    before.slots.size == address_limit or not @has_room_for(field_count)
+  }
+
   claim if succeeds and (old self).is_valid() {
     @is_alive(result.id)
       and not (old self).is_alive(result.id)
@@ -269,6 +273,7 @@ pub fn GraphHeap.reference_count(self, id: Id<T>) -> Int fails Refusal {
 
 pub fn GraphHeap.set_value(edit self, id: Id<T>, take value: T) fails Refusal {
   claim if (old self).is_frozen(id) { fails :frozen }
+  claim if not (old self).has(id) { fails :freed }
   claim if fails { identical(self, old self) }
   claim succeeds == (old self).is_mutable(id)
   claim if succeeds {
@@ -281,6 +286,7 @@ pub fn GraphHeap.set_value(edit self, id: Id<T>, take value: T) fails Refusal {
 // Lets `change` edit an object's value in place.
 pub fn GraphHeap.edit_value(edit self, id: Id<T>, change: fn(edit T)) fails Refusal {
   claim if (old self).is_frozen(id) { fails :frozen }
+  claim if not (old self).has(id) { fails :freed }
   claim if fails { identical(self, old self) }
   claim succeeds == (old self).is_mutable(id)
   claim @has_only_written_value(old self, id)
@@ -297,11 +303,16 @@ pub fn GraphHeap.set_field(edit self, id: Id<T>, number: Int, target: Id<T>?) fa
   spec written = before.with_fields(id.index, updated(targets, number, field_word(target)))
 
   claim if (old self).is_frozen(id) { fails :frozen }
+  claim if not (old self).has(id) { fails :freed }
   claim if fails { identical(self, old self) }
   claim succeeds
     == ((old self).is_mutable(id)
       and 0 <= number < (old self).graph.fields(id.index).size
       and (old self).can_refer_to(target))
+  claim if fails and @is_valid() and @is_mutable(id) {
+    if 0 <= number < targets.size { fails :freed } else { fails :no_such_field }
+  }
+
   claim if succeeds and (old self).is_valid() {
     0 <= number < targets.size
       and has_released(@model(), written, targets[number])
@@ -331,8 +342,11 @@ pub fn GraphHeap.set_field(edit self, id: Id<T>, number: Int, target: Id<T>?) fa
 // Gives an object one more field, after its others.
 pub inline fn GraphHeap.add_field(edit self, id: Id<T>, target: Id<T>?) fails Refusal {
   claim if (old self).is_frozen(id) { fails :frozen }
+  claim if not (old self).has(id) { fails :freed }
   claim if fails { identical(self, old self) }
   claim (succeeds or fails :full) == ((old self).is_mutable(id) and (old self).can_refer_to(target))
+  claim if (old self).is_mutable(id) and not (old self).can_refer_to(target) { fails :freed }
+  claim if fails :full and @is_valid() { not @has_room_for(@targets(id).size + 1) }
   claim if succeeds and (old self).is_valid() {
     @model()
       == (old self).model().with_fields(id.index, (old self).targets(id) + [field_word(target)])
@@ -369,6 +383,7 @@ fn GraphHeap.add_pooled_field(edit self, id: Id<T>, target: Id<T>?) -> Bool {
 
 // Handles every case that the shortcuts don't.
 fn GraphHeap.add_field_slowly(edit self, id: Id<T>, target: Id<T>?) fails Refusal {
+  claim if fails :full and @is_valid() { not @has_room_for(@targets(id).size + 1) }
   claim if succeeds { @has_added_field(old self, id, target) } else { identical(self, old self) }
 
   index = @mutable_index(id)

@@ -2,6 +2,10 @@
 
 part of frozengraph
 
+// From NOTES.md. It's apart from the code's limits, so that a slip in those can't change the
+// claims.
+const address_limit = (1 << 32) - 1
+
 // A new heap is valid, and each call keeps it so, as long as only its own roots are released.
 pub spec fn GraphHeap.is_valid(self) -> Bool { @is_valid_owing([]) }
 
@@ -11,6 +15,7 @@ spec fn GraphHeap.is_valid_owing(self, owed: [u32]) -> Bool {
     and @runs.is_valid(@model())
     and @freezer.is_idle()
     and @sweeper.is_idle()
+    and @graph.max_slots == @graph.pool.max_size == address_limit
     and @size == @model().live_count()
     and has_values(@model().slots, @values)
 }
@@ -40,6 +45,11 @@ spec fn GraphHeap.is_alive_and_frozen(self, id: Id<T>) -> Bool {
 
 // The index of each field's target, or `empty_field`.
 spec fn GraphHeap.targets(self, id: Id<T>) -> [u32] { @model().fields(id.index) }
+
+// An object's fields take no words if there are up to four, and otherwise under two each.
+spec fn GraphHeap.has_room_for(self, field_count: Int) -> Bool {
+  field_count <= 4 or @graph.pool.words.size + 2 * field_count <= address_limit
+}
 
 pub spec fn GraphHeap.reaches(self, from: Id<T>, to: Id<T>) -> Bool {
   @model().reaches(from.index, to.index)

@@ -27,7 +27,7 @@ pub type FieldPool {
   pub readonly words: List<u32> = [],
   // The first free block of each size class. A free block's first word leads to the next one.
   free_blocks: [u32; 33] = [no_block; 33],
-  max_size: u32,
+  pub readonly max_size: u32,
   // What starts at each word.
   starts: ProofOnly<List<Start>> = proof_only([]),
 }
@@ -46,6 +46,9 @@ pub spec fn FieldPool.has_lent(self, block: Block) -> Bool {
 pub spec fn FieldPool.contents(self, block: Block) -> [u32] {
   if @has_lent(block) { @words[block.start..block.start + block.size] } else { [] }
 }
+
+// A block of this many fields would fit at the pool's end.
+pub spec fn FieldPool.has_room_for(self, size: Int) -> Bool { @words.size + 2 * size <= @max_size }
 
 // Each block that was lent, apart from `changed`, still is, and has the same fields.
 pub spec fn FieldPool.keeps_blocks(self, before: FieldPool, changed: Block?) -> Bool {
@@ -66,7 +69,7 @@ pub fn FieldPool.fields(self, block: Block) -> [u32] { @words[block.start..block
 
 // Returns a block of empty fields, or none if there's no room for it.
 pub fn FieldPool.allocate(edit self, size: Size) -> Block? {
-  claim if result is none { identical(self, old self) }
+  claim if result is none { identical(self, old self) and not @has_room_for(size) }
   claim if (old self).is_valid() { @is_valid() and @keeps_blocks(old self, none) }
   claim if (old self).is_valid() and size > 0 and result is some(block) {
     block.size == size
@@ -87,7 +90,10 @@ pub fn FieldPool.allocate(edit self, size: Size) -> Block? {
 
 // Adds an empty field to a block, which may move it. Returns none if there's no room.
 pub fn FieldPool.grow(edit self, block: Block) -> Block? {
-  claim if result is none { identical(self, old self) }
+  claim if result is none {
+    identical(self, old self) and not @has_room_for(block.size + 1)
+  }
+
   claim if (old self).is_valid() and (old self).has_lent(block) and result is some(grown) {
     @has_grown(old self, block, grown, empty_field)
   }
@@ -103,7 +109,10 @@ pub fn FieldPool.grow(edit self, block: Block) -> Block? {
 
 // Returns a new block that has these fields and then an empty one, or none if there's no room.
 pub inline fn FieldPool.grow_from(edit self, fields: [u32]) -> Block? {
-  claim if result is none { identical(self, old self) }
+  claim if result is none {
+    identical(self, old self) and not @has_room_for(fields.size + 1)
+  }
+
   claim if (old self).is_valid() and result is some(block) {
     @is_valid()
       and @keeps_blocks(old self, none)
@@ -162,7 +171,10 @@ pub inline fn FieldPool.replace(edit self, block: Block, number: Int, word: u32)
 }
 
 fn FieldPool.move_to_larger(edit self, block: Block) -> Block? {
-  claim if result is none { identical(self, old self) }
+  claim if result is none {
+    identical(self, old self) and not @has_room_for(block.size + 1)
+  }
+
   claim if (old self).is_valid() and (old self).has_lent(block) and result is some(grown) {
     @has_grown(old self, block, grown, empty_field)
   }
@@ -210,7 +222,7 @@ pub fn FieldPool.free(edit self, block: Block) {
 
 // Returns the start of an unused block that holds this many fields.
 fn FieldPool.reserve(edit self, size: u32) -> u32? {
-  claim if result is none { identical(self, old self) }
+  claim if result is none { identical(self, old self) and not @has_room_for(size) }
   claim if (old self).is_valid() { @is_valid() and @keeps_blocks(old self, none) }
   claim if (old self).is_valid() and result is some(start) {
     @has_lent(Block { start, size }) and not (old self).has_lent(Block { start, size })
@@ -238,6 +250,7 @@ type SizeClass = Int where 0 <= it <= 32
 fn size_class(size: u32) -> SizeClass {
   require size > 0
   claim class_capacity(result) == capacity_for(size) == 1 << result
+  claim 1 << result < 2 * size
 
   (size - 1).bit_width()
 }

@@ -54,6 +54,7 @@ pub data Graph {
 // Adds a mutable object with a count of 1, or returns none if there's no room.
 pub inline fn Graph.allocate(edit self, field_count: Size) -> u32? {
   claim if result is none { identical(self, old self) }
+  claim if result is none { not @has_spare_slot() or not @has_room_for(field_count) }
   claim if (old self).is_valid([]) and result is some(index) {
     @is_valid([index]) and @model().has_added((old self).model(), index, field_count)
   }
@@ -69,10 +70,13 @@ pub inline fn Graph.allocate(edit self, field_count: Size) -> u32? {
 inline fn Graph.has_spare_slot(self) -> Bool { @vacant.size > 0 or @headers.size < @max_slots }
 
 fn Graph.allocate_pooled(edit self, field_count: Size) -> u32? {
-  claim if result is none { identical(self, old self) }
+  claim if result is none {
+    identical(self, old self) and not @pool.has_room_for(field_count)
+  }
+
   claim if (old self).is_valid([])
       and (old self).has_spare_slot()
-      and field_count > 0
+      and field_count > row_size
       and result is some(index) {
     @is_valid([index]) and @model().has_added((old self).model(), index, field_count)
   }
@@ -140,6 +144,7 @@ pub inline fn Graph.replace_field(edit self, index: u32, number: Int, word: u32)
 // Gives a mutable object one more field, or returns false if there's no room. It changes no counts.
 pub fn Graph.push_field(edit self, index: u32, word: u32) -> Bool {
   claim result or identical(self, old self)
+  claim if not result and @can_read(index) { not @has_room_for(@model().fields(index).size + 1) }
   claim if result and (old self).can_write(index, word) { @has_pushed(old self, index, word) }
 
   size = @headers[index].size()

@@ -121,7 +121,9 @@ pub spec fn Storage.is_valid(self) -> Bool {
 
 spec fn Storage.holds(self, size: Int, row: Row, fields: [u32]) -> Bool {
   if size == pooled {
-    return @pool.has_lent(block_in(row)) and @pool.contents(block_in(row)) == fields
+    return fields.size > row_size
+      and @pool.has_lent(block_in(row))
+      and @pool.contents(block_in(row)) == fields
   }
 
   size == fields.size <= row_size
@@ -188,6 +190,10 @@ pub spec fn Graph.has_written(self, before: Graph, index: Int, fields: [u32]) ->
 
 pub spec fn Graph.has_pushed(self, before: Graph, index: Int, word: u32) -> Bool {
   @has_written(before, index, before.model().fields(index) + [word])
+}
+
+pub spec fn Graph.has_room_for(self, field_count: Int) -> Bool {
+  field_count <= row_size or @pool.has_room_for(field_count)
 }
 
 pub spec fn Graph.can_read(self, index: Int) -> Bool {
