@@ -55,7 +55,7 @@ test "a freed object isn't mistaken for the one that takes its slot" {
   expect heap.field_count(second.id) == 0
 }
 
-// No test could reuse a slot 2^32 times, so this starts just short of that.
+// No test could reuse a slot 2^26 times, so this starts just short of that.
 test "a slot is retired before its generation can wrap around" {
   var heap = GraphHeap<Int>()
   heap.release(heap.allocate(0))
@@ -265,4 +265,128 @@ test "an object that's allocated in the middle of a graph isn't freed with it" {
 
   heap.freeze(upper.id)
   expect heap.release(upper) == 2 * min_run_size and heap.has(ids[0])
+}
+
+// Builds and freezes a run in which each object points to the next, so each is its own group.
+fn frozen_chain(edit heap: GraphHeap<Int>, field_count: Size = 1) -> (Root<Int>, List<Id<Int>>) {
+  root = heap.allocate(0, field_count)
+  var ids: List<Id<Int>> = [root.id]
+  for value in 1..min_run_size {
+    next = heap.allocate(value, field_count)
+    heap.set_field(ids[value - 1], 0, next.id)
+    ids.push(next.id)
+    heap.release(next)
+  }
+
+  heap.freeze(root.id)
+  (root, ids)
+}
+
+test "a run isn't freed whole while a reference into it waits to be counted" {
+  var heap = GraphHeap<Int>()
+  (root, ids) = frozen_chain(edit heap, field_count: each(1, 5))
+  holder = heap.allocate(0)
+  held = each(1, min_run_size - 1)
+  heap.add_field(holder.id, ids[held])
+  expect heap.graph.deferred_count == 1
+
+  expect heap.release(root) == held and heap.value(ids[held]) == held
+  expect heap.release(holder) == 1 + min_run_size - held
+}
+
+test "a run isn't freed whole if one of its counts has outgrown its header" {
+  var heap = GraphHeap<Int>()
+  (root, ids) = frozen_chain(edit heap)
+  count = Int(large_count) + each(-1, 0, 1, 2)
+  heap.graph.set_count(ids[10].index, count)
+  expect heap.release(root) == 10 and heap.reference_count(ids[10]) == count - 1
+}
+
+test "a slot's next object doesn't inherit a large count" {
+  var heap = GraphHeap<Int>()
+  first = heap.allocate(0)
+  for count in [Int(large_count) + 50, 1] { heap.graph.set_count(first.id.index, count) }
+  heap.release(first)
+
+  second = heap.allocate(1)
+  start = Int(large_count) - 3
+  heap.graph.set_count(second.id.index, start)
+  for extra in 1..=5 {
+    heap.add_field(second.id, second.id)
+    expect heap.reference_count(second.id) == start + extra
+  }
+}
+
+// `holder` is mutable, and has a field.
+fn expect_to_find_nothing(edit heap: GraphHeap<Int>, id: Id<Int>, holder: Id<Int>) {
+  expect not heap.has(id) and not heap.is_frozen(id)
+  expect heap.value(id) fails :freed
+  expect heap.field(id, 0) fails :freed
+  expect heap.field_count(id) fails :freed
+  expect heap.group_leader(id) fails :freed
+  expect heap.reference_count(id) fails :freed
+  expect heap.retain(id) fails :freed
+  expect heap.freeze(id) fails :freed
+  expect heap.set_value(id, 0) fails :freed
+  expect heap.edit_value(id, (edit value) => { value = 0 }) fails :freed
+  expect heap.set_field(id, 0, none) fails :freed
+  expect heap.add_field(id, none) fails :freed
+  expect heap.set_field(holder, 0, id) fails :freed
+  expect heap.add_field(holder, id) fails :freed
+}
+
+// The table of originals only has whole pages in a heap of over a thousand objects.
+test "every call refuses a freed id in a large heap, before and after its slot is reused" {
+  var heap = GraphHeap<Int>()
+  var roots = List.filled_by(2100, value => heap.allocate(value, field_count: 1))
+  holder = heap.allocate(0, field_count: each(1, 4, 5))
+  root = roots.swap_remove(each(0, 1023, 1024, 2099))
+  stale = root.id
+  heap.release(root)
+  expect_to_find_nothing(edit heap, stale, holder.id)
+
+  successor = heap.allocate(-1, field_count: 1)
+  for value in 0..1024 { roots.push(heap.allocate(value)) }
+  expect_to_find_nothing(edit heap, stale, holder.id)
+  expect successor.id.index == stale.index and heap.reference_count(successor.id) == 1
+  expect roots.all(other => heap.has(other.id))
+}
+
+test "every call refuses an id whose slot the heap doesn't have" {
+  var heap = GraphHeap<Int>(), larger = GraphHeap<Int>()
+  holder = heap.allocate(0, field_count: 1)
+  _ = larger.allocate(0)
+  if each(false, true) { larger.release(larger.allocate(1)) }
+  expect_to_find_nothing(edit heap, larger.allocate(2).id, holder.id)
+}
+
+// The proofs would still pass if slots or blocks were never reused.
+test "a heap stops growing once it frees as much as it builds" {
+  var heap = GraphHeap<Int>(), sizes = List<(Int, Int)>()
+  has_holder = each(false, true)
+  for _ in 0..4 {
+    (root, _) = frozen_chain(edit heap, field_count: 9)
+    holder = heap.allocate(0, field_count: 5)
+    if has_holder { heap.set_field(holder.id, 0, root.id) }
+    heap.release(root)
+    heap.release(holder)
+    sizes.push((heap.graph.headers.size, heap.graph.pool.words.size))
+  }
+
+  expect sizes.all(size => size == (min_run_size + 1, 16 * min_run_size + 8))
+}
+
+// The freezer reads a row in one way for a small graph and another for a large one.
+test "no kind of freeze reads a frozen object's fields" {
+  var heap = GraphHeap<Int>()
+  (base, base_ids) = frozen_chain(edit heap, field_count: each(1, 5))
+
+  // This is neither an object's index nor a position in the pool.
+  for edit row in heap.graph.rows { row.fill(1_000_000) }
+
+  size = each(2, 2000)
+  (layer, layer_ids) = ring(edit heap, size)
+  for at, id in base_ids { heap.add_field(layer_ids[size - 1 - at % size], id) }
+  expect heap.freeze(layer.id) == size
+  expect heap.reference_count(base.id) == 2 and heap.release(layer) == size
 }
