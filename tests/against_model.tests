@@ -56,6 +56,12 @@ fn Pair.set_value(edit self, object: Int, value: Int) {
   @model.objects[object].value = value
 }
 
+fn Pair.edit_value(edit self, object: Int) {
+  refusal = refusal_of(() => @heap.edit_value(@ids[object], (edit value) => { value = ~value }))
+  expect refusal == @write_refusal(object)
+  if refusal is none { @model.objects[object].value = ~@model.objects[object].value }
+}
+
 fn Pair.add_field(edit self, object: Int, target: Int?) {
   target_id = target.map(at => @ids[at])
   if @write_refusal(object, target) is some(refusal) {
@@ -147,6 +153,7 @@ type Step =
   | release(u8)
   | freeze(u8)
   | set_value(u8, Int)
+  | edit_value(u8)
   | add_field(u8, u8?)
   | set_field(u8, u8, u8?)
 
@@ -157,6 +164,7 @@ fn Pair.apply(edit self, step: Step) {
     :release(root) => if @roots.size > 0 { @release(Int(root) % @roots.size) }
     :freeze(object) => @freeze(@pick(object))
     :set_value(object, value) => @set_value(@pick(object), value)
+    :edit_value(object) => @edit_value(@pick(object))
     :add_field(object, target) => @add_field(@pick(object), target.map(n => @pick(n)))
     :set_field(object, number, target) => {
       @set_field(@pick(object), number % 3, target.map(n => @pick(n)))
@@ -168,8 +176,10 @@ fn Pair.apply(edit self, step: Step) {
 fn Pair.pick(self, n: u8) -> Int { @ids.size - 1 - Int(n) % @ids.size }
 
 test "any calls give the model's results" (steps: List<Step>) {
+  // With four fields a row is full, and with eight a block is.
   var pair = Pair()
-  for _ in 0..4 { pair.allocate(2) }
+  field_count = each(2, 4, 8)
+  for _ in 0..4 { pair.allocate(field_count) }
   for step in steps {
     pair.apply(step)
     pair.expect_agreement()
