@@ -82,9 +82,7 @@ pub fn FieldPool.allocate(edit self, size: Size) -> Block? {
 
   field_count = try u32.of(size)
   block = Block { start: try @reserve(field_count), size: field_count }
-  spec reserved = self
   @words[block.start..block.end()].fill(empty_field)
-  proof block_written(reserved, self, block)
   block
 }
 
@@ -121,9 +119,7 @@ pub inline fn FieldPool.grow_from(edit self, fields: [u32]) -> Block? {
   }
 
   block = try @allocate(fields.size + 1)
-  spec allocated = self
   @words[block.start..block.start + fields.size].copy_from(fields)
-  proof block_written(allocated, self, block)
   block
 }
 
@@ -166,7 +162,6 @@ pub inline fn FieldPool.replace(edit self, block: Block, number: Int, word: u32)
   }
 
   previous = replace(edit @words[Int(block.start) + number], word)
-  proof block_written(old self, self, block)
   previous
 }
 
@@ -180,9 +175,7 @@ fn FieldPool.move_to_larger(edit self, block: Block) -> Block? {
   }
 
   grown = try @allocate(Int(block.size) + 1)
-  spec allocated = self
   @words.copy_items(block.start, grown.start, block.size)
-  proof block_written(allocated, self, grown)
   @free(block)
   grown
 }

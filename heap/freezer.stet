@@ -19,7 +19,7 @@ import ./graph { Graph, can_reuse, fields_are_pooled, row_is_padded }
 import ./header { Header, Stamp, pooled, row_size, unpack }
 import ./proofs/agenda {
   Agenda, Rest, agenda_outlasts_union, field_popped, fields_last_first, fields_listed,
-  fields_stacked, group_finished, have_targets, last_first,
+  group_finished, have_targets, last_first,
 }
 import ./proofs/lists { added, updated }
 import ./proofs/model { Model, Reference, Slot, numbered, program }
@@ -99,10 +99,6 @@ pub fn Freezer.freeze(edit self, edit graph: Graph, edit runs: Runs, start: u32)
 
     while top > group.first_target {
       invariant if is_ready { @is_at(graph, @groups + [group], top) }
-      invariant if is_ready {
-        @search.tally.before == before and @search.tally.start == start
-      }
-
       invariant @search.tally.agrees(frozen_count, cycle_count, group_count, lowest, highest)
 
       top -= 1
@@ -130,7 +126,6 @@ pub fn Freezer.freeze(edit self, edit graph: Graph, edit runs: Runs, start: u32)
 
     if @has_pooled_fields_in(group) {
       top = @refill(graph, top, proof_only(group))
-      prove if is_ready { @is_at(graph, @groups + [group], top) }
     } else {
       @seal_group(edit graph, group)
       group_count += 1
@@ -250,7 +245,6 @@ inline fn stack_row(
     )
   }
 
-  proof row_is_padded(graph, index)
   if old_top > targets.size - row_size { targets.grow_by(refill_size, 0) }
 
   if not is_large {
@@ -308,11 +302,7 @@ inline fn stack_words(edit targets: List<u32>, old_top: Int, graph: Graph, words
 
   var top = old_top
   targets.grow_to(top + refill_size, 0)
-  for at, target in reverse words {
-    invariant has_stacked(targets, top, old targets, old_top, last_first(words[at..]))
-
-    top = stack(edit targets, top, graph, target)
-  }
+  for target in reverse words { top = stack(edit targets, top, graph, target) }
 
   top
 }
@@ -342,7 +332,6 @@ inline fn Freezer.close_cycle(edit self, edit graph: Graph, edit newest: OpenGro
   leader = find_leader(edit graph, target, @search)
   var is_closed = newest.leader == leader
   while not is_closed {
-    invariant @search.tally == old @search.tally
     invariant if is_ready {
       @is_following(graph, newest, target) and @search.is_open(target)
     }
@@ -394,7 +383,6 @@ inline fn Freezer.merge_newest(
 
   proof if is_ready { field_reached(self, graph, newest, target) }
   older = @groups.pop() else panic("the target's group is open")
-  prove old @groups + [newest] == @groups + [older, newest]
   newest = unite(edit graph.headers, older, newest, graph.vacant.size)
   proof if is_ready {
     stacks_united(@search, @groups, older, old newest, newest, old self, graph.vacant)
@@ -437,7 +425,6 @@ inline fn find_leader(edit graph: Graph, index: u32, search: ProofOnly<Search>) 
 
   var at = index
   loop {
-    invariant identical(graph.storage(), (old graph).storage())
     invariant if is_ready {
       search.node(at) == search.node(index)
         and has_headers(search, graph.model().slots, graph.stored_counts())
@@ -484,9 +471,5 @@ inline fn freeze_members(edit graph: Graph, group: OpenGroup) {
     )
 
   members = graph.vacant[group.first_member..]
-  for at, index in members {
-    invariant are_followers(graph.headers, old graph.headers, members[..at], group.leader)
-
-    graph.headers[index].freeze_as_follower(group.leader)
-  }
+  for index in members { graph.headers[index].freeze_as_follower(group.leader) }
 }

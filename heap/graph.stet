@@ -82,7 +82,6 @@ fn Graph.allocate_pooled(edit self, field_count: Size) -> u32? {
   }
 
   block = try @pool.allocate(field_count)
-  prove if (old self).is_valid([]) { @storage().is_valid() }
   @occupy(pooled, row_for(block), proof_only(field_count))
 }
 
@@ -100,7 +99,6 @@ inline fn Graph.occupy(edit self, size: u32, row: Row, field_count: ProofOnly<Si
     @rows[index] = row
     @headers[index] = @headers[index].successor(size)
     @contents = proof_only(updated(@contents, index, some(fields)))
-    prove if is_ready { @storage().is_valid() }
     proof if is_ready { slot_occupied(old self, self, index, field_count) }
     return index
   }
@@ -110,7 +108,6 @@ inline fn Graph.occupy(edit self, size: u32, row: Row, field_count: ProofOnly<Si
   @rows.push(row)
   @headers.push(Header { stamp: pack(0, size), link: 1 })
   @contents = proof_only(@contents + [some(fields)])
-  prove if is_ready { @storage().is_valid() }
   proof if is_ready { slot_occupied(old self, self, index, field_count) }
   index
 }

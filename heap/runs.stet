@@ -133,9 +133,7 @@ simd fn sum_of_counts(headers: [Header]) -> Int {
   claim result == total_in_headers(headers)
 
   var sum = 0
-  for at, header in headers {
-    invariant sum == total_in_headers(headers[..at])
-
+  for header in headers {
     count = header.link
     sum += if header.is_linked() { 0 } else { count }
   }

@@ -99,9 +99,6 @@ pub fn Sweeper.release<T: Owned>(
   prove if is_ready { has_worn_out_slot or has_no_worn_out_slot(swept) }
   has_worn_out_slot |= @drain(edit graph, edit values, next, proof_only(swept))
   prove if is_ready { can_sweep(graph, []) and has_swept(graph, counted) }
-  prove if is_ready {
-    has_dropped_values(values, old values, graph.model(), before)
-  }
 
   freed_count = graph.vacant.size - first_freed
   if has_worn_out_slot { retire_worn_out_slots(edit graph) }
@@ -275,6 +272,7 @@ fn Sweeper.release_far_targets(edit self, edit graph: Graph, progress: ProofOnly
   }
 
   for at, target in @far_targets {
+    // The targets from `at` on are still owed.
     invariant if is_ready {
       progress.describes(graph, @far_targets[at..]) and has_same_fields(graph, old graph)
     }
@@ -306,6 +304,7 @@ fn Sweeper.release_pooled_fields(
   proof fields_are_pooled(graph, index)
   block = graph.block(index)
   for at in block.start..block.end() {
+    // The far targets are still owed, and so is the rest of the block.
     invariant if is_ready {
       progress.describes(graph, @far_targets + fields[at - block.start..])
         and has_same_fields(graph, old graph)

@@ -82,12 +82,6 @@ pub proof fn group_finished(agenda: Agenda, search: Search) {
   require every rest in agenda.rests { search.depth(rest.source) < search.newest() }
 
   claim search.can_seal() and agenda.is_valid(search.after_sealing())
-
-  prove every field: Reference {
-    if search.depth(field.source) == search.newest() {
-      agenda.stacked.count_of(field) == 0 and times_unstacked(agenda.rests, field) == 0
-    }
-  }
 }
 
 // `fields` has the newest rest's fields up to `end`, in any order, and may leave out empty ones.
@@ -109,15 +103,6 @@ pub spec fn Agenda.after_stacking(self, model: Model, fields: [Reference], end: 
   }
 
   Agenda { stacked: @stacked + fields, rests: @rests[..@rests.size - 1] + later }
-}
-
-pub proof fn fields_stacked(agenda: Agenda, search: Search, fields: [Reference], end: Int) {
-  require agenda.is_valid(search), agenda.can_stack(search.tally.before, fields, end)
-
-  claim agenda.after_stacking(search.tally.before, fields, end).is_valid(search)
-  claim every field in fields { agenda.rests.last()?.source == field.source }
-
-  prove every field in fields { fields.count_of(field) > 0 }
 }
 
 // The targets that aren't empty, in reverse.

@@ -24,7 +24,6 @@ proof fn field_pushed(before: Graph, after: Graph, runs: Runs, index: u32, word:
 
   claim after.is_valid([]) and runs.is_valid(after.model()) and after.model().follows(model)
 
-  reference_counted(model, before.counts(), word)
   field_added(model, after.counts(), index, word)
   runs_last(runs, model, after.model())
 }

@@ -87,16 +87,3 @@ proof fn capacity_grows(size: u32) {
     }
   }
 }
-
-// A write inside one block disturbs nothing else.
-proof fn block_written(before: FieldPool, after: FieldPool, block: Block) {
-  claim if before.is_valid()
-      and before.has_lent(block)
-      and identical(after, FieldPool { ..before, words: after.words })
-      and after.words.size == before.words.size
-      and every at, word in after.words {
-        block.start <= at < block.start + block.size or word == before.words[at]
-      } {
-    after.is_valid() and after.keeps_blocks(before, block)
-  }
-}

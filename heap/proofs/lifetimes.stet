@@ -37,7 +37,6 @@ pub proof fn unreferenced_group_dies(before: Model, after: Model, counts: [Int],
 
   if after.entering(leader).first() is some(reference) {
     prove after.entering(leader).count_of(reference) > 0
-    prove before.entering(leader).count_of(reference) > 0
   }
 }
 
@@ -70,16 +69,9 @@ pub proof fn live_object_is_needed(model: Model, counts: [Int], object: Int) {
   prove model.is_frozen(target) and model.reaches(target, object)
   if source == program { return }
 
-  reaches_itself(model, source)
   reaches_further(model, source, source, target)
   reaches_through(model, source, target, object)
   if model.is_mutable(source) { return }
-
-  prove every from in 0..model.slots.size {
-    if model.reaches(from, source) { model.reaches(from, object) }
-  } by {
-    reaches_through(model, from, source, object)
-  }
 
   count_is_less(
     model.slots.size,

@@ -9,11 +9,7 @@ proof fn reached(model: Model, from: Int, to: Int, steps: Steps) {
   claim model.reaches(from, to)
 }
 
-pub proof fn reaches_itself(model: Model, object: Int) {
-  claim model.reaches(object, object)
-
-  reached(model, object, object, Steps { count: 0 })
-}
+pub proof fn reaches_itself(model: Model, object: Int) { claim model.reaches(object, object) }
 
 pub proof fn reaches_further(model: Model, from: Int, last: Int, to: Int) {
   require model.reaches(from, last), model.points_to(last, to)
@@ -69,9 +65,7 @@ proof fn steps_stay_in(
 
   claim is_in(to) and other.reaches(from, to)
 
-  if steps <= 0 {
-    reaches_itself(other, from)
-  } else {
+  if steps > 0 {
     prove every last in 0..model.contents.size {
       if model.reaches_in(from, last, steps - 1) and model.points_to(last, to) {
         is_in(to) and other.reaches(from, to)
@@ -153,6 +147,5 @@ pub proof fn paths_kept(before: Model, after: Model) {
     every b in 0..before.slots.size { after.reaches(a, b) == before.reaches(a, b) }
   } by {
     if before.reaches(a, b) { paths_stay_in(before, after, _ => true, a, b) }
-    if after.reaches(a, b) { paths_stay_in(after, before, _ => true, a, b) }
   }
 }

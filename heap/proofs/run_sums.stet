@@ -29,7 +29,6 @@ proof fn run_lasts(run: Run, top: Int, before: Model, after: Model) {
   prove every object in 0..after.slots.size {
     if after.is_alive(object) and run.has(after.leader(object)) { run.has(object) }
   } by {
-    prove after.reaches(after.leader(object), object)
     frozen_paths_last(before, after, after.leader(object), object)
   }
 
@@ -81,9 +80,7 @@ proof fn total_is_entering(model: Model, counts: [Int], start: u32, first: Int, 
   claim total_count(model.slots, counts, first, end)
     == entering_range(model, first, end).size + Int(first <= model.leader(start) < end)
 
-  if first == end {
-    same_items(entering_range(model, first, end), [])
-  } else {
+  if first < end {
     total_is_entering(model, counts, start, first, end - 1)
     last: [Reference] = if model.is_leader(end - 1) { model.entering(end - 1) } else { [] }
     same_items(entering_range(model, first, end), entering_range(model, first, end - 1) + last)

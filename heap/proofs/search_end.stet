@@ -82,8 +82,6 @@ pub proof fn run_found(search: Search, after: Model, run: Run) {
   prove search.has_visited(run.end - 1)
   prove every object in 0..after.slots.size {
     if search.has_visited(object) { run.has(object) }
-  } by {
-    prove tally.visited.has(u32(object))
   }
 
   paths_kept(tally.before, after)

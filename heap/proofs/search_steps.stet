@@ -34,11 +34,7 @@ proof fn counts_kept(search: Search, next: Search) {
   claim next.found_inside().size == search.found_inside().size
   claim every leader in 0..search.counts.size {
     next.counted(leader).size == search.counted(leader).size
-  } by {
-    same_items(next.counted(leader), search.counted(leader))
   }
-
-  same_items(next.found_inside(), search.found_inside())
 }
 
 pub spec fn Search.after_cycle(self, field: Reference) -> Search {

@@ -20,9 +20,7 @@ proof fn field_reached(freezer: Freezer, graph: Graph, newest: OpenGroup, target
 
   claim (target == empty_field) == (target >= graph.headers.size)
 
-  prove (freezer.groups + [newest])[freezer.groups.size] == newest
   field_popped(freezer.agenda, search, field)
-  prove search.tally.before.is_closed() and search.tally.before.has(field)
   prove target == empty_field or search.tally.before.is_alive(target)
 }
 
@@ -48,8 +46,6 @@ proof fn targets_stacked(
 
   claim after.agenda.is_valid(search)
     and has_targets(search, groups, after.agenda.stacked, after.targets)
-
-  fields_stacked(before.agenda, search, fields, end)
 }
 
 // Popping a target changes no more than the newest group's count.
@@ -76,11 +72,6 @@ proof fn target_popped(
   claim has_groups(next, groups)
   claim has_members(next, groups, graph.vacant, freezer.vacant_before)
   claim has_targets(next, groups, freezer.agenda.after_popping().stacked, freezer.targets)
-
-  prove (freezer.groups + [was])[freezer.groups.size] == was
-  prove every depth, group in groups {
-    (freezer.groups + [was])[depth] == if depth < freezer.groups.size { group } else { was }
-  }
 }
 
 proof fn rest_reached(freezer: Freezer, graph: Graph, newest: OpenGroup, top: Int) {
@@ -88,8 +79,6 @@ proof fn rest_reached(freezer: Freezer, graph: Graph, newest: OpenGroup, top: In
 
   claim freezer.agenda.rests.last() is some(rest)
     and freezer.search.depth(rest.source) == freezer.search.newest() >= 0
-
-  prove (freezer.groups + [newest])[freezer.groups.size] == newest
 }
 
 proof fn newest_finished(freezer: Freezer, graph: Graph, newest: OpenGroup) {
@@ -139,7 +128,6 @@ proof fn freezer_finished(freezer: Freezer, graph: Graph, top: Int) {
 
   prove freezer.search.entries.size == 0 and freezer.agenda.rests.last() is none
   prove graph.vacant.get(freezer.vacant_before.size) is none
-  prove graph.vacant == freezer.vacant_before
   search_ended(freezer.search, after, graph.stored_counts())
 }
 
@@ -170,7 +158,6 @@ proof fn group_stacked(freezer: Freezer, graph: Graph, group: OpenGroup) {
       and (object == index or next.depth(object) == search.depth(object))
   }
 
-  prove (graph.vacant + [index])[graph.vacant.size] == index
   prove every field in freezer.agenda.stacked { search.is_open(field.source) }
 }
 
@@ -198,8 +185,6 @@ proof fn stacks_united(
   claim has_members(next, others + [union], vacant, freezer.vacant_before)
   claim has_targets(next, others + [union], freezer.agenda.stacked, freezer.targets)
 
-  prove groups[others.size] == older and groups[others.size + 1] == newer
-  prove every depth, group in others { groups[depth] == group }
   prove search.newest() == others.size + 1 and are_newest(search, older.leader, newer.leader)
   nodes_united(search, older.leader, newer.leader, union.leader)
 }

@@ -126,7 +126,6 @@ pub proof fn target_released(
 
   shares_of_rest(rest, owed, target, sweep.before.slots)
   prove owed.has(target)
-  prove every other in rest { owed.has(other) }
   if target != empty_field {
     prove every other in 0..slots.size {
       is_dying(sweep.before, vacated(slots, target), other)
@@ -209,12 +208,8 @@ proof fn group_freed_whole(sweep: Sweep, after: Model, freed: Int, member: Int) 
       }
     }
   } by {
-    reaches_itself(before, source)
     reaches_further(before, source, source, target)
-    if before.reaches(target, member) {
-      reaches_through(before, source, target, member)
-      reaches_further(before, member, source, target)
-    }
+    if before.reaches(target, member) { reaches_through(before, source, target, member) }
   }
 
   paths_stay_in(before, before, object => is_swept(before, after, object, member), freed, member)

@@ -82,12 +82,6 @@ proof fn path_halved(
 
   claim has_headers(search, after.model().slots, after.stored_counts())
   claim search.node(grandparent) == search.node(index)
-
-  prove before.model().leader(index) == parent and search.node(parent) == search.node(index)
-  prove before.model().leader(parent) == grandparent
-    and search.node(grandparent) == search.node(index)
-
-  link_changed(before, after, index, grandparent)
 }
 
 proof fn headers_sealed(search: Search, before: Graph, after: Graph, leader: u32) {
@@ -108,12 +102,4 @@ proof fn headers_sealed(search: Search, before: Graph, after: Graph, leader: u32
   }
 
   claim has_headers(next, after.model().slots, after.stored_counts())
-
-  prove every object, node in search.nodes {
-    if node.depth == search.newest() {
-      search.has_visited(object) and next.nodes[object] == Node { depth: sealed, leader }
-    } else {
-      next.nodes[object] == node
-    }
-  }
 }
