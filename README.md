@@ -61,20 +61,44 @@ test/large_graphs.stet prints times for other shapes. With four million objects:
 | A tangle, with three random links from each object, which miss the cache | about 300 | 12 | about 75 |
 
 ## What's proved and what's tested
-**Proved,** for calls that return, on a heap of Int:
-- Each of the four writes fails with `:frozen` on a frozen object.
-- A write that fails changes nothing.
-- A write to a live mutable object is accepted, unless its field doesn't exist, its target has been freed, or `add_field` finds the heap full.
+**Proved** of the tuned code itself, for any series of calls on a new heap:
+- `freeze` freezes all that an object reaches and nothing else, and returns how many that was. It changes no value or field, though it frees an abandoned cycle that it freezes.
+- Two frozen objects share a count exactly when each reaches the other.
+- `reference_count` equals the roots and fields that enter the group from outside it.
+- A frozen object refuses all four writes. Until it's freed it stays frozen, with the same value, fields and leader.
+- When `release` or `set_field` removes a group's last reference, all of the group is freed, and so is each group that this leaves with none. Removing any other reference frees nothing.
+- Nothing that a root reaches is ever freed, and no field leads to a freed object. An object is only alive if a root or a mutable object reaches it.
+- A freed object's id never finds anything again. `has`, the reads and the writes agree on which ids are alive.
+- An accepted write stores what it was given, the reads return it, and no other value or field changes. `size`, and the number that `release` returns, are exact.
+- A call is only refused for the reason that it reports, and then changes nothing. A heap is only `:full` if it has 2^32 - 1 slots, or if two more words for each of the object's fields would take it past 2^32 - 1 words.
 
-Those proofs go by what `has` and `is_frozen` say. That those two are right, what an accepted write does, and when the heap is full are only tested.
+That covers the shortcuts: the table of originals, references that wait to be counted, counts that outgrow their headers, and runs that are freed whole.
 
-**Only tested,** against a plain model that works everything out from reachability, on generated calls, random layered graphs, every graph of three objects and every graph of four that has no links from an object to itself:
-- Freezing covers exactly what an object reaches.
-- Two frozen objects share a count exactly when each reaches the other, and that count equals the references entering their group.
-- Nothing else, such as a write to another object, changes a frozen object's value or fields.
-- A group is freed when its last reference goes, and nothing that a root reaches is freed.
-- A freed object's id never finds another object.
+**Where the proofs stop:**
+- They're about calls that return. That no call panics or loops forever is only tested. Indexes and arithmetic that aren't proved safe are checked at run time.
+- They suppose that each root that you release came from that heap, and hasn't been released before. The compiler ensures the second, and nothing checks the first.
+- All the calls are proved for a heap of Int. Other types of value run the same code.
+- They take the definitions of "reaches" and "enters" in heap/proofs/model.stet as given.
 
-The same rules are tested against a plain counting heap on larger graphs, including grammars of 10,000 rules and long runs of random calls.
+**Only tested:**
+- That a freeze never rescans a frozen group, by spoiling that group's fields first.
+- Running time, on graphs of a million objects.
+- That freed slots and words are reused, and that the shortcuts are taken.
+- That `edit_value` gives your function the object's value, and keeps its change. It's proved to change nothing else.
+- That an abandoned mutable cycle stays until it's frozen or broken. No root reaches it, so the proofs would let a freeze or a last release free it early.
 
-That a freeze never rescans a frozen group is tested by spoiling that group's fields first. Running time is only tested, on graphs of a million objects. Indexes and arithmetic are checked at run time.
+The tests also compare the heap with a plain model that works everything out from reachability, on generated calls, random layered graphs, every graph of three objects and every graph of four that has no links from an object to itself. On larger graphs, such as grammars of 10,000 rules, they compare it with a plain counting heap. Neither shares anything with the proofs.
+
+### Reading the proofs
+Start with rules.stet and the claims in frozengraph.stet. terms.stet and heap/proofs/model.stet define their words. The rest of heap/proofs/ only matters when you change the code:
+
+| If you change | Its proof is in |
+|-|-|
+| heap/field_pool.stet | free_lists |
+| heap/graph.stet | storage, and changes for the counts |
+| heap/freezer.stet | search and agenda for the algorithm, and stacks, stack_steps and union_find for how the code follows it |
+| heap/sweeper.stet | sweep for the algorithm, and queue for how the code follows it |
+| heap/runs.stet | run_sums |
+| frozengraph.stet | calls and lifetimes |
+
+A helper's claims begin with `if is_ready`, where you might expect a `proved require`. That would pass up to `release`, and every program that calls it would have to prove where its root came from.

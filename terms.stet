@@ -29,7 +29,7 @@ spec fn has_values<T>(slots: [Slot], values: [T?]) -> Bool {
 
 spec fn GraphHeap.model(self) -> Model { @graph.model() }
 
-// It goes by the header alone.
+// It goes by the header, and not by the table of originals.
 pub spec fn GraphHeap.is_alive(self, id: Id<T>) -> Bool {
   @model().is_alive(id.index) and @model().slot(id.index).generation == id.generation
 }
@@ -67,7 +67,7 @@ pub spec fn GraphHeap.root_count(self, id: Id<T>) -> Int {
 }
 
 // What every call keeps: the heap is valid, no id comes back to life, and no frozen object changes.
-// proved.stet says the same in terms of the calls that read.
+// rules.stet says the same in terms of the calls that read.
 pub spec fn GraphHeap.follows(self, before: GraphHeap<T>) -> Bool {
   @is_valid() and @model().follows(before.model()) and every index, value in @values {
     if before.model().is_frozen(index) and value is not none {
@@ -93,7 +93,7 @@ spec fn GraphHeap.keeps_values(self, before: GraphHeap<T>) -> Bool {
     and every index, value in @values { value is none or identical(value, before.values[index]) }
 }
 
-// What an object that still has a root reached in `before` is alive.
+// Whatever the remaining roots reached in `before` is still alive.
 spec fn keeps_all_reached(after: Model, before: Model) -> Bool {
   every root in after.roots {
     every object in 0..before.slots.size {
