@@ -1,3 +1,4 @@
+import tasks
 import ./heap/field_pool { FieldPool }
 import ./heap/graph { large_count }
 import ./heap/header { generation_step, last_generation }
@@ -55,11 +56,18 @@ test "a freed object isn't mistaken for the one that takes its slot" {
   expect heap.field_count(second.id) == 0
 }
 
-// No test could reuse a slot 2^26 times, so this starts just short of that.
+// Makes the next object that's allocated the last that its slot will hold. Reusing a slot 2^26
+// times would take too long for a test.
+fn wear_out_next_slot(edit heap: GraphHeap<Int>) {
+  index = heap.graph.vacant.last() else panic("the test has freed an object")
+  edit header = heap.graph.headers[index]
+  header.stamp += last_generation - generation_step - header.generation()
+}
+
 test "a slot is retired before its generation can wrap around" {
   var heap = GraphHeap<Int>()
   heap.release(heap.allocate(0))
-  heap.graph.headers[0].stamp |= last_generation - generation_step
+  wear_out_next_slot(edit heap)
   expect heap.release(heap.allocate(1)) == 1
   expect heap.allocate(2).id.index == 1
 }
@@ -235,7 +243,7 @@ test "a run's slots aren't freed together once they hold other objects" {
 test "a worn-out slot is retired from a run too" {
   var heap = GraphHeap<Int>()
   heap.release(heap.allocate(0))
-  heap.graph.headers[0].stamp |= last_generation - generation_step
+  wear_out_next_slot(edit heap)
   (root, _) = ring(edit heap, min_run_size)
   heap.freeze(root.id)
   expect heap.release(root) == min_run_size and not heap.graph.vacant.has(0)
@@ -389,4 +397,49 @@ test "no kind of freeze reads a frozen object's fields" {
   for at, id in base_ids { heap.add_field(layer_ids[size - 1 - at % size], id) }
   expect heap.freeze(layer.id) == size
   expect heap.reference_count(base.id) == 2 and heap.release(layer) == size
+}
+
+// In a test, CPU time is counted in calls and loop passes, so it's the same on every machine. This
+// much is about 14,000 of them, which is too few to look at a whole crowd.
+const turn_limit = 100us
+const crowd_size = 30_000
+
+// Gives `work` a new heap, and stops the test if a turn takes longer than turn_limit.
+fn in_short_turns(work: concurrent fn(edit GraphHeap<Int>) fails Refusal) {
+  tasks.isolated(limits: tasks.Limits { cpu: :per_slice(turn_limit) }, () => {
+    // Growing a list is only cheap on average, so each starts with enough room.
+    var heap = GraphHeap<Int>()
+    room = 4 * crowd_size
+    heap.values.reserve(room)
+    heap.graph.headers.reserve(room)
+    heap.graph.rows.reserve(room)
+    heap.graph.vacant.reserve(room)
+    work(edit heap)
+    end_turn()
+  })
+}
+
+fn end_turn() { _ = tasks.sleep(1ms) }
+
+fn add_vacant_crowd(edit heap: GraphHeap<Int>) {
+  var roots = List<Root<Int>>()
+  roots.reserve(crowd_size)
+  for value in 0..crowd_size {
+    roots.push(heap.allocate(value))
+    if roots.size % 100 == 0 { end_turn() }
+  }
+
+  while roots.pop() is some(root) {
+    heap.release(root)
+    if roots.size % 100 == 0 { end_turn() }
+  }
+}
+
+test "a release that retires a slot doesn't look at the other vacant ones" {
+  is_worn_out = each(false, true)
+  in_short_turns((edit heap) => {
+    add_vacant_crowd(edit heap)
+    if is_worn_out { wear_out_next_slot(edit heap) }
+    expect heap.release(heap.allocate(0)) == 1
+  })
 }
