@@ -1,3 +1,4 @@
+import random { Rng }
 import tasks
 import ./heap/field_pool { FieldPool }
 import ./heap/graph { large_count }
@@ -441,5 +442,69 @@ test "a release that retires a slot doesn't look at the other vacant ones" {
     add_vacant_crowd(edit heap)
     if is_worn_out { wear_out_next_slot(edit heap) }
     expect heap.release(heap.allocate(0)) == 1
+  })
+}
+
+// Adds a frozen chain, with a mutable holder for each of its links. Returns the links' ids.
+fn add_live_crowd(edit heap: GraphHeap<Int>) -> List<Id<Int>> {
+  var links = List<Id<Int>>()
+  links.reserve(crowd_size)
+  for value in 0..crowd_size {
+    link = heap.allocate(value)
+    heap.add_field(link.id, links.last())
+    heap.freeze(link.id)
+    heap.add_field(heap.allocate(value).id, link.id)
+    links.push(link.id)
+    heap.release(link)
+    if links.size % 50 == 0 { end_turn() }
+  }
+
+  links
+}
+
+// Builds a small graph that points into `base`, and returns its only root. Some of its slots will
+// be retired when it's freed.
+fn build_in_turns(edit heap: GraphHeap<Int>, base: [Id<Int>], edit rng: Rng) -> Root<Int> {
+  top = heap.allocate(0)
+  var ids: List<Id<Int>> = [top.id]
+  for value in 0..rng.below(2 * min_run_size) {
+    if rng.below(min_run_size) == 0 { wear_out_next_slot(edit heap) }
+    object = heap.allocate(value, field_count: 1 + rng.below(8))
+    heap.add_field(ids[rng.below(ids.size)], object.id)
+    heap.add_field(object.id, base[rng.below(base.size)])
+    if rng.below(2) == 0 { heap.set_field(object.id, 0, ids[rng.below(ids.size)]) }
+    heap.set_value(object.id, 0)
+    heap.edit_value(object.id, (edit stored) => { stored = value })
+    ids.push(object.id)
+    heap.release(object)
+    end_turn()
+  }
+
+  top
+}
+
+test "no call's work grows with the rest of the heap" (seed: u32) {
+  in_short_turns((edit heap) => {
+    base = add_live_crowd(edit heap)
+    add_vacant_crowd(edit heap)
+    var rng = random.new(seed)
+    holder = heap.allocate(0, field_count: 1)
+    for _ in 0..10 {
+      top = build_in_turns(edit heap, base, edit rng)
+      id = top.id
+      if rng.below(4) > 0 { heap.freeze(id) }
+      end_turn()
+
+      expect heap.value(id) == 0 and heap.field(id, heap.field_count(id)) fails :no_such_field
+      expect heap.reference_count(heap.group_leader(id)) > 0
+      expect heap.release(heap.retain(id)) == 0
+
+      // The graph may be freed by any of these three calls.
+      if rng.below(2) == 0 { heap.set_field(holder.id, 0, id) }
+      heap.release(top)
+      heap.set_field(holder.id, 0, none)
+      if heap.has(id) { heap.freeze(id) }
+      end_turn()
+    }
   })
 }
