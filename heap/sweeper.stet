@@ -101,7 +101,7 @@ pub fn Sweeper.release<T: Owned>(
   prove if is_ready { can_sweep(graph, []) and has_swept(graph, counted) }
 
   freed_count = graph.vacant.size - first_freed
-  if has_worn_out_slot { retire_worn_out_slots(edit graph) }
+  if has_worn_out_slot { retire_worn_out_slots(edit graph, first_freed) }
   freed_count
 }
 
@@ -170,7 +170,10 @@ inline fn Sweeper.drain<T: Owned>(
   while next < graph.vacant.size {
     invariant progress.sweep.before == swept.model()
       and progress.usable_count == usable_count(swept)
-    invariant if is_ready { progress.done.size == next }
+    invariant if is_ready {
+      progress.done.size == next and has_prefix(progress.done, swept.vacant)
+    }
+
     invariant if is_ready {
       progress.describes(graph, @far_targets) and graph.contents == progress.sweep.contents
     }
@@ -208,12 +211,19 @@ inline fn Sweeper.drain<T: Owned>(
   has_worn_out_slot
 }
 
-fn retire_worn_out_slots(edit graph: Graph) {
-  claim if are_vacant(old graph.vacant, graph.model().slots) {
-    can_reuse(graph.vacant, graph.model().slots)
+// Only looks at the slots that this release has freed, since any number of others may be vacant.
+fn retire_worn_out_slots(edit graph: Graph, first_freed: Size) {
+  spec slots = (old graph).model().slots
+
+  require first_freed <= graph.vacant.size
+  claim if are_vacant(old graph.vacant, slots)
+      and have_generations_left(old graph.vacant[..first_freed], slots) {
+    can_reuse(graph.vacant, slots)
   }
 
-  graph.vacant.retain(index => graph.headers[index].generation() < last_generation)
+  var freed = graph.vacant.split_off(first_freed)
+  freed.retain(index => graph.headers[index].generation() < last_generation)
+  graph.vacant.append(freed)
 }
 
 inline fn Sweeper.release_fields(

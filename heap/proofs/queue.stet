@@ -36,14 +36,17 @@ spec fn Progress.has_queue(self, vacant: [u32], slots: [Slot]) -> Bool {
 
   remaining = @sweep.remaining()
   are_vacant(vacant, slots)
-    and @done.size <= vacant.size
-    and (every at, index in @done { vacant[at] == index })
+    and has_prefix(vacant, @done)
     and (every at, index in vacant { remaining.has_contents(index) == (at >= @done.size) })
     and every object, slot in slots {
       if remaining.has_contents(object) and not slot.is_alive {
         any index in vacant { index == object }
       }
     }
+}
+
+spec fn has_prefix(indexes: [u32], prefix: [u32]) -> Bool {
+  prefix.size <= indexes.size and every at, index in prefix { indexes[at] == index }
 }
 
 spec fn are_vacant(vacant: [u32], slots: [Slot]) -> Bool {
@@ -76,9 +79,11 @@ spec fn has_same_fields(graph: Graph, before: Graph) -> Bool {
     and graph.deferred_count == before.deferred_count
 }
 
-// Some objects have been freed, and their slots are in the vacant list.
+// Some objects have been freed, and their slots are at the end of the vacant list.
 spec fn has_swept(graph: Graph, before: Graph) -> Bool {
-  graph.model().has_only_freed(before.model()) and usable_count(graph) == usable_count(before)
+  graph.model().has_only_freed(before.model())
+    and usable_count(graph) == usable_count(before)
+    and has_prefix(graph.vacant, before.vacant)
 }
 
 // The objects in first..end have been freed, and no count has changed.
@@ -94,6 +99,7 @@ spec fn has_cleared(
     and graph.stored_counts() == before.stored_counts()
     and are_vacant(graph.vacant, graph.model().slots)
     and usable_count(graph) == usable_count(before)
+    and has_prefix(graph.vacant, before.vacant)
     and (has_worn_out_slot or has_no_worn_out_slot(graph))
 }
 
@@ -188,6 +194,7 @@ proof fn drained(progress: Progress, graph: Graph) {
   require graph.storage().is_valid(), graph.deferred_count == 0
 
   claim can_sweep(graph, []) and graph.model().has_only_freed(before)
+  claim has_prefix(graph.vacant, progress.done)
   claim if have_generations_left(progress.done, before.slots) { has_no_worn_out_slot(graph) }
 
   sweep_ended(progress.sweep, graph.model().slots, graph.stored_counts())
