@@ -250,6 +250,20 @@ test "a worn-out slot is retired from a run too" {
   expect heap.release(root) == min_run_size and not heap.graph.vacant.has(0)
 }
 
+// The proofs would still pass if other slots were retired with it.
+test "retiring a slot leaves all the others for reuse" {
+  var heap = GraphHeap<Int>()
+  slot_count = 2 * min_run_size
+  roots = List.filled_by(slot_count, value => heap.allocate(value))
+  for root in take roots { heap.release(root) }
+
+  wear_out_next_slot(edit heap)
+  (root, _) = ring(edit heap, each(1, 3, min_run_size))
+  heap.freeze(root.id)
+  heap.release(root)
+  expect heap.graph.vacant.size == slot_count - 1
+}
+
 test "releasing a run's neighbor leaves the run alone" {
   var heap = GraphHeap<Int>()
   neighbor = heap.allocate(0)
