@@ -19,6 +19,20 @@ test "an object holds a value and its fields" {
   expect heap.field(parent.id, 1) == child.id and heap.field(parent.id, 2) == parent.id
 }
 
+// A vacant slot's value is none too, and the proofs are only checked for Int.
+test "a value can itself be none" {
+  var heap = GraphHeap<Text?>()
+  if each(false, true) { heap.release(heap.allocate("earlier")) }
+  object = heap.allocate(none)
+  expect heap.value(object.id) is none
+
+  heap.edit_value(object.id, (edit value) => { value = "edited" })
+  expect heap.value(object.id) == "edited"
+
+  heap.set_value(object.id, none)
+  expect heap.value(object.id) is none and heap.release(object) == 1
+}
+
 test "a field that the object doesn't have is refused" {
   var heap = GraphHeap<Int>()
   object = heap.allocate(0, field_count: 3)

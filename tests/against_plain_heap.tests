@@ -200,3 +200,38 @@ test "long runs of random calls give the plain heap's results" (seed: u32) {
 
   expect twins.heap.size == 0
 }
+
+// Builds a random tree, with more links inside it and to older objects, and returns its root.
+fn Twins.tangle(edit self, size: Size) -> Root<Int> {
+  top = @ids.size
+  field_limit = [1, 9, 140][@rng.below(3)]
+  span = [1, 5, size][@rng.below(3)]
+  root = @allocate(0)
+  for at in 1..size {
+    object = @allocate(if @rng.below(4) == 0 { @rng.below(field_limit) } else { 0 })
+    @add_field(top + at - 1 - @rng.below(min(at, span)), top + at)
+    @release(object)
+  }
+
+  for _ in 0..@rng.below(2 * size) {
+    target = if @rng.below(3) == 0 { @rng.below(@ids.size) } else { top + @rng.below(size) }
+    if @plain.objects[target].is_alive { @add_field(top + @rng.below(size), target) }
+  }
+
+  root
+}
+
+// The sizes are on both sides of where a run is noted, and where a freeze counts as large.
+test "graphs of many sizes in reused slots give the plain heap's results" (seed: u32) {
+  var twins = Twins(seed), roots = List<Root<Int>>()
+  for _ in 0..6 {
+    top = twins.ids.size
+    roots.push(twins.tangle([3, 63, 64, 300, 1200][twins.rng.below(5)]))
+    if twins.rng.below(5) > 0 { twins.freeze(top) }
+    while roots.size > 0 and twins.rng.below(3) > 0 {
+      twins.release(roots.swap_remove(twins.rng.below(roots.size)))
+    }
+
+    twins.expect_agreement()
+  }
+}
