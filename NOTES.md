@@ -3,6 +3,9 @@
 ## Open questions
 - **Should a cycle that's abandoned before it's frozen be collected?** SPEC.md only says how frozen objects are freed. Here each mutable object has a plain count of its own, and nothing traces, so such a cycle stays until it's frozen or broken, or the heap is dropped.
 - **May a graph be frozen while other mutable objects point into it?** Here it may. They stay mutable, and their fields count as references from outside.
+- **Should a heap refuse another heap's ids and roots?** Here it can't tell them from its own, if the two have the same type of value. Releasing such a root can free an object that's still held, which breaks rules 3 and 5. To refuse them, each heap would need a tag that makes its ids larger. The tag would have to come from the caller, or from `Random`, which every importer would have to grant.
+- **Should dropping a root be a compile error?** Here it keeps its object until the heap is dropped. Declaring `Root` as `must finish` would rule that out, but callers would have to release their roots on every path that fails, even when they're about to drop the heap.
+- **Should freed fields be reusable at other sizes?** Here they only go to an object that needs the same power of two, so a heap keeps the most that it has ever needed of each. One whose objects keep changing size can take many times the memory that it uses, and after 16 GB can be `:full` while it's empty. Splitting and merging blocks would help, but would add work to each allocation and release.
 
 ## Rules that must always hold
 1. Freezing an object freezes everything that it reaches, and nothing else.

@@ -40,12 +40,12 @@ An object has a value of your own type, and numbered fields that are empty or re
 
 A call that can't be done fails with a `Refusal`: `:frozen`, `:freed`, `:no_such_field` or `:full`.
 
-- **Release every root.** One that's just dropped keeps its object until the heap is dropped. So link objects by their fields, and not by roots inside their values.
+- **Release every root.** One that's just dropped, as when a failure leaves your function early, keeps its object until the heap is dropped. So link objects by their fields, and not by roots inside their values.
 - **Freeze a cycle that you abandon.** Mutable objects are counted one by one, so an unfrozen cycle keeps itself alive. You can freeze it before or after you release it.
-- **Use ids and roots only with their own heap.** Nothing checks this. In another heap of the same type they may name some other object, and releasing one there can spoil its counts or panic.
+- **Use ids and roots only with their own heap.** Nothing checks this. In another heap of the same type they may name some other object, and releasing one there can panic, or silently free an object that you still hold. If each heap has its own type of value, a mix-up doesn't compile.
 
 ## Speed
-`freeze` is one depth-first search with union-find, and takes nearly linear time in the newly frozen objects and their fields. `release` and `set_field` take linear time in what they free, and `allocate` in its fields. The rest take constant time, amortized for `add_field`. Nothing recurses, so a graph can be of any depth.
+`freeze` is one depth-first search with union-find, and takes nearly linear time in the newly frozen objects and their fields. `release`, `set_field` and `freeze` take linear time in what they free, and `allocate` in its fields. The rest take constant time. Times are amortized for calls that change the heap, since its lists sometimes have to grow. Nothing recurses, so a graph can be of any depth.
 
 The release that frees the object where a freeze started may also read all that it froze, once, to see whether it can all be freed together in slot order.
 
@@ -70,22 +70,23 @@ test/large_graphs.stet prints times for other shapes. With four million objects:
 - Nothing that a root reaches is ever freed, and no field leads to a freed object. An object is only alive if a root or a mutable object reaches it.
 - A freed object's id never finds anything again. `has`, the reads and the writes agree on which ids are alive.
 - An accepted write stores what it was given, the reads return it, and no other value or field changes. `size`, and the number that `release` returns, are exact.
-- A call is only refused for the reason that it reports, and then changes nothing. A heap is only `:full` if it has 2^32 - 1 slots, or if two more words for each of the object's fields would take it past 2^32 - 1 words.
+- A call is only refused for the reason that it reports, and then changes nothing. A heap is only `:full` if it has 2^32 - 1 slots, or if two more words for each of the object's fields would take it past 2^32 - 1 words. Both totals include what has been freed and is kept for reuse.
 
 That covers the shortcuts: the table of originals, references that wait to be counted, counts that outgrow their headers, and runs that are freed whole.
 
 **Where the proofs stop:**
 - They're about calls that return. That no call panics or loops forever is only tested. Indexes and arithmetic that aren't proved safe are checked at run time.
-- They suppose that each root that you release came from that heap, and hasn't been released before. The compiler ensures the second, and nothing checks the first.
+- They suppose that each root that you release came from that heap, and hasn't been released before. The compiler ensures the second, as test/misuse.sh checks, and nothing checks the first.
 - All the calls are proved for a heap of Int. Other types of value run the same code.
 - They take the definitions of "reaches" and "enters" in heap/proofs/model.stet as given.
 
 **Only tested:**
 - That a freeze never rescans a frozen group, by spoiling that group's fields first.
 - Running time, on graphs of a million objects.
+- That a call's work doesn't grow with the rest of the heap, by counting its steps.
 - That freed slots and words are reused, and that the shortcuts are taken.
 - That `edit_value` gives your function the object's value, and keeps its change. It's proved to change nothing else.
-- That an abandoned mutable cycle stays until it's frozen or broken. No root reaches it, so the proofs would let a freeze or a last release free it early.
+- That an abandoned mutable cycle stays until it's frozen or broken, with all that it reaches. No root reaches it, so the proofs would let a freeze or a last release free it early.
 
 The tests also compare the heap with a plain model that works everything out from reachability, on generated calls, random layered graphs, every graph of three objects and every graph of four that has no links from an object to itself. On larger graphs, such as grammars of 10,000 rules, they compare it with a plain counting heap. Neither shares anything with the proofs.
 
