@@ -37,7 +37,7 @@ Id is Equal
 pub unique type Root<T> { pub readonly id: Id<T> }
 
 // Why a call was refused. A refused call changes nothing.
-pub type Refusal = freed | frozen | no_such_field | full
+pub type Refusal = freed | frozen | no_such_field | full | wrong_heap
 
 pub Refusal is Shown {
   fn text(self) -> Text {
@@ -46,6 +46,7 @@ pub Refusal is Shown {
       :frozen => "the object is frozen"
       :no_such_field => "the object has no field with that number"
       :full => "the heap has run out of 32-bit addresses for objects or fields"
+      :wrong_heap => "the id is from another heap"
     }
   }
 }

@@ -1,0 +1,124 @@
+// Gives one heap the ids and roots of another.
+
+import frozengraph { GraphHeap, Refusal, Root }
+import runtime
+import sim
+import tasks
+
+// A heap whose only object has this value and one empty field.
+fn heap_of(value: Int) -> (GraphHeap<Int>, Root<Int>) {
+  var heap = GraphHeap<Int>()
+  root = heap.allocate(value, field_count: 1)
+  (heap, root)
+}
+
+expect "{Refusal.wrong_heap}" == "the id is from another heap"
+
+test "another heap's id can't be read, retained or frozen" {
+  (a, x) = heap_of(1)
+  var (b, y) = heap_of(2)
+  expect x.id != y.id and Set.of([x.id, y.id]).size == 2
+  expect not b.has(x.id)
+  expect b.value(x.id) fails :wrong_heap
+  expect b.field(x.id, 0) fails :wrong_heap
+  expect b.field_count(x.id) fails :wrong_heap
+  expect b.group_leader(x.id) fails :wrong_heap
+  expect b.reference_count(x.id) fails :wrong_heap
+  expect b.retain(x.id) fails :wrong_heap
+  expect b.freeze(x.id) fails :wrong_heap
+  expect not a.is_frozen(x.id) and a.reference_count(x.id) == 1
+  expect not b.is_frozen(y.id) and b.reference_count(y.id) == 1
+
+  b.freeze(y.id)
+  expect not b.is_frozen(x.id)
+}
+
+test "another heap's id can't be written, or be a field's target" {
+  (_, x) = heap_of(1)
+  var (b, y) = heap_of(2)
+  var was_called = false
+  expect b.set_value(x.id, 9) fails :wrong_heap
+  expect b.edit_value(x.id, (edit _) => { was_called = true }) fails :wrong_heap
+  expect b.set_field(x.id, 0, y.id) fails :wrong_heap
+  expect b.add_field(x.id, none) fails :wrong_heap
+  expect b.set_field(y.id, 0, x.id) fails :wrong_heap
+  expect b.add_field(y.id, x.id) fails :wrong_heap
+  expect not was_called and b.value(y.id) == 2 and b.reference_count(y.id) == 1
+  expect b.field_count(y.id) == 1 and b.field(y.id, 0) is none
+}
+
+test "a call reports its object first, then its field number, and then its target" {
+  (_, x) = heap_of(1)
+  var (b, y) = heap_of(2)
+  expect b.set_field(x.id, 5, none) fails :wrong_heap
+  expect b.field(x.id, 5) fails :wrong_heap
+  expect b.set_field(y.id, 5, x.id) fails :no_such_field
+
+  b.freeze(y.id)
+  expect b.set_field(y.id, 0, x.id) fails :frozen
+  expect b.set_value(x.id, 9) fails :wrong_heap
+}
+
+fn expect_panic_at_foreign_root(work: concurrent fn() fails Refusal) {
+  sim.allow_panics(1)
+  expect tasks.isolated(() => work()) fails tasks.StopReport { .. }
+  expect runtime.last_stop() is some(stop) and stop.message.contains("another heap")
+}
+
+test "releasing another heap's root panics" {
+  expect_panic_at_foreign_root(() => {
+    (_, x) = heap_of(1)
+    var (b, y) = heap_of(2)
+    b.freeze(y.id)
+    b.release(x)
+  })
+}
+
+test "releasing a root in an empty heap panics" {
+  expect_panic_at_foreign_root(() => {
+    (_, x) = heap_of(1)
+    var empty = GraphHeap<Int>()
+    empty.release(x)
+  })
+}
+
+test "an id still belongs to its heap once its object is freed, and its heap dropped" {
+  (b, _) = heap_of(2)
+  stale = {
+    var (a, x) = heap_of(1)
+    id = x.id
+    expect a.release(x) == 1
+    expect a.value(id) fails :freed
+    expect b.value(id) fails :wrong_heap
+    id
+  }
+
+  (c, _) = heap_of(3)
+  expect not c.has(stale) and c.value(stale) fails :wrong_heap
+}
+
+fn frozen_hen(edit heap: GraphHeap<Text>) -> Root<Text> {
+  hen = heap.allocate("hen")
+  egg = heap.allocate("egg")
+  heap.add_field(hen.id, egg.id)
+  heap.add_field(egg.id, hen.id)
+  heap.release(egg)
+  heap.freeze(hen.id)
+  hen
+}
+
+test "each id that a heap returns is its own" {
+  var first = GraphHeap<Text>(), second = GraphHeap<Text>()
+  hen = frozen_hen(edit first)
+  other_hen = frozen_hen(edit second)
+  egg = try first.field(hen.id, 0)
+  retained = first.retain(hen.id)
+  for id in [egg, first.group_leader(hen.id), retained.id] {
+    expect first.value(id) succeeds
+    expect second.value(id) fails :wrong_heap
+  }
+
+  expect first.field(egg, 0) == hen.id
+  expect first.release(retained) == 0
+  expect first.release(hen) == 2 and second.release(other_hen) == 2
+}
