@@ -3,6 +3,7 @@
 import frozengraph { GraphHeap, Id, Refusal, Root }
 import random
 import ./model { Model, Object }
+import ./two_heaps { expect_panic_at_foreign_root }
 
 // An object is known by its position in both `ids` and the model.
 type Pair { heap: GraphHeap<Int>, model: Model, ids: List<Id<Int>>, roots: List<Root<Int>> }
@@ -254,4 +255,66 @@ test "cycles that join in pairs, and then in pairs of pairs, make one group" {
   pair.freeze(0)
   pair.expect_agreement()
   expect pair.heap.reference_count(pair.ids[0]) == size
+}
+
+// Makes every call with another heap's id, as its object and as each object's target.
+fn Pair.expect_to_refuse(edit self, foreign: Id<Int>) {
+  expect not @ids.has(foreign) and not Set.of(@ids).has(foreign)
+  expect not @heap.has(foreign) and not @heap.is_frozen(foreign)
+  expect @heap.value(foreign) fails :wrong_heap
+  expect @heap.field_count(foreign) fails :wrong_heap
+  expect @heap.group_leader(foreign) fails :wrong_heap
+  expect @heap.reference_count(foreign) fails :wrong_heap
+  expect @heap.retain(foreign) fails :wrong_heap
+  expect @heap.freeze(foreign) fails :wrong_heap
+  expect @heap.set_value(foreign, -1) fails :wrong_heap
+  expect @heap.edit_value(foreign, (edit value) => { value = ~value }) fails :wrong_heap
+  expect @heap.add_field(foreign, none) fails :wrong_heap
+  for object, id in @ids {
+    expect @heap.add_field(foreign, id) fails :wrong_heap
+    expect refusal_of(() => @heap.add_field(id, foreign))
+      == (@write_refusal(object) else :wrong_heap)
+
+    for number in [0, 5] {
+      expect @heap.field(foreign, number) fails :wrong_heap
+      expect @heap.set_field(foreign, number, id) fails :wrong_heap
+      expect refusal_of(() => @heap.set_field(id, number, foreign))
+        == (@write_refusal(object, none, number) else :wrong_heap)
+    }
+  }
+}
+
+// While two heaps take the same steps, each id of one has a twin in the other, with the same slot
+// and generation. So the shared steps come first, and then one heap goes on alone.
+test "two heaps refuse each other's ids" (shared_steps: List<Step>, later_steps: List<Step>) {
+  // add_field has one shortcut for a row that has room, and another for a block that has.
+  var first = Pair(), second = Pair()
+  for field_count in [2, 4, 5, 8] {
+    first.allocate(field_count)
+    second.allocate(field_count)
+  }
+
+  for at, step in shared_steps + later_steps {
+    first.apply(step)
+    if at < shared_steps.size { second.apply(step) }
+    for id in first.ids { second.expect_to_refuse(id) }
+    for id in second.ids { first.expect_to_refuse(id) }
+    first.expect_agreement()
+    second.expect_agreement()
+  }
+
+  first.expect_no_leak()
+  second.expect_no_leak()
+}
+
+test "no heap takes a root from its twin" (steps: List<Step>, root: u8) {
+  expect_panic_at_foreign_root(() => {
+    var first = Pair(), second = Pair()
+    for step in [Step.allocate(2)] + steps + [Step.allocate(2)] {
+      first.apply(step)
+      second.apply(step)
+    }
+
+    second.heap.release(first.roots.remove(Int(root) % first.roots.size))
+  })
 }

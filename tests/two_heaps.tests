@@ -59,7 +59,7 @@ test "a call reports its object first, then its field number, and then its targe
   expect b.set_value(x.id, 9) fails :wrong_heap
 }
 
-fn expect_panic_at_foreign_root(work: concurrent fn() fails Refusal) {
+pub fn expect_panic_at_foreign_root(work: concurrent fn() fails Refusal) {
   sim.allow_panics(1)
   expect tasks.isolated(() => work()) fails tasks.StopReport { .. }
   expect runtime.last_stop() is some(stop) and stop.message.contains("another heap")
