@@ -3,7 +3,6 @@
 ## Open questions
 - **Should a cycle that's abandoned before it's frozen be collected?** SPEC.md only says how frozen objects are freed. Here each mutable object has a plain count of its own, and nothing traces, so such a cycle stays until it's frozen or broken, or the heap is dropped.
 - **May a graph be frozen while other mutable objects point into it?** Here it may. They stay mutable, and their fields count as references from outside.
-- **Should a heap refuse another heap's ids and roots?** Here it can't tell them from its own, if the two have the same type of value. Releasing such a root can free an object that's still held, which breaks rules 3 and 5. To refuse them, each heap would need a tag that makes its ids larger. The tag would have to come from the caller, or from `Random`, which every importer would have to grant.
 - **Should dropping a root be a compile error?** Here it keeps its object until the heap is dropped. Declaring `Root` as `must finish` would rule that out, but callers would have to release their roots on every path that fails, even when they're about to drop the heap.
 - **Should freed fields be reusable at other sizes?** Here they only go to an object that needs the same power of two, so a heap keeps the most that it has ever needed of each. One whose objects keep changing size can take many times the memory that it uses, and after 16 GB can be `:full` while it's empty. Splitting and merging blocks would help, but would add work to each allocation and release.
 
@@ -15,12 +14,14 @@
 5. Releasing a group's last reference frees all of it, and passes the release on. Nothing that I can still reach is ever freed.
 6. Freezing takes nearly linear time in what's newly frozen, and never rescans a frozen group.
 7. The id of a freed object never finds another object.
+8. Nothing that I do with one heap's id or root reads, changes or frees an object in another heap, unless the two have drawn the same tag.
+9. A refused call changes nothing.
 
 ## Other rules
 - A heap is `:full` at 2^32 - 1 object slots, or 2^32 - 1 words of fields. Up to four fields fit in an object's slot and take no words. More take the next power of two, so one object has at most 2^31.
 - A slot is retired once it has held 2^26 objects, so a heap loses at most 33 bytes for every 67 million that it frees.
 - A freed object's value is dropped at once. Its slot and fields are kept for reuse, as is the freezer's scratch space, so a heap doesn't shrink until it's dropped.
-- A write that's wrong in several ways reports its object first (`:freed` or `:frozen`), then its field number, and then its target.
+- A write that's wrong in several ways reports its object first (`:wrong_heap`, `:freed` or `:frozen`), then its field number, and then its target (`:wrong_heap` or `:freed`).
 - Freezing a frozen object does nothing, and returns 0.
 - Which member leads a group is unspecified, but it never changes.
 - An id inside a value isn't a field: it isn't counted, and a freeze doesn't follow it.

@@ -1,7 +1,14 @@
 # frozengraph
 A heap for tangled data that's built once and then shared, such as a grammar or a configuration. Freezing an object makes all that it reaches immutable, and gives one reference count to each group of objects that all reach one another. Releasing a group's last reference frees the whole group and passes the release on, so frozen cycles need no tracing collector.
 
-Add it with `stet add PATH local/frozengraph`, where PATH is this folder.
+Add it with `stet add PATH local/frozengraph`, where PATH is this folder. Each heap draws a random tag, so grant that in your package.stet, below the line that `stet add` wrote:
+
+```text
+package local/frozengraph sha384:…
+  may use Random
+```
+
+Then this runs:
 
 ```stet
 import local/frozengraph { GraphHeap }
@@ -38,11 +45,11 @@ An object has a value of your own type, and numbered fields that are empty or re
 | `has(id)`, `is_frozen(id)`, `size` | Whether an object is alive, whether it's frozen, and how many are alive. |
 | `group_leader(id)`, `reference_count(id)` | The member that stands for an object's group, and the group's count. |
 
-A call that can't be done fails with a `Refusal`: `:frozen`, `:freed`, `:no_such_field` or `:full`.
+A call that can't be done fails with a `Refusal`: `:frozen`, `:freed`, `:wrong_heap`, `:no_such_field` or `:full`.
 
 - **Release every root.** One that's just dropped, as when a failure leaves your function early, keeps its object until the heap is dropped. So link objects by their fields, and not by roots inside their values.
 - **Freeze a cycle that you abandon.** Mutable objects are counted one by one, so an unfrozen cycle keeps itself alive. You can freeze it before or after you release it.
-- **Use ids and roots only with their own heap.** Nothing checks this. In another heap of the same type they may name some other object, and releasing one there can panic, or silently free an object that you still hold. If each heap has its own type of value, a mix-up doesn't compile.
+- **Use ids and roots only with their own heap.** Every other heap refuses them, even once their object is freed or their heap dropped. There `has` and `is_frozen` answer false, `release` panics before it changes anything, and the other calls fail with `:wrong_heap`. Ids from different heaps are unequal, and are different keys. Heaps are told apart by their 32-bit tags, so two given heaps are taken for one by a chance of 1 in 2^32, or about 4.3 billion.
 
 ## Speed
 `freeze` is one depth-first search with union-find, and takes nearly linear time in the newly frozen objects and their fields. `release`, `set_field` and `freeze` take linear time in what they free, and `allocate` in its fields. The rest take constant time. Times are amortized for calls that change the heap, since its lists sometimes have to grow. Nothing recurses, so a graph can be of any depth.
@@ -76,7 +83,7 @@ That covers the shortcuts: the table of originals, references that wait to be co
 
 **Where the proofs stop:**
 - They're about calls that return. That no call panics or loops forever is only tested. Indexes and arithmetic that aren't proved safe are checked at run time.
-- They suppose that each root that you release came from that heap, and hasn't been released before. The compiler ensures the second, as test/misuse.sh checks, and nothing checks the first.
+- They suppose that each root that you release came from that heap, and hasn't been released before. `release` checks the first by the root's tag, and the compiler ensures the second, as test/misuse.sh checks.
 - All the calls are proved for a heap of Int. Other types of value run the same code.
 - They take the definitions of "reaches" and "enters" in heap/proofs/model.stet as given.
 

@@ -8,6 +8,7 @@ pub module
 
 part rules, terms, heap/proofs/calls
 
+import clock { random_id }
 import ./heap/field_pool { empty_field }
 import ./heap/freezer { Freezer }
 import ./heap/graph { Graph }
@@ -26,8 +27,8 @@ import ./heap/runs { Runs, runs_last }
 import ./heap/sweeper { Sweeper }
 
 // Names an object without keeping it alive. Once the object is freed, its id never finds anything
-// again. Nothing ties an id to one heap, so use it only with the heap that it came from.
-pub type Id<T> { index: u32, generation: u32 }
+// again. It belongs to the heap that gave it out, and every other heap refuses it.
+pub type Id<T> { index: u32, generation: u32, heap_tag: u32 }
   claim is_generation(@generation)
 
 Id is Equal
@@ -53,6 +54,8 @@ pub Refusal is Shown {
 
 // It's unique because a copy would count roots that nobody holds.
 pub unique type GraphHeap<T: Owned> {
+  // A random number that's in each of this heap's ids, to tell them from another heap's.
+  tag: u32,
   graph: Graph,
   freezer: Freezer,
   sweeper: Sweeper,
@@ -67,10 +70,12 @@ pub unique type GraphHeap<T: Owned> {
     if (old self).is_valid() { @follows(old self) }
   }
 
-pub fn GraphHeap.new() -> GraphHeap<T> {
+pub fn GraphHeap.new() -> GraphHeap<T> uses Random {
   claim result.is_valid() and result.size == 0
 
   GraphHeap {
+    // `Random.below` is quicker, but often repeats itself in an importer's generated tests.
+    tag: u32(random_id(1 << 32)),
     graph: Graph {},
     freezer: Freezer(),
     sweeper: Sweeper(),
@@ -119,7 +124,7 @@ pub inline fn GraphHeap.retain(edit self, id: Id<T>) -> Root<T> fails Refusal {
   claim if (old self).is_alive(id) {
     succeeds and result.id == id
   } else {
-    fails :freed and identical(self, old self)
+    fails refusal and refusal == @refusal_for_missing(id) and identical(self, old self)
   }
 
   claim if succeeds and (old self).is_valid() { @model() == (old self).model().with_root(id.index) }
@@ -130,18 +135,20 @@ pub inline fn GraphHeap.retain(edit self, id: Id<T>) -> Root<T> fails Refusal {
   @new_root(id)
 }
 
-// Gives up a reference, and returns how many objects that freed.
+// Gives up a reference, and returns how many objects that freed. If the root is another heap's, it
+// panics before it changes anything.
 pub inline fn GraphHeap.release(edit self, take root: Root<T>) -> ignorable Size {
   spec is_own_root = (old self).is_valid() and (old self).root_count((old root).id) > 0
   spec released = (old self).model().without_root((old root).id.index)
 
-  // A root keeps its object alive, so only one from another heap can break this.
-  require @matches_header(root.id)
-
+  claim (old self).owns(root.id) and (old self).is_alive(root.id)
   claim if is_own_root { @follows(old self) and @keeps_values(old self) }
   claim if is_own_root {
     has_released(@model(), released, root.id.index) and result == old @size - @size
   }
+
+  // A root keeps its object alive, so only one from another heap can fail to match.
+  if not @matches_header(root.id) { panic("the root is from another heap") }
 
   proof if is_own_root {
     root_removed(@model(), @graph.counts(), root.id.index)
@@ -159,7 +166,11 @@ pub fn GraphHeap.freeze(edit self, id: Id<T>) -> ignorable Size fails Refusal {
   spec is_ready = (old self).is_valid() and (old self).is_alive(id)
 
   claim if (old self).is_valid() {
-    if is_ready { succeeds } else { fails :freed and identical(self, old self) }
+    if is_ready {
+      succeeds
+    } else {
+      fails refusal and refusal == @refusal_for_missing(id) and identical(self, old self)
+    }
   }
 
   claim if succeeds and is_ready { result == reached_count(before, id.index, before.slots.size) }
@@ -223,14 +234,15 @@ pub inline fn GraphHeap.value(self, id: Id<T>) -> read T fails Refusal {
   claim if @is_alive(id) {
     succeeds and identical(some(result), @values[id.index])
   } else {
-    fails :freed
+    fails refusal and refusal == @refusal_for_missing(id)
   }
 
   @values[@live_index(id)] else panic("a live object has a value")
 }
 
 pub inline fn GraphHeap.field_count(self, id: Id<T>) -> Size fails Refusal {
-  claim if @is_alive(id) { succeeds } else { fails :freed }
+  claim succeeds == @is_alive(id)
+  claim if fails refusal { refusal == @refusal_for_missing(id) }
   claim if succeeds and @is_valid() { result == @targets(id).size }
 
   @graph.fields(@live_index(id)).size
@@ -238,7 +250,8 @@ pub inline fn GraphHeap.field_count(self, id: Id<T>) -> Size fails Refusal {
 
 // Returns the object that a field refers to, or none if it's empty. Fields are numbered from 0.
 pub inline fn GraphHeap.field(self, id: Id<T>, number: Int) -> Id<T>? fails Refusal {
-  claim (fails :freed) == not @is_alive(id)
+  claim (fails :wrong_heap) == not @owns(id)
+  claim (fails :freed) == (@owns(id) and not @is_alive(id))
   claim if @is_valid() and @is_alive(id) {
     match @targets(id).get(number) {
       none => fails :no_such_field
@@ -253,7 +266,8 @@ pub inline fn GraphHeap.field(self, id: Id<T>, number: Int) -> Id<T>? fails Refu
 // Returns the member that stands for an object's group, so two objects share a count exactly when
 // they have the same leader. A mutable object is its own.
 pub fn GraphHeap.group_leader(self, id: Id<T>) -> Id<T> fails Refusal {
-  claim if @is_alive(id) { succeeds } else { fails :freed }
+  claim succeeds == @is_alive(id)
+  claim if fails refusal { refusal == @refusal_for_missing(id) }
   claim if succeeds and @is_valid() {
     @is_alive(result) and result.index == @model().leader(id.index)
   }
@@ -264,7 +278,8 @@ pub fn GraphHeap.group_leader(self, id: Id<T>) -> Id<T> fails Refusal {
 // The number of roots and fields that enter a frozen object's group from outside it. For a mutable
 // object, it's all those that refer to it, even its own fields.
 pub fn GraphHeap.reference_count(self, id: Id<T>) -> Int fails Refusal {
-  claim if @is_alive(id) { succeeds } else { fails :freed }
+  claim succeeds == @is_alive(id)
+  claim if fails refusal { refusal == @refusal_for_missing(id) }
   claim if succeeds and @is_valid() {
     result > 0 and result == @model().entering(@model().leader(id.index)).size
   }
@@ -274,7 +289,7 @@ pub fn GraphHeap.reference_count(self, id: Id<T>) -> Int fails Refusal {
 
 pub fn GraphHeap.set_value(edit self, id: Id<T>, take value: T) fails Refusal {
   claim if (old self).is_frozen(id) { fails :frozen }
-  claim if not (old self).has(id) { fails :freed }
+  claim if not (old self).has(id) { fails refusal and refusal == @refusal_for_missing(id) }
   claim if fails { identical(self, old self) }
   claim succeeds == (old self).is_mutable(id)
   claim if succeeds {
@@ -287,7 +302,7 @@ pub fn GraphHeap.set_value(edit self, id: Id<T>, take value: T) fails Refusal {
 // Lets `change` edit an object's value in place.
 pub fn GraphHeap.edit_value(edit self, id: Id<T>, change: fn(edit T)) fails Refusal {
   claim if (old self).is_frozen(id) { fails :frozen }
-  claim if not (old self).has(id) { fails :freed }
+  claim if not (old self).has(id) { fails refusal and refusal == @refusal_for_missing(id) }
   claim if fails { identical(self, old self) }
   claim succeeds == (old self).is_mutable(id)
   claim @has_only_written_value(old self, id)
@@ -304,14 +319,18 @@ pub fn GraphHeap.set_field(edit self, id: Id<T>, number: Int, target: Id<T>?) fa
   spec written = before.with_fields(id.index, updated(targets, number, field_word(target)))
 
   claim if (old self).is_frozen(id) { fails :frozen }
-  claim if not (old self).has(id) { fails :freed }
+  claim if not (old self).has(id) { fails refusal and refusal == @refusal_for_missing(id) }
   claim if fails { identical(self, old self) }
   claim succeeds
     == ((old self).is_mutable(id)
       and 0 <= number < (old self).graph.fields(id.index).size
       and (old self).can_refer_to(target))
-  claim if fails and @is_valid() and @is_mutable(id) {
-    if 0 <= number < targets.size { fails :freed } else { fails :no_such_field }
+  claim if fails refusal and @is_valid() and @is_mutable(id) {
+    if 0 <= number < targets.size {
+      target is some(other) and refusal == @refusal_for_missing(other)
+    } else {
+      refusal == :no_such_field
+    }
   }
 
   claim if succeeds and (old self).is_valid() {
@@ -343,10 +362,13 @@ pub fn GraphHeap.set_field(edit self, id: Id<T>, number: Int, target: Id<T>?) fa
 // Gives an object one more field, after its others.
 pub inline fn GraphHeap.add_field(edit self, id: Id<T>, target: Id<T>?) fails Refusal {
   claim if (old self).is_frozen(id) { fails :frozen }
-  claim if not (old self).has(id) { fails :freed }
+  claim if not (old self).has(id) { fails refusal and refusal == @refusal_for_missing(id) }
   claim if fails { identical(self, old self) }
   claim (succeeds or fails :full) == ((old self).is_mutable(id) and (old self).can_refer_to(target))
-  claim if (old self).is_mutable(id) and not (old self).can_refer_to(target) { fails :freed }
+  claim if (old self).is_mutable(id) and target is some(other) and not (old self).has(other) {
+    fails refusal and refusal == @refusal_for_missing(other)
+  }
+
   claim if fails :full and @is_valid() { not @has_room_for(@targets(id).size + 1) }
   claim if succeeds and (old self).is_valid() {
     @model()
@@ -355,6 +377,7 @@ pub inline fn GraphHeap.add_field(edit self, id: Id<T>, target: Id<T>?) fails Re
 
   claim identical(@values, old @values)
 
+  @check_tag(id)
   header = @graph.headers.get(id.index) else return @add_field_slowly(id, target)
   status = header.status_for(id.generation)
   if status < row_size and @retain_quickly(target) {
@@ -367,9 +390,11 @@ pub inline fn GraphHeap.add_field(edit self, id: Id<T>, target: Id<T>?) fails Re
   }
 }
 
-// A shortcut for an object whose block has room. If it returns false, it has done nothing.
+// A shortcut for an object whose block has room. If it returns false, it has done nothing. The
+// caller has checked id's tag.
 fn GraphHeap.add_pooled_field(edit self, id: Id<T>, target: Id<T>?) -> Bool {
-  claim if result { @has_added_field(old self, id, target) } else { identical(self, old self) }
+  claim result or identical(self, old self)
+  claim if result and @owns(id) { @has_added_field(old self, id, target) }
 
   if @graph.headers[id.index].status_for(id.generation) != pooled { return false }
   if not (@graph.block(id.index).has_room() and @retain_quickly(target)) { return false }
@@ -444,24 +469,31 @@ inline fn GraphHeap.new_root(edit self, id: Id<T>) -> Root<T> {
 }
 
 fn GraphHeap.id_at(self, index: u32) -> Id<T> {
-  Id { index, generation: @graph.headers[index].generation() }
+  Id { index, generation: @graph.headers[index].generation(), heap_tag: @tag }
 }
 
 // Whether an object is alive, and the first that its slot has held. It doesn't read the header.
 inline fn GraphHeap.is_original(self, id: Id<T>) -> Bool {
   claim if @graph.is_well_formed() { result == (@is_alive(id) and id.generation == 0) }
 
-  id.generation == 0 and @graph.originals.has(id.index)
+  id.heap_tag == @tag and id.generation == 0 and @graph.originals.has(id.index)
 }
 
 // Whether an object is alive, for a caller that needs its header anyway.
 inline fn GraphHeap.matches_header(self, id: Id<T>) -> Bool {
   claim result == @is_alive(id)
 
-  id.index < @graph.headers.size and @graph.headers[id.index].is_alive_for(id.generation)
+  id.heap_tag == @tag
+    and id.index < @graph.headers.size
+    and @graph.headers[id.index].is_alive_for(id.generation)
+}
+
+inline fn GraphHeap.check_tag(self, id: Id<T>) fails Refusal {
+  if id.heap_tag != @tag { fail :wrong_heap }
 }
 
 inline fn GraphHeap.live_index(self, id: Id<T>) -> u32 fails Refusal {
+  @check_tag(id)
   if not @matches_header(id) { fail :freed }
   id.index
 }
@@ -469,6 +501,7 @@ inline fn GraphHeap.live_index(self, id: Id<T>) -> u32 fails Refusal {
 inline fn GraphHeap.mutable_index(self, id: Id<T>) -> u32 fails Refusal {
   claim if succeeds and @is_valid() { result == id.index and @model().is_mutable(result) }
 
+  @check_tag(id)
   if not @has(id) { fail :freed }
   if not @graph.headers[id.index].is_mutable_for(id.generation) { fail :frozen }
   id.index
@@ -483,12 +516,15 @@ inline fn GraphHeap.retain_quickly(edit self, target: Id<T>?) -> Bool {
   }
 
   id = target else return true
+  if id.heap_tag != @tag { return false }
   if id.generation != 0 { return @graph.retain_if_mutable(id.index, id.generation) }
   @is_original(id) and @graph.retain_later(id.index)
 }
 
 inline fn GraphHeap.check_target(self, target: Id<T>?) fails Refusal {
-  if target is some(id) and not @has(id) { fail :freed }
+  id = target else return
+  @check_tag(id)
+  if not @has(id) { fail :freed }
 }
 
 // Counts a new reference to a checked target that retain_quickly turned down.

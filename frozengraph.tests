@@ -389,12 +389,23 @@ test "every call refuses a freed id in a large heap, before and after its slot i
   expect roots.all(other => heap.has(other.id))
 }
 
+// Only a heap that has drawn the same tag could give out such an id.
 test "every call refuses an id whose slot the heap doesn't have" {
   var heap = GraphHeap<Int>(), larger = GraphHeap<Int>()
+  larger.tag = heap.tag
   holder = heap.allocate(0, field_count: 1)
   _ = larger.allocate(0)
   if each(false, true) { larger.release(larger.allocate(1)) }
   expect_to_find_nothing(edit heap, larger.allocate(2).id, holder.id)
+}
+
+// The proofs would still pass if heaps often had the same tag.
+test "tags differ, and use all 32 bits evenly" {
+  tags = List.filled_by(2000, _ => GraphHeap<Int>().tag)
+  expect Set.of(tags).size == 2000
+  for bit in 0..32 {
+    expect 900 < tags.count(tag => ((tag >> bit) & 1) == 1) < 1100
+  }
 }
 
 // The proofs would still pass if slots or blocks were never reused.

@@ -29,14 +29,23 @@ spec fn has_values<T>(slots: [Slot], values: [T?]) -> Bool {
 
 spec fn GraphHeap.model(self) -> Model { @graph.model() }
 
+// The id has this heap's tag. Every id that the heap gives out does, and the proofs suppose that no
+// other heap has drawn the same one.
+pub spec fn GraphHeap.owns(self, id: Id<T>) -> Bool { id.heap_tag == @tag }
+
 // It goes by the header, and not by the table of originals.
 pub spec fn GraphHeap.is_alive(self, id: Id<T>) -> Bool {
-  @model().is_alive(id.index) and @model().slot(id.index).generation == id.generation
+  @owns(id) and @model().is_alive(id.index) and @model().slot(id.index).generation == id.generation
 }
 
 // The object was once alive, and has been freed.
 pub spec fn GraphHeap.has_expired(self, id: Id<T>) -> Bool {
-  not @is_alive(id) and id.generation <= @model().slot(id.index).generation
+  @owns(id) and not @is_alive(id) and id.generation <= @model().slot(id.index).generation
+}
+
+// What a call reports for an id that names no live object here.
+spec fn GraphHeap.refusal_for_missing(self, id: Id<T>) -> Refusal {
+  if @owns(id) { :freed } else { :wrong_heap }
 }
 
 spec fn GraphHeap.is_alive_and_frozen(self, id: Id<T>) -> Bool {
@@ -66,14 +75,17 @@ pub spec fn GraphHeap.root_count(self, id: Id<T>) -> Int {
   if @is_alive(id) { @model().root_count(id.index) } else { 0 }
 }
 
-// What every call keeps: the heap is valid, no id comes back to life, and no frozen object changes.
-// rules.stet says the same in terms of the calls that read.
+// What every call keeps: the heap is valid and has the same tag, no id comes back to life, and no
+// frozen object changes. rules.stet says the same in terms of the calls that read.
 pub spec fn GraphHeap.follows(self, before: GraphHeap<T>) -> Bool {
-  @is_valid() and @model().follows(before.model()) and every index, value in @values {
-    if before.model().is_frozen(index) and value is not none {
-      identical(some(value), before.values.get(index))
+  @is_valid()
+    and @tag == before.tag
+    and @model().follows(before.model())
+    and every index, value in @values {
+      if before.model().is_frozen(index) and value is not none {
+        identical(some(value), before.values.get(index))
+      }
     }
-  }
 }
 
 // The only change is to this object's value.

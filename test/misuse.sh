@@ -36,6 +36,8 @@ expect_error unmet-trait 'heap.release(copy root)'
 expect_error unmet-trait 'var twin = copy heap' 'twin.release(root)'
 expect_error private-field 'heap.release(frozengraph.Root { id: root.id })'
 expect_error private-field 'root.id = heap.allocate(1).id' 'heap.release(root)'
-expect_error private-field '_ = heap.has(frozengraph.Id { index: 0, generation: 0 })'
+expect_error private-field '_ = heap.has(frozengraph.Id { index: 0, generation: 0, heap_tag: 0 })'
 expect_error private-field 'heap.size = 0'
+expect_error private-field 'heap.tag = 0'
+expect_error private-field 'var id = root.id' 'id.heap_tag = 0'
 expect_error immutable 'edit value = heap.value(root.id)' 'value = 1'
