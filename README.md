@@ -76,6 +76,7 @@ test/large_graphs.stet prints times for other shapes. With four million objects:
 - When `release` or `set_field` removes a group's last reference, all of the group is freed, and so is each group that this leaves with none. Removing any other reference frees nothing.
 - Nothing that a root reaches is ever freed, and no field leads to a freed object. An object is only alive if a root or a mutable object reaches it.
 - A freed object's id never finds anything again. `has`, the reads and the writes agree on which ids are alive.
+- Every id and root that a heap returns has its tag, which never changes. Given an id with another tag, `has` and `is_frozen` answer false, `release` doesn't return, and every other call is refused, whether the id is its object or its target.
 - An accepted write stores what it was given, the reads return it, and no other value or field changes. `size`, and the number that `release` returns, are exact.
 - A call is only refused for the reason that it reports, and then changes nothing. A heap is only `:full` if it has 2^32 - 1 slots, or if two more words for each of the object's fields would take it past 2^32 - 1 words. Both totals include what has been freed and is kept for reuse.
 
@@ -83,12 +84,15 @@ That covers the shortcuts: the table of originals, references that wait to be co
 
 **Where the proofs stop:**
 - They're about calls that return. That no call panics or loops forever is only tested. Indexes and arithmetic that aren't proved safe are checked at run time.
+- They suppose that no two heaps have the same tag, and say nothing about the chance of that. Two that do take each other's ids and roots for their own, and can free an object that you still hold. If you provide your own `Random`, the chance depends on it.
 - They suppose that each root that you release came from that heap, and hasn't been released before. `release` checks the first by the root's tag, and the compiler ensures the second, as test/misuse.sh checks.
 - All the calls are proved for a heap of Int. Other types of value run the same code.
 - They take the definitions of "reaches" and "enters" in heap/proofs/model.stet as given.
 
 **Only tested:**
 - That a freeze never rescans a frozen group, by spoiling that group's fields first.
+- That tags differ and use all 32 bits, and that ids from different heaps are different keys.
+- The message that `release` panics with. The panic is its first step, but no claim or test says so.
 - Running time, on graphs of a million objects.
 - That a call's work doesn't grow with the rest of the heap, by counting its steps.
 - That freed slots and words are reused, and that the shortcuts are taken.

@@ -81,3 +81,23 @@ pub proof fn freed_id_finds_nothing<T: Owned>(
 
   claim after.has_expired(id) and not after.has(id) and after.value(id) fails :freed
 }
+
+// Rule 8. An id that one heap has given out names nothing in another, whatever either has done
+// since. The writes, `retain` and `freeze` each claim to refuse such an id and change nothing, and
+// `release` claims not to return for its root.
+pub proof fn heaps_stay_apart<T: Owned>(
+  before: GraphHeap<T>,
+  after: GraphHeap<T>,
+  other: GraphHeap<T>,
+  id: Id<T>,
+  number: Int,
+) {
+  require before.is_valid(), before.has(id), after.follows(before)
+  require other.is_valid(), other.tag != after.tag
+
+  claim after.owns(id) and not other.owns(id)
+  claim not other.has(id) and not other.is_frozen(id)
+  claim other.value(id) fails :wrong_heap and other.field(id, number) fails :wrong_heap
+  claim other.field_count(id) fails :wrong_heap and other.group_leader(id) fails :wrong_heap
+  claim other.reference_count(id) fails :wrong_heap
+}
