@@ -18,3 +18,15 @@ test "the statements keep the arithmetic alive" {
 
     """
 }
+
+test "a refused rule leaves nothing behind" {
+  var heap = GraphHeap<Text>()
+  root = heap.allocate("parent")
+  parent = root.id
+  heap.freeze(parent)
+  for _ in 0..100 { expect add_rule(edit heap, parent, "rule") fails :frozen }
+  expect heap.size == 1
+  expect heap.release(root) == 1 and heap.size == 0
+  expect add_rule(edit heap, parent, "rule") fails :freed
+  expect heap.size == 0
+}
