@@ -51,6 +51,22 @@ A call that can't be done fails with a `Refusal`: `:frozen`, `:freed`, `:wrong_h
 - **Freeze a cycle that you abandon.** Mutable objects are counted one by one, so an unfrozen cycle keeps itself alive. You can freeze it before or after you release it.
 - **Use ids and roots only with their own heap.** Every other heap refuses them, even once their object is freed or their heap dropped. There `has` and `is_frozen` answer false, `release` panics before it changes anything, and the other calls fail with `:wrong_heap`. Ids from different heaps are unequal, and are different keys. Heaps are told apart by their 32-bit tags, so two given heaps are taken for one by a chance of 1 in 2^32, or about 4.3 billion.
 
+To release a root on a path that fails, catch the refusal and pass it on:
+
+```stet
+import local/frozengraph { GraphHeap, Id }
+
+fn add_child(edit heap: GraphHeap<Text>, parent: Id<Text>, name: Str) {
+  child = heap.allocate(name)
+  heap.add_field(parent, child.id) catch refusal {
+    heap.release(child)
+    fail refusal
+  }
+
+  heap.release(child)
+}
+```
+
 ## Speed
 `freeze` is one depth-first search with union-find, and takes nearly linear time in the newly frozen objects and their fields. `release`, `set_field` and `freeze` take linear time in what they free, and `allocate` in its fields. The rest take constant time. Times are amortized for calls that change the heap, since its lists sometimes have to grow. Nothing recurses, so a graph can be of any depth.
 

@@ -6,25 +6,42 @@ import frozengraph { GraphHeap, Id, Root }
 fn add_rule(edit heap: GraphHeap<Text>, parent: Id<Text>, name: Str) -> Id<Text> {
   rule = heap.allocate(name)
   id = rule.id
-  heap.add_field(parent, id)
+  heap.add_field(parent, id) catch refusal {
+    heap.release(rule)  // Just dropping the root would leave the rule in the heap.
+    fail refusal
+  }
+
   heap.release(rule)
   id
 }
 
+// Both grammars close their cycles last. Until then, releasing the root frees all that was built.
 fn build_arithmetic(edit heap: GraphHeap<Text>) -> Root<Text> {
   sum = heap.allocate("sum")
-  product = add_rule(edit heap, sum.id, "product")
-  factor = add_rule(edit heap, product, "factor")
-  _ = add_rule(edit heap, factor, "number")
-  heap.add_field(factor, sum.id)  // A factor can be a sum in parentheses.
+  {
+    product = add_rule(edit heap, sum.id, "product")
+    factor = add_rule(edit heap, product, "factor")
+    _ = add_rule(edit heap, factor, "number")
+    heap.add_field(factor, sum.id)  // A factor can be a sum in parentheses.
+  } catch refusal {
+    heap.release(sum)
+    fail refusal
+  }
+
   sum
 }
 
 fn build_statements(edit heap: GraphHeap<Text>, expression: Id<Text>) -> Root<Text> {
   block = heap.allocate("block")
-  statement = add_rule(edit heap, block.id, "statement")
-  heap.add_field(statement, block.id)
-  heap.add_field(statement, expression)
+  {
+    statement = add_rule(edit heap, block.id, "statement")
+    heap.add_field(statement, expression)
+    heap.add_field(statement, block.id)
+  } catch refusal {
+    heap.release(block)
+    fail refusal
+  }
+
   block
 }
 
