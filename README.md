@@ -72,9 +72,9 @@ fn add_child(edit heap: GraphHeap<Text>, parent: Id<Text>, name: Str) {
 
 The release that frees the object where a freeze started may also read all that it froze, once, to see whether it can all be freed together in slot order.
 
-An object takes 24 bytes, which include up to four fields, and its value as an optional, so 33 for an Int. Freezing or freeing it takes 4 more, and scratch space that depends on the graph's shape.
+An object takes 24 bytes, which include up to four fields, and its value as an optional, so 33 for an Int. Freezing or freeing it takes 4 more, and scratch space that depends on the graph's shape. An id or a root takes 12 bytes. Creating a heap asks the system for its tag, which takes about 0.4 microseconds.
 
-bench/grammars.stet is the load that the heap is tuned on. It freezes a grammar of two million rules, and then builds, freezes, reads and releases 50,000 small ones that point into it. Run it with `stet build bench/grammars.stet -o tmp/grammars && tmp/grammars`. On one shared machine it takes about 1.9 s and 114 MB, and over 40% of that time is the benchmark's own wait for a random id from its list.
+bench/grammars.stet is the load that the heap is tuned on. It freezes a grammar of two million rules, and then builds, freezes, reads and releases 50,000 small ones that point into it. Run it with `stet build bench/grammars.stet -o tmp/grammars && tmp/grammars`. On one shared machine it takes about 3.15 s and 126 MB, and over a third of that time is the benchmark's own wait for a random id from its list. Run side by side with it, the version without tags took 2.98 s and 114 MB. So tags cost 4 to 7% in time, and the extra memory is the benchmark's own lists of ids.
 
 test/large_graphs.stet prints times for other shapes. With four million objects:
 
