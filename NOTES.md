@@ -1,10 +1,7 @@
 # Notes
 
 ## Open questions
-- **Should a cycle that's abandoned before it's frozen be collected?** SPEC.md only says how frozen objects are freed. Here each mutable object has a plain count of its own, and nothing traces, so such a cycle stays until it's frozen or broken, or the heap is dropped.
-- **May a graph be frozen while other mutable objects point into it?** Here it may. They stay mutable, and their fields count as references from outside.
-- **Should dropping a root be a compile error?** Here it keeps its object until the heap is dropped. Declaring `Root` as `must finish` would rule that out, but callers would have to release their roots on every path that fails, even when they're about to drop the heap.
-- **Should freed fields be reusable at other sizes?** Here they only go to an object that needs the same power of two, so a heap keeps the most that it has ever needed of each. One whose objects keep changing size can take many times the memory that it uses, and after 16 GB can be `:full` while it's empty. Splitting and merging blocks would help, but would add work to each allocation and release.
+None.
 
 ## Rules that must always hold
 1. Freezing an object freezes everything that it reaches, and nothing else.
@@ -25,3 +22,4 @@
 - Freezing a frozen object does nothing, and returns 0.
 - Which member leads a group is unspecified, but it never changes.
 - An id inside a value isn't a field: it isn't counted, and a freeze doesn't follow it.
+- Mutable objects may point into a graph that's being frozen. They stay mutable, and their fields count as references from outside.

@@ -47,8 +47,8 @@ An object has a value of your own type, and numbered fields that are empty or re
 
 A call that can't be done fails with a `Refusal`: `:frozen`, `:freed`, `:wrong_heap`, `:no_such_field` or `:full`.
 
-- **Release every root.** One that's just dropped, as when a failure leaves your function early, keeps its object until the heap is dropped. So link objects by their fields, and not by roots inside their values.
-- **Freeze a cycle that you abandon.** Mutable objects are counted one by one, so an unfrozen cycle keeps itself alive. You can freeze it before or after you release it.
+- **Release every root.** One that's just dropped, as when a failure leaves your function early, still compiles, and keeps its object until the heap is dropped. So link objects by their fields, and not by roots inside their values.
+- **Freeze a cycle that you abandon.** Mutable objects are counted one by one, so an unfrozen cycle keeps itself alive until it's frozen or broken. You can freeze it before or after you release it.
 - **Use ids and roots only with their own heap.** Every other heap refuses them, even once their object is freed or their heap dropped. There `has` and `is_frozen` answer false, `release` panics before it changes anything, and the other calls fail with `:wrong_heap`. Ids from different heaps are unequal, and are different keys. Heaps are told apart by their 32-bit tags, so two given heaps are taken for one by a chance of 1 in 2^32, or about 4.3 billion.
 
 To release a root on a path that fails, catch the refusal and pass it on:
@@ -73,6 +73,8 @@ fn add_child(edit heap: GraphHeap<Text>, parent: Id<Text>, name: Str) {
 The release that frees the object where a freeze started may also read all that it froze, once, to see whether it can all be freed together in slot order.
 
 An object takes 24 bytes, which include up to four fields, and its value as an optional, so 33 for an Int. Freezing or freeing it takes 4 more, and scratch space that depends on the graph's shape. An id or a root takes 12 bytes. Creating a heap asks the system for its tag, which takes about 0.4 microseconds.
+
+An object with more than four fields keeps them in a block, at 4 bytes each, rounded up to a power of two. **A freed block is only reused at the same power of two,** so a heap keeps the most that it has ever needed of each size. If your objects keep changing size, it can take many times the memory that it's using, and once its blocks total 16 GB it can be `:full` even while it's empty. Only dropping the heap gives that memory back.
 
 bench/grammars.stet is the load that the heap is tuned on. It freezes a grammar of two million rules, and then builds, freezes, reads and releases 50,000 small ones that point into it. Run it with `stet build bench/grammars.stet -o tmp/grammars && tmp/grammars`. On one shared machine it takes about 3.15 s and 126 MB, and over a third of that time is the benchmark's own wait for a random id from its list. Run side by side with it, the version without tags took 2.98 s and 114 MB. So tags cost 4 to 7% in time, and the extra memory is the benchmark's own lists of ids.
 
@@ -113,6 +115,7 @@ That covers the shortcuts: the table of originals, references that wait to be co
 - That a call's work doesn't grow with the rest of the heap, by counting its steps.
 - That freed slots and words are reused, and that the shortcuts are taken.
 - That `edit_value` gives your function the object's value, and keeps its change. It's proved to change nothing else.
+- That the demo's helpers, and `add_child` above, leave nothing behind when they're refused.
 - That an abandoned mutable cycle stays until it's frozen or broken, with all that it reaches. No root reaches it, so the proofs would let a freeze or a last release free it early.
 
 The tests also compare the heap with a plain model that works everything out from reachability, on generated calls, random layered graphs, every graph of three objects and every graph of four that has no links from an object to itself. On larger graphs, such as grammars of 10,000 rules, they compare it with a plain counting heap. Neither shares anything with the proofs.
