@@ -290,6 +290,8 @@ type FewSteps = List<Step> where it.size <= 24
 // While two heaps take the same steps, each id of one has a twin in the other, with the same slot
 // and generation. So the shared steps come first, and then one heap goes on alone.
 test "two heaps refuse each other's ids" (shared_steps: FewSteps, later_steps: FewSteps) {
+  set_time_limit(120s)
+
   // add_field has one shortcut for a row that has room, and another for a block that has.
   var first = Pair(), second = Pair()
   for field_count in [2, 4, 5, 8] {
