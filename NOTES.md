@@ -13,6 +13,9 @@ None.
 7. The id of a freed object never finds another object.
 8. Nothing that I do with one heap's id or root reads, changes or frees an object in another heap, unless the two have drawn the same tag.
 9. A refused call changes nothing.
+10. An unedited draft reads the same as its original along every path of fields, and no path from its top leads to an original that was copied.
+11. Nothing that I do with a draft changes a frozen object's value, fields or group.
+12. Discarding a fresh draft restores the heap's size and every count, and no discard frees anything that I can still reach.
 
 ## Other rules
 - A heap is `:full` at 2^32 - 1 object slots, or 2^32 - 1 words of fields. Up to four fields fit in an object's slot and take no words. More take the next power of two, so one object has at most 2^31.
@@ -23,3 +26,7 @@ None.
 - Which member leads a group is unspecified, but it never changes.
 - An id inside a value isn't a field: it isn't counted, and a freeze doesn't follow it.
 - Mutable objects may point into a graph that's being frozen. They stay mutable, and their fields count as references from outside.
+- A thaw checks its top, and then each listed id in order (`:wrong_heap`, `:freed` or `:not_frozen`). Then it reports `:not_reached`, and last `:full`.
+- A thaw is only `:full` if its copies couldn't all be allocated, counting the slots and blocks that are kept for reuse.
+- The order of the entries in a thaw's map is unspecified.
+- A heap numbers its first 2^32 - 1 freezes, and gives all later ones the last number. A thaw may search more of what those froze, but copies the same objects.
