@@ -6,11 +6,12 @@
 
 pub module
 
-part rules, terms, heap/proofs/calls
+part drafts, rules, terms, heap/proofs/calls
 
 import clock { random_id }
 import ./heap/field_pool { empty_field }
 import ./heap/freezer { Freezer }
+import ./heap/garbage { Garbage }
 import ./heap/graph { Graph }
 import ./heap/header { is_generation, pooled, row_size }
 import ./heap/proofs/changes {

@@ -37,6 +37,12 @@ fn Pair.release(edit self, root_number: Int) {
   expect @heap.release(root) == @model.free_unreferenced()
 }
 
+fn Pair.discard(edit self, root_number: Int) {
+  root = @roots.remove(root_number)
+  object = @ids.find(root.id) else panic("each root's id was recorded")
+  expect @heap.discard(root) == @model.discard(object)
+}
+
 fn Pair.freeze(edit self, object: Int) {
   if not @model.objects[object].is_alive {
     expect @heap.freeze(@ids[object]) fails :freed
@@ -152,6 +158,7 @@ type Step =
   | allocate(u8)
   | retain(u8)
   | release(u8)
+  | discard(u8)
   | freeze(u8)
   | set_value(u8, Int)
   | edit_value(u8)
@@ -163,6 +170,7 @@ fn Pair.apply(edit self, step: Step) {
     :allocate(field_count) => @allocate(field_count % 4)
     :retain(object) => @retain(@pick(object))
     :release(root) => if @roots.size > 0 { @release(Int(root) % @roots.size) }
+    :discard(root) => if @roots.size > 0 { @discard(Int(root) % @roots.size) }
     :freeze(object) => @freeze(@pick(object))
     :set_value(object, value) => @set_value(@pick(object), value)
     :edit_value(object) => @edit_value(@pick(object))
@@ -224,17 +232,34 @@ fn graph_of(size: Int, links: [(Int, Int)], bits: Int) -> Pair {
   pair
 }
 
-test "every graph of three objects, or of four with no links to themselves" {
-  size = each(3, 4)
-  links = List
+fn possible_links(size: Size) -> List<(Int, Int)> {
+  List
     .filled_by(size * size, n => (n / size, n % size))
     .filter(((source, target)) => size == 3 or source != target)
+}
 
+test "every graph of three objects, or of four with no links to themselves" {
+  size = each(3, 4)
+  links = possible_links(size)
   for bits in 0..(1 << links.size) {
     var pair = graph_of(size, links, bits)
     pair.freeze(0)
     pair.expect_agreement()
     pair.expect_no_leak()
+  }
+}
+
+test "discarding each of those graphs, while its other objects are held or abandoned" {
+  size = each(3, 4)
+  held_count = each(0, 1)
+  links = possible_links(size)
+  for bits in 0..(1 << links.size) {
+    var pair = graph_of(size, links, bits)
+    while pair.roots.size > 1 + held_count { pair.release(1) }
+    while pair.roots.size > 0 {
+      pair.discard(0)
+      pair.expect_agreement()
+    }
   }
 }
 

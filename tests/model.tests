@@ -62,6 +62,22 @@ pub fn Model.free_unreferenced(edit self) -> Int {
   freed_count
 }
 
+// Takes away one of an object's roots, and frees what it reaches that nothing else needs. Returns
+// how many objects that freed.
+pub fn Model.discard(edit self, start: Int) -> Int {
+  @objects[start].roots -= 1
+  var unneeded = @reachable_from(start)
+  reached = copy unneeded
+  for at, object in @objects {
+    if object.is_alive and (object.roots > 0 or not reached.has(at)) {
+      unneeded.remove_all(@reachable_from(at))
+    }
+  }
+
+  for object in unneeded { @objects[object].is_alive = false }
+  unneeded.size
+}
+
 fn Model.find_unreferenced(self) -> Int? {
   for at, object in @objects {
     if object.is_alive and @reference_count(at) == 0 { return at }
