@@ -10,6 +10,7 @@ part drafts, rules, terms, heap/proofs/calls
 
 import clock { random_id }
 import ./heap/field_pool { empty_field }
+import ./heap/freeze_order { FreezeOrder }
 import ./heap/freezer { Freezer }
 import ./heap/garbage { Garbage }
 import ./heap/graph { Graph }
@@ -61,6 +62,7 @@ pub unique type GraphHeap<T: Owned> {
   freezer: Freezer,
   sweeper: Sweeper,
   runs: Runs,
+  order: FreezeOrder,
   // These are kept apart from the headers, so that their size doesn't slow a walk over the graph.
   values: List<T?>,
   // The number of live objects.
@@ -81,6 +83,7 @@ pub fn GraphHeap.new() -> GraphHeap<T> uses Random {
     freezer: Freezer(),
     sweeper: Sweeper(),
     runs: Runs(),
+    order: FreezeOrder {},
     values: [],
     size: 0,
   }
@@ -109,7 +112,13 @@ pub inline fn GraphHeap.allocate(edit self, take value: T, field_count: Size = 0
   }
 
   index = @graph.allocate(field_count) else fail :full
-  if index < @values.size { @values[index] = value } else { @values.push(value) }
+  if index < @values.size {
+    @values[index] = value
+  } else {
+    @values.push(value)
+    @order.add_slot()
+  }
+
   @size += 1
   proof if (old self).is_valid() {
     object_added(before, @model(), index, field_count)
@@ -204,7 +213,7 @@ pub fn GraphHeap.freeze(edit self, id: Id<T>) -> ignorable Size fails Refusal {
   // If id is in an abandoned cycle, this is its group's only reference, and releasing it frees it.
   root = @retain(id)
   spec retained = @model()
-  frozen_count = @freezer.freeze(edit @graph, edit @runs, id.index)
+  frozen_count = @freezer.freeze(edit @graph, edit @runs, edit @order, id.index)
   spec frozen = @model()
   proof if is_ready {
     newly_frozen_counted(retained, frozen, id.index, before.slots.size)

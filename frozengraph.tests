@@ -1,6 +1,7 @@
 import random { Rng }
 import tasks
 import ./heap/field_pool { FieldPool }
+import ./heap/freeze_order { last_freeze }
 import ./heap/graph { large_count }
 import ./heap/header { generation_step, last_generation }
 import ./heap/runs { min_run_size }
@@ -179,6 +180,22 @@ test "a freeze neither follows nor changes a group that was already frozen" {
   expect heap.freeze(layer.id) == 2 and heap.freeze(base.id) == 0
   expect heap.graph.headers[..4] == base_headers
   expect heap.reference_count(base.id) == 5
+}
+
+// No test could freeze 2^32 times, so this starts just short of that.
+test "each object has the number of the freeze that froze it, until the numbers run out" {
+  var heap = GraphHeap<Int>()
+  heap.order.latest = last_freeze - 2
+  var base: Id<Int>? = none
+  for number in [last_freeze - 1, last_freeze, last_freeze] {
+    (root, ids) = ring(edit heap, 3)
+    heap.add_field(root.id, base)
+    expect heap.freeze(root.id) == 3 and heap.freeze(root.id) == 0
+    expect ids.all(id => heap.order.numbers[id.index] == number)
+    base = root.id
+  }
+
+  expect heap.order.numbers[0] == last_freeze - 1
 }
 
 // No test could retain an object 2^32 times, so this starts just short of that.
@@ -451,6 +468,7 @@ fn in_short_turns(work: concurrent fn(edit GraphHeap<Int>) fails Refusal) {
     var heap = GraphHeap<Int>()
     room = 4 * crowd_size
     heap.values.reserve(room)
+    heap.order.numbers.reserve(room)
     heap.graph.headers.reserve(room)
     heap.graph.rows.reserve(room)
     heap.graph.vacant.reserve(room)

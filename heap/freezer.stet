@@ -15,6 +15,7 @@
 part proofs/stacks, proofs/stack_steps, proofs/union_find
 
 import ./field_pool { empty_field }
+import ./freeze_order { FreezeOrder }
 import ./graph { Graph, can_reuse, fields_are_pooled, row_is_padded }
 import ./header { Header, Stamp, pooled, row_size, unpack }
 import ./proofs/agenda {
@@ -67,7 +68,13 @@ pub spec fn Freezer.is_idle(self) -> Bool { @groups.size == 0 and @pooled_fields
 // Freezes a mutable object and all that it reaches. Returns how many objects that froze.
 // The open groups' members are kept at the end of the vacant list, which will need that room to
 // free them anyway.
-pub fn Freezer.freeze(edit self, edit graph: Graph, edit runs: Runs, start: u32) -> Int {
+pub fn Freezer.freeze(
+  edit self,
+  edit graph: Graph,
+  edit runs: Runs,
+  edit order: FreezeOrder,
+  start: u32,
+) -> Int {
   spec before = (old graph).model()
   spec is_ready = (old self).is_idle()
     and (old graph).is_valid([])
@@ -85,6 +92,8 @@ pub fn Freezer.freeze(edit self, edit graph: Graph, edit runs: Runs, start: u32)
   }
 
   graph.count_deferred()
+  order.begin_freeze()
+  order.add(start)
   @begin(graph, start)
   var group = @open_group(edit graph, start, 0), frozen_count = 1
   var top = @stack_fields(graph, group, is_large: false)
@@ -116,6 +125,7 @@ pub fn Freezer.freeze(edit self, edit graph: Graph, edit runs: Runs, start: u32)
         cycle_count += 1
       } else {
         proof if is_ready { field_reached(self, graph, group, target) }
+        order.add(target)
         @groups.push(group)
         group = @open_group(edit graph, target, top)
         top = @stack_fields(graph, group, frozen_count > large_freeze)
