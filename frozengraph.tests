@@ -104,6 +104,20 @@ test "a full heap refuses to grow, until something is freed" {
   expect heap.allocate(3, field_count: 8) succeeds
 }
 
+test "copies fit in new slots and vacant ones, but not in those that were retired" {
+  var heap = GraphHeap<Int>()
+  heap.graph = Graph { max_slots: 4, pool: FieldPool(max_size: 16) }
+  small = heap.allocate(0, field_count: 4).id.index
+  large = heap.allocate(1, field_count: 5).id.index
+  heap.release(heap.allocate(2))
+  expect heap.graph.can_copy([small, large]) and not heap.graph.can_copy([large, large])
+  expect not heap.graph.can_copy([small, small, small])
+
+  wear_out_next_slot(edit heap)
+  heap.release(heap.allocate(3))
+  expect heap.graph.can_copy([large]) and not heap.graph.can_copy([small, small])
+}
+
 // Builds a mutable cycle. Returns a root for its first object, and the ids of all of them.
 fn ring(edit heap: GraphHeap<Int>, size: Int) -> (Root<Int>, List<Id<Int>>) {
   root = heap.allocate(0)

@@ -86,6 +86,18 @@ pub fn FieldPool.allocate(edit self, size: Size) -> Block? {
   block
 }
 
+// Whether `allocate` would find room for all of these blocks, none of which is empty.
+pub fn FieldPool.can_allocate(self, sizes: [u32]) -> Bool {
+  var free_blocks = @free_blocks, end = @words.size
+  for size in sizes {
+    class = size_class(size)
+    reused = free_blocks[class]
+    if reused == no_block { end += 1 << class } else { free_blocks[class] = @words[reused] }
+  }
+
+  end <= @max_size
+}
+
 // Adds an empty field to a block, which may move it. Returns none if there's no room.
 pub fn FieldPool.grow(edit self, block: Block) -> Block? {
   claim if result is none {

@@ -1,3 +1,5 @@
+import random
+
 test size_class {
   1           => 0
   2           => 1
@@ -42,6 +44,17 @@ test "a full pool refuses a block, and keeps the one that it couldn't grow" {
 test "a block that 32 bits can't address is refused" {
   var pool = FieldPool()
   expect pool.allocate(each(0x8000_0001, 0xffff_ffff, 1 << 32, 1 << 56)) is none
+}
+
+test "a pool knows beforehand whether some blocks will all fit" (seed: u32) {
+  var rng = random.new(seed), pool = FieldPool(max_size: u32(rng.below(200)))
+  for _ in 0..20 {
+    sizes = List.filled_by(rng.below(8), _ => u32(1 + rng.below(20)))
+    will_fit = pool.can_allocate(sizes)
+    blocks = sizes.filter_map(size => pool.allocate(size))
+    expect will_fit == (blocks.size == sizes.size)
+    for block in blocks { pool.free(block) }
+  }
 }
 
 type Step = allocate(u8) | grow(u8) | free(u8)

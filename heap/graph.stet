@@ -69,6 +69,18 @@ pub inline fn Graph.allocate(edit self, field_count: Size) -> u32? {
 
 inline fn Graph.has_spare_slot(self) -> Bool { @vacant.size > 0 or @headers.size < @max_slots }
 
+// Whether `allocate` would find room for a copy of each of these objects.
+pub fn Graph.can_copy(self, objects: [u32]) -> Bool {
+  if objects.size > @vacant.size + @max_slots - @headers.size { return false }
+
+  var sizes = List<u32>()
+  for index in objects {
+    if @headers[index].size() == pooled { sizes.push(@block(index).size) }
+  }
+
+  @pool.can_allocate(sizes)
+}
+
 fn Graph.allocate_pooled(edit self, field_count: Size) -> u32? {
   claim if result is none {
     identical(self, old self) and not @pool.has_room_for(field_count)
