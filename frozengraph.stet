@@ -27,6 +27,7 @@ import ./heap/proofs/model { Model, Slot }
 import ./heap/proofs/reach { paths_kept, reaches_further, reaches_itself }
 import ./heap/runs { Runs, runs_last }
 import ./heap/sweeper { Sweeper }
+import ./heap/thawer { find_originals }
 
 // Names an object without keeping it alive. Once the object is freed, its id never finds anything
 // again. It belongs to the heap that gave it out, and every other heap refuses it.
@@ -40,7 +41,7 @@ Id is Equal
 pub unique type Root<T> { pub readonly id: Id<T> }
 
 // Why a call was refused. A refused call changes nothing.
-pub type Refusal = freed | frozen | no_such_field | full | wrong_heap
+pub type Refusal = freed | frozen | no_such_field | full | wrong_heap | not_frozen | not_reached
 
 pub Refusal is Shown {
   fn text(self) -> Text {
@@ -50,6 +51,8 @@ pub Refusal is Shown {
       :no_such_field => "the object has no field with that number"
       :full => "the heap has run out of 32-bit addresses for objects or fields"
       :wrong_heap => "the id is from another heap"
+      :not_frozen => "the object isn't frozen"
+      :not_reached => "the top doesn't reach the object"
     }
   }
 }
