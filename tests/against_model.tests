@@ -53,6 +53,61 @@ fn Pair.freeze(edit self, object: Int) {
   _ = @model.free_unreferenced()
 }
 
+fn Pair.thaw(edit self, top: Int, changing: [Int]) {
+  listed = changing.map(object => @ids[object])
+  if @thaw_refusal(top, changing) is some(refusal) {
+    expect refusal_of(() => { _ = @heap.thaw(@ids[top], listed) }) == refusal
+    return
+  }
+
+  (root, copies) = @heap.thaw(@ids[top], listed)
+  expected = @model.thaw(top, changing)
+  expect copies.size == expected.size and root.id == copies[@ids[top]]
+  for original, _ in expected {
+    its_copy = copies[@ids[original]]
+    expect not @ids.has(its_copy)
+    @ids.push(its_copy)
+  }
+
+  expect_same_paths(@heap, @ids[top], root.id, Set.of(copies.keys()))
+  @roots.push(root)
+}
+
+fn Pair.thaw_refusal(self, top: Int, changing: [Int]) -> Refusal? {
+  for object in [top] + changing {
+    if not @model.objects[object].is_alive { return :freed }
+    if not @model.objects[object].is_frozen { return :not_frozen }
+  }
+
+  if @model.reachable_from(top).has_all(Set.of(changing)) { none } else { :not_reached }
+}
+
+// Follows every path in an original and its draft together. It doesn't rely on the model.
+fn expect_same_paths(heap: GraphHeap<Int>, top: Id<Int>, draft: Id<Int>, copied: Set<Id<Int>>) {
+  var seen = Set.of([(top, draft)]), pending = seen.keys()
+  while pending.pop() is some((original, drafted)) {
+    expect not copied.has(drafted) and heap.value(drafted) == heap.value(original)
+    expect heap.field_count(drafted) == heap.field_count(original)
+    for number in 0..heap.field_count(original) {
+      match (heap.field(original, number), heap.field(drafted, number)) {
+        (some(a), some(b)) => if seen.add((a, b)) { pending.push((a, b)) }
+        (a, b) => expect a == b
+      }
+    }
+  }
+}
+
+// Checks a draft, and then that discarding it leaves the heap as it was.
+fn Pair.thaw_and_discard(edit self, top: Int, changing: [Int]) {
+  live = @ids.filter(id => @heap.has(id))
+  counts = live.map(id => @heap.reference_count(id))
+  root_count = @roots.size
+  @thaw(top, changing)
+  @expect_agreement()
+  if @roots.size > root_count { @discard(root_count) }
+  expect @heap.size == live.size and live.map(id => @heap.reference_count(id)) == counts
+}
+
 fn Pair.set_value(edit self, object: Int, value: Int) {
   if @write_refusal(object) is some(refusal) {
     expect refusal_of(() => @heap.set_value(@ids[object], value)) == refusal
@@ -160,6 +215,7 @@ type Step =
   | release(u8)
   | discard(u8)
   | freeze(u8)
+  | thaw(u8, List<u8>)
   | set_value(u8, Int)
   | edit_value(u8)
   | add_field(u8, u8?)
@@ -172,6 +228,7 @@ fn Pair.apply(edit self, step: Step) {
     :release(root) => if @roots.size > 0 { @release(Int(root) % @roots.size) }
     :discard(root) => if @roots.size > 0 { @discard(Int(root) % @roots.size) }
     :freeze(object) => @freeze(@pick(object))
+    :thaw(top, changing) => @thaw(@pick(top), changing.map(n => @pick(n)))
     :set_value(object, value) => @set_value(@pick(object), value)
     :edit_value(object) => @edit_value(@pick(object))
     :add_field(object, target) => @add_field(@pick(object), target.map(n => @pick(n)))
@@ -212,6 +269,38 @@ test "tangled layers give the model's results" (seed: u32) {
         0 => :freeze(u8(rng.below(size)))
         1 => :set_field(u8(rng.below(size)), u8(rng.below(3)), u8(rng.below(size + 4)))
         else => :release(u8(rng.below(256)))
+      })
+    }
+
+    pair.expect_agreement()
+  }
+
+  pair.expect_no_leak()
+}
+
+// Generated steps seldom list objects that the top reaches, or revise a revision, so this does.
+test "drafts of tangled layers give the model's results" (seed: u32) {
+  var pair = Pair(), rng = random.new(seed)
+  for _ in 0..3 {
+    size = 1 + rng.below(6)
+    for _ in 0..size { pair.allocate(rng.below(2) * rng.below(6)) }
+    for _ in 0..size + rng.below(2 * size) {
+      pair.apply(:add_field(u8(rng.below(size)), u8(rng.below(size + 4))))
+    }
+
+    top = pair.pick(u8(rng.below(size)))
+    pair.freeze(top)
+    reached = pair.model.reachable_from(top).keys()
+    changing = List.filled_by(rng.below(3), _ => reached[rng.below(reached.size)])
+    pair.thaw_and_discard(top, changing)
+    for _ in 0..1 + rng.below(2) { pair.thaw(top, changing) }
+    for _ in 0..size + 2 {
+      pair.apply(match rng.below(6) {
+        0 => :freeze(u8(rng.below(size)))
+        1 => :set_value(u8(rng.below(size)), -1)
+        2 => :set_field(u8(rng.below(size)), u8(rng.below(3)), u8(rng.below(size + 4)))
+        3 => :release(u8(rng.below(256)))
+        else => :discard(u8(rng.below(256)))
       })
     }
 
@@ -263,6 +352,19 @@ test "discarding each of those graphs, while its other objects are held or aband
   }
 }
 
+test "every thaw of every graph of three objects, frozen in any order" {
+  first = each(0..3)
+  second = each(0..3)
+  listed_bits = each(0..4)
+  changing = [1, 2].filter(object => ((listed_bits >> (object - 1)) & 1) == 1)
+  links = possible_links(3)
+  for bits in 0..(1 << links.size) {
+    var pair = graph_of(3, links, bits)
+    for object in [first, second, 0, 1, 2] { pair.freeze(object) }
+    pair.thaw_and_discard(0, changing)
+  }
+}
+
 // Only merging groups of equal sizes makes union-find's trees deep, and random graphs seldom do it.
 test "cycles that join in pairs, and then in pairs of pairs, make one group" {
   size = 32
@@ -292,10 +394,14 @@ fn Pair.expect_to_refuse(edit self, foreign: Id<Int>) {
   expect @heap.reference_count(foreign) fails :wrong_heap
   expect @heap.retain(foreign) fails :wrong_heap
   expect @heap.freeze(foreign) fails :wrong_heap
+  expect @heap.thaw(foreign, []) fails :wrong_heap
   expect @heap.set_value(foreign, -1) fails :wrong_heap
   expect @heap.edit_value(foreign, (edit value) => { value = ~value }) fails :wrong_heap
   expect @heap.add_field(foreign, none) fails :wrong_heap
   for object, id in @ids {
+    expect refusal_of(() => { _ = @heap.thaw(id, [foreign]) })
+      == (@thaw_refusal(object, []) else :wrong_heap)
+
     expect @heap.add_field(foreign, id) fails :wrong_heap
     expect refusal_of(() => @heap.add_field(id, foreign))
       == (@write_refusal(object) else :wrong_heap)

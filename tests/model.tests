@@ -49,6 +49,23 @@ pub fn Model.freeze(edit self, start: Int) -> Int {
   newly_frozen.size
 }
 
+// Adds a draft, and returns the copy of each object that it copied.
+pub fn Model.thaw(edit self, top: Int, changing: [Int]) -> Map<Int, Int> {
+  var copies = Map<Int, Int>()
+  for object in @reachable_from(top) {
+    if @reachable_from(object).has_any(Set.of([top] + changing)) {
+      copies[object] = @objects.size + copies.size
+    }
+  }
+
+  for object, _ in copies {
+    fields = @objects[object].fields.map(field => field.map(at => copies.get(at) else at))
+    @objects.push(Object { value: @objects[object].value, fields, roots: Int(object == top) })
+  }
+
+  copies
+}
+
 // Frees groups until each that's left has a reference. Returns how many objects that freed.
 pub fn Model.free_unreferenced(edit self) -> Int {
   var freed_count = 0
