@@ -34,6 +34,38 @@ test "a value can itself be none" {
   expect heap.value(object.id) is none and heap.release(object) == 1
 }
 
+test "a value that's none can be copied" {
+  var heap = GraphHeap<Text?>()
+  object = heap.allocate(none)
+  heap.freeze(object.id)
+  (draft, _) = heap.thaw(object.id, [])
+  expect heap.value(draft.id) is none and heap.discard(draft) == 1
+}
+
+unique type Ticket { number: Int }
+
+test "a heap whose values can't be copied offers all but thaw" {
+  var heap = GraphHeap<Ticket>()
+  ticket = heap.allocate(Ticket { number: 1 })
+  heap.add_field(ticket.id, ticket.id)
+  expect heap.value(ticket.id).number == 1
+  if each(false, true) { heap.freeze(ticket.id) }
+  expect heap.discard(ticket) == 1
+}
+
+data Linked { ids: List<Id<Linked>> }
+
+test "a copy has its own value, and an id inside that isn't redirected" {
+  var heap = GraphHeap<Linked>()
+  original = heap.allocate(Linked { ids: [] })
+  heap.edit_value(original.id, (edit value) => value.ids.push(original.id))
+  heap.freeze(original.id)
+  (draft, _) = heap.thaw(original.id, [])
+  heap.edit_value(draft.id, (edit value) => value.ids.push(draft.id))
+  expect heap.value(draft.id).ids == [original.id, draft.id]
+  expect heap.value(original.id).ids == [original.id]
+}
+
 test "a field that the object doesn't have is refused" {
   var heap = GraphHeap<Int>()
   object = heap.allocate(0, field_count: 3)
@@ -210,6 +242,69 @@ test "each object has the number of the freeze that froze it, until the numbers 
   }
 
   expect heap.order.numbers[0] == last_freeze - 1
+}
+
+test "a thaw copies the same objects once the freezes' numbers have run out" {
+  var heap = GraphHeap<Int>(), layers = List<Id<Int>>()
+  heap.order.latest = last_freeze - each(u32(0), u32(2), u32(4))
+  for _ in 0..4 {
+    (root, _) = ring(edit heap, 2)
+    heap.add_field(root.id, layers.last())
+    heap.freeze(root.id)
+    layers.push(root.id)
+  }
+
+  for at, layer in layers { expect heap.thaw(layers[3], [layer]).1.size == 2 * (4 - at) }
+  expect heap.thaw(layers[2], [layers[3]]) fails :not_reached
+}
+
+test "a thaw is refused as full only if the whole draft doesn't fit, and then changes nothing" {
+  spare_slots = each(u32(1), u32(2))
+  spare_words = each(u32(15), u32(16))
+  is_reused = each(false, true)
+  var heap = GraphHeap<Int>()
+  heap.graph = Graph { max_slots: 2 + spare_slots, pool: FieldPool(max_size: 16 + spare_words) }
+  top = heap.allocate(0, field_count: 5)
+  leaf = heap.allocate(1, field_count: 8)
+  heap.set_field(top.id, 0, leaf.id)
+  heap.freeze(top.id)
+  if is_reused { heap.release(heap.allocate(2, field_count: 6)) }
+
+  if spare_slots == 2 and spare_words == 16 {
+    expect heap.thaw(top.id, [leaf.id]).1.size == 2
+    expect heap.thaw(leaf.id, [top.id]) fails :not_reached
+  } else {
+    before = copy heap.graph
+    expect heap.thaw(top.id, [leaf.id]) fails :full
+    expect heap.graph.headers == before.headers and heap.graph.vacant == before.vacant
+    expect heap.graph.pool.words == before.pool.words and heap.size == 2
+    expect heap.thaw(top.id, []).1.size == 1
+  }
+}
+
+test "neither a thaw nor a discard reads the fields of an earlier freeze" {
+  var heap = GraphHeap<Int>()
+  (base, base_ids) = frozen_chain(edit heap, field_count: each(1, 5))
+
+  // This is neither an object's index nor a position in the pool.
+  for edit row in heap.graph.rows { row.fill(1_000_000) }
+
+  (layer, layer_ids) = ring(edit heap, 3)
+  for at, id in base_ids { heap.add_field(layer_ids[at % 3], id) }
+  heap.freeze(layer.id)
+  (draft, copies) = heap.thaw(layer.id, [layer_ids[2]])
+  expect copies.size == 3 and heap.reference_count(base.id) == 3
+  expect heap.discard(draft) == 3 and heap.discard(layer) == 3
+}
+
+test "a discard goes by a count that has outgrown its header" {
+  var heap = GraphHeap<Int>()
+  (root, ids) = ring(edit heap, 2)
+  heap.graph.count_deferred()
+  count = Int(large_count) + each(-1, 0, 1, 2)
+  heap.graph.set_count(ids[1].index, count)
+  expect heap.discard(root) == 0 and heap.reference_count(ids[1]) == count
+  expect heap.field(ids[1], 0) == ids[0]
 }
 
 // No test could retain an object 2^32 times, so this starts just short of that.
@@ -395,6 +490,7 @@ fn expect_to_find_nothing(edit heap: GraphHeap<Int>, id: Id<Int>, holder: Id<Int
   expect heap.reference_count(id) fails :freed
   expect heap.retain(id) fails :freed
   expect heap.freeze(id) fails :freed
+  expect heap.thaw(id, []) fails :freed
   expect heap.set_value(id, 0) fails :freed
   expect heap.edit_value(id, (edit value) => { value = 0 }) fails :freed
   expect heap.set_field(id, 0, none) fails :freed
@@ -577,5 +673,19 @@ test "no call's work grows with the rest of the heap" (seed: u32) {
       if heap.has(id) { heap.freeze(id) }
       end_turn()
     }
+  })
+}
+
+test "a draft's work doesn't grow with its base, or with the rest of the heap" {
+  in_short_turns((edit heap) => {
+    base = add_live_crowd(edit heap)
+    add_vacant_crowd(edit heap)
+    (layer, ids) = ring(edit heap, 10)
+    for id in ids { heap.add_field(id, base.last()) }
+    heap.freeze(layer.id)
+    end_turn()
+
+    (draft, _) = heap.thaw(layer.id, [ids[9]])
+    expect heap.discard(draft) == 10
   })
 }

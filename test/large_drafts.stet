@@ -1,0 +1,86 @@
+// Thaws and discards drafts of a small layer on a large base, checks the results and prints the
+// times.
+//
+// Its one argument is the size of the base, which is a million by default.
+
+import frozengraph { GraphHeap, Id, Root }
+
+data WrongResult { what: Text }
+data BadSize {}
+
+BadSize is Shown {
+  fn text(self) -> LogLine { "the size of the base has to be a positive integer" }
+}
+
+const layer_size = 200
+const round_count = 10_000
+
+fn check(is_right: Bool, what: Str) {
+  if not is_right { fail WrongResult { what } }
+}
+
+// Builds a mutable chain. Returns a root for its first object, and the ids of all of them.
+fn chain(edit heap: GraphHeap<Int>, size: Size) -> (Root<Int>, List<Id<Int>>) {
+  root = heap.allocate(0)
+  var ids: List<Id<Int>> = [root.id]
+  for value in 1..size {
+    next = heap.allocate(value)
+    heap.add_field(ids[value - 1], next.id)
+    ids.push(next.id)
+    heap.release(next)
+  }
+
+  (root, ids)
+}
+
+// Returns how long that took for the thaw, and how long for the discard.
+fn thaw_and_discard(
+  edit heap: GraphHeap<Int>,
+  top: Id<Int>,
+  changing: Id<Int>,
+  copy_count: Int,
+) -> (Duration, Duration) {
+  size = heap.size
+  started = Clock.monotonic()
+  (draft, copies) = heap.thaw(top, [changing])
+  thawed = Clock.monotonic()
+  check(copies.size == copy_count and heap.size == size + copy_count, "objects copied")
+  check(heap.discard(draft) == copy_count and heap.size == size, "objects freed")
+  (thawed - started, Clock.monotonic() - thawed)
+}
+
+// The base is a ring, and the layer is a chain whose objects each point into it.
+fn run(base_size: Size) {
+  var heap = GraphHeap<Int>()
+  (base, ring) = chain(edit heap, base_size)
+  heap.add_field(ring[base_size - 1], base.id)
+  heap.freeze(base.id)
+  (head, layer) = chain(edit heap, layer_size)
+  for at, id in layer { heap.add_field(id, ring[at * base_size / layer_size]) }
+  heap.freeze(head.id)
+
+  // If these searched the base, they'd take minutes.
+  started = Clock.monotonic()
+  for _ in 0..round_count {
+    _ = thaw_and_discard(edit heap, head.id, layer[layer_size - 1], layer_size)
+  }
+
+  Console.print("base of {base_size}")
+  Console.print("  {round_count} drafts of the layer: {(Clock.monotonic() - started).ms()} ms")
+
+  (thaw, discard) = thaw_and_discard(edit heap, head.id, base.id, layer_size + base_size)
+  Console.print("  one draft of it all: thaw {thaw.ms()} ms, discard {discard.ms()} ms")
+  check(heap.reference_count(base.id) == 1 + layer_size, "the base's count")
+}
+
+fn main() {
+  size = match Env.args() {
+    [] => 1_000_000
+    [argument] => argument.to_int() else fail BadSize {}
+    else => fail BadSize {}
+  }
+
+  if size < 1 { fail BadSize {} }
+  run(1000)
+  run(size)
+}
