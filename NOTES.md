@@ -19,7 +19,7 @@ None.
 
 ## Other rules
 - A heap is `:full` at 2^32 - 1 object slots, or 2^32 - 1 words of fields. Up to four fields fit in an object's slot and take no words. More take the next power of two, so one object has at most 2^31.
-- A slot is retired once it has held 2^26 objects, so a heap loses at most 33 bytes for every 67 million that it frees.
+- A slot is retired once it has held 2^26 objects, so a heap loses at most 37 bytes for every 67 million that it frees.
 - A freed object's value is dropped at once. Its slot and fields are kept for reuse, as is the freezer's scratch space, so a heap doesn't shrink until it's dropped.
 - A write that's wrong in several ways reports its object first (`:wrong_heap`, `:freed` or `:frozen`), then its field number, and then its target (`:wrong_heap` or `:freed`).
 - Freezing a frozen object does nothing, and returns 0.

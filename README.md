@@ -41,15 +41,17 @@ An object has a value of your own type, and numbered fields that are empty or re
 | `freeze(id)` | Freezes all that an object reaches, and returns how many weren't frozen already. |
 | `retain(id)` | Returns another root. |
 | `release(root)` | Gives up a root, and returns how many objects that freed. |
+| `thaw(top, changing)` | Makes a mutable draft of a frozen graph, in which you can change the listed objects. Returns its root, and a map from originals to their copies. |
+| `discard(root)` | Gives up a root as `release` does, but frees mutable cycles too. |
 | `value(id)`, `field(id, number)`, `field_count(id)` | Reads an object. |
 | `has(id)`, `is_frozen(id)`, `size` | Whether an object is alive, whether it's frozen, and how many are alive. |
 | `group_leader(id)`, `reference_count(id)` | The member that stands for an object's group, and the group's count. |
 
-A call that can't be done fails with a `Refusal`: `:frozen`, `:freed`, `:wrong_heap`, `:no_such_field` or `:full`.
+A call that can't be done fails with a `Refusal`: `:frozen`, `:not_frozen`, `:freed`, `:wrong_heap`, `:no_such_field`, `:not_reached` or `:full`.
 
-- **Release every root.** One that's just dropped, as when a failure leaves your function early, still compiles, and keeps its object until the heap is dropped. So link objects by their fields, and not by roots inside their values.
-- **Freeze a cycle that you abandon.** Mutable objects are counted one by one, so an unfrozen cycle keeps itself alive until it's frozen or broken. You can freeze it before or after you release it.
-- **Use ids and roots only with their own heap.** Every other heap refuses them, even once their object is freed or their heap dropped. There `has` and `is_frozen` answer false, `release` panics before it changes anything, and the other calls fail with `:wrong_heap`. Ids from different heaps are unequal, and are different keys. Heaps are told apart by their 32-bit tags, so two given heaps are taken for one by a chance of 1 in 2^32, or about 4.3 billion.
+- **Release or discard every root.** One that's just dropped, as when a failure leaves your function early, still compiles, and keeps its object until the heap is dropped. So link objects by their fields, and not by roots inside their values.
+- **Discard a mutable graph that you abandon.** Mutable objects are counted one by one, so after a `release`, an unfrozen cycle keeps itself alive until it's frozen or broken. You can still retain one of its objects, and discard that root.
+- **Use ids and roots only with their own heap.** Every other heap refuses them, even once their object is freed or their heap dropped. There `has` and `is_frozen` answer false, `release` and `discard` panic before they change anything, and the other calls fail with `:wrong_heap`. Ids from different heaps are unequal, and are different keys. Heaps are told apart by their 32-bit tags, so two given heaps are taken for one by a chance of 1 in 2^32, or about 4.3 billion.
 
 To release a root on a path that fails, catch the refusal and pass it on:
 
@@ -67,12 +69,64 @@ fn add_child(edit heap: GraphHeap<Text>, parent: Id<Text>, name: Str) {
 }
 ```
 
+## Drafts
+To change part of a frozen graph, thaw it, edit the copies and freeze the draft. If that fails, discard the draft:
+
+```stet
+import local/frozengraph { GraphHeap, Id, Root }
+
+// Returns a new version of a frozen grammar, in which a rule is renamed and begins with the top one.
+fn revise(edit heap: GraphHeap<Text>, top: Id<Text>, rule: Id<Text>, name: Str) -> Root<Text> {
+  (draft, copies) = heap.thaw(top, [rule])
+  {
+    heap.set_value(copies[rule], name)
+    heap.set_field(copies[rule], 0, draft.id)
+    heap.freeze(draft.id)
+  } catch refusal {
+    heap.discard(draft)  // A release would leave the draft's cycles behind.
+    fail refusal
+  }
+
+  draft
+}
+
+fn main() {
+  var heap = GraphHeap<Text>()
+  sum = heap.allocate("sum")
+  product = heap.allocate("product", field_count: 1)
+  number = heap.allocate("number")
+  heap.add_field(sum.id, product.id)
+  for part in [sum.id, number.id] { heap.add_field(product.id, part) }
+  (product_id, number_id) = (product.id, number.id)
+  heap.release(product)
+  heap.release(number)
+  heap.freeze(sum.id)
+
+  // This fails, since number has no field to set.
+  _ = revise(edit heap, sum.id, number_id, "integer") catch e { Console.print("{e}") }
+  Console.print("{heap.size} objects")  // 3 objects
+
+  revised = revise(edit heap, sum.id, product_id, "term")
+  if heap.field(revised.id, 0) is some(rule) { Console.print(heap.value(rule)) }  // term
+  Console.print("{heap.release(sum)} freed")  // 2 freed, since both versions share number
+  Console.print("{heap.release(revised)} freed")  // 3 freed
+}
+```
+
+**`thaw(top, changing)`** copies each object that top reaches and that reaches a listed one, once. An object reaches itself, and top always counts as listed. A copy is an ordinary mutable object, with its original's value and fields. A field whose target was copied points at the copy, and the others share the frozen target. Ids inside values aren't redirected. The map keeps nothing alive, and drafts are independent of each other and outlive their original.
+
+Top and the listed objects have to be frozen, or it fails with `:not_frozen`. If top doesn't reach one of them, it fails with `:not_reached`. It's only offered if your values can be copied.
+
+**`discard(root)`** takes any root. Of the objects that it reaches, it frees those that nothing else needs, and returns how many. An object is needed if another root reaches it, or if a live object that this root doesn't reach does, even an abandoned one. Whatever survives is unchanged.
+
 ## Speed
-`freeze` is one depth-first search with union-find, and takes nearly linear time in the newly frozen objects and their fields. `release`, `set_field` and `freeze` take linear time in what they free, and `allocate` in its fields. The rest take constant time. Times are amortized for calls that change the heap, since its lists sometimes have to grow. Nothing recurses, so a graph can be of any depth.
+`freeze` is one depth-first search with union-find, and takes nearly linear time in the newly frozen objects and their fields. `release`, `set_field` and `freeze` take linear time in what they free, and `allocate` in its fields. `thaw` and `discard` are described below, and the rest take constant time. Times are amortized for calls that change the heap, since its lists sometimes have to grow. Nothing recurses, so a graph can be of any depth.
 
 The release that frees the object where a freeze started may also read all that it froze, once, to see whether it can all be freed together in slot order.
 
-An object takes 24 bytes, which include up to four fields, and its value as an optional, so 33 for an Int. Freezing or freeing it takes 4 more, and scratch space that depends on the graph's shape. An id or a root takes 12 bytes. Creating a heap asks the system for its tag, which takes about 0.4 microseconds.
+`thaw` takes linear time in its list, and in the objects that top reaches and their fields. It leaves out whatever was frozen by an earlier freeze than every listed object, so revising a small layer costs nothing for the base under it. `discard` takes linear time in the mutable objects that it reaches and their fields, and frees frozen groups as `release` does. Both keep what they find in hash tables, which they drop when they return. In test/large_drafts.stet, thawing and discarding a layer of 200 objects takes about 32 microseconds, on a base of a thousand or of a million. Copying the million too takes about 0.4 s, and discarding that takes 0.1 s, with a peak of 170 MB for the whole program.
+
+An object takes 28 bytes, which include up to four fields, and its value as an optional, so 37 for an Int. Freezing or freeing it takes 4 more, and scratch space that depends on the graph's shape. An id or a root takes 12 bytes. Creating a heap asks the system for its tag, which takes about 0.4 microseconds.
 
 An object with more than four fields keeps them in a block, at 4 bytes each, rounded up to a power of two. **A freed block is only reused at the same power of two,** so a heap keeps the most that it has ever needed of each size. If your objects keep changing size, it can take many times the memory that it's using, and once its blocks total 16 GB it can be `:full` even while it's empty. Only dropping the heap gives that memory back.
 

@@ -25,6 +25,11 @@ readme_block stet 1 > src/main.stet
 stet run > output.txt
 printf '1\nthe object is frozen\n2 freed\n' | diff - output.txt
 
+readme_block stet 3 > src/main.stet
+stet run > output.txt
+printf 'the object has no field with that number\n3 objects\nterm\n2 freed\n3 freed\n' |
+  diff - output.txt
+
 readme_block stet 2 > src/main.stet
 cat >> src/main.stet <<'END'
 
