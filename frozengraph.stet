@@ -10,7 +10,7 @@ part drafts, rules, terms, heap/proofs/calls
 
 import clock { random_id }
 import ./heap/field_pool { empty_field }
-import ./heap/freeze_order { FreezeOrder }
+import ./heap/freeze_order { FreezeOrder, order_lasts }
 import ./heap/freezer { Freezer }
 import ./heap/garbage { Garbage }
 import ./heap/graph { Graph }
@@ -166,6 +166,7 @@ pub inline fn GraphHeap.release(edit self, take root: Root<T>) -> ignorable Size
   proof if is_own_root {
     root_removed(@model(), @graph.counts(), root.id.index)
     runs_last(@runs, @model(), released)
+    order_lasts(@order, @model(), released)
   }
 
   @graph.roots = proof_only(released.roots)
@@ -366,6 +367,7 @@ pub fn GraphHeap.set_field(edit self, id: Id<T>, number: Int, target: Id<T>?) fa
     reference_counted(before, old @graph.counts(), field_word(target))
     field_replaced(before, @graph.counts(), id.index, number, field_word(target))
     runs_last(@runs, before, written)
+    order_lasts(@order, before, written)
     prove @is_valid_owing([previous]) and @model() == written
   }
 
@@ -396,7 +398,7 @@ pub inline fn GraphHeap.add_field(edit self, id: Id<T>, target: Id<T>?) fails Re
   if status < row_size and @retain_quickly(target) {
     @graph.push_to_row(id.index, id.generation, status, field_word(target))
     proof if (old self).is_valid() {
-      field_pushed(old @graph, @graph, @runs, id.index, field_word(target))
+      field_pushed(old @graph, @graph, @runs, @order, id.index, field_word(target))
     }
   } else if not @add_pooled_field(id, target) {
     @add_field_slowly(id, target)
@@ -414,7 +416,7 @@ fn GraphHeap.add_pooled_field(edit self, id: Id<T>, target: Id<T>?) -> Bool {
 
   @graph.push_to_block(id.index, field_word(target))
   proof if (old self).is_valid() {
-    field_pushed(old @graph, @graph, @runs, id.index, field_word(target))
+    field_pushed(old @graph, @graph, @runs, @order, id.index, field_word(target))
   }
 
   true
@@ -430,7 +432,7 @@ fn GraphHeap.add_field_slowly(edit self, id: Id<T>, target: Id<T>?) fails Refusa
   if not @graph.push_field(index, field_word(target)) { fail :full }
   if not @retain_quickly(target) { @retain_slowly(target) }
   proof if (old self).is_valid() {
-    field_pushed(old @graph, @graph, @runs, id.index, field_word(target))
+    field_pushed(old @graph, @graph, @runs, @order, id.index, field_word(target))
   }
 }
 
@@ -458,7 +460,7 @@ fn GraphHeap.release_slowly(edit self, index: u32) -> Size {
   freed_count = @sweeper.release(edit @graph, edit @values, @runs, index)
   @size -= freed_count
   proof if (old self).is_valid_owing([index]) and (old self).model().is_alive(index) {
-    swept(old @graph, @graph, @runs, index)
+    swept(old @graph, @graph, @runs, @order, index)
   }
 
   freed_count
@@ -475,6 +477,7 @@ inline fn GraphHeap.new_root(edit self, id: Id<T>) -> Root<T> {
   proof if is_ready {
     root_added(before, @graph.counts(), id.index)
     runs_last(@runs, before, before.with_root(id.index))
+    order_lasts(@order, before, before.with_root(id.index))
   }
 
   @graph.roots = proof_only(@graph.roots + [id.index])

@@ -13,6 +13,7 @@ pub spec fn GraphHeap.is_valid(self) -> Bool { @is_valid_owing([]) }
 spec fn GraphHeap.is_valid_owing(self, owed: [u32]) -> Bool {
   @graph.is_valid(owed)
     and @runs.is_valid(@model())
+    and @order.is_valid(@model())
     and @freezer.is_idle()
     and @sweeper.is_idle()
     and @graph.max_slots == @graph.pool.max_size == address_limit

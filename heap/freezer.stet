@@ -15,7 +15,7 @@
 part proofs/stacks, proofs/stack_steps, proofs/union_find
 
 import ./field_pool { empty_field }
-import ./freeze_order { FreezeOrder }
+import ./freeze_order { FreezeOrder, order_extended }
 import ./graph { Graph, can_reuse, fields_are_pooled, row_is_padded }
 import ./header { Header, Stamp, pooled, row_size, unpack }
 import ./proofs/agenda {
@@ -86,6 +86,7 @@ pub fn Freezer.freeze(
     @is_idle() and graph.is_valid([]) and runs.is_valid(graph.model())
   }
 
+  claim if is_ready and (old order).is_valid(before) { order.is_valid(graph.model()) }
   claim if is_ready { graph.model().has_frozen(before, start) }
   claim if is_ready {
     result == graph.model().frozen_count() - before.frozen_count()
@@ -105,10 +106,12 @@ pub fn Freezer.freeze(
     }
 
     invariant @search.tally.agrees(frozen_count, cycle_count, group_count, lowest, highest)
+    invariant order.has_numbered(old order, @search.tally.visited)
 
     while top > group.first_target {
       invariant if is_ready { @is_at(graph, @groups + [group], top) }
       invariant @search.tally.agrees(frozen_count, cycle_count, group_count, lowest, highest)
+      invariant order.has_numbered(old order, @search.tally.visited)
 
       top -= 1
       target = @targets[top]
@@ -148,6 +151,9 @@ pub fn Freezer.freeze(
   proof if is_ready {
     freezer_finished(self, graph, top)
     runs_last(runs, before, graph.model())
+    if (old order).is_valid(before) {
+      order_extended(old order, order, before, graph.model(), @search.tally.visited)
+    }
   }
 
   if frozen_count >= min_run_size and highest - lowest + 1 == frozen_count {

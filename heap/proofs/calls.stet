@@ -12,33 +12,49 @@ spec fn GraphHeap.has_added_field(self, before: GraphHeap<T>, id: Id<T>, target:
     }
 }
 
-proof fn field_pushed(before: Graph, after: Graph, runs: Runs, index: u32, word: u32) {
+proof fn field_pushed(
+  before: Graph,
+  after: Graph,
+  runs: Runs,
+  order: FreezeOrder,
+  index: u32,
+  word: u32,
+) {
   spec model = before.model()
 
   require before.is_valid([]),
     before.can_write(index, word),
     runs.is_valid(model),
+    order.is_valid(model),
     after.is_well_formed()
   require after.model() == model.with_fields(index, model.fields(index) + [word])
   require after.counts() == added(before.counts(), model.leader(word), 1)
 
   claim after.is_valid([]) and runs.is_valid(after.model()) and after.model().follows(model)
+  claim order.is_valid(after.model())
 
   field_added(model, after.counts(), index, word)
+  order_lasts(order, model, after.model())
   runs_last(runs, model, after.model())
 }
 
-proof fn swept(before: Graph, after: Graph, runs: Runs, target: u32) {
+proof fn swept(before: Graph, after: Graph, runs: Runs, order: FreezeOrder, target: u32) {
   spec model = before.model()
 
-  require before.is_valid([target]), runs.is_valid(model), model.is_alive(target)
+  require before.is_valid([target]),
+    runs.is_valid(model),
+    order.is_valid(model),
+    model.is_alive(target)
   require after.is_valid([]), after.model().has_only_freed(model)
   require model.entering(model.leader(target)).size == 0 or after.model() == model
 
-  claim runs.is_valid(after.model()) and after.model().follows(model)
+  claim runs.is_valid(after.model())
+    and order.is_valid(after.model())
+    and after.model().follows(model)
   claim has_released(after.model(), model, target)
 
   runs_last(runs, model, after.model())
+  order_lasts(order, model, after.model())
   reached_objects_survive(model, after.model())
   if model.entering(model.leader(target)).size == 0 {
     unreferenced_group_dies(model, after.model(), after.counts(), model.leader(target))
