@@ -5,9 +5,16 @@
 // else holds it. That object and all that it reaches are needed, and the rest is garbage. A frozen
 // object never points to a mutable one, so none has to be read.
 
+part proofs/garbage_found, proofs/garbage_freed
+
 import ./field_pool { empty_field }
 import ./graph { Graph }
-import ./walk { walk }
+import ./proofs/changes { field_replaced, reference_counted, root_removed }
+import ./proofs/lifetimes { is_needed_apart_from, live_object_is_needed, need_passes_on }
+import ./proofs/lists { added, updated }
+import ./proofs/model { Model, Reference, program, same_items, those }
+import ./proofs/reach { paths_kept, paths_stay_in, reaches_further, reaches_itself, stays_in }
+import ./walk { are_reached, is_in, walk }
 
 pub type Garbage {
   // The mutable objects that the root reaches, in the order that a walk found them.
@@ -18,27 +25,73 @@ pub type Garbage {
 
 // `start` is the root's object, which is mutable. No reference may be waiting to be counted.
 pub fn Garbage.find(graph: Graph, start: u32) -> Garbage {
+  spec released = graph.model().without_root(start)
+  spec is_ready = can_discard(graph, start)
+
+  claim if is_ready { result.is_exact(released, start) }
+
   reached = mutable_reach(graph, [start])
-  needed = mutable_reach(graph, held_from_outside(graph, reached))
+  held = held_from_outside(graph, reached, start)
+  needed = mutable_reach(graph, held)
+  proof if is_ready {
+    root_removed(graph.model(), graph.counts(), start)
+    reach_outlasts_root(graph.model(), start, [start], reached)
+    reach_outlasts_root(graph.model(), start, held, needed)
+    garbage_found(Garbage { reached, needed }, released, start, held)
+  }
+
   Garbage { reached, needed }
 }
 
 fn mutable_reach(graph: Graph, starts: [u32]) -> Set<u32> {
+  claim if graph.is_well_formed() and every start in starts { graph.model().is_mutable(start) } {
+    is_mutable_reach(graph.model(), starts, result)
+  }
+
   walk(graph, starts, target => not graph.headers[target].is_frozen())
 }
 
-// Returns the objects that have a reference besides one another's fields and the first one's root.
-fn held_from_outside(graph: Graph, reached: Set<u32>) -> List<u32> {
-  var counts = List.filled_by(reached.size, at => graph.count(reached.key_at(at)))
-  counts[0] -= 1
-  for at in 0..reached.size {
-    for target in graph.fields(reached.key_at(at)) {
-      if reached.position(target) is some(position) { counts[position] -= 1 }
+// Returns the objects that have a reference besides one another's fields and one of start's roots.
+fn held_from_outside(graph: Graph, reached: Set<u32>, start: u32) -> List<u32> {
+  spec released = graph.model().without_root(start)
+  spec is_ready = can_discard(graph, start)
+    and every object in reached { graph.model().is_mutable(object) }
+
+  claim if is_ready {
+    every object: u32 {
+      result.has(object) == (reached.has(object) and is_held(released, reached, object))
     }
   }
 
+  var counts = List<Int>()
+  for object in reached { counts.push(graph.count(object) - Int(object == start)) }
+  proof if is_ready {
+    root_removed(graph.model(), graph.counts(), start)
+    count_begun(released, reached, graph.counts(), start, counts)
+  }
+
+  for at in 0..reached.size {
+    invariant if is_ready { are_unmet(counts, released, reached, at, 0) }
+
+    for number, target in graph.fields(reached.key_at(at)) {
+      invariant if is_ready { are_unmet(counts, released, reached, at, number) }
+
+      proof if is_ready { field_met(counts, released, reached, at, number) }
+      if reached.position(target) is some(position) { counts[position] -= 1 }
+    }
+
+    proof if is_ready { object_met(counts, released, reached, at) }
+  }
+
+  proof if is_ready { count_ended(counts, released, reached) }
   var held = List<u32>()
   for at, count in counts {
+    invariant if is_ready {
+      every object: u32 {
+        held.has(object) == (reached.position(object) is some(n) and n < at and counts[n] > 0)
+      }
+    }
+
     if count > 0 { held.push(reached.key_at(at)) }
   }
 
@@ -48,19 +101,67 @@ fn held_from_outside(graph: Graph, reached: Set<u32>) -> List<u32> {
 // Empties each field of the garbage that doesn't lead forward in the walk's order, as every cycle
 // has one. That frees nothing, since the walk first found each object by a field that does.
 pub fn Garbage.break_cycles(self, edit graph: Graph) {
-  for at in 0..@reached.size {
-    object = @reached.key_at(at)
-    if @needed.has(object) { continue }
+  spec before = (old graph).model()
+  spec is_ready = (old graph).is_valid([])
+    and every object in @reached { before.is_mutable(object) }
 
-    for number in 0..graph.fields(object).size {
-      if @reached.position(graph.fields(object)[number]) is some(position) and position <= at {
-        empty_shared_field(edit graph, object, number)
-      }
+  claim if is_ready {
+    graph.is_valid([]) and @has_broken(graph.model(), before, @reached.size)
+  }
+
+  for at in 0..@reached.size {
+    invariant if is_ready {
+      graph.is_valid([]) and @has_broken(graph.model(), before, at)
+    }
+
+    object = @reached.key_at(at)
+    if not @needed.has(object) { @empty_backward_fields(edit graph, object, at) }
+  }
+}
+
+fn Garbage.empty_backward_fields(self, edit graph: Graph, object: u32, at: Int) {
+  spec before = (old graph).model()
+  spec is_ready = (old graph).is_valid([]) and before.is_mutable(object)
+
+  claim if is_ready {
+    graph.is_valid([])
+      and graph.model() == before.with_fields(object, graph.model().fields(object))
+      and @keeps_only_forward(graph.model().fields(object), before.fields(object), at)
+  }
+
+  for number in 0..graph.fields(object).size {
+    spec fields = graph.model().fields(object)
+
+    invariant if is_ready {
+      graph.is_valid([])
+        and graph.model() == before.with_fields(object, fields)
+        and fields.size == before.fields(object).size
+        and fields[number..] == before.fields(object)[number..]
+        and @keeps_only_forward(fields[..number], before.fields(object)[..number], at)
+    }
+
+    if @reached.position(graph.fields(object)[number]) is some(position) and position <= at {
+      empty_shared_field(edit graph, object, number)
     }
   }
 }
 
 fn empty_shared_field(edit graph: Graph, object: u32, number: Int) {
+  spec before = (old graph).model()
+  spec fields = before.fields(object)
+  spec is_ready =
+    (old graph).is_valid([]) and before.is_mutable(object) and 0 <= number < fields.size
+
+  claim if is_ready {
+    graph.is_valid([])
+      and graph.model() == before.with_fields(object, updated(fields, number, empty_field))
+  }
+
   target = graph.replace_field(object, number, empty_field)
+  proof if is_ready {
+    reference_counted(before, graph.counts(), empty_field)
+    field_replaced(before, graph.counts(), object, number, empty_field)
+  }
+
   if not graph.release_if_shared(target) { panic("the target has another reference") }
 }

@@ -47,6 +47,26 @@ pub spec fn is_needed(model: Model, object: Int) -> Bool {
   }
 }
 
+// A root reaches it, or a live object does that `start` doesn't reach.
+pub spec fn is_needed_apart_from(model: Model, start: Int, object: Int) -> Bool {
+  any from in 0..model.slots.size {
+    (model.root_count(from) > 0 or (model.is_alive(from) and not model.reaches(start, from)))
+      and model.reaches(from, object)
+  }
+}
+
+pub proof fn need_passes_on(model: Model, start: Int, source: Int, object: Int) {
+  require is_needed_apart_from(model, start, source), model.reaches(source, object)
+
+  claim is_needed_apart_from(model, start, object)
+
+  prove every from in 0..model.slots.size {
+    if model.reaches(from, source) { model.reaches(from, object) }
+  } by {
+    reaches_through(model, from, source, object)
+  }
+}
+
 spec fn ancestor_count(model: Model, object: Int) -> Int {
   claim result >= 0
 

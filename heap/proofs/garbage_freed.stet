@@ -1,0 +1,126 @@
+// Why a release frees all of the garbage once its cycles are broken, and leaves nothing unneeded.
+
+part of garbage
+
+// The fields that led to an object at or before this position have been emptied.
+spec fn Garbage.keeps_only_forward(self, fields: [u32], before: [u32], at: Int) -> Bool {
+  fields.size == before.size and every number, target in before {
+    fields[number] == if 0 <= @position(target) <= at { empty_field } else { target }
+  }
+}
+
+// The only change is to the fields of the garbage before `end`, which now all lead forward.
+pub spec fn Garbage.has_broken(self, after: Model, before: Model, end: Int) -> Bool {
+  after == Model { ..before, contents: after.contents }
+    and after.contents.size == before.contents.size
+    and every object in 0..before.contents.size {
+      if @has(object) and @position(object) < end {
+        @keeps_only_forward(after.fields(object), before.fields(object), @position(object))
+      } else {
+        after.contents[object] == before.contents[object]
+      }
+    }
+}
+
+spec fn Garbage.position(self, object: Int) -> Int {
+  claim result >= -1
+
+  if u32.of(object) is some(index) { @reached.position(index) else -1 } else { -1 }
+}
+
+pub spec fn Garbage.is_broken_in(self, after: Model, before: Model) -> Bool {
+  @has_broken(after, before, @reached.size)
+}
+
+// `released` has lost one of start's roots, and `broken` is the same with its cycles broken.
+pub proof fn garbage_freed(
+  garbage: Garbage,
+  start: u32,
+  released: Model,
+  broken: Model,
+  after: Model,
+  counts: [Int],
+) {
+  require released.is_sound(), garbage.is_exact(released, start)
+  require garbage.is_broken_in(broken, released)
+  require after.is_sound(), after.is_counted(counts, []), after.has_only_freed(broken)
+
+  claim after.has_only_freed(released)
+  claim every object in 0..after.slots.size {
+    if after.is_alive(object) { is_needed_apart_from(released, start, object) }
+  }
+
+  prove every object in 0..after.slots.size {
+    if garbage.has(object) { not after.is_alive(object) }
+  } by {
+    garbage_dies(garbage, start, released, broken, after, counts, object)
+  }
+
+  prove after.has_only_freed(released)
+  prove every object in 0..after.slots.size {
+    if after.is_alive(object) { is_needed_apart_from(released, start, object) }
+  } by {
+    survivor_is_needed(start, released, after, counts, object)
+  }
+}
+
+// If it were alive, a reference would enter it, and that could only come from earlier garbage.
+proof fn garbage_dies(
+  garbage: Garbage,
+  start: u32,
+  released: Model,
+  broken: Model,
+  after: Model,
+  counts: [Int],
+  object: Int,
+) {
+  require released.is_sound(), garbage.is_exact(released, start)
+  require garbage.is_broken_in(broken, released), garbage.has(object)
+  require after.is_sound(), after.is_counted(counts, []), after.has_only_freed(broken)
+  decreases garbage.position(object) + 1
+
+  claim not after.is_alive(object)
+
+  if not after.is_alive(object) { return }
+
+  entering = after.entering(object)
+  prove after.is_mutable(object) and entering.size > 0 and entering.count_of(entering[0]) > 0
+  Reference { source, target, .. } = entering[0]
+  prove target == object
+  reaches_itself(released, object)
+  prove source != program and after.points_to(source, object) and after.is_mutable(source)
+  if garbage.has(source) {
+    garbage_dies(garbage, start, released, broken, after, counts, source)
+  } else {
+    reaches_itself(released, source)
+    reaches_further(released, source, source, object)
+    need_passes_on(released, start, source, object)
+  }
+}
+
+// If no unneeded mutable object is left, then no unneeded frozen one is either.
+pub proof fn survivor_is_needed(
+  start: u32,
+  released: Model,
+  after: Model,
+  counts: [Int],
+  object: Int,
+) {
+  require after.is_sound(), after.is_counted(counts, []), after.has_only_freed(released)
+  require after.is_alive(object),
+    every other in 0..after.slots.size {
+      if after.is_mutable(other) { is_needed_apart_from(released, start, other) }
+    }
+
+  claim is_needed_apart_from(released, start, object)
+
+  live_object_is_needed(after, counts, object)
+  prove every from in 0..after.slots.size {
+    if (after.root_count(from) > 0 or after.is_mutable(from)) and after.reaches(from, object) {
+      is_needed_apart_from(released, start, object)
+    }
+  } by {
+    paths_stay_in(after, released, it => after.is_alive(it), from, object)
+    if after.is_mutable(from) { need_passes_on(released, start, from, object) }
+  }
+}
