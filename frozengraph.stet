@@ -19,8 +19,8 @@ import ./heap/proofs/changes {
   field_added, field_replaced, object_added, reference_counted, root_added, root_removed,
 }
 import ./heap/proofs/lifetimes {
-  frozen_reach_frozen, is_needed, keeps_survivors, live_object_is_needed, newly_frozen_counted,
-  reached_count, reached_objects_survive, unreferenced_group_dies,
+  frozen_reach_frozen, is_needed, keeps_survivors, keeps_unreached, live_object_is_needed,
+  newly_frozen_counted, reached_count, reached_objects_survive, unreferenced_group_dies,
 }
 import ./heap/proofs/lists { added, updated }
 import ./heap/proofs/model { Model, Slot }

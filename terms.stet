@@ -116,13 +116,14 @@ spec fn keeps_all_reached(after: Model, before: Model) -> Bool {
 }
 
 // `before` has just lost a reference to target. If that was its group's last, all of the group has
-// been freed, and otherwise nothing has.
+// been freed, and nothing that it doesn't reach. Otherwise nothing has.
 spec fn has_released(after: Model, before: Model, target: u32) -> Bool {
   leader = before.leader(target)
   if target == empty_field or before.entering(leader).size > 0 { return after == before }
 
   after.has_only_freed(before)
     and keeps_all_reached(after, before)
+    and keeps_unreached(after, before, target)
     and every member in 0..before.slots.size {
       if before.leader(member) == leader { not after.is_alive(member) }
     }

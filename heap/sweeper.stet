@@ -9,8 +9,10 @@ part proofs/queue
 import ./field_pool { empty_field }
 import ./graph { Graph, can_reuse, fields_are_pooled, row_is_padded }
 import ./header { last_generation, pooled, row_size }
+import ./proofs/lifetimes { keeps_unreached }
 import ./proofs/lists { added, is_distinct, updated }
 import ./proofs/model { Model, Slot }
+import ./proofs/scope { Scope, fields_covered, run_covered, scope_begun }
 import ./proofs/sweep {
   Sweep, fields_dropped, has_freed_range, run_freed, sweep_begun, sweep_ended, target_released,
   vacated,
@@ -52,6 +54,7 @@ pub fn Sweeper.release<T: Owned>(
 
   claim if is_ready { @is_idle() and graph.is_valid([]) }
   claim if is_ready { graph.model().has_only_freed(before) }
+  claim if is_ready { keeps_unreached(graph.model(), before, start) }
   claim if is_ready and before.entering(before.leader(start)).size > 0 { graph.model() == before }
   claim if is_ready { result == before.live_count() - graph.model().live_count() }
   claim if is_ready {
@@ -64,7 +67,9 @@ pub fn Sweeper.release<T: Owned>(
   first_freed = graph.vacant.size
   var next = first_freed, has_worn_out_slot = false
   spec counted = graph
+  spec scope = Scope { model: before, start }
   spec var swept = graph
+  prove if is_ready { before.entering(before.leader(start)).size == 0 }
   prove if is_ready { can_sweep(graph, [start]) and has_no_worn_out_slot(graph) }
   if runs.find(graph, start) is some(run) and run.has_one_reference(graph, edit @far_targets) {
     proof if is_ready {
@@ -76,20 +81,22 @@ pub fn Sweeper.release<T: Owned>(
     spec swept = graph
     proof if is_ready {
       run_freed(before, graph.model(), graph.stored_counts(), run, start)
-      sweep_begun(graph.model(), graph.stored_counts(), @far_targets)
+      run_covered(before, start, run, graph.model().slots)
+      progress_begun(graph, scope, @far_targets)
     }
 
-    @release_far_targets(edit graph, proof_only(progress_of(swept)))
+    @release_far_targets(edit graph, proof_only(progress_of(swept, scope)))
   } else {
     vacate(edit graph, start)
     proof if is_ready {
-      sweep_begun(before, swept.stored_counts(), [start])
-      released(progress_of(swept), swept, graph, [], [start], 0)
+      scope_begun(before, start)
+      progress_begun(swept, scope, [start])
+      released(progress_of(swept, scope), swept, graph, [], [start], 0)
     }
   }
 
   prove if is_ready {
-    progress_of(swept).describes(graph, []) and has_same_fields(graph, swept)
+    progress_of(swept, scope).describes(graph, []) and has_same_fields(graph, swept)
   }
 
   prove if is_ready {
@@ -97,8 +104,9 @@ pub fn Sweeper.release<T: Owned>(
   }
 
   prove if is_ready { has_worn_out_slot or has_no_worn_out_slot(swept) }
-  has_worn_out_slot |= @drain(edit graph, edit values, next, proof_only(swept))
+  has_worn_out_slot |= @drain(edit graph, edit values, next, proof_only(swept), proof_only(scope))
   prove if is_ready { can_sweep(graph, []) and has_swept(graph, counted) }
+  prove if is_ready { keeps_unreached(graph.model(), before, start) }
 
   freed_count = graph.vacant.size - first_freed
   if has_worn_out_slot { retire_worn_out_slots(edit graph, first_freed) }
@@ -147,9 +155,10 @@ inline fn Sweeper.drain<T: Owned>(
   edit values: [T?],
   first: Size,
   swept: ProofOnly<Graph>,
+  scope: ProofOnly<Scope>,
 ) -> Bool {
   spec is_ready = (old self).is_idle()
-    and progress_of(swept).describes(old graph, [])
+    and progress_of(swept, scope).describes(old graph, [])
     and has_same_fields(old graph, swept)
     and swept.storage().is_valid()
     and swept.deferred_count == 0
@@ -163,12 +172,14 @@ inline fn Sweeper.drain<T: Owned>(
     has_dropped_values(values, old values, graph.model(), swept.model())
   }
 
+  claim if is_ready { scope.covers(graph.model().slots, []) }
   claim if is_ready and has_no_worn_out_slot(swept) { result or has_no_worn_out_slot(graph) }
 
   var next = first, has_worn_out_slot = false
-  spec var progress = progress_of(swept)
+  spec var progress = progress_of(swept, scope)
   while next < graph.vacant.size {
     invariant progress.sweep.before == swept.model()
+      and progress.scope == scope
       and progress.usable_count == usable_count(swept)
     invariant if is_ready {
       progress.done.size == next and has_prefix(progress.done, swept.vacant)

@@ -46,6 +46,7 @@ proof fn swept(before: Graph, after: Graph, runs: Runs, order: FreezeOrder, targ
     order.is_valid(model),
     model.is_alive(target)
   require after.is_valid([]), after.model().has_only_freed(model)
+  require keeps_unreached(after.model(), model, target)
   require model.entering(model.leader(target)).size == 0 or after.model() == model
 
   claim runs.is_valid(after.model())

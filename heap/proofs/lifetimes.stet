@@ -14,6 +14,15 @@ pub spec fn keeps_survivors(after: Model, before: Model) -> Bool {
   }
 }
 
+// Each object that `start` didn't reach is still alive.
+pub spec fn keeps_unreached(after: Model, before: Model, start: Int) -> Bool {
+  opaque
+
+  every object in 0..before.slots.size {
+    if before.is_alive(object) and not before.reaches(start, object) { after.is_alive(object) }
+  }
+}
+
 pub proof fn reached_objects_survive(before: Model, after: Model) {
   require after.is_sound(), keeps_survivors(after, before)
 

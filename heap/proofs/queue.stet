@@ -4,15 +4,17 @@ part of sweeper
 
 spec data Progress {
   sweep: Sweep,
+  scope: Scope,
   // The vacant slots that have left the queue, or were never in it.
   done: List<u32>,
   // The slots that are alive or vacant, which is all but those that were retired.
   usable_count: Int,
 }
 
-spec fn progress_of(graph: Graph) -> Progress {
+spec fn progress_of(graph: Graph, scope: Scope) -> Progress {
   Progress {
     sweep: Sweep { before: graph.model(), contents: graph.contents },
+    scope,
     done: graph.vacant,
     usable_count: usable_count(graph),
   }
@@ -28,6 +30,8 @@ spec fn Progress.describes(self, graph: Graph, owed: [u32]) -> Bool {
   @sweep.is_valid(graph.model().slots, graph.stored_counts(), owed)
     and @has_queue(graph.vacant, graph.model().slots)
     and @usable_count == usable_count(graph)
+    and @sweep.before.has_only_freed(@scope.model)
+    and @scope.covers(graph.model().slots, owed)
 }
 
 // The rest of the vacant list has each vacated object whose fields have yet to be dropped.
@@ -141,6 +145,15 @@ spec fn has_vacated(graph: Graph, before: Graph, index: u32) -> Bool {
     and graph.vacant == before.vacant + [index]
 }
 
+proof fn progress_begun(graph: Graph, scope: Scope, owed: [u32]) {
+  require can_sweep(graph, owed), graph.model().has_only_freed(scope.model)
+  require scope.covers(graph.model().slots, owed)
+
+  claim progress_of(graph, scope).describes(graph, owed)
+
+  sweep_begun(graph.model(), graph.stored_counts(), owed)
+}
+
 // `targets[at]` has been released, so it's no longer owed.
 proof fn released(
   progress: Progress,
@@ -178,6 +191,7 @@ proof fn taken(progress: Progress, graph: Graph, owed: [u32], index: u32) {
   claim progress.sweep.remaining().has_contents(index) and progress.sweep.before.has_contents(index)
 
   fields_dropped(progress.sweep, graph.model().slots, graph.stored_counts(), owed, index)
+  fields_covered(progress.scope, graph.model().slots, owed, index)
 }
 
 proof fn generation_is_kept(progress: Progress, graph: Graph, owed: [u32], index: u32) {
@@ -194,7 +208,7 @@ proof fn drained(progress: Progress, graph: Graph) {
   require graph.storage().is_valid(), graph.deferred_count == 0
 
   claim can_sweep(graph, []) and graph.model().has_only_freed(before)
-  claim has_prefix(graph.vacant, progress.done)
+  claim has_prefix(graph.vacant, progress.done) and progress.scope.covers(graph.model().slots, [])
   claim if have_generations_left(progress.done, before.slots) { has_no_worn_out_slot(graph) }
 
   sweep_ended(progress.sweep, graph.model().slots, graph.stored_counts())
