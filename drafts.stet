@@ -34,12 +34,38 @@ pub fn GraphHeap.thaw<T: Owned + Copy>(
 // doesn't. Returns how many it freed. It takes linear time in the mutable objects that the root
 // reaches and their fields, and in what it frees.
 pub fn GraphHeap.discard(edit self, take root: Root<T>) -> ignorable Size {
-  if @has(root.id) and not @is_frozen(root.id) {
-    @graph.count_deferred()
-    Garbage.find(@graph, root.id.index).break_cycles(edit @graph)
+  spec is_own_root = (old self).is_valid() and (old self).root_count((old root).id) > 0
+  spec start = (old root).id.index
+  spec before = (old self).model()
+
+  claim (old self).owns((old root).id) and (old self).is_alive((old root).id)
+  claim if is_own_root { @follows(old self) and @keeps_values(old self) }
+  claim if is_own_root {
+    has_discarded(@model(), before.without_root(start), start) and result == old @size - @size
   }
 
-  @release(root)
+  // No discard frees anything that I can still reach.
+  claim if is_own_root { keeps_all_reached(@model(), before) }
+
+  spec var garbage = no_garbage()
+  if @has(root.id) and not @is_frozen(root.id) {
+    @graph.count_deferred()
+    found = Garbage.find(@graph, root.id.index)
+    spec garbage = found
+    found.break_cycles(edit @graph)
+    proof if is_own_root { cycles_broken(found, @runs, @order, before, @model(), start) }
+  } else {
+    proof if is_own_root { frozen_root_has_no_garbage(before, start) }
+  }
+
+  spec broken = @model()
+  prove if is_own_root { @is_valid() and @root_count(root.id) > 0 }
+  freed_count = @release(root)
+  proof if is_own_root {
+    discarded(garbage, start, before, broken, @model(), @graph.counts())
+  }
+
+  freed_count
 }
 
 fn GraphHeap.frozen_index(self, id: Id<T>) -> u32 fails Refusal {

@@ -12,19 +12,20 @@ import clock { random_id }
 import ./heap/field_pool { empty_field }
 import ./heap/freeze_order { FreezeOrder, order_lasts }
 import ./heap/freezer { Freezer }
-import ./heap/garbage { Garbage }
+import ./heap/garbage { Garbage, frozen_root_has_no_garbage, garbage_freed, no_garbage }
 import ./heap/graph { Graph }
 import ./heap/header { is_generation, pooled, row_size }
 import ./heap/proofs/changes {
   field_added, field_replaced, object_added, reference_counted, root_added, root_removed,
 }
 import ./heap/proofs/lifetimes {
-  frozen_reach_frozen, is_needed, keeps_survivors, keeps_unreached, live_object_is_needed,
-  newly_frozen_counted, reached_count, reached_objects_survive, unreferenced_group_dies,
+  frozen_reach_frozen, is_needed, is_needed_apart_from, keeps_survivors, keeps_unreached,
+  live_object_is_needed, newly_frozen_counted, reached_count, reached_objects_survive,
+  unreferenced_group_dies,
 }
 import ./heap/proofs/lists { added, updated }
 import ./heap/proofs/model { Model, Slot }
-import ./heap/proofs/reach { paths_kept, reaches_further, reaches_itself }
+import ./heap/proofs/reach { groups_last, paths_kept, reaches_further, reaches_itself }
 import ./heap/runs { Runs, runs_last }
 import ./heap/sweeper { Sweeper }
 import ./heap/thawer { find_originals }
@@ -71,8 +72,8 @@ pub unique type GraphHeap<T: Owned> {
   // The number of live objects.
   pub readonly size: Size,
 }
-  // `release` claims the same, for a root of this heap's.
-  claim every pub method except [release] {
+  // `release` and `discard` claim the same, for a root of this heap's.
+  claim every pub method except [release, discard] {
     if (old self).is_valid() { @follows(old self) }
   }
 

@@ -128,3 +128,13 @@ spec fn has_released(after: Model, before: Model, target: u32) -> Bool {
       if before.leader(member) == leader { not after.is_alive(member) }
     }
 }
+
+// `before` has just lost one of start's roots. The only change is that each object that nothing
+// else needs has been freed. One that start doesn't reach counts as needing itself.
+spec fn has_discarded(after: Model, before: Model, start: u32) -> Bool {
+  after.has_only_freed(before) and every object in 0..before.slots.size {
+    if before.is_alive(object) {
+      after.is_alive(object) == is_needed_apart_from(before, start, object)
+    }
+  }
+}

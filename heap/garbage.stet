@@ -10,7 +10,10 @@ part proofs/garbage_found, proofs/garbage_freed
 import ./field_pool { empty_field }
 import ./graph { Graph }
 import ./proofs/changes { field_replaced, reference_counted, root_removed }
-import ./proofs/lifetimes { is_needed_apart_from, live_object_is_needed, need_passes_on }
+import ./proofs/lifetimes {
+  frozen_reach_frozen, is_needed_apart_from, keeps_unreached, reached_objects_survive,
+  live_object_is_needed, need_passes_on,
+}
 import ./proofs/lists { added, updated }
 import ./proofs/model { Model, Reference, program, same_items, those }
 import ./proofs/reach { paths_kept, paths_stay_in, reaches_further, reaches_itself, stays_in }

@@ -87,3 +87,47 @@ proof fn frozen_and_released(before: Model, frozen: Model, after: Model, start: 
   paths_kept(before, retained)
   reached_objects_survive(before, after)
 }
+
+proof fn cycles_broken(
+  garbage: Garbage,
+  runs: Runs,
+  order: FreezeOrder,
+  before: Model,
+  broken: Model,
+  start: u32,
+) {
+  require before.is_sound(), runs.is_valid(before), order.is_valid(before)
+  require garbage.is_exact(before.without_root(start), start)
+  require broken.is_sound(), garbage.is_broken_in(broken, before)
+
+  claim runs.is_valid(broken) and order.is_valid(broken)
+
+  prove broken.follows(before)
+
+  runs_last(runs, before, broken)
+  order_lasts(order, before, broken)
+}
+
+proof fn discarded(
+  garbage: Garbage,
+  start: u32,
+  before: Model,
+  broken: Model,
+  after: Model,
+  counts: [Int],
+) {
+  spec released = before.without_root(start)
+
+  require before.is_sound(), garbage.is_exact(released, start)
+  require broken.is_sound(), garbage.is_broken_in(broken, before)
+  require has_released(after, broken.without_root(start), start)
+  require after.is_sound(), after.is_counted(counts, [])
+
+  claim has_discarded(after, released, start)
+  claim after.follows(before) and keeps_all_reached(after, before)
+
+  groups_last(before, released)
+  prove released.is_sound()
+  garbage_freed(garbage, start, released, broken.without_root(start), after, counts)
+  reached_objects_survive(before, after)
+}

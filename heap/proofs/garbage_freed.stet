@@ -1,4 +1,4 @@
-// Why a release frees all of the garbage once its cycles are broken, and leaves nothing unneeded.
+// Why a release frees all of the garbage once its cycles are broken, and so just what isn't needed.
 
 part of garbage
 
@@ -44,10 +44,15 @@ pub proof fn garbage_freed(
   require released.is_sound(), garbage.is_exact(released, start)
   require garbage.is_broken_in(broken, released)
   require after.is_sound(), after.is_counted(counts, []), after.has_only_freed(broken)
+  require keeps_unreached(after, broken, start)
 
   claim after.has_only_freed(released)
   claim every object in 0..after.slots.size {
     if after.is_alive(object) { is_needed_apart_from(released, start, object) }
+  }
+
+  claim every object in 0..after.slots.size {
+    if is_needed_apart_from(released, start, object) { after.is_alive(object) }
   }
 
   prove every object in 0..after.slots.size {
@@ -62,6 +67,31 @@ pub proof fn garbage_freed(
   } by {
     survivor_is_needed(start, released, after, counts, object)
   }
+
+  prove every object in 0..after.slots.size {
+    if broken.reaches(start, object) { released.reaches(start, object) }
+  } by {
+    breaking_adds_no_path(garbage, released, broken, start, object)
+  }
+
+  reached_objects_survive(released, after)
+}
+
+proof fn breaking_adds_no_path(garbage: Garbage, before: Model, after: Model, from: Int, to: Int) {
+  require garbage.is_broken_in(after, before), after.reaches(from, to)
+
+  claim before.reaches(from, to)
+
+  prove every source in 0..after.contents.size {
+    every target in after.fields(source) {
+      if before.reaches(from, source) and target != empty_field { before.reaches(from, target) }
+    }
+  } by {
+    reaches_further(before, from, source, target)
+  }
+
+  reaches_itself(before, from)
+  paths_stay_in(after, after, object => before.reaches(from, object), from, to)
 }
 
 // If it were alive, a reference would enter it, and that could only come from earlier garbage.
@@ -99,13 +129,7 @@ proof fn garbage_dies(
 }
 
 // If no unneeded mutable object is left, then no unneeded frozen one is either.
-pub proof fn survivor_is_needed(
-  start: u32,
-  released: Model,
-  after: Model,
-  counts: [Int],
-  object: Int,
-) {
+proof fn survivor_is_needed(start: u32, released: Model, after: Model, counts: [Int], object: Int) {
   require after.is_sound(), after.is_counted(counts, []), after.has_only_freed(released)
   require after.is_alive(object),
     every other in 0..after.slots.size {
