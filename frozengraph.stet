@@ -6,7 +6,7 @@
 
 pub module
 
-part drafts, rules, terms, heap/proofs/calls
+part drafts, rules, terms, heap/proofs/calls, heap/proofs/copies
 
 import clock { random_id }
 import ./heap/field_pool { empty_field }
@@ -23,12 +23,12 @@ import ./heap/proofs/lifetimes {
   live_object_is_needed, newly_frozen_counted, reached_count, reached_objects_survive,
   unreferenced_group_dies,
 }
-import ./heap/proofs/lists { added, updated }
-import ./heap/proofs/model { Model, Slot }
+import ./heap/proofs/lists { added, is_distinct, updated }
+import ./heap/proofs/model { Model, Reference, Slot }
 import ./heap/proofs/reach { groups_last, paths_kept, reaches_further, reaches_itself }
 import ./heap/runs { Runs, runs_last }
 import ./heap/sweeper { Sweeper }
-import ./heap/thawer { find_originals }
+import ./heap/thawer { are_originals, find_originals, original_has_source }
 
 // Names an object without keeping it alive. Once the object is freed, its id never finds anything
 // again. It belongs to the heap that gave it out, and every other heap refuses it.

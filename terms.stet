@@ -138,3 +138,65 @@ spec fn has_discarded(after: Model, before: Model, start: u32) -> Bool {
     }
   }
 }
+
+spec fn indexes_of<T>(ids: [Id<T>]) -> [u32] {
+  opaque
+
+  claim result.size == ids.size and every at, index in result { index == ids[at].index }
+
+  ids.map(id => id.index)
+}
+
+// Apart from roots, the only change is a new draft of top's graph. It has one copy of each object
+// that top reaches, and that reaches top or one in `changing`.
+pub spec fn GraphHeap.has_drafted(
+  self,
+  before: GraphHeap<T>,
+  top: Id<T>,
+  changing: [Id<T>],
+  copies: Map<Id<T>, Id<T>>,
+) -> Bool {
+  @has_copies(before, copies)
+    and (every id: Id<T> {
+      copies.has(id)
+        == (before.is_alive(id)
+          and before.reaches(top, id)
+          and any listed in [top] + changing { before.reaches(id, listed) })
+    })
+    and every original, its_copy in copies {
+      are_redirected(@targets(its_copy), before.targets(original), copies)
+    }
+}
+
+// Each frozen object in the map has its own new, mutable object, with the same value. Nothing else
+// is new, and each object that was alive is as it was.
+spec fn GraphHeap.has_copies(self, before: GraphHeap<T>, copies: Map<Id<T>, Id<T>>) -> Bool {
+  @is_valid()
+    and @tag == before.tag
+    and @size == before.size + copies.size
+    and @model().has_only_grown(before.model())
+    and (every index, value in before.values {
+      value is none or identical(@values.get(index), some(value))
+    })
+    and (every original, its_copy in copies {
+      before.is_alive_and_frozen(original)
+        and @is_alive(its_copy)
+        and @model().is_mutable(its_copy.index)
+        and not before.model().is_alive(its_copy.index)
+        and identical(@values.get(its_copy.index), before.values.get(original.index))
+    })
+    and every original, its_copy in copies {
+      every other, other_copy in copies { other == original or other_copy.index != its_copy.index }
+    }
+}
+
+// These are the original fields, but each whose target was copied points at the copy.
+spec fn are_redirected<T>(fields: [u32], originals: [u32], copies: Map<Id<T>, Id<T>>) -> Bool {
+  fields.size == originals.size
+    and every number, target in originals { is_redirected(fields[number], target, copies) }
+}
+
+spec fn is_redirected<T>(field: u32, target: u32, copies: Map<Id<T>, Id<T>>) -> Bool {
+  (every original, its_copy in copies { original.index != target or field == its_copy.index })
+    and (field == target or any original, _ in copies { original.index == target })
+}

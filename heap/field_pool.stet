@@ -88,8 +88,12 @@ pub fn FieldPool.allocate(edit self, size: Size) -> Block? {
 
 // Whether `allocate` would find room for all of these blocks, none of which is empty.
 pub fn FieldPool.can_allocate(self, sizes: [u32]) -> Bool {
+  claim if @has_room_for(sizes.sum()) { result }
+
   var free_blocks = @free_blocks, end = @words.size
-  for size in sizes {
+  for at, size in sizes {
+    invariant end <= @words.size + 2 * sizes[..at].sum()
+
     class = size_class(size)
     reused = free_blocks[class]
     if reused == no_block { end += 1 << class } else { free_blocks[class] = @words[reused] }

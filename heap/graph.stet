@@ -71,10 +71,16 @@ inline fn Graph.has_spare_slot(self) -> Bool { @vacant.size > 0 or @headers.size
 
 // Whether `allocate` would find room for a copy of each of these objects.
 pub fn Graph.can_copy(self, objects: [u32]) -> Bool {
+  spec is_ready = every index in objects { @can_read(index) }
+
+  claim if is_ready and @has_room_to_copy(objects) { result }
+
   if objects.size > @vacant.size + @max_slots - @headers.size { return false }
 
   var sizes = List<u32>()
-  for index in objects {
+  for at, index in objects {
+    invariant if is_ready { sizes.sum() == @pooled_field_count(objects[..at]) }
+
     if @headers[index].size() == pooled { sizes.push(@block(index).size) }
   }
 

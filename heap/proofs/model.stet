@@ -219,6 +219,20 @@ pub spec fn Model.has_added(self, before: Model, object: Int, field_count: Int) 
     }
 }
 
+// Each object that was alive is as it was, and any new one has a later generation.
+pub spec fn Model.has_only_grown(self, before: Model) -> Bool {
+  opaque
+
+  @slots.size >= before.slots.size and every object, was in before.slots {
+    now = @slots[object]
+    if now.is_alive and not was.is_alive {
+      now.generation > was.generation
+    } else {
+      now == was and @fields(object) == before.fields(object)
+    }
+  }
+}
+
 // The only change is that some objects have been freed, or are being freed.
 pub spec fn Model.has_only_freed(self, before: Model) -> Bool {
   @slots.size == @contents.size == before.slots.size == before.contents.size

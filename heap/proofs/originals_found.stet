@@ -131,7 +131,7 @@ spec fn ancestors_within(model: Model, listed: [u32], objects: Set<u32>) -> [Boo
   objects.keys().map(object => is_ancestor(model, listed, object))
 }
 
-pub proof fn source_is_ancestor(model: Model, listed: [u32], source: Int, target: Int) {
+proof fn source_is_ancestor(model: Model, listed: [u32], source: Int, target: Int) {
   require model.points_to(source, target), is_ancestor(model, listed, target)
 
   claim is_ancestor(model, listed, source)
@@ -230,4 +230,22 @@ proof fn marks_are_exact(
 
 spec fn has_mark(marks: [Bool], objects: Set<u32>, object: Int) -> Bool {
   u32.of(object) is some(index) and objects.position(index) is some(at) and marks.get(at) == true
+}
+
+// The last step of a path from top to an original is from another original.
+pub proof fn original_has_source(originals: [u32], model: Model, top: u32, listed: [u32], at: Int) {
+  require model.is_sound(), are_originals(originals, model, top, listed), 0 < at < originals.size
+
+  claim any source in originals { model.points_to(source, originals[at]) }
+
+  prove originals.has(originals[at])
+
+  last_step(model, top, originals[at])
+  prove every last in 0..model.contents.size {
+    if model.reaches(top, last) and model.points_to(last, originals[at]) {
+      originals.has(u32(last))
+    }
+  } by {
+    source_is_ancestor(model, listed, last, originals[at])
+  }
 }

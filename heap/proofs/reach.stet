@@ -23,6 +23,23 @@ pub proof fn reaches_further(model: Model, from: Int, last: Int, to: Int) {
   }
 }
 
+// A path to another object ends with a field.
+pub proof fn last_step(model: Model, from: Int, to: Int) {
+  require model.reaches(from, to), from != to
+
+  claim any last in 0..model.contents.size {
+    model.reaches(from, last) and model.points_to(last, to)
+  }
+
+  prove every steps: Steps {
+    every last in 0..model.contents.size {
+      if model.reaches_in(from, last, steps.count - 1) { model.reaches(from, last) }
+    }
+  } by {
+    reached(model, from, last, Steps { count: steps.count - 1 })
+  }
+}
+
 // No field leads out of a set of objects.
 pub spec fn stays_in(model: Model, is_in: fn(Int) -> Bool) -> Bool {
   every source in 0..model.contents.size {

@@ -196,6 +196,19 @@ pub spec fn Graph.has_room_for(self, field_count: Int) -> Bool {
   field_count <= row_size or @pool.has_room_for(field_count)
 }
 
+// Copies of these objects would fit in new slots, and at the pool's end.
+pub spec fn Graph.has_room_to_copy(self, objects: [u32]) -> Bool {
+  @headers.size + objects.size <= @max_slots and @pool.has_room_for(@pooled_field_count(objects))
+}
+
+spec fn Graph.pooled_field_count(self, objects: [u32]) -> Int {
+  objects.sum(object => if @model().fields(object).size > row_size {
+    @model().fields(object).size
+  } else {
+    0
+  })
+}
+
 pub spec fn Graph.can_read(self, index: Int) -> Bool {
   @storage().is_valid() and @model().has_contents(index)
 }
