@@ -6,7 +6,7 @@
 
 pub module
 
-part drafts, rules, terms, heap/proofs/calls, heap/proofs/copies
+part drafts, rules, terms, heap/proofs/calls, heap/proofs/copies, heap/proofs/draft_paths
 
 import clock { random_id }
 import ./heap/field_pool { empty_field }
@@ -19,13 +19,15 @@ import ./heap/proofs/changes {
   field_added, field_replaced, object_added, reference_counted, root_added, root_removed,
 }
 import ./heap/proofs/lifetimes {
-  frozen_reach_frozen, is_needed, is_needed_apart_from, keeps_survivors, keeps_unreached,
-  live_object_is_needed, newly_frozen_counted, reached_count, reached_objects_survive,
-  unreferenced_group_dies,
+  frozen_reach_frozen, has_same_objects, is_needed, is_needed_apart_from, keeps_survivors,
+  keeps_unreached, live_object_is_needed, newly_frozen_counted, reached_count,
+  reached_objects_survive, same_objects_have_same_counts, unreferenced_group_dies,
 }
 import ./heap/proofs/lists { added, is_distinct, updated }
 import ./heap/proofs/model { Model, Reference, Slot }
-import ./heap/proofs/reach { groups_last, paths_kept, reaches_further, reaches_itself }
+import ./heap/proofs/reach {
+  groups_last, paths_kept, paths_stay_in, reaches_further, reaches_itself, reaches_through,
+}
 import ./heap/runs { Runs, runs_last }
 import ./heap/sweeper { Sweeper }
 import ./heap/thawer { are_originals, find_originals, original_has_source }

@@ -16,7 +16,8 @@ pub proof fn groups_are_exact<T: Owned>(heap: GraphHeap<T>, a: Id<T>, b: Id<T>) 
   }
 }
 
-// Rule 4. A frozen object that's still alive is frozen, with the same value, fields and leader.
+// Rules 4 and 11. A frozen object that's still alive is frozen, with the same value, fields and
+// leader.
 pub proof fn frozen_object_never_changes<T: Owned>(
   before: GraphHeap<T>,
   after: GraphHeap<T>,
@@ -100,4 +101,86 @@ pub proof fn heaps_stay_apart<T: Owned>(
   claim other.value(id) fails :wrong_heap and other.field(id, number) fails :wrong_heap
   claim other.field_count(id) fails :wrong_heap and other.group_leader(id) fails :wrong_heap
   claim other.reference_count(id) fails :wrong_heap
+}
+
+// Rule 10. Each object that top reaches reads the same as what stands for it in the draft, and each
+// of its fields leads to another such pair. So they read the same along every path.
+pub proof fn draft_reads_the_same<T: Owned>(
+  before: GraphHeap<T>,
+  after: GraphHeap<T>,
+  top: Id<T>,
+  changing: [Id<T>],
+  copies: Map<Id<T>, Id<T>>,
+  id: Id<T>,
+  number: Int,
+) {
+  spec drafted = copies.get(id) else id
+
+  require before.is_valid(), after.has_drafted(before, top, changing, copies)
+  require before.has(id), before.reaches(top, id)
+
+  claim after.has(drafted) and identical(after.value(drafted), before.value(id))
+  claim if before.field_count(id) returns was and after.field_count(drafted) returns now {
+    now == was
+  }
+
+  claim if before.field(id, number) returns was and after.field(drafted, number) returns now {
+    match was {
+      none => now is none
+      some(target) => now == (copies.get(target) else target) and before.reaches(top, target)
+    }
+  }
+
+  if before.targets(id).get(number) is some(target) and target != empty_field {
+    reaches_further(before.model(), top.index, id.index, target)
+  }
+
+  if not copies.has(id) {
+    shared_object_points_to_no_original(before, after, top, changing, copies, id.index)
+  }
+}
+
+// Rule 10. No path from a draft's top leads to an original that was copied.
+pub proof fn draft_avoids_originals<T: Owned>(
+  before: GraphHeap<T>,
+  after: GraphHeap<T>,
+  top: Id<T>,
+  changing: [Id<T>],
+  copies: Map<Id<T>, Id<T>>,
+  original: Id<T>,
+) {
+  require before.is_valid(), after.has_drafted(before, top, changing, copies)
+  require copies.has(top), copies.has(original)
+
+  claim not after.reaches(copies[top], original)
+
+  draft_is_closed(before, after, top, changing, copies)
+}
+
+// Rule 12. Discarding a fresh draft restores the heap's size and every count. Besides `before`
+// being valid, this requires just what `thaw` and `discard` claim.
+pub proof fn discard_undoes_thaw<T: Owned>(
+  before: GraphHeap<T>,
+  thawed: GraphHeap<T>,
+  after: GraphHeap<T>,
+  top: Id<T>,
+  changing: [Id<T>],
+  copies: Map<Id<T>, Id<T>>,
+  id: Id<T>,
+) {
+  spec draft = copies[top].index
+
+  require before.is_valid(), thawed.has_drafted(before, top, changing, copies), copies.has(top)
+  require is_permutation(thawed.model().roots, before.model().roots + [draft])
+  require after.follows(thawed),
+    has_discarded(after.model(), thawed.model().without_root(draft), draft)
+
+  claim after.size == before.size and after.has(id) == before.has(id)
+  claim if before.reference_count(id) returns was and after.reference_count(id) returns now {
+    now == was
+  }
+
+  only_copies_are_unneeded(before, thawed, top, changing, copies)
+  prove has_same_objects(after.model(), before.model())
+  same_objects_have_same_counts(before.model(), after.model())
 }

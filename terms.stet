@@ -175,6 +175,9 @@ spec fn GraphHeap.has_copies(self, before: GraphHeap<T>, copies: Map<Id<T>, Id<T
     and @tag == before.tag
     and @size == before.size + copies.size
     and @model().has_only_grown(before.model())
+    and (every object in 0..@model().slots.size {
+      if @model().is_alive(object) { before.model().is_alive(object) or is_copy(copies, object) }
+    })
     and (every index, value in before.values {
       value is none or identical(@values.get(index), some(value))
     })
@@ -188,6 +191,10 @@ spec fn GraphHeap.has_copies(self, before: GraphHeap<T>, copies: Map<Id<T>, Id<T
     and every original, its_copy in copies {
       every other, other_copy in copies { other == original or other_copy.index != its_copy.index }
     }
+}
+
+spec fn is_copy<T>(copies: Map<Id<T>, Id<T>>, object: Int) -> Bool {
+  any _, its_copy in copies { its_copy.index == object }
 }
 
 // These are the original fields, but each whose target was copied points at the copy.

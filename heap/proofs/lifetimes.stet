@@ -1,6 +1,6 @@
 // What follows from exact counts: nothing that's reached is freed, and nothing else stays.
 
-import ./model { Model, Reference, program }
+import ./model { Model, Reference, Slot, program, same_items }
 import ./reach {
   frozen_paths_last, paths_stay_in, reaches_further, reaches_itself, reaches_through,
 }
@@ -156,5 +156,48 @@ pub proof fn frozen_reach_frozen(model: Model, start: Int) {
     if model.reaches(start, object) { model.is_frozen(object) }
   } by {
     frozen_paths_last(model, model, start, object)
+  }
+}
+
+// The same objects are alive, with the same fields and roots. There may be more vacant slots.
+pub spec fn has_same_objects(after: Model, before: Model) -> Bool {
+  after.slots.size >= before.slots.size and every object, slot in after.slots {
+    slot.is_alive == before.is_alive(object)
+      and (slot == before.slot(object) or not slot.is_alive)
+      and after.fields(object) == before.fields(object)
+      and after.root_count(object) == before.root_count(object)
+  }
+}
+
+pub proof fn same_objects_have_same_counts(before: Model, after: Model) {
+  require before.is_sound(), after.is_sound(), has_same_objects(after, before)
+
+  claim after.live_count() == before.live_count()
+  claim every leader in 0..before.slots.size {
+    if before.is_leader(leader) { after.entering(leader).size == before.entering(leader).size }
+  } by {
+    prove every it: Reference { after.has(it) == before.has(it) }
+    prove every it: Reference {
+      if before.has(it) { after.leader(it.target) == before.leader(it.target) }
+    }
+
+    same_items(after.entering(leader), before.entering(leader))
+  }
+
+  same_live_count(before.slots, after.slots)
+}
+
+proof fn same_live_count(fewer: [Slot], more: [Slot]) {
+  require fewer.size <= more.size,
+    every object, slot in more {
+      slot.is_alive == (object < fewer.size and fewer[object].is_alive)
+    }
+
+  decreases more.size
+
+  claim more.count(slot => slot.is_alive) == fewer.count(slot => slot.is_alive)
+
+  if more.size > 0 {
+    same_live_count(fewer[..min(fewer.size, more.size - 1)], more[..more.size - 1])
   }
 }
