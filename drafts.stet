@@ -158,6 +158,7 @@ fn GraphHeap.allocate_copies<T: Owned + Copy>(
   (roots, copies)
 }
 
+// Gives each copy its fields. `before` is the heap without the copies.
 fn GraphHeap.link_copies(
   edit self,
   originals: [u32],
@@ -224,7 +225,6 @@ fn GraphHeap.release_all_but_first(edit self, take roots: List<Root<T>>) -> Root
 
   while roots.size > 1 and roots.pop() is some(root) {
     invariant roots.size <= ids.size and ids_of(roots) == ids[..roots.size]
-    invariant ids.size == 0 or roots.size > 0
     invariant if is_ready and roots.size > 0 {
       @has_only_released(old self, indexes_of(ids)[roots.size..])
     }

@@ -480,7 +480,6 @@ inline fn GraphHeap.new_root(edit self, id: Id<T>) -> Root<T> {
   proof if is_ready {
     root_added(before, @graph.counts(), id.index)
     runs_last(@runs, before, before.with_root(id.index))
-    order_lasts(@order, before, before.with_root(id.index))
   }
 
   @graph.roots = proof_only(@graph.roots + [id.index])

@@ -111,7 +111,6 @@ pub fn Freezer.freeze(
     while top > group.first_target {
       invariant if is_ready { @is_at(graph, @groups + [group], top) }
       invariant @search.tally.agrees(frozen_count, cycle_count, group_count, lowest, highest)
-      invariant order.has_numbered(old order, @search.tally.visited)
 
       top -= 1
       target = @targets[top]
@@ -142,9 +141,7 @@ pub fn Freezer.freeze(
     } else {
       @seal_group(edit graph, group)
       group_count += 1
-      spec sealer = self
       group = @groups.pop() else break
-      proof if is_ready { group_resumed(sealer, self, graph, group, top) }
     }
   }
 

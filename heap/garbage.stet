@@ -162,7 +162,6 @@ fn empty_shared_field(edit graph: Graph, object: u32, number: Int) {
 
   target = graph.replace_field(object, number, empty_field)
   proof if is_ready {
-    reference_counted(before, graph.counts(), empty_field)
     field_replaced(before, graph.counts(), object, number, empty_field)
   }
 

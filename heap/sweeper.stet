@@ -12,7 +12,7 @@ import ./header { last_generation, pooled, row_size }
 import ./proofs/lifetimes { keeps_unreached }
 import ./proofs/lists { added, is_distinct, updated }
 import ./proofs/model { Model, Slot }
-import ./proofs/scope { Scope, fields_covered, run_covered, scope_begun }
+import ./proofs/scope { Scope, fields_covered, run_covered }
 import ./proofs/sweep {
   Sweep, fields_dropped, has_freed_range, run_freed, sweep_begun, sweep_ended, target_released,
   vacated,
@@ -89,7 +89,6 @@ pub fn Sweeper.release<T: Owned>(
   } else {
     vacate(edit graph, start)
     proof if is_ready {
-      scope_begun(before, start)
       progress_begun(swept, scope, [start])
       released(progress_of(swept, scope), swept, graph, [], [start], 0)
     }

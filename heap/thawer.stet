@@ -104,6 +104,8 @@ fn mark_ancestors(sources: [List<Int>], ends: [Int], bound: ProofOnly<List<Bool>
   var is_marked = List.filled(sources.size, false), pending = copy ends
   while pending.pop() is some(at) {
     invariant marks_all(is_marked, sources, ends, pending)
+
+    // Nothing outside the bound is ever pending, and so nothing there is marked.
     invariant if is_bound {
       (every other in pending { bound.get(other) == true })
         and every other, mark in is_marked { bound[other] or not mark }

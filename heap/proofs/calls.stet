@@ -34,7 +34,6 @@ proof fn field_pushed(
   claim order.is_valid(after.model())
 
   field_added(model, after.counts(), index, word)
-  order_lasts(order, model, after.model())
   runs_last(runs, model, after.model())
 }
 
@@ -102,10 +101,7 @@ proof fn cycles_broken(
 
   claim runs.is_valid(broken) and order.is_valid(broken)
 
-  prove broken.follows(before)
-
   runs_last(runs, before, broken)
-  order_lasts(order, before, broken)
 }
 
 proof fn discarded(

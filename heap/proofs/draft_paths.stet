@@ -258,8 +258,6 @@ proof fn only_new_objects_are_unneeded(was: Model, counts: [Int], now: Model, st
     every to in 0..now.slots.size {
       if was.is_alive(from) and now.reaches(from, to) { was.is_alive(to) }
     }
-  } by {
-    paths_stay_in(now, now, it => was.is_alive(it), from, to)
   }
 
   prove every object in 0..now.slots.size {

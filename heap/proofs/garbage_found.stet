@@ -203,7 +203,6 @@ proof fn garbage_found(garbage: Garbage, model: Model, start: u32, held: [u32]) 
     reaches_itself(model, object)
   }
 
-  prove stays_in(model, it => not garbage.has(it))
   prove every from in 0..model.slots.size {
     every object in 0..model.slots.size {
       if not garbage.has(from) and model.reaches(from, object) { not garbage.has(object) }
@@ -221,13 +220,11 @@ proof fn held_object_is_needed(model: Model, reached: Set<u32>, start: u32, obje
 
   claim is_needed_apart_from(model, start, object)
 
-  reaches_itself(model, object)
   prove every source in 0..model.slots.size {
     if model.points_to(source, object) {
       model.is_mutable(source) and model.reaches(source, object)
     }
   } by {
-    reaches_itself(model, source)
     reaches_further(model, source, source, object)
   }
 }

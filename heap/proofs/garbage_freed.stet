@@ -61,7 +61,6 @@ pub proof fn garbage_freed(
     garbage_dies(garbage, start, released, broken, after, counts, object)
   }
 
-  prove after.has_only_freed(released)
   prove every object in 0..after.slots.size {
     if after.is_alive(object) { is_needed_apart_from(released, start, object) }
   } by {
@@ -90,7 +89,6 @@ proof fn breaking_adds_no_path(garbage: Garbage, before: Model, after: Model, fr
     reaches_further(before, from, source, target)
   }
 
-  reaches_itself(before, from)
   paths_stay_in(after, after, object => before.reaches(from, object), from, to)
 }
 
@@ -122,7 +120,6 @@ proof fn garbage_dies(
   if garbage.has(source) {
     garbage_dies(garbage, start, released, broken, after, counts, source)
   } else {
-    reaches_itself(released, source)
     reaches_further(released, source, source, object)
     need_passes_on(released, start, source, object)
   }
@@ -145,6 +142,8 @@ proof fn survivor_is_needed(start: u32, released: Model, after: Model, counts: [
     }
   } by {
     paths_stay_in(after, released, it => after.is_alive(it), from, object)
+
+    // A mutable survivor is needed, and so is all that it reaches.
     if after.is_mutable(from) { need_passes_on(released, start, from, object) }
   }
 }

@@ -136,7 +136,6 @@ proof fn source_is_ancestor(model: Model, listed: [u32], source: Int, target: In
 
   claim is_ancestor(model, listed, source)
 
-  reaches_itself(model, source)
   reaches_further(model, source, source, target)
   prove every end in listed {
     if model.reaches(target, end) { model.reaches(source, end) }
@@ -165,7 +164,8 @@ proof fn ancestors_are_closed(
       if marks[at] { marks.get(source) == true }
     }
   } by {
-    prove sources[at].has(source)
+    // The source points to the object at this position. Saying so makes the proof much quicker.
+    prove 0 <= source < reached.size and model.points_to(reached.key_at(source), reached.key_at(at))
     if marks[at] {
       source_is_ancestor(model, listed, reached.key_at(source), reached.key_at(at))
     }
@@ -203,7 +203,6 @@ proof fn marks_are_exact(
     reaches_further(model, top, source, target)
     if has_mark(marks, reached, target) {
       source_is_ancestor(model, listed, source, target)
-      prove reached.has(u32(source))
       prove sources[reached.position(target) else 0].has(reached.position(u32(source)) else 0)
     }
   }
@@ -215,7 +214,6 @@ proof fn marks_are_exact(
       }
     }
   } by {
-    prove has_mark(marks, reached, end)
     if not has_mark(marks, reached, object) {
       paths_stay_in(
         model,
@@ -237,8 +235,6 @@ pub proof fn original_has_source(originals: [u32], model: Model, top: u32, liste
   require model.is_sound(), are_originals(originals, model, top, listed), 0 < at < originals.size
 
   claim any source in originals { model.points_to(source, originals[at]) }
-
-  prove originals.has(originals[at])
 
   last_step(model, top, originals[at])
   prove every last in 0..model.contents.size {

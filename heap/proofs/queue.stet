@@ -172,7 +172,6 @@ proof fn released(
 
   claim progress.describes(after, rest) and has_same_fields(after, before)
 
-  prove owed == others + [targets[at]] + targets[at + 1..]
   target_released(
     progress.sweep,
     before.model().slots,

@@ -30,14 +30,6 @@ pub proof fn last_step(model: Model, from: Int, to: Int) {
   claim any last in 0..model.contents.size {
     model.reaches(from, last) and model.points_to(last, to)
   }
-
-  prove every steps: Steps {
-    every last in 0..model.contents.size {
-      if model.reaches_in(from, last, steps.count - 1) { model.reaches(from, last) }
-    }
-  } by {
-    reached(model, from, last, Steps { count: steps.count - 1 })
-  }
 }
 
 // No field leads out of a set of objects.

@@ -3,7 +3,7 @@
 import ../field_pool { empty_field }
 import ../runs { Run }
 import ./model { Model, Slot }
-import ./reach { reaches_further, reaches_itself, reaches_through }
+import ./reach { reaches_further, reaches_through }
 
 // The objects that `start` reached when the release began.
 pub spec data Scope { model: Model, start: Int }
@@ -16,12 +16,6 @@ pub spec fn Scope.covers(self, slots: [Slot], owed: [u32]) -> Bool {
 
   (every target in owed { target == empty_field or @has(target) })
     and every object, slot in slots { slot.is_alive or not @model.is_alive(object) or @has(object) }
-}
-
-pub proof fn scope_begun(model: Model, start: u32) {
-  claim Scope { model, start }.covers(model.slots, [start])
-
-  reaches_itself(model, start)
 }
 
 // A vacated object's fields are owed a release each.
@@ -49,7 +43,6 @@ pub proof fn run_covered(model: Model, start: u32, run: Run, slots: [Slot]) {
 
   claim scope.covers(slots, run.leaving(run.targets(model)))
 
-  prove model.is_frozen(leader) and model.is_frozen(start) and scope.has(leader)
   prove every object in Int(run.first)..run.end { scope.has(object) } by {
     reaches_through(model, start, leader, object)
   }

@@ -131,13 +131,6 @@ proof fn freezer_finished(freezer: Freezer, graph: Graph, top: Int) {
   search_ended(freezer.search, after, graph.stored_counts())
 }
 
-proof fn group_resumed(before: Freezer, after: Freezer, graph: Graph, group: OpenGroup, top: Int) {
-  require before.is_at(graph, before.groups, top), after.groups + [group] == before.groups
-  require identical(after, Freezer { ..before, groups: after.groups })
-
-  claim after.is_at(graph, after.groups + [group], top)
-}
-
 proof fn group_stacked(freezer: Freezer, graph: Graph, group: OpenGroup) {
   spec search = freezer.search
   spec index = group.leader
