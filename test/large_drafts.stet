@@ -71,6 +71,12 @@ fn run(base_size: Size) {
   (thaw, discard) = thaw_and_discard(edit heap, head.id, base.id, layer_size + base_size)
   Console.print("  one draft of it all: thaw {thaw.ms()} ms, discard {discard.ms()} ms")
   check(heap.reference_count(base.id) == 1 + layer_size, "the base's count")
+
+  // The copy of the ring survives while it's held, and can then be frozen and freed.
+  (draft, copies) = heap.thaw(head.id, [base.id])
+  held = heap.retain(copies[ring[base_size / 2]])
+  check(heap.discard(draft) == layer_size, "objects freed above a held ring")
+  check(heap.freeze(held.id) == base_size and heap.discard(held) == base_size, "the held ring")
 }
 
 fn main() {
