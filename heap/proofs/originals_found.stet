@@ -100,15 +100,27 @@ spec fn lists_sources(
 ) -> Bool {
   sources.size == objects.size and every position, list in sources {
     target = objects.key_at(position)
-    every at: Int {
-      list.has(at)
-        == if 0 <= at < min(end, objects.size) {
-          model.points_to(objects.key_at(at), target)
-        } else {
-          at == end and targets.has(target)
-        }
-    }
+    (every at in list { is_source(model, objects, end, targets, at, target) })
+      and every at in 0..objects.size {
+        if is_source(model, objects, end, targets, at, target) { list.has(at) }
+      }
   }
+}
+
+spec fn is_source(
+  model: Model,
+  objects: Set<u32>,
+  end: Int,
+  targets: [u32],
+  at: Int,
+  target: u32,
+) -> Bool {
+  0 <= at < objects.size
+    and if at < end {
+      model.points_to(objects.key_at(at), target)
+    } else {
+      at == end and targets.has(target)
+    }
 }
 
 // Each end is marked or pending, and so is each source of a position that's marked.
@@ -164,8 +176,6 @@ proof fn ancestors_are_closed(
       if marks[at] { marks.get(source) == true }
     }
   } by {
-    // The source points to the object at this position. Saying so makes the proof much quicker.
-    prove 0 <= source < reached.size and model.points_to(reached.key_at(source), reached.key_at(at))
     if marks[at] {
       source_is_ancestor(model, listed, reached.key_at(source), reached.key_at(at))
     }
