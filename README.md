@@ -124,13 +124,20 @@ Top and the listed objects have to be frozen, or it fails with `:not_frozen`. If
 
 The release that frees the object where a freeze started may also read all that it froze, once, to see whether it can all be freed together in slot order.
 
-`thaw` takes linear time in its list, and in the objects that top reaches and their fields. It leaves out whatever was frozen by an earlier freeze than every listed object, so revising a small layer costs nothing for the base under it. `discard` takes linear time in the mutable objects that it reaches and their fields, and frees frozen groups as `release` does. Both keep what they find in hash tables, which they drop when they return. In test/large_drafts.stet, thawing and discarding a layer of 200 objects takes about 32 microseconds, on a base of a thousand or of a million. Copying the million too takes about 0.4 s, and discarding that takes 0.1 s, with a peak of 170 MB for the whole program.
+`thaw` takes linear time in its list, and in the objects that top reaches and their fields. It leaves out whatever was frozen by an earlier freeze than every listed object, so revising a small layer costs nothing for the base under it. `discard` takes linear time in the mutable objects that it reaches and their fields, and frees frozen groups as `release` does. Both keep what they find in hash tables, which they drop when they return. In test/large_drafts.stet, thawing and discarding a layer of 200 objects takes 30 to 40 microseconds, on a base of a thousand or of a million. Copying the million too takes about 0.5 s, and discarding that takes 0.1 s, with a peak of about 220 MB for the whole program. A large tangle misses the cache, so one of four million objects with four fields each took 10 s to thaw and 4 s to discard.
 
 An object takes 28 bytes, which include up to four fields, and its value as an optional, so 37 for an Int. Freezing or freeing it takes 4 more, and scratch space that depends on the graph's shape. An id or a root takes 12 bytes. Creating a heap asks the system for its tag, which takes about 0.4 microseconds.
 
 An object with more than four fields keeps them in a block, at 4 bytes each, rounded up to a power of two. **A freed block is only reused at the same power of two,** so a heap keeps the most that it has ever needed of each size. If your objects keep changing size, it can take many times the memory that it's using, and once its blocks total 16 GB it can be `:full` even while it's empty. Only dropping the heap gives that memory back.
 
-bench/grammars.stet is the load that the heap is tuned on. It freezes a grammar of two million rules, and then builds, freezes, reads and releases 50,000 small ones that point into it. Run it with `stet build bench/grammars.stet -o tmp/grammars && tmp/grammars`. On one shared machine it takes about 3.15 s and 126 MB, and over a third of that time is the benchmark's own wait for a random id from its list. Run side by side with it, the version without tags took 2.98 s and 114 MB. So tags cost 4 to 7% in time, and the extra memory is the benchmark's own lists of ids.
+bench/grammars.stet is the load that the heap is tuned on. It freezes a grammar of two million rules, and then builds, freezes, reads and releases 50,000 small ones that point into it. Run it with `stet build bench/grammars.stet -o tmp/grammars && tmp/grammars`. Over a third of its time is the benchmark's own wait for a random id from its list. These were run side by side, on one shared machine:
+
+| | Before drafts | With drafts | Change in time, by paired runs |
+|-|-:|-:|-:|
+| bench/grammars.stet | 3.06 s, 126 MB | 3.14 s, 130 MB | between 1% less and 2% more |
+| test/large_graphs.stet, with four million objects | 10.98 s, 354 MB | 11.14 s, 354 MB | up to 2% more |
+
+Measured in the same way, tags cost 4 to 7% in time, and 12 MB for the benchmark's own lists of ids.
 
 test/large_graphs.stet prints times for other shapes. With four million objects:
 
@@ -145,45 +152,53 @@ test/large_graphs.stet prints times for other shapes. With four million objects:
 - Two frozen objects share a count exactly when each reaches the other.
 - `reference_count` equals the roots and fields that enter the group from outside it.
 - A frozen object refuses all four writes. Until it's freed it stays frozen, with the same value, fields and leader.
-- When `release` or `set_field` removes a group's last reference, all of the group is freed, and so is each group that this leaves with none. Removing any other reference frees nothing.
+- When `release` or `set_field` removes a group's last reference, all of the group is freed, and so is each group that this leaves with none. Nothing is freed that the group doesn't reach. Removing any other reference frees nothing.
+- `thaw` copies exactly the objects that top reaches and that reach a listed one, once each, and maps them to their copies. Each copy is new and mutable, with its original's value and with its fields redirected. The only new root is for top's copy, and no other object's value, fields or group changes. It makes its checks in the order that NOTES.md gives.
+- An unedited draft reads the same as its original along every path of fields, and no path from its top leads to an original that was copied.
+- `discard` frees exactly the objects that its root reaches and that nothing else needs, and returns how many. Whatever survives keeps its value and fields, and stays mutable if it was. Discarding a fresh draft restores the heap's size and every count.
 - Nothing that a root reaches is ever freed, and no field leads to a freed object. An object is only alive if a root or a mutable object reaches it.
 - A freed object's id never finds anything again. `has`, the reads and the writes agree on which ids are alive.
-- Every id and root that a heap returns has its tag, which never changes. Given an id with another tag, `has` and `is_frozen` answer false, `release` doesn't return, and every other call is refused, whether the id is its object or its target.
+- Every id and root that a heap returns has its tag, which never changes. Given an id with another tag, `has` and `is_frozen` answer false, `release` and `discard` don't return, and every other call is refused, whether the id is its object or its target.
 - An accepted write stores what it was given, the reads return it, and no other value or field changes. `size`, and the number that `release` returns, are exact.
-- A call is only refused for the reason that it reports, and then changes nothing. A heap is only `:full` if it has 2^32 - 1 slots, or if two more words for each of the object's fields would take it past 2^32 - 1 words. Both totals include what has been freed and is kept for reuse.
+- A call is only refused for the reason that it reports, and then changes nothing. A heap is only `:full` if it has 2^32 - 1 slots, or if two more words for each of the object's fields would take it past 2^32 - 1 words. A thaw is only `:full` if a new slot for each copy, or two words for each of their fields, would take it past those limits. These totals include what has been freed and is kept for reuse.
 
-That covers the shortcuts: the table of originals, references that wait to be counted, counts that outgrow their headers, and runs that are freed whole.
+That covers the shortcuts: the table of originals, references that wait to be counted, counts that outgrow their headers, runs that are freed whole, and a thaw's skipping of earlier freezes, even once their numbers have run out.
 
 **Where the proofs stop:**
 - They're about calls that return. That no call panics or loops forever is only tested. Indexes and arithmetic that aren't proved safe are checked at run time.
 - They suppose that no two heaps have the same tag, and say nothing about the chance of that. Two that do take each other's ids and roots for their own, and can free an object that you still hold. If you provide your own `Random`, the chance depends on it.
-- They suppose that each root that you release came from that heap, and hasn't been released before. `release` checks the first by the root's tag, and the compiler ensures the second, as test/misuse.sh checks.
+- They suppose that each root that you release or discard came from that heap, and hasn't been given up before. Those calls check the first by the root's tag, and the compiler ensures the second, as test/misuse.sh checks.
 - All the calls are proved for a heap of Int. Other types of value run the same code.
 - They take the definitions of "reaches" and "enters" in heap/proofs/model.stet as given.
 
 **Only tested:**
 - That a freeze never rescans a frozen group, by spoiling that group's fields first.
+- That a thaw never reads an earlier freeze's fields, nor a discard those of a frozen object that it doesn't free, in the same way.
+- That a thaw's check for room is exact, and counts the slots and blocks that are kept for reuse. If it let through a draft that didn't fit, the thaw would panic.
 - That tags differ and use all 32 bits, and that ids from different heaps are different keys.
-- The message that `release` panics with. The panic is its first step, but no claim or test says so.
+- The message that `release` and `discard` panic with. They change nothing first, but no claim or test says so.
 - Running time, on graphs of a million objects.
 - That a call's work doesn't grow with the rest of the heap, by counting its steps.
 - That freed slots and words are reused, and that the shortcuts are taken.
 - That `edit_value` gives your function the object's value, and keeps its change. It's proved to change nothing else.
 - That the demo's helpers, and `add_child` above, leave nothing behind when they're refused.
-- That an abandoned mutable cycle stays until it's frozen or broken, with all that it reaches. No root reaches it, so the proofs would let a freeze or a last release free it early.
+- That an abandoned mutable cycle stays until it's frozen or broken, with all that it reaches. No root reaches it, so the proofs would let a freeze free it early, or the last release of something that reaches it. For `discard` it's proved.
 
-The tests also compare the heap with a plain model that works everything out from reachability, on generated calls, random layered graphs, every graph of three objects and every graph of four that has no links from an object to itself. On larger graphs, such as grammars of 10,000 rules, they compare it with a plain counting heap. Neither shares anything with the proofs.
+The tests also compare the heap with a plain model that works everything out from reachability, on generated calls, random layered graphs, every graph of three objects and every graph of four that has no links from an object to itself. On larger graphs, such as grammars of 10,000 rules, they compare all but `thaw` and `discard` with a plain counting heap. Neither shares anything with the proofs.
 
 ### Reading the proofs
-Start with rules.stet and the claims in frozengraph.stet. terms.stet and heap/proofs/model.stet define their words. The rest of heap/proofs/ only matters when you change the code:
+Start with rules.stet and the claims in frozengraph.stet and drafts.stet. terms.stet and heap/proofs/model.stet define their words. The rest of heap/proofs/ only matters when you change the code:
 
 | If you change | Its proof is in |
 |-|-|
 | heap/field_pool.stet | free_lists |
 | heap/graph.stet | storage, and changes for the counts |
 | heap/freezer.stet | search and agenda for the algorithm, and stacks, stack_steps and union_find for how the code follows it |
-| heap/sweeper.stet | sweep for the algorithm, and queue for how the code follows it |
+| heap/sweeper.stet | sweep and scope for the algorithm, and queue for how the code follows it |
 | heap/runs.stet | run_sums |
+| heap/thawer.stet | originals_found |
+| heap/garbage.stet | garbage_found and garbage_freed |
 | frozengraph.stet | calls and lifetimes |
+| drafts.stet | copies and draft_paths for `thaw`, and calls for `discard` |
 
 A helper's claims begin with `if is_ready`, where you might expect a `proved require`. That would pass up to `release`, and every program that calls it would have to prove where its root came from.
