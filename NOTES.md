@@ -16,11 +16,13 @@ None.
 10. An unedited draft reads the same as its original along every path of fields, and no path from its top leads to an original that was copied.
 11. Nothing that I do with a draft changes a frozen object's value, fields or group.
 12. Discarding a fresh draft restores the heap's size and every count, and no discard frees anything that I can still reach.
+13. A shrink frees no object. Each live one keeps its id, value, fields, group and count, and stays frozen or mutable as it was.
+14. A second shrink straight after the first returns 0.
 
 ## Other rules
-- A heap is `:full` at 2^32 - 1 object slots, or 2^32 - 1 words of fields. Up to four fields fit in an object's slot and take no words. More take the next power of two, so one object has at most 2^31.
-- A slot is retired once it has held 2^26 objects, so a heap loses at most 37 bytes for every 67 million that it frees.
-- A freed object's value is dropped at once. Its slot and fields are kept for reuse, as is the freezer's scratch space, so a heap doesn't shrink until it's dropped.
+- A heap is `:full` at 2^32 - 1 object slots, or 2^32 - 1 words of fields. Freed blocks count toward those words until a shrink. Up to four fields fit in an object's slot and take no words. More take the next power of two, so one object has at most 2^31.
+- A slot is retired once it has held 2^26 objects, so a heap loses at most 37 bytes for every 67 million that it frees. A shrink gives back a retired slot like any other. It still counts toward `:full`, and comes back retired if the heap grows past it.
+- A freed object's value is dropped at once. Its slot and fields are kept for reuse, as is the freezer's scratch space, until `shrink` is called or the heap is dropped.
 - A write that's wrong in several ways reports its object first (`:wrong_heap`, `:freed` or `:frozen`), then its field number, and then its target (`:wrong_heap` or `:freed`).
 - Freezing a frozen object does nothing, and returns 0.
 - Which member leads a group is unspecified, but it never changes.
