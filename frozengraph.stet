@@ -15,6 +15,7 @@ import ./heap/freezer { Freezer }
 import ./heap/garbage { Garbage, frozen_root_has_no_garbage, garbage_freed, no_garbage }
 import ./heap/graph { Graph }
 import ./heap/header { is_generation, pooled, row_size }
+import ./heap/memory { cut_to }
 import ./heap/proofs/changes {
   field_added, field_replaced, object_added, reference_counted, root_added, root_removed,
 }
@@ -121,6 +122,7 @@ pub inline fn GraphHeap.allocate(edit self, take value: T, field_count: Size = 0
   if index < @values.size {
     @values[index] = value
   } else {
+    if index > @values.size { @skip_retired_slots(index) }
     @values.push(value)
     @order.add_slot()
   }
@@ -231,6 +233,15 @@ pub fn GraphHeap.freeze(edit self, id: Id<T>) -> ignorable Size fails Refusal {
   @release(root)
   proof if is_ready { frozen_and_released(before, frozen, @model(), id.index) }
   frozen_count
+}
+
+// Gives back every slot after the last one that holds a live object, and returns how many that was.
+// No object moves or changes. It takes linear time in the heap's slots.
+pub fn GraphHeap.shrink(edit self) -> ignorable Size {
+  dropped_count = @graph.drop_last_slots()
+  cut_to(edit @values, @graph.headers.size)
+  cut_to(edit @order.numbers, @graph.headers.size)
+  dropped_count
 }
 
 // Whether an object is still alive.
@@ -405,6 +416,14 @@ pub inline fn GraphHeap.add_field(edit self, id: Id<T>, target: Id<T>?) fails Re
     }
   } else if not @add_pooled_field(id, target) {
     @add_field_slowly(id, target)
+  }
+}
+
+// Adds the retired slots that the graph has brought back on its way to `index`.
+fn GraphHeap.skip_retired_slots(edit self, index: u32) {
+  while @values.size < index {
+    @values.push(none)
+    @order.add_slot()
   }
 }
 

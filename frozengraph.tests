@@ -516,6 +516,100 @@ test "every call refuses a freed id in a large heap, before and after its slot i
   expect roots.all(other => heap.has(other.id))
 }
 
+test "every call refuses a freed id once its slot is given back, and once it comes back" {
+  var heap = GraphHeap<Int>(), stale = List<Id<Int>>()
+  holder = heap.allocate(0, field_count: each(1, 4, 5))
+  kept = List.filled_by(each(0, 63, 1022, 1023, 1024), value => heap.allocate(value))
+  for size in [1100, 3, 2100] {
+    (root, ids) = ring(edit heap, size)
+    for id in stale { expect_to_find_nothing(edit heap, id, holder.id) }
+    expect ids.all(id => heap.has(id)) and kept.all(other => heap.has(other.id))
+
+    expect heap.discard(root) == size and heap.shrink() == size
+    stale.extend(ids)
+    for id in stale { expect_to_find_nothing(edit heap, id, holder.id) }
+  }
+}
+
+// Gives a heap this many vacant slots, and retires those whose bits are set. Returns the ids of the
+// objects that they held.
+fn add_retired_slots(edit heap: GraphHeap<Int>, slot_count: Size, bits: Int) -> List<Id<Int>> {
+  var roots = List.filled_by(slot_count, value => heap.allocate(value))
+  var stale = roots.map(root => root.id)
+  while roots.pop() is some(root) {
+    heap.release(root)
+    if ((bits >> roots.size) & 1) == 1 {
+      wear_out_next_slot(edit heap)
+      last = heap.allocate(0)
+      stale.push(last.id)
+      heap.release(last)
+    }
+  }
+
+  stale
+}
+
+test "a retired slot is given back, and comes back retired" {
+  bits = each(0..16)
+  max_slots = each(u32(4), u32(5))
+  field_count = each(0, 5)
+  var heap = GraphHeap<Int>()
+  heap.graph = Graph { max_slots }
+  stale = add_retired_slots(edit heap, 4, bits)
+  expect heap.shrink() == 4 and heap.shrink() == 0
+
+  usable = List.filled_by(max_slots, index => index).filter(index => ((bits >> index) & 1) == 0)
+  for _ in 0..2 {
+    roots = usable.map(index => heap.allocate(index, field_count))
+    expect roots.map(root => Int(root.id.index)) == usable
+    expect roots.map(root => copy heap.value(root.id)) == usable
+    expect stale.all(id => not heap.has(id))
+
+    slot_count = heap.graph.headers.size
+    expect heap.allocate(0, field_count) fails :full
+    expect heap.graph.headers.size == slot_count
+    for root in take roots { expect heap.freeze(root.id) == 1 and heap.release(root) == 1 }
+
+    expect heap.shrink() == ((usable.last() else -1) + 1)
+  }
+}
+
+test "a thaw counts the slots that were given back as room, unless they were retired" {
+  bits = each(0..8)
+  var heap = GraphHeap<Int>()
+  heap.graph = Graph { max_slots: 5 }
+  (root, _) = ring(edit heap, 2)
+  heap.freeze(root.id)
+  _ = add_retired_slots(edit heap, 3, bits)
+  expect heap.shrink() == 3
+  if bits is 0 | 1 | 2 | 4 {
+    expect heap.thaw(root.id, []).1.size == 2
+  } else {
+    expect heap.thaw(root.id, []) fails :full
+    expect heap.size == 2 and heap.shrink() == 0
+  }
+}
+
+test "an allocation that's refused brings no slot back" {
+  var heap = GraphHeap<Int>()
+  heap.graph = Graph { pool: FieldPool(max_size: 7) }
+  heap.release(heap.allocate(0))
+  expect heap.shrink() == 1
+  expect heap.allocate(0, field_count: 5) fails :full
+  expect heap.shrink() == 0
+}
+
+test "the vacant slots that stay are reused first, in the same order" {
+  var heap = GraphHeap<Int>()
+  var roots = List.filled_by(7, value => heap.allocate(value))
+  for index in [2, 6, 0, 5, 3] {
+    heap.release(roots.remove(try roots.find_where(root => root.id.index == index)))
+  }
+
+  expect heap.shrink() == 2
+  expect List.filled_by(6, value => heap.allocate(value).id.index) == [3, 0, 2, 5, 6, 7]
+}
+
 // Only a heap that has drawn the same tag could give out such an id.
 test "every call refuses an id whose slot the heap doesn't have" {
   var heap = GraphHeap<Int>(), larger = GraphHeap<Int>()

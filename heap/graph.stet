@@ -4,9 +4,12 @@
 part proofs/storage
 
 import ./field_pool { Block, FieldPool, empty_field }
+import ./former_slots { FormerSlots }
 import ./header {
   Header, Stamp, is_generation, last_generation, mutable_stamp, pack, pooled, row_size, unpack,
+  vacant_header,
 }
+import ./memory { cut_to }
 import ./originals { Originals }
 import ./proofs/changes { fields_written, object_added }
 import ./proofs/lists { added, is_distinct, updated }
@@ -45,6 +48,8 @@ pub data Graph {
   originals: Originals = Originals(),
   // The slots that can be reused. A freeze or a release borrows its end while it runs.
   vacant: List<u32> = [],
+  // The slots after the last header that a shrink has given back.
+  former: FormerSlots = FormerSlots(),
   max_slots: u32 = max_objects,
   // These are the model's, and only proofs read them.
   contents: ProofOnly<List<List<u32>?>> = proof_only([]),
@@ -67,7 +72,10 @@ pub inline fn Graph.allocate(edit self, field_count: Size) -> u32? {
   @allocate_pooled(field_count)
 }
 
-inline fn Graph.has_spare_slot(self) -> Bool { @vacant.size > 0 or @headers.size < @max_slots }
+inline fn Graph.has_spare_slot(self) -> Bool { @vacant.size > 0 or @room_to_grow() > 0 }
+
+// How many objects would fit in slots after the last header.
+inline fn Graph.room_to_grow(self) -> Int { @max_slots - @headers.size - @former.retired_count }
 
 // Whether `allocate` would find room for a copy of each of these objects.
 pub fn Graph.can_copy(self, objects: [u32]) -> Bool {
@@ -75,7 +83,7 @@ pub fn Graph.can_copy(self, objects: [u32]) -> Bool {
 
   claim if is_ready and @has_room_to_copy(objects) { result }
 
-  if objects.size > @vacant.size + @max_slots - @headers.size { return false }
+  if objects.size > @vacant.size + @room_to_grow() { return false }
 
   var sizes = List<u32>()
   for at, index in objects {
@@ -113,6 +121,7 @@ inline fn Graph.occupy(edit self, size: u32, row: Row, field_count: ProofOnly<Si
     @is_valid([result]) and @model().has_added((old self).model(), result, field_count)
   }
 
+  if @vacant.is_empty() and not @former.is_empty() { @restore_slots() }
   if @vacant.pop() is some(index) {
     @rows[index] = row
     @headers[index] = @headers[index].successor(size)
@@ -128,6 +137,38 @@ inline fn Graph.occupy(edit self, size: u32, row: Row, field_count: ProofOnly<Si
   @contents = proof_only(@contents + [some(fields)])
   proof if is_ready { slot_occupied(old self, self, index, field_count) }
   index
+}
+
+// Brings back former slots as vacant ones, up to the first that wasn't retired.
+fn Graph.restore_slots(edit self) {
+  while @vacant.is_empty() and @former.pop() is some(generation) {
+    index = u32(@headers.size)
+    @originals.add(index)
+    @originals.remove(index)
+    @rows.push(empty_row)
+    @headers.push(vacant_header(generation))
+    @contents = proof_only(@contents + [none])
+    if generation < last_generation { @vacant.push(index) }
+  }
+}
+
+// Gives back every slot after the last live object, and returns how many that was.
+pub fn Graph.drop_last_slots(edit self) -> Size {
+  slot_count = @headers.size
+  var kept = slot_count
+  while kept > 0 and @headers[kept - 1].is_vacant() {
+    kept -= 1
+    @former.push(@headers[kept].generation())
+  }
+
+  @former.trim(slot_count)
+  cut_to(edit @headers, kept)
+  cut_to(edit @rows, kept)
+  @contents = proof_only(@contents[..kept])
+  @originals.cut_to(kept)
+  @vacant.retain(index => index < kept)
+  @vacant.shrink_to_fit()
+  slot_count - kept
 }
 
 pub fn Graph.block(self, index: u32) -> Block {

@@ -61,6 +61,11 @@ pub fn pack(generation: u32, size: u32) -> u32 {
   generation | size
 }
 
+// The header of a slot whose last object had this generation.
+pub fn vacant_header(generation: u32) -> Header {
+  Header { stamp: generation | vacant_flag, link: 0 }
+}
+
 pub fn Header.generation(self) -> u32 {
   claim result == unpack(@stamp).generation
 

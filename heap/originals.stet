@@ -1,6 +1,8 @@
 // Records which slots still hold the first object that they were given. It's small enough to stay
 // in the cache, so an id of generation 0 can be checked without waiting for its header.
 
+import ./memory
+
 const page_size = 1024
 const page_words = page_size / 64
 
@@ -81,4 +83,10 @@ pub inline fn Originals.remove(edit self, index: u32) {
 
   @words[index / 64] &= ~(u64(1) << (index % 64))
   if edit @intact_pages.get(index / page_size) is some(is_intact) { is_intact = false }
+}
+
+// Forgets the slots from slot_count on, which have all been removed.
+pub fn Originals.cut_to(edit self, slot_count: Size) {
+  memory.cut_to(edit @words, (slot_count + 63) / 64)
+  memory.cut_to(edit @intact_pages, slot_count / page_size)
 }

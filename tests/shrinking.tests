@@ -1,0 +1,94 @@
+// Examples of shrinking.
+
+import frozengraph { GraphHeap, Root }
+
+// Allocates a, b, c, d and e.
+fn five_objects(
+  edit heap: GraphHeap<Text>,
+) -> (Root<Text>, Root<Text>, Root<Text>, Root<Text>, Root<Text>) {
+  (
+    heap.allocate("a"),
+    heap.allocate("b"),
+    heap.allocate("c"),
+    heap.allocate("d"),
+    heap.allocate("e"),
+  )
+}
+
+test "a shrink gives back the slots after the last live object, once" {
+  var heap = GraphHeap<Text>()
+  expect heap.shrink() == 0
+
+  (_, _, c, d, e) = five_objects(edit heap)
+  heap.release(d)
+  heap.release(e)
+  expect heap.shrink() == 2 and heap.shrink() == 0
+  expect heap.size == 3 and heap.value(c.id) == "c"
+}
+
+test "vacant slots before the last live object stay" {
+  var heap = GraphHeap<Text>()
+  (a, b, c, d, e) = five_objects(edit heap)
+  heap.release(b)
+  heap.release(c)
+  expect heap.shrink() == 0
+
+  heap.release(e)
+  expect heap.shrink() == 1
+
+  heap.release(d)
+  expect heap.shrink() == 3
+
+  f = heap.allocate("f")
+  expect heap.size == 2 and heap.value(a.id) == "a" and heap.value(f.id) == "f"
+}
+
+test "an abandoned cycle outlives a shrink" {
+  var heap = GraphHeap<Text>()
+  a = heap.allocate("a")
+  b = heap.allocate("b")
+  a_id = a.id
+  heap.add_field(a.id, b.id)
+  heap.add_field(b.id, a.id)
+  heap.release(a)
+  heap.release(b)
+  expect heap.shrink() == 0 and heap.size == 2
+  expect heap.discard(heap.retain(a_id)) == 2 and heap.shrink() == 2
+}
+
+test "a heap can shrink while a draft is open, and between drafts" {
+  var heap = GraphHeap<Text>()
+  a = heap.allocate("a")
+  b = heap.allocate("b")
+  c = heap.allocate("c")
+  c_id = c.id
+  heap.add_field(a.id, b.id)
+  heap.add_field(b.id, c.id)
+  heap.release(b)
+  heap.release(c)
+  heap.freeze(a.id)
+
+  (draft, copies) = heap.thaw(a.id, [c_id])
+  expect copies.size == 3 and heap.shrink() == 0
+  expect heap.discard(draft) == 3 and heap.shrink() == 3
+
+  (second_draft, second_copies) = heap.thaw(a.id, [c_id])
+  expect second_copies.size == 3 and heap.freeze(second_draft.id) == 3
+  expect copies.all((_, its_copy) => not heap.has(its_copy))
+}
+
+unique type Ticket { number: Int }
+
+test "a heap whose values can't be copied can shrink" {
+  var heap = GraphHeap<Ticket>()
+  kept = heap.allocate(Ticket { number: 1 })
+  heap.release(heap.allocate(Ticket { number: 2 }))
+  expect heap.shrink() == 1 and heap.value(kept.id).number == 1
+}
+
+// A vacant slot's value is none too.
+test "an object whose value is none keeps its slot" {
+  var heap = GraphHeap<Text?>()
+  object = heap.allocate(none)
+  expect heap.shrink() == 0 and heap.value(object.id) is none
+}
