@@ -599,6 +599,24 @@ test "an allocation that's refused brings no slot back" {
   expect heap.shrink() == 0
 }
 
+test "freed blocks stop counting toward a full heap once it has shrunk, wherever they lay" {
+  var heap = GraphHeap<Int>()
+  heap.graph = Graph { pool: FieldPool(max_size: 64) }
+  first = heap.allocate(0, field_count: 16)
+  middle = heap.allocate(1, field_count: 9)
+  last = heap.allocate(2, field_count: 8)
+  grown = heap.allocate(3, field_count: 8)
+  heap.release(first)
+  heap.add_field(grown.id, middle.id)
+  heap.release(last)
+  expect heap.allocate(4, field_count: 32) fails :full
+
+  expect heap.shrink() == 0 and heap.graph.pool.words.size == 32
+  expect heap.allocate(4, field_count: 32) succeeds
+  expect heap.allocate(5, field_count: 5) fails :full
+  expect heap.shrink() == 0 and heap.field(grown.id, 8) == middle.id
+}
+
 test "the vacant slots that stay are reused first, in the same order" {
   var heap = GraphHeap<Int>()
   var roots = List.filled_by(7, value => heap.allocate(value))

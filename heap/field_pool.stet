@@ -86,6 +86,16 @@ pub fn FieldPool.allocate(edit self, size: Size) -> Block? {
   block
 }
 
+// Returns a new block that has these fields, or none if there's no room.
+pub fn FieldPool.allocate_copy(edit self, fields: [u32]) -> Block? {
+  block = try @allocate(fields.size)
+  @words[block.start..block.end()].copy_from(fields)
+  block
+}
+
+// Gives back the room that the list of words has grown beyond its last block.
+pub fn FieldPool.trim(edit self) { @words.shrink_to_fit() }
+
 // Whether `allocate` would find room for all of these blocks, none of which is empty.
 pub fn FieldPool.can_allocate(self, sizes: [u32]) -> Bool {
   claim if @has_room_for(sizes.sum()) { result }

@@ -171,6 +171,21 @@ pub fn Graph.drop_last_slots(edit self) -> Size {
   slot_count - kept
 }
 
+// Moves the live objects' blocks to a new pool, which leaves the freed ones behind.
+pub fn Graph.pack_blocks(edit self) {
+  var packed = FieldPool(@pool.max_size)
+  for index in 0..@headers.size {
+    if @headers[index].is_vacant() or @headers[index].size() != pooled { continue }
+
+    fields = @pool.fields(@block(u32(index)))
+    block = packed.allocate_copy(fields) else panic("the blocks all fitted in the old pool")
+    @rows[index] = row_for(block)
+  }
+
+  @pool = packed
+  @pool.trim()
+}
+
 pub fn Graph.block(self, index: u32) -> Block {
   Block { start: @rows[index][0], size: @rows[index][1] }
 }

@@ -43,6 +43,53 @@ test "vacant slots before the last live object stay" {
   expect heap.size == 2 and heap.value(a.id) == "a" and heap.value(f.id) == "f"
 }
 
+test "a shrink keeps fields, groups and counts, though a freed block lay before them" {
+  var heap = GraphHeap<Text>()
+  wide = heap.allocate("wide", field_count: 100)
+  hen = heap.allocate("hen")
+  egg = heap.allocate("egg")
+  nest = heap.allocate("nest", field_count: 9)
+  pair = [hen.id, egg.id]
+  heap.add_field(hen.id, egg.id)
+  heap.add_field(egg.id, hen.id)
+  heap.set_field(nest.id, 8, hen.id)
+  heap.freeze(hen.id)
+  heap.release(egg)
+  heap.release(wide)
+  leader = heap.group_leader(hen.id)
+
+  expect heap.shrink() == 0
+  for id in pair {
+    expect heap.is_frozen(id) and heap.group_leader(id) == leader and heap.reference_count(id) == 2
+  }
+
+  expect heap.field_count(nest.id) == 9 and heap.field(nest.id, 8) == hen.id
+  for number in 0..8 { expect heap.field(nest.id, number) is none }
+
+  heap.add_field(nest.id, none)
+  expect heap.field_count(nest.id) == 10
+  expect heap.release(hen) == 0 and heap.release(nest) == 3 and heap.shrink() == 4
+}
+
+test "a block that has moved can grow without disturbing the next" {
+  var heap = GraphHeap<Int>()
+  field_count = each(5, 8, 9)
+  freed = heap.allocate(0, field_count)
+  roots = List.filled_by(3, value => heap.allocate(value))
+  for root in roots {
+    for _ in 0..field_count { heap.add_field(root.id, root.id) }
+  }
+
+  heap.release(freed)
+  for added in 1..=10 {
+    expect heap.shrink() == 0
+    for root in roots { heap.add_field(root.id, root.id) }
+    for root in roots {
+      for number in 0..field_count + added { expect heap.field(root.id, number) == root.id }
+    }
+  }
+}
+
 test "an abandoned cycle outlives a shrink" {
   var heap = GraphHeap<Text>()
   a = heap.allocate("a")
