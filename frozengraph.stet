@@ -236,13 +236,16 @@ pub fn GraphHeap.freeze(edit self, id: Id<T>) -> ignorable Size fails Refusal {
 }
 
 // Gives back every slot after the last one that holds a live object, and returns how many that was.
-// It also gives back all the freed blocks of fields. No object moves or changes. It takes linear
-// time in the heap's slots and fields.
+// It also gives back the scratch space, and all the freed blocks of fields. No object moves or
+// changes. It takes linear time in the heap's slots and fields.
 pub fn GraphHeap.shrink(edit self) -> ignorable Size {
   dropped_count = @graph.drop_last_slots()
   cut_to(edit @values, @graph.headers.size)
   cut_to(edit @order.numbers, @graph.headers.size)
   @graph.pack_blocks()
+  @runs.shrink(@graph)
+  @freezer = Freezer()
+  @sweeper = Sweeper()
   dropped_count
 }
 

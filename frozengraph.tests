@@ -362,6 +362,18 @@ test "a graph that's frozen and released whole leaves its slots in order" {
   }
 }
 
+test "a run can still be freed whole after a shrink" {
+  var heap = GraphHeap<Int>()
+  (before, _) = frozen_chain(edit heap)
+  (kept, _) = frozen_chain(edit heap)
+  (after, _) = frozen_chain(edit heap)
+  heap.release(before)
+  heap.release(after)
+  expect heap.shrink() == min_run_size
+  expect heap.runs.find(heap.graph, kept.id.index) is not none
+  expect heap.release(kept) == min_run_size and heap.shrink() == 2 * min_run_size
+}
+
 test "a run's slots aren't freed together once they hold other objects" {
   var heap = GraphHeap<Int>()
   top = heap.allocate(0)

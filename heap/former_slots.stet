@@ -30,8 +30,10 @@ pub inline fn FormerSlots.pop(edit self) -> u32? {
   generation
 }
 
-// Gives back the list's spare room. That copies it, so a heap that has far fewer slots than the
-// list leaves it alone, or every later shrink would pay for the heap's busiest moment.
-pub fn FormerSlots.trim(edit self, slot_count: Size) {
-  if @generations.size <= max_copied_per_slot * slot_count { @generations.shrink_to_fit() }
+// Leaves the list with room for just this many more. That copies it, so a heap that has far fewer
+// slots than the list leaves it alone, or every later shrink would pay for its busiest moment.
+pub fn FormerSlots.fit(edit self, more: Size, slot_count: Size) {
+  if @generations.size > max_copied_per_slot * slot_count { return }
+  @generations.shrink_to_fit()
+  @generations.reserve_exact(more)
 }

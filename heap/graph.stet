@@ -156,12 +156,11 @@ fn Graph.restore_slots(edit self) {
 pub fn Graph.drop_last_slots(edit self) -> Size {
   slot_count = @headers.size
   var kept = slot_count
-  while kept > 0 and @headers[kept - 1].is_vacant() {
-    kept -= 1
-    @former.push(@headers[kept].generation())
-  }
+  while kept > 0 and @headers[kept - 1].is_vacant() { kept -= 1 }
 
-  @former.trim(slot_count)
+  @former.fit(slot_count - kept, slot_count)
+  for index in reverse kept..slot_count { @former.push(@headers[index].generation()) }
+
   cut_to(edit @headers, kept)
   cut_to(edit @rows, kept)
   @contents = proof_only(@contents[..kept])

@@ -44,6 +44,15 @@ pub fn Runs.add(edit self, graph: Graph, top: u32, run: Run) {
   @entries[top_leader / min_run_size] = Entry { top_leader, generation, run }
 }
 
+// Forgets the runs that have been freed, and gives back their memory.
+pub fn Runs.shrink(edit self, graph: Graph) {
+  @entries.retain((_, entry) => {
+    graph.headers.get(entry.top_leader) is some(header) and header.is_alive_for(entry.generation)
+  })
+
+  @entries.shrink_to_fit()
+}
+
 // Returns the run whose top group has this live object, if there is one.
 pub fn Runs.find(self, graph: Graph, index: u32) -> Run? {
   spec model = graph.model()
