@@ -629,6 +629,28 @@ test "freed blocks stop counting toward a full heap once it has shrunk, wherever
   expect heap.shrink() == 0 and heap.field(grown.id, 8) == middle.id
 }
 
+test "a shrink leaves just the slots up to the last live object, and the live blocks" (seed: u32) {
+  var heap = GraphHeap<Int>(), rng = random.new(seed), roots = List<Root<Int>>(), slot_count = 0
+  for _ in 0..20 {
+    for value in 0..rng.below(8) { roots.push(heap.allocate(value, field_count: rng.below(20))) }
+
+    slot_count = max(slot_count, roots.size)
+    for _ in 0..rng.below(roots.size + 1) { heap.release(roots.remove(rng.below(roots.size))) }
+
+    kept = roots.map(root => root.id.index + 1).max() else 0
+    expect heap.shrink() == slot_count - kept
+    expect heap.values.size == kept and heap.order.numbers.size == kept
+    expect heap.graph.pool.words.size == roots.sum(root => match heap.field_count(root.id) {
+      0..=4 => 0
+      5..=8 => 8
+      9..=16 => 16
+      else => 32
+    })
+
+    slot_count = kept
+  }
+}
+
 test "the vacant slots that stay are reused first, in the same order" {
   var heap = GraphHeap<Int>()
   var roots = List.filled_by(7, value => heap.allocate(value))

@@ -6,7 +6,14 @@ import ./model { Model, Object }
 import ./two_heaps { expect_panic_at_foreign_root }
 
 // An object is known by its position in both `ids` and the model.
-type Pair { heap: GraphHeap<Int>, model: Model, ids: List<Id<Int>>, roots: List<Root<Int>> }
+type Pair {
+  heap: GraphHeap<Int>,
+  model: Model,
+  ids: List<Id<Int>>,
+  roots: List<Root<Int>>,
+  // A heap only adds a slot when it has no vacant one.
+  slot_count: Int = 0,
+}
 
 fn Pair.new() -> Pair {
   Pair { heap: GraphHeap(), model: Model {}, ids: [], roots: [] }
@@ -18,6 +25,7 @@ fn Pair.allocate(edit self, field_count: Size) {
   @model.objects.push(Object { value: @ids.size, fields: List.filled(field_count, none) })
   @ids.push(root.id)
   @roots.push(root)
+  @slot_count = max(@slot_count, @heap.size)
 }
 
 fn Pair.retain(edit self, object: Int) {
@@ -71,6 +79,17 @@ fn Pair.thaw(edit self, top: Int, changing: [Int]) {
 
   expect_same_paths(@heap, @ids[top], root.id, Set.of(copies.keys()))
   @roots.push(root)
+  @slot_count = max(@slot_count, @heap.size)
+}
+
+// A shrink changes no object, so the model has nothing to do. It doesn't know which slot each
+// object has, so frozengraph.tests checks the exact result.
+fn Pair.shrink(edit self) {
+  live = @ids.filter(id => @heap.has(id))
+  leaders = live.map(id => @heap.group_leader(id))
+  @slot_count -= @heap.shrink()
+  expect @slot_count >= live.size and (@slot_count == 0) == live.is_empty()
+  expect @heap.shrink() == 0 and live.map(id => @heap.group_leader(id)) == leaders
 }
 
 fn Pair.thaw_refusal(self, top: Int, changing: [Int]) -> Refusal? {
@@ -206,6 +225,7 @@ fn Pair.expect_no_leak(edit self) {
   }
 
   expect @heap.size == 0
+  @shrink()
 }
 
 // A u8 picks one of the objects so far, even a freed one, or a root or a field.
@@ -220,6 +240,7 @@ type Step =
   | edit_value(u8)
   | add_field(u8, u8?)
   | set_field(u8, u8, u8?)
+  | shrink
 
 fn Pair.apply(edit self, step: Step) {
   match step {
@@ -235,6 +256,7 @@ fn Pair.apply(edit self, step: Step) {
     :set_field(object, number, target) => {
       @set_field(@pick(object), number % 3, target.map(n => @pick(n)))
     }
+    :shrink => @shrink()
   }
 }
 
@@ -304,6 +326,33 @@ test "drafts of tangled layers give the model's results" (seed: u32) {
       })
     }
 
+    pair.expect_agreement()
+  }
+
+  pair.expect_no_leak()
+}
+
+// Generated steps seldom free the last slots and then fill them again, so this does.
+test "layers that come and go between shrinks give the model's results" (seed: u32) {
+  var pair = Pair(), rng = random.new(seed)
+  for _ in 0..5 {
+    size = 1 + rng.below(6)
+    for _ in 0..size { pair.allocate(rng.below(2) * rng.below(18)) }
+    for _ in 0..rng.below(3 * size) {
+      pair.apply(:add_field(u8(rng.below(size)), u8(rng.below(size + 4))))
+    }
+
+    for _ in 0..2 * size {
+      pair.apply(match rng.below(8) {
+        0 => :freeze(u8(rng.below(size)))
+        1 => :thaw(u8(rng.below(size)), [])
+        2 => :shrink
+        3 | 4 => :release(u8(rng.below(256)))
+        else => :discard(u8(rng.below(256)))
+      })
+    }
+
+    pair.shrink()
     pair.expect_agreement()
   }
 

@@ -223,6 +223,7 @@ fn Twins.tangle(edit self, size: Size) -> Root<Int> {
 
 // The sizes are on both sides of where a run is noted, and where a freeze counts as large.
 test "graphs of many sizes in reused slots give the plain heap's results" (seed: u32) {
+  is_shrinking = each(false, true)
   var twins = Twins(seed), roots = List<Root<Int>>()
   for _ in 0..6 {
     top = twins.ids.size
@@ -232,6 +233,7 @@ test "graphs of many sizes in reused slots give the plain heap's results" (seed:
       twins.release(roots.swap_remove(twins.rng.below(roots.size)))
     }
 
+    if is_shrinking { twins.heap.shrink() }
     twins.expect_agreement()
   }
 }
