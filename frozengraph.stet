@@ -10,10 +10,10 @@ part drafts, rules, terms, heap/proofs/calls, heap/proofs/copies, heap/proofs/dr
 
 import clock { random_id }
 import ./heap/field_pool { empty_field }
-import ./heap/freeze_order { FreezeOrder, order_lasts }
+import ./heap/freeze_order { FreezeOrder, order_lasts, order_outlasts_shrink }
 import ./heap/freezer { Freezer }
 import ./heap/garbage { Garbage, frozen_root_has_no_garbage, garbage_freed, no_garbage }
-import ./heap/graph { Graph }
+import ./heap/graph { Graph, words_needed }
 import ./heap/header { is_generation, pooled, row_size }
 import ./heap/memory { cut_to }
 import ./heap/proofs/changes {
@@ -26,10 +26,11 @@ import ./heap/proofs/lifetimes {
 }
 import ./heap/proofs/lists { added, is_distinct, updated }
 import ./heap/proofs/model { Model, Reference, Slot }
+import ./heap/proofs/padding { former_slots_follow, padding_changes_nothing }
 import ./heap/proofs/reach {
   groups_last, paths_kept, paths_stay_in, reaches_further, reaches_itself, reaches_through,
 }
-import ./heap/runs { Runs, runs_last }
+import ./heap/runs { Runs, runs_last, runs_outlast_shrink }
 import ./heap/sweeper { Sweeper }
 import ./heap/thawer { are_originals, find_originals, original_has_source }
 
@@ -103,7 +104,8 @@ pub inline fn GraphHeap.allocate(edit self, take value: T, field_count: Size = 0
 
   claim if fails { fails :full and identical(self, old self) }
   claim if fails and @is_valid() {
-    before.slots.size == address_limit or not @has_room_for(field_count)
+    before.slots.size + @graph.former.retired_count >= address_limit
+      or not @has_room_for(field_count)
   }
 
   claim if succeeds and (old self).is_valid() {
@@ -114,6 +116,8 @@ pub inline fn GraphHeap.allocate(edit self, take value: T, field_count: Size = 0
 
   claim if succeeds and (old self).is_valid() {
     @model().has_added(before.with_root(result.id.index), result.id.index, field_count)
+      and @history().has_only_grown((old self).history())
+      and @size == old @size + 1
       and identical(@values[result.id.index], some(old value))
       and @keeps_other_values(old self, result.id)
   }
@@ -231,7 +235,11 @@ pub fn GraphHeap.freeze(edit self, id: Id<T>) -> ignorable Size fails Refusal {
   }
 
   @release(root)
-  proof if is_ready { frozen_and_released(before, frozen, @model(), id.index) }
+  proof if is_ready {
+    frozen_and_released(before, frozen, @model(), id.index)
+    former_slots_follow(before, @model(), @graph.former.generations)
+  }
+
   frozen_count
 }
 
@@ -239,13 +247,34 @@ pub fn GraphHeap.freeze(edit self, id: Id<T>) -> ignorable Size fails Refusal {
 // It also gives back the scratch space, and all the freed blocks of fields. No object moves or
 // changes. It takes linear time in the heap's slots and fields.
 pub fn GraphHeap.shrink(edit self) -> ignorable Size {
+  spec before = (old self).model()
+
+  claim if (old self).is_valid() { @has_shrunk(old self) }
+  claim result == before.slots.size - @model().slots.size
+
+  // Rule 14, since every shrink leaves the heap like this.
+  claim @model().ends_with_live_object()
+  claim if before.ends_with_live_object() { result == 0 }
+
+  // Only the live objects' blocks count toward `:full`.
+  claim if (old self).is_valid() {
+    @graph.pool.words.size <= words_needed(@model(), @model().slots.size)
+  }
+
+  @freezer = Freezer()
+  @sweeper = Sweeper()
+  @runs.shrink(@graph)
   dropped_count = @graph.drop_last_slots()
   cut_to(edit @values, @graph.headers.size)
   cut_to(edit @order.numbers, @graph.headers.size)
   @graph.pack_blocks()
-  @runs.shrink(@graph)
-  @freezer = Freezer()
-  @sweeper = Sweeper()
+  proof if (old self).is_valid() {
+    padding_changes_nothing(@model(), before)
+    runs_outlast_shrink(@runs, before, @model())
+    order_outlasts_shrink(old @order, @order, before, @model())
+    prove @is_valid()
+  }
+
   dropped_count
 }
 
@@ -426,7 +455,14 @@ pub inline fn GraphHeap.add_field(edit self, id: Id<T>, target: Id<T>?) fails Re
 
 // Adds the retired slots that the graph has brought back on its way to `index`.
 fn GraphHeap.skip_retired_slots(edit self, index: u32) {
+  claim has_padded(@values, old @values, max(old @values.size, index))
+  claim @order.has_padded(old @order, @values.size - old @values.size)
+
   while @values.size < index {
+    invariant @values.size <= max(old @values.size, index)
+      and has_padded(@values, old @values, @values.size)
+    invariant @order.has_padded(old @order, @values.size - old @values.size)
+
     @values.push(none)
     @order.add_slot()
   }

@@ -184,3 +184,32 @@ pub proof fn discard_undoes_thaw<T: Owned>(
   prove has_same_objects(after.model(), before.model())
   same_objects_have_same_counts(before.model(), after.model())
 }
+
+// Rule 13. A shrink frees no object, and each reads as it did.
+pub proof fn shrink_changes_no_object<T: Owned>(
+  before: GraphHeap<T>,
+  after: GraphHeap<T>,
+  id: Id<T>,
+  number: Int,
+) {
+  require before.is_valid(), after.has_shrunk(before)
+
+  claim after.size == before.size and after.has(id) == before.has(id)
+  claim after.is_frozen(id) == before.is_frozen(id)
+  claim if before.has(id) {
+    identical(after.value(id), before.value(id))
+      and after.group_leader(id) == before.group_leader(id)
+  }
+
+  claim if before.field_count(id) returns was and after.field_count(id) returns now { now == was }
+  claim if before.field(id, number) returns was and after.field(id, number) returns now {
+    now == was
+  }
+
+  claim if before.reference_count(id) returns was and after.reference_count(id) returns now {
+    now == was
+  }
+
+  padding_changes_nothing(after.model(), before.model())
+  prove after.targets(id) == before.targets(id)
+}

@@ -30,6 +30,9 @@ spec fn has_values<T>(slots: [Slot], values: [T?]) -> Bool {
 
 spec fn GraphHeap.model(self) -> Model { @graph.model() }
 
+// The model, followed by the slots that a shrink has given back.
+spec fn GraphHeap.history(self) -> Model { @graph.history() }
+
 // The id has this heap's tag. Every id that the heap gives out does, and the proofs suppose that no
 // other heap has drawn the same one.
 pub spec fn GraphHeap.owns(self, id: Id<T>) -> Bool { id.heap_tag == @tag }
@@ -41,7 +44,7 @@ pub spec fn GraphHeap.is_alive(self, id: Id<T>) -> Bool {
 
 // The object was once alive, and has been freed.
 pub spec fn GraphHeap.has_expired(self, id: Id<T>) -> Bool {
-  @owns(id) and not @is_alive(id) and id.generation <= @model().slot(id.index).generation
+  @owns(id) and not @is_alive(id) and id.generation <= @history().slot(id.index).generation
 }
 
 // What a call reports for an id that names no live object here.
@@ -81,7 +84,7 @@ pub spec fn GraphHeap.root_count(self, id: Id<T>) -> Int {
 pub spec fn GraphHeap.follows(self, before: GraphHeap<T>) -> Bool {
   @is_valid()
     and @tag == before.tag
-    and @model().follows(before.model())
+    and @history().follows(before.history())
     and every index, value in @values {
       if before.model().is_frozen(index) and value is not none {
         identical(some(value), before.values.get(index))
@@ -139,6 +142,16 @@ spec fn has_discarded(after: Model, before: Model, start: u32) -> Bool {
   }
 }
 
+// The only change to the objects and their slots is that those after the last live object have
+// gone.
+pub spec fn GraphHeap.has_shrunk(self, before: GraphHeap<T>) -> Bool {
+  @follows(before)
+    and before.model().is_padding_of(@model())
+    and @model().ends_with_live_object()
+    and @size == before.size
+    and every index, value in @values { identical(some(value), before.values.get(index)) }
+}
+
 spec fn indexes_of<T>(ids: [Id<T>]) -> [u32] {
   opaque
 
@@ -175,6 +188,7 @@ spec fn GraphHeap.has_copies(self, before: GraphHeap<T>, copies: Map<Id<T>, Id<T
     and @tag == before.tag
     and @size == before.size + copies.size
     and @model().has_only_grown(before.model())
+    and @history().has_only_grown(before.history())
     and (every object in 0..@model().slots.size {
       if @model().is_alive(object) { before.model().is_alive(object) or is_copy(copies, object) }
     })

@@ -78,6 +78,8 @@ pub fn FieldPool.allocate(edit self, size: Size) -> Block? {
       and every word in @contents(block) { word == empty_field }
   }
 
+  claim @words.size <= old @words.size + capacity_for(size)
+
   if size == 0 { return Block {} }
 
   field_count = try u32.of(size)
@@ -88,13 +90,26 @@ pub fn FieldPool.allocate(edit self, size: Size) -> Block? {
 
 // Returns a new block that has these fields, or none if there's no room.
 pub fn FieldPool.allocate_copy(edit self, fields: [u32]) -> Block? {
+  claim @words.size <= old @words.size + capacity_for(fields.size)
+  claim if (old self).is_valid() and fields.size > 0 and result is some(block) {
+    @is_valid()
+      and @keeps_blocks(old self, none)
+      and @has_lent(block)
+      and not (old self).has_lent(block)
+      and @contents(block) == fields
+  }
+
   block = try @allocate(fields.size)
   @words[block.start..block.end()].copy_from(fields)
   block
 }
 
 // Gives back the room that the list of words has grown beyond its last block.
-pub fn FieldPool.trim(edit self) { @words.shrink_to_fit() }
+pub fn FieldPool.trim(edit self) {
+  claim identical(self, old self)
+
+  @words.shrink_to_fit()
+}
 
 // Whether `allocate` would find room for all of these blocks, none of which is empty.
 pub fn FieldPool.can_allocate(self, sizes: [u32]) -> Bool {
@@ -246,6 +261,8 @@ fn FieldPool.reserve(edit self, size: u32) -> u32? {
   claim if (old self).is_valid() and result is some(start) {
     @has_lent(Block { start, size }) and not (old self).has_lent(Block { start, size })
   }
+
+  claim @words.size <= old @words.size + capacity_for(size)
 
   class = size_class(size)
   reused = @free_blocks[class]

@@ -1,7 +1,7 @@
 // Remembers the generation of each slot that a shrink gave back. If the slot came back without it,
 // the ids of its earlier objects would find its next ones.
 
-import ./header { last_generation }
+import ./header { is_generation, last_generation }
 
 // A shrink copies at most this many generations for each of the heap's slots.
 const max_copied_per_slot = 16
@@ -12,6 +12,8 @@ pub type FormerSlots {
   // How many were retired, and so can't hold an object when they come back.
   pub readonly retired_count: Size,
 }
+  claim @retired_count == @generations.count_of(last_generation)
+  claim every generation in @generations { is_generation(generation) }
 
 pub fn FormerSlots.new() -> FormerSlots { FormerSlots { generations: [], retired_count: 0 } }
 
@@ -19,6 +21,8 @@ pub inline fn FormerSlots.is_empty(self) -> Bool { @generations.is_empty() }
 
 // Adds the slot below all the others.
 pub inline fn FormerSlots.push(edit self, generation: u32) {
+  proved require is_generation(generation)
+
   @generations.push(generation)
   if generation == last_generation { @retired_count += 1 }
 }

@@ -43,6 +43,13 @@ pub spec fn FreezeOrder.has_numbered(self, before: FreezeOrder, objects: [u32]) 
   }
 }
 
+// The only change is that this many slots have been added.
+pub spec fn FreezeOrder.has_padded(self, before: FreezeOrder, count: Int) -> Bool {
+  @latest == before.latest
+    and @numbers.size == before.numbers.size + count
+    and every object, number in @numbers { number == before.number(object) }
+}
+
 // A call that freezes nothing keeps the order valid.
 pub proof fn order_lasts(order: FreezeOrder, before: Model, after: Model) {
   require order.is_valid(before), after.follows(before), after.slots.size == before.slots.size
@@ -70,6 +77,19 @@ pub proof fn order_extended(
       after.is_frozen(object) == before.is_frozen(object)
     }
   }
+
+  claim order.is_valid(after)
+}
+
+// And so does a shrink.
+pub proof fn order_outlasts_shrink(
+  earlier: FreezeOrder,
+  order: FreezeOrder,
+  before: Model,
+  after: Model,
+) {
+  require earlier.is_valid(before), before.is_padding_of(after), after.is_sound()
+  require order.latest == earlier.latest, order.numbers == earlier.numbers[..after.slots.size]
 
   claim order.is_valid(after)
 }

@@ -1,9 +1,9 @@
 // The shape of a heap: each object's header and fields, and the counts that decide when it's freed.
 // Objects are known here by their indexes, which the caller has checked.
 
-part proofs/storage
+part proofs/shrinking, proofs/storage
 
-import ./field_pool { Block, FieldPool, empty_field }
+import ./field_pool { Block, FieldPool, capacity_for, empty_field }
 import ./former_slots { FormerSlots }
 import ./header {
   Header, Stamp, is_generation, last_generation, mutable_stamp, pack, pooled, row_size, unpack,
@@ -14,6 +14,7 @@ import ./originals { Originals }
 import ./proofs/changes { fields_written, object_added }
 import ./proofs/lists { added, is_distinct, updated }
 import ./proofs/model { Model, Slot, is_in_group, share }
+import ./proofs/padding { padding_changes_nothing }
 
 // An index takes 32 bits, and the last one stands for an empty field.
 const max_objects = 0xffff_ffff
@@ -61,7 +62,7 @@ pub inline fn Graph.allocate(edit self, field_count: Size) -> u32? {
   claim if result is none { identical(self, old self) }
   claim if result is none { not @has_spare_slot() or not @has_room_for(field_count) }
   claim if (old self).is_valid([]) and result is some(index) {
-    @is_valid([index]) and @model().has_added((old self).model(), index, field_count)
+    @has_allocated(old self, index, field_count)
   }
 
   if not @has_spare_slot() { return none }
@@ -104,7 +105,7 @@ fn Graph.allocate_pooled(edit self, field_count: Size) -> u32? {
       and (old self).has_spare_slot()
       and field_count > row_size
       and result is some(index) {
-    @is_valid([index]) and @model().has_added((old self).model(), index, field_count)
+    @has_allocated(old self, index, field_count)
   }
 
   block = try @pool.allocate(field_count)
@@ -117,11 +118,31 @@ inline fn Graph.occupy(edit self, size: u32, row: Row, field_count: ProofOnly<Si
     and (old self).has_spare_slot()
     and (old self).storage().is_spare(size, row, fields)
 
+  claim if is_ready { @has_allocated(old self, result, field_count) }
+
+  if @vacant.is_empty() and not @former.is_empty() { @restore_slots() }
+  spec restored = self
+  prove if is_ready { @is_valid([]) and @storage().is_spare(size, row, fields) }
+  index = @occupy_next(size, row, field_count)
+  proof if is_ready {
+    restored_and_occupied(old self, restored, self, index, field_count)
+  }
+
+  index
+}
+
+// The same, once no former slot has to come back first.
+inline fn Graph.occupy_next(edit self, size: u32, row: Row, field_count: ProofOnly<Size>) -> u32 {
+  spec fields = empty_fields(field_count)
+  spec is_ready = (old self).is_valid([])
+    and (old self).has_spare_slot()
+    and (old self).storage().is_spare(size, row, fields)
+
+  claim result == ((old @vacant).last() else old @headers.size)
   claim if is_ready {
     @is_valid([result]) and @model().has_added((old self).model(), result, field_count)
   }
 
-  if @vacant.is_empty() and not @former.is_empty() { @restore_slots() }
   if @vacant.pop() is some(index) {
     @rows[index] = row
     @headers[index] = @headers[index].successor(size)
@@ -141,39 +162,102 @@ inline fn Graph.occupy(edit self, size: u32, row: Row, field_count: ProofOnly<Si
 
 // Brings back former slots as vacant ones, up to the first that wasn't retired.
 fn Graph.restore_slots(edit self) {
-  while @vacant.is_empty() and @former.pop() is some(generation) {
-    index = u32(@headers.size)
-    @originals.add(index)
-    @originals.remove(index)
-    @rows.push(empty_row)
-    @headers.push(vacant_header(generation))
-    @contents = proof_only(@contents + [none])
-    if generation < last_generation { @vacant.push(index) }
+  spec is_ready =
+    (old self).is_valid([]) and (old self).room_to_grow() > 0 and old @vacant.size == 0
+
+  claim @vacant.size > 0 or @former.generations.size == 0
+  claim if is_ready { @has_restored(old self) }
+
+  while @vacant.is_empty() and not @former.is_empty() {
+    invariant if is_ready { @has_restored(old self) }
+
+    spec earlier = self
+    @restore_slot()
+    proof if is_ready { slot_restored(old self, earlier, self) }
+  }
+}
+
+inline fn Graph.restore_slot(edit self) {
+  spec is_ready =
+    (old self).is_valid([]) and (old self).room_to_grow() > 0 and old @vacant.size == 0
+
+  claim if is_ready {
+    @has_restored(old self) and @headers.size == old @headers.size + 1
+  }
+
+  generation = @former.pop() else panic("the caller found one")
+  index = u32(@headers.size)
+  @originals.add(index)
+  @originals.remove(index)
+  @rows.push(empty_row)
+  @headers.push(vacant_header(generation))
+  @contents = proof_only(@contents + [none])
+  if generation < last_generation { @vacant.push(index) }
+  proof if is_ready {
+    prove @model().is_padding_of((old self).model())
+    prove @storage().is_valid()
+    prove can_reuse(@vacant, @model().slots)
+    graph_padded(old self, self)
+    prove @history().slots == (old self).history().slots
   }
 }
 
 // Gives back every slot after the last live object, and returns how many that was.
 pub fn Graph.drop_last_slots(edit self) -> Size {
+  spec before = (old self).model()
+
+  claim result == before.slots.size - @model().slots.size and @model().ends_with_live_object()
+  claim if before.ends_with_live_object() { result == 0 }
+  claim if (old self).is_valid([]) {
+    @is_valid([]) and before.is_padding_of(@model()) and @history().follows((old self).history())
+  }
+
   slot_count = @headers.size
   var kept = slot_count
-  while kept > 0 and @headers[kept - 1].is_vacant() { kept -= 1 }
+  while kept > 0 and @headers[kept - 1].is_vacant() {
+    invariant 0 <= kept <= slot_count
+      and every index in kept..slot_count { not before.is_alive(index) }
+
+    kept -= 1
+  }
 
   @former.fit(slot_count - kept, slot_count)
-  for index in reverse kept..slot_count { @former.push(@headers[index].generation()) }
+  for index in reverse kept..slot_count {
+    invariant has_noted(@former.generations, old @former.generations, before.slots, index)
+
+    @former.push(@headers[index].generation())
+  }
 
   cut_to(edit @headers, kept)
   cut_to(edit @rows, kept)
-  @contents = proof_only(@contents[..kept])
+  @contents = proof_only(@contents.first_items(kept))
   @originals.cut_to(kept)
   @vacant.retain(index => index < kept)
   @vacant.shrink_to_fit()
+  proof if (old self).is_valid([]) {
+    slots_dropped(old self, self)
+    graph_padded(self, old self)
+  }
+
   slot_count - kept
 }
 
 // Moves the live objects' blocks to a new pool, which leaves the freed ones behind.
 pub fn Graph.pack_blocks(edit self) {
+  spec is_ready = (old self).storage().is_valid() and (old self).model().is_closed()
+
+  claim identical(self, Graph { ..old self, rows: @rows, pool: @pool })
+  claim @pool.max_size == old @pool.max_size
+  claim if is_ready {
+    @storage().is_valid() and @pool.words.size <= words_needed(@model(), @headers.size)
+  }
+
   var packed = FieldPool(@pool.max_size)
   for index in 0..@headers.size {
+    invariant packed.max_size == @pool.max_size
+    invariant if is_ready { (old self).storage().has_packed(@rows, packed, index) }
+    invariant if is_ready { packed.words.size <= words_needed(@model(), index) }
+
     if @headers[index].is_vacant() or @headers[index].size() != pooled { continue }
 
     fields = @pool.fields(@block(u32(index)))

@@ -63,6 +63,10 @@ pub fn pack(generation: u32, size: u32) -> u32 {
 
 // The header of a slot whose last object had this generation.
 pub fn vacant_header(generation: u32) -> Header {
+  claim if is_generation(generation) {
+    unpack(result.stamp) == Stamp { ..mutable_stamp(generation, 0), is_alive: false }
+  }
+
   Header { stamp: generation | vacant_flag, link: 0 }
 }
 

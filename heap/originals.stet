@@ -87,6 +87,17 @@ pub inline fn Originals.remove(edit self, index: u32) {
 
 // Forgets the slots from slot_count on, which have all been removed.
 pub fn Originals.cut_to(edit self, slot_count: Size) {
+  claim @has_cut(old self, slot_count)
+
   memory.cut_to(edit @words, (slot_count + 63) / 64)
   memory.cut_to(edit @intact_pages, slot_count / page_size)
+}
+
+pub spec fn Originals.has_cut(self, before: Originals, slot_count: Int) -> Bool {
+  (every old_count: Size {
+    if before.is_valid(old_count) and slot_count <= old_count { @is_valid(slot_count) }
+  })
+    and every index: u32 {
+      if index < slot_count or not before.lists(index) { @lists(index) == before.lists(index) }
+    }
 }

@@ -8,6 +8,7 @@ import ./field_pool { empty_field }
 import ./graph { Graph, large_count, row_is_padded }
 import ./header { Header, pooled, row_size, unpack }
 import ./proofs/model { Model, Reference, Slot, count_by_targets, same_items, those }
+import ./proofs/padding { padding_changes_nothing, padding_keeps_paths }
 import ./proofs/reach { frozen_paths_last }
 
 // A shorter run isn't worth looking up.
@@ -46,8 +47,12 @@ pub fn Runs.add(edit self, graph: Graph, top: u32, run: Run) {
 
 // Forgets the runs that have been freed, and gives back their memory.
 pub fn Runs.shrink(edit self, graph: Graph) {
+  claim if (old self).is_valid(graph.model()) { @is_valid(graph.model()) }
+  claim @are_current(graph.model())
+
   @entries.retain((_, entry) => {
-    graph.headers.get(entry.top_leader) is some(header) and header.is_alive_for(entry.generation)
+    header = graph.headers[entry.top_leader]
+    not header.is_vacant() and header.generation() == entry.generation
   })
 
   @entries.shrink_to_fit()
@@ -160,6 +165,10 @@ pub spec fn Runs.is_valid(self, model: Model) -> Bool {
     entry.generation <= model.slot(entry.top_leader).generation
       and if entry.is_current(model) { entry.run.is_true(model, entry.top_leader) }
   }
+}
+
+pub spec fn Runs.are_current(self, model: Model) -> Bool {
+  every _, entry in @entries { entry.is_current(model) }
 }
 
 spec fn Entry.is_current(self, model: Model) -> Bool {

@@ -12,6 +12,13 @@ spec fn GraphHeap.has_added_field(self, before: GraphHeap<T>, id: Id<T>, target:
     }
 }
 
+// These are the earlier values, followed by those of vacant slots.
+spec fn has_padded<T>(values: [T?], earlier: [T?], size: Int) -> Bool {
+  earlier.size <= values.size == size and every index, value in values {
+    if index < earlier.size { identical(value, earlier[index]) } else { value is none }
+  }
+}
+
 proof fn field_pushed(
   before: Graph,
   after: Graph,

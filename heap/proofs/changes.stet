@@ -1,8 +1,9 @@
 // Why a new object, a new or released root, or a write keeps a model sound and its counts right.
 
 import ../field_pool { empty_field }
+import ./lifetimes { same_live_count }
 import ./lists { added }
-import ./model { Model, Reference, program, same_items }
+import ./model { Model, Reference, Slot, program, same_items }
 import ./reach { groups_last }
 
 pub proof fn object_added(before: Model, after: Model, object: Int, field_count: Int) {
@@ -11,13 +12,7 @@ pub proof fn object_added(before: Model, after: Model, object: Int, field_count:
   claim after.is_sound() and after.follows(before)
   claim after.entering(object).size == 0
   claim after.live_count() == before.live_count() + 1 by {
-    slot = after.slots[object]
-    prove after.slots
-      == if object < before.slots.size {
-        before.slots.with_item_at(object, slot)
-      } else {
-        before.slots + [slot]
-      }
+    same_live_count(before.slots, after.slots.with_item_at(object, Slot {}))
   }
 
   claim every leader in 0..before.slots.size {

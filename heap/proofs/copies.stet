@@ -75,12 +75,14 @@ proof fn copy_allocated<T: Owned>(
     its_copy.index,
     before.targets(original).size,
   )
+  require heap.history().has_only_grown(earlier.history())
   require heap.keeps_other_values(earlier, its_copy)
   require identical(heap.values.get(its_copy.index), before.values.get(original.index))
 
   claim heap.has_allocated(before, originals, roots, copies)
 
   prove heap.model().has_only_grown(before.model())
+  prove heap.history().has_only_grown(before.history())
   prove every entry in earlier_copies.entry_list() {
     entry.value.index != its_copy.index
       and heap.model().slot(entry.value.index) == earlier.model().slot(entry.value.index)
@@ -125,6 +127,7 @@ proof fn copy_linked<T: Owned>(
   prove written.value == its_copy and not before.model().is_alive(its_copy.index)
   prove earlier.model().fields(originals[at]) == before.targets(written.key)
   prove heap.model().has_only_grown(before.model())
+  prove heap.history().has_only_grown(before.history())
   prove identical(heap.values, earlier.values)
   prove heap.has_copies(before, copies)
   prove every position, entry in copies.entry_list() {
@@ -135,6 +138,7 @@ proof fn copy_linked<T: Owned>(
 spec fn GraphHeap.has_only_written_fields(self, before: GraphHeap<T>, id: Id<T>) -> Bool {
   @is_valid()
     and @tag == before.tag
+    and @graph.former.generations == before.graph.former.generations
     and @model() == before.model().with_fields(id.index, @targets(id))
     and @keeps_values(before)
 }
@@ -151,6 +155,7 @@ spec fn GraphHeap.can_release_all_but_first(self, ids: [Id<T>]) -> Bool {
 spec fn GraphHeap.has_only_released(self, before: GraphHeap<T>, objects: [u32]) -> Bool {
   @is_valid()
     and @tag == before.tag
+    and @graph.former.generations == before.graph.former.generations
     and @model() == Model { ..before.model(), roots: @model().roots }
     and @keeps_values(before)
     and every object: u32 {

@@ -52,7 +52,8 @@ spec fn class_capacity(class: Int) -> Int {
   if 0 <= class <= 32 { 1 << class } else { 0 }
 }
 
-spec fn capacity_for(size: Int) -> Int {
+// The least power of two that holds this many fields.
+pub spec fn capacity_for(size: Int) -> Int {
   opaque
 
   claim result >= size

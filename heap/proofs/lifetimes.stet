@@ -187,7 +187,7 @@ pub proof fn same_objects_have_same_counts(before: Model, after: Model) {
   same_live_count(before.slots, after.slots)
 }
 
-proof fn same_live_count(fewer: [Slot], more: [Slot]) {
+pub proof fn same_live_count(fewer: [Slot], more: [Slot]) {
   require fewer.size <= more.size,
     every object, slot in more {
       slot.is_alive == (object < fewer.size and fewer[object].is_alive)

@@ -4,6 +4,7 @@
 part references
 
 import ../field_pool { empty_field }
+import ../header { last_generation }
 import ./lists { updated, without_one }
 
 pub spec data Slot {
@@ -199,7 +200,42 @@ pub spec fn Model.without_root(self, object: u32) -> Model {
   Model { ..self, roots: without_one(@roots, object) }
 }
 
-// The only change is a new mutable object with empty fields, in a slot that wasn't in use.
+// The same, followed by the slots that a shrink has given back, as vacant ones. `generations` has
+// theirs, with the lowest slot's last.
+pub spec fn Model.with_former_slots(self, generations: [u32]) -> Model {
+  Model { ..self, slots: all_slots(@slots, generations) }
+}
+
+spec fn all_slots(slots: [Slot], generations: [u32]) -> [Slot] {
+  opaque
+
+  claim result.size == slots.size + generations.size
+  claim every index, slot in result { slot == slot_among(slots, generations, index) }
+
+  range_list(0, slots.size + generations.size).map(index => slot_among(slots, generations, index))
+}
+
+spec fn slot_among(slots: [Slot], generations: [u32], index: Int) -> Slot {
+  generation = generations.get(slots.size + generations.size - 1 - index) else 0
+  slots.get(index) else Slot { generation, leader: index }
+}
+
+// The only difference is that this has some more slots, which hold nothing.
+pub spec fn Model.is_padding_of(self, fewer: Model) -> Bool {
+  fewer.contents.size == fewer.slots.size <= @slots.size <= empty_field
+    and @contents.size == @slots.size
+    and @roots == fewer.roots
+    and every object, slot in @slots {
+      if object < fewer.slots.size {
+        slot == fewer.slots[object] and @contents[object] == fewer.contents[object]
+      } else {
+        not slot.is_alive and not @has_contents(object)
+      }
+    }
+}
+
+// The only change is a new mutable object with empty fields, in a slot that wasn't in use. Any
+// other slot that's new was retired.
 pub spec fn Model.has_added(self, before: Model, object: Int, field_count: Int) -> Bool {
   generation = @slot(object).generation
   not before.is_alive(object)
@@ -209,13 +245,16 @@ pub spec fn Model.has_added(self, before: Model, object: Int, field_count: Int) 
     and @fields(object).size == field_count
     and (every field in @fields(object) { field == empty_field })
     and @roots == before.roots
-    and object <= before.slots.size
     and @contents.size == @slots.size == max(before.slots.size, object + 1)
     and @slots.size <= empty_field
     and every other in 0..before.slots.size {
       other == object
         or (@slots[other] == before.slots[other]
           and before.contents.get(other) == some(@contents[other]))
+    }
+    and every other in before.slots.size..object {
+      @slots[other] == Slot { generation: last_generation, leader: other }
+        and not @has_contents(other)
     }
 }
 
@@ -245,6 +284,11 @@ pub spec fn Model.has_only_freed(self, before: Model) -> Bool {
           not slot.is_alive
         }
     }
+}
+
+// A shrink would find no slot to give back.
+pub spec fn Model.ends_with_live_object(self) -> Bool {
+  @slots.size == 0 or @is_alive(@slots.size - 1)
 }
 
 pub spec fn Model.live_count(self) -> Int { @slots.count(slot => slot.is_alive) }

@@ -14,6 +14,28 @@ pub proof fn runs_last(runs: Runs, before: Model, after: Model) {
   }
 }
 
+pub proof fn runs_outlast_shrink(runs: Runs, before: Model, after: Model) {
+  require runs.is_valid(before), runs.are_current(before)
+  require before.is_sound(), before.is_padding_of(after)
+
+  claim runs.is_valid(after)
+
+  prove every _, entry in runs.entries { entry.run.is_true(after, entry.top_leader) } by {
+    run_outlasts_shrink(entry.run, entry.top_leader, before, after)
+  }
+}
+
+proof fn run_outlasts_shrink(run: Run, top: Int, before: Model, after: Model) {
+  require run.is_true(before, top), before.is_sound(), before.is_padding_of(after)
+
+  claim run.is_true(after, top)
+
+  padding_keeps_paths(after, before)
+  padding_changes_nothing(after, before)
+  prove before.is_frozen(Int(run.end) - 1)
+  same_items(run.fields_inside_groups(after), run.fields_inside_groups(before))
+}
+
 proof fn run_lasts(run: Run, top: Int, before: Model, after: Model) {
   require before.is_sound(), after.is_sound(), after.follows(before)
   require run.is_true(before, top), after.is_alive(top)

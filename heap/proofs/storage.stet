@@ -6,6 +6,9 @@ pub spec fn Graph.model(self) -> Model {
   Model { slots: slots_of(@headers), contents: @contents, roots: @roots }
 }
 
+// The model with every slot that the graph has ever had, so that it says which ids have expired.
+pub spec fn Graph.history(self) -> Model { @model().with_former_slots(@former.generations) }
+
 pub spec fn slots_of(headers: [Header]) -> [Slot] {
   opaque
 
@@ -192,13 +195,30 @@ pub spec fn Graph.has_pushed(self, before: Graph, index: Int, word: u32) -> Bool
   @has_written(before, index, before.model().fields(index) + [word])
 }
 
+// The only change is a new object, whose reference has been counted.
+pub spec fn Graph.has_allocated(self, before: Graph, index: u32, field_count: Int) -> Bool {
+  @is_valid([index])
+    and @model().has_added(before.model(), index, field_count)
+    and @history().has_only_grown(before.history())
+}
+
+// The words that the blocks of the objects below `end` take.
+pub spec fn words_needed(model: Model, end: Int) -> Int {
+  range_list(0, end).sum(object => if model.fields(object).size > row_size {
+    capacity_for(model.fields(object).size)
+  } else {
+    0
+  })
+}
+
 pub spec fn Graph.has_room_for(self, field_count: Int) -> Bool {
   field_count <= row_size or @pool.has_room_for(field_count)
 }
 
 // Copies of these objects would fit in new slots, and at the pool's end.
 pub spec fn Graph.has_room_to_copy(self, objects: [u32]) -> Bool {
-  @headers.size + objects.size <= @max_slots and @pool.has_room_for(@pooled_field_count(objects))
+  @headers.size + @former.retired_count + objects.size <= @max_slots
+    and @pool.has_room_for(@pooled_field_count(objects))
 }
 
 spec fn Graph.pooled_field_count(self, objects: [u32]) -> Int {
