@@ -459,10 +459,6 @@ fn GraphHeap.skip_retired_slots(edit self, index: u32) {
   claim @order.has_padded(old @order, @values.size - old @values.size)
 
   while @values.size < index {
-    invariant @values.size <= max(old @values.size, index)
-      and has_padded(@values, old @values, @values.size)
-    invariant @order.has_padded(old @order, @values.size - old @values.size)
-
     @values.push(none)
     @order.add_slot()
   }

@@ -106,10 +106,14 @@ pub fn Freezer.freeze(
     }
 
     invariant @search.tally.agrees(frozen_count, cycle_count, group_count, lowest, highest)
+
+    // Each object is numbered as the search visits it.
     invariant order.has_numbered(old order, @search.tally.visited)
 
     while top > group.first_target {
       invariant if is_ready { @is_at(graph, @groups + [group], top) }
+
+      // The counters keep up with the search.
       invariant @search.tally.agrees(frozen_count, cycle_count, group_count, lowest, highest)
 
       top -= 1

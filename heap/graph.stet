@@ -171,9 +171,7 @@ fn Graph.restore_slots(edit self) {
   while @vacant.is_empty() and not @former.is_empty() {
     invariant if is_ready { @has_restored(old self) }
 
-    spec earlier = self
     @restore_slot()
-    proof if is_ready { slot_restored(old self, earlier, self) }
   }
 }
 
@@ -196,9 +194,7 @@ inline fn Graph.restore_slot(edit self) {
   proof if is_ready {
     prove @model().is_padding_of((old self).model())
     prove @storage().is_valid()
-    prove can_reuse(@vacant, @model().slots)
     graph_padded(old self, self)
-    prove @history().slots == (old self).history().slots
   }
 }
 

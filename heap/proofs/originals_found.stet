@@ -170,7 +170,6 @@ proof fn ancestors_are_closed(
 
   claim marks_all(marks, sources, ends, [])
 
-  prove every at, end in ends { marks.get(end) == true } by { reaches_itself(model, listed[at]) }
   prove every at in 0..marks.size {
     every source in sources[at] {
       if marks[at] { marks.get(source) == true }

@@ -11,7 +11,6 @@ pub proof fn padding_keeps_paths(fewer: Model, more: Model) {
     every b in 0..more.slots.size { more.reaches(a, b) == fewer.reaches(a, b) }
   } by {
     if fewer.reaches(a, b) { paths_stay_in(fewer, more, _ => true, a, b) }
-    if more.reaches(a, b) { paths_stay_in(more, fewer, _ => true, a, b) }
   }
 }
 
@@ -29,7 +28,6 @@ pub proof fn padding_changes_nothing(fewer: Model, more: Model) {
   prove fewer.is_closed() and more.is_closed()
   prove fewer.has_leaders() and more.has_leaders()
   prove fewer.has_exact_groups() and more.has_exact_groups()
-  prove every it: Reference { more.has(it) == fewer.has(it) }
   prove every it: Reference {
     if fewer.has(it) { more.leader(it.target) == fewer.leader(it.target) }
   }

@@ -36,15 +36,7 @@ proof fn slots_dropped(before: Graph, after: Graph) {
   claim after.storage().is_valid() and can_reuse(after.vacant, after.model().slots)
   claim every at, count in after.stored_counts() { before.stored_counts().get(at) == count }
 
-  prove before.model().is_closed()
-  prove before.model().is_padding_of(after.model())
-  prove after.storage().stamps == before.storage().stamps[..kept]
   prove before.originals.is_valid(before.headers.size)
-  prove after.originals.is_valid(kept)
-  prove every index: u32 {
-    after.originals.lists(index) == before.originals.lists(index)
-  }
-
   prove is_distinct(after.vacant)
 }
 
@@ -76,12 +68,6 @@ spec fn Graph.has_restored(self, before: Graph) -> Bool {
     and every index in before.headers.size..@headers.size - @vacant.size {
       @model().slot(index) == Slot { generation: last_generation, leader: index }
     }
-}
-
-proof fn slot_restored(before: Graph, earlier: Graph, after: Graph) {
-  require earlier.has_restored(before), earlier.vacant.size == 0, after.has_restored(earlier)
-
-  claim after.has_restored(before)
 }
 
 proof fn restored_and_occupied(
