@@ -43,6 +43,7 @@ An object has a value of your own type, and numbered fields that are empty or re
 | `release(root)` | Gives up a root, and returns how many objects that freed. |
 | `thaw(top, changing)` | Makes a mutable draft of a frozen graph, in which you can change the listed objects. Returns its root, and a map from originals to their copies. |
 | `discard(root)` | Gives up a root as `release` does, but frees mutable cycles too. |
+| `shrink()` | Gives back memory that the heap isn't using, and returns how many slots went. |
 | `value(id)`, `field(id, number)`, `field_count(id)` | Reads an object. |
 | `has(id)`, `is_frozen(id)`, `size` | Whether an object is alive, whether it's frozen, and how many are alive. |
 | `group_leader(id)`, `reference_count(id)` | The member that stands for an object's group, and the group's count. |
@@ -119,25 +120,60 @@ Top and the listed objects have to be frozen, or it fails with `:not_frozen`. If
 
 **`discard(root)`** takes any root. Of the objects that it reaches, it frees those that nothing else needs, and returns how many. An object is needed if another root reaches it, or if a live object that this root doesn't reach does, even an abandoned one. Whatever survives is unchanged.
 
+## Giving memory back
+A heap keeps what it frees for reuse, and never shrinks by itself. Call **`shrink()`** after a large release or discard:
+
+```stet
+import local/frozengraph { GraphHeap }
+
+fn main() {
+  var heap = GraphHeap<Text>()
+  grammar = heap.allocate("grammar")
+  tree = heap.allocate("tree")
+  note = heap.allocate("note")
+
+  heap.release(tree)
+  Console.print("{heap.shrink()} slots")  // 0 slots, since the note comes after the tree's
+  heap.release(note)
+  Console.print("{heap.shrink()} slots")  // 2 slots
+  heap.release(grammar)
+}
+```
+
+It gives back every slot after the last one that holds a live object, the heap's scratch space, and all the freed blocks of fields, wherever they lie. It's never refused, and changes no object, so ids, roots and open drafts stay good. The heap then grows again as needed.
+
+- **Live objects don't move, so vacant slots before the last live one stay,** and are reused as before. One object that outlives a large graph, and was allocated after it, can keep all of that graph's slots. An abandoned mutable cycle is alive, and does the same.
+- **The heap keeps 4 bytes for each slot that it gives back,** so that the id of a freed object still finds nothing once the slot is in use again.
+- **Resident memory may fall later, or by less.** Stet's allocator holds on to some of what's freed, for reuse. We've seen up to about 90 MB. A program that went on to sleep returned that within two seconds.
+
 ## Speed
-`freeze` is one depth-first search with union-find, and takes nearly linear time in the newly frozen objects and their fields. `release`, `set_field` and `freeze` take linear time in what they free, and `allocate` in its fields. `thaw` and `discard` are described below, and the rest take constant time. Times are amortized for calls that change the heap, since its lists sometimes have to grow. Nothing recurses, so a graph can be of any depth.
+`freeze` is one depth-first search with union-find, and takes nearly linear time in the newly frozen objects and their fields. `release`, `set_field` and `freeze` take linear time in what they free, and `allocate` in its fields. `thaw`, `discard` and `shrink` are described below, and the rest take constant time. Times are amortized for calls that change the heap, since its lists sometimes have to grow. Nothing recurses, so a graph can be of any depth.
 
 The release that frees the object where a freeze started may also read all that it froze, once, to see whether it can all be freed together in slot order.
 
 `thaw` takes linear time in its list, and in the objects that top reaches and their fields. It leaves out whatever was frozen by an earlier freeze than every listed object, so revising a small layer costs nothing for the base under it. `discard` takes linear time in the mutable objects that it reaches and their fields, and frees frozen groups as `release` does. Both keep what they find in hash tables, which they drop when they return. In test/large_drafts.stet, thawing and discarding a layer of 200 objects takes 30 to 40 microseconds, on a base of a thousand or of a million. Copying the million too takes about 0.5 s, and discarding that takes 0.1 s, with a peak of about 220 MB for the whole program. A large tangle misses the cache, so one of four million objects with four fields each took 10 s to thaw and 4 s to discard.
 
+`shrink` takes linear time in the heap's slots and fields. It copies all that stays, so it takes that time even if there's nothing to give back, and may need that much more memory while it runs, or more for the blocks. bench/shrinks.stet measures it:
+
+| | Resident before | After | Time |
+|-|-:|-:|-:|
+| A ring of four million is released, and one of a thousand stays | 262 MB | 23 MB | 30 ms |
+| The same with a hundred million | 6,224 MB | 389 MB | 470 ms |
+| Eight rings with different sizes of block are released | 176 MB | 8 MB | 8 ms |
+| A frozen ring of four million stays, and only scratch space goes | 262 MB | 143 MB | 90 ms |
+
 An object takes 28 bytes, which include up to four fields, and its value as an optional, so 37 for an Int. Freezing or freeing it takes 4 more, and scratch space that depends on the graph's shape. An id or a root takes 12 bytes. Creating a heap asks the system for its tag, which takes about 0.4 microseconds.
 
-An object with more than four fields keeps them in a block, at 4 bytes each, rounded up to a power of two. **A freed block is only reused at the same power of two,** so a heap keeps the most that it has ever needed of each size. If your objects keep changing size, it can take many times the memory that it's using, and once its blocks total 16 GB it can be `:full` even while it's empty. Only dropping the heap gives that memory back.
+An object with more than four fields keeps them in a block, at 4 bytes each, rounded up to a power of two. **A freed block is only reused at the same power of two,** so a heap keeps the most that it has ever needed of each size. If your objects keep changing size, it can take many times the memory that it's using, and once its blocks total 16 GB it can be `:full` even while it's empty. `shrink` gives that memory back, and those blocks then no longer count toward `:full`.
 
 bench/grammars.stet is the load that the heap is tuned on. It freezes a grammar of two million rules, and then builds, freezes, reads and releases 50,000 small ones that point into it. Run it with `stet build bench/grammars.stet -o tmp/grammars && tmp/grammars`. Over a third of its time is the benchmark's own wait for a random id from its list. These were run side by side, on one shared machine:
 
-| | Before drafts | With drafts | Change in time, by paired runs |
+| | Before `shrink` was added | After | Change in time, by paired runs |
 |-|-:|-:|-:|
-| bench/grammars.stet | 3.06 s, 126 MB | 3.14 s, 130 MB | between 1% less and 2% more |
-| test/large_graphs.stet, with four million objects | 10.98 s, 354 MB | 11.14 s, 354 MB | up to 2% more |
+| bench/grammars.stet | 4.29 s, 130 MB | 4.27 s, 130 MB | between 1% less and 1% more |
+| test/large_graphs.stet, with four million objects | 13.33 s, 354 MB | 13.48 s, 354 MB | up to 2% more |
 
-Measured in the same way, tags cost 4 to 7% in time, and 12 MB for the benchmark's own lists of ids.
+Measured in the same way, drafts cost up to 2% in time and 4 MB, and tags cost 4 to 7% in time, and 12 MB for the benchmark's own lists of ids.
 
 test/large_graphs.stet prints times for other shapes. With four million objects:
 
@@ -156,11 +192,12 @@ test/large_graphs.stet prints times for other shapes. With four million objects:
 - `thaw` copies exactly the objects that top reaches and that reach a listed one, once each, and maps them to their copies. Each copy is new and mutable, with its original's value and with its fields redirected. The only new root is for top's copy, and no other object's value, fields or group changes. It makes its checks in the order that NOTES.md gives.
 - An unedited draft reads the same as its original along every path of fields, and no path from its top leads to an original that was copied.
 - `discard` frees exactly the objects that its root reaches and that nothing else needs, and returns how many. Whatever survives keeps its value and fields, and stays mutable if it was. Discarding a fresh draft restores the heap's size and every count.
+- `shrink` removes exactly the slots after the last live object, and returns how many. It frees no object, and each keeps its id, value, fields, leader and count, and stays frozen or mutable. A second one straight after returns 0. Afterward only the live objects' blocks count toward `:full`.
 - Nothing that a root reaches is ever freed, and no field leads to a freed object. An object is only alive if a root or a mutable object reaches it.
-- A freed object's id never finds anything again. `has`, the reads and the writes agree on which ids are alive.
+- A freed object's id never finds anything again, even if its slot is given back and then used again. `has`, the reads and the writes agree on which ids are alive.
 - Every id and root that a heap returns has its tag, which never changes. Given an id with another tag, `has` and `is_frozen` answer false, `release` and `discard` don't return, and every other call is refused, whether the id is its object or its target.
 - An accepted write stores what it was given, the reads return it, and no other value or field changes. `size`, and the number that `release` returns, are exact.
-- A call is only refused for the reason that it reports, and then changes nothing. A heap is only `:full` if it has 2^32 - 1 slots, or if two more words for each of the object's fields would take it past 2^32 - 1 words. A thaw is only `:full` if a new slot for each copy, or two words for each of their fields, would take it past those limits. These totals include what has been freed and is kept for reuse.
+- A call is only refused for the reason that it reports, and then changes nothing. A heap is only `:full` if it has 2^32 - 1 slots, or if two more words for each of the object's fields would take it past 2^32 - 1 words. A thaw is only `:full` if a new slot for each copy, or two words for each of their fields, would take it past those limits. These totals include what has been freed and is kept for reuse, and any retired slots that a shrink gave back.
 
 That covers the shortcuts: the table of originals, references that wait to be counted, counts that outgrow their headers, runs that are freed whole, and a thaw's skipping of earlier freezes, even once their numbers have run out.
 
@@ -175,11 +212,12 @@ That covers the shortcuts: the table of originals, references that wait to be co
 - That a freeze never rescans a frozen group, by spoiling that group's fields first.
 - That a thaw never reads an earlier freeze's fields, nor a discard those of a frozen object that it doesn't free, in the same way.
 - That a thaw's check for room is exact, and counts the slots and blocks that are kept for reuse. If it let through a draft that didn't fit, the thaw would panic.
+- That a shrink really frees the memory of the slots, blocks and scratch space, by reading a built program's resident memory.
 - That tags differ and use all 32 bits, and that ids from different heaps are different keys.
 - The message that `release` and `discard` panic with. They change nothing first, but no claim or test says so.
 - Running time, on graphs of a million objects.
 - That a call's work doesn't grow with the rest of the heap, by counting its steps.
-- That freed slots and words are reused, and that the shortcuts are taken.
+- That freed slots and words are reused, that vacant slots are reused in the same order after a shrink, and that the shortcuts are taken.
 - That `edit_value` gives your function the object's value, and keeps its change. It's proved to change nothing else.
 - That the demo's helpers, and `add_child` above, leave nothing behind when they're refused.
 - That an abandoned mutable cycle stays until it's frozen or broken, with all that it reaches. No root reaches it, so the proofs would let a freeze free it early, or the last release of something that reaches it. For `discard` it's proved.
@@ -192,7 +230,7 @@ Start with rules.stet and the claims in frozengraph.stet and drafts.stet. terms.
 | If you change | Its proof is in |
 |-|-|
 | heap/field_pool.stet | free_lists |
-| heap/graph.stet | storage, and changes for the counts |
+| heap/graph.stet | storage, changes for the counts, and shrinking and padding for slots that go and come back |
 | heap/freezer.stet | search and agenda for the algorithm, and stacks, stack_steps and union_find for how the code follows it |
 | heap/sweeper.stet | sweep and scope for the algorithm, and queue for how the code follows it |
 | heap/runs.stet | run_sums |

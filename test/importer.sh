@@ -30,6 +30,10 @@ stet run > output.txt
 printf 'the object has no field with that number\n3 objects\nterm\n2 freed\n3 freed\n' |
   diff - output.txt
 
+readme_block stet 4 > src/main.stet
+stet run > output.txt
+printf '0 slots\n2 slots\n' | diff - output.txt
+
 readme_block stet 2 > src/main.stet
 cat >> src/main.stet <<'END'
 
