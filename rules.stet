@@ -133,11 +133,18 @@ pub proof fn draft_reads_the_same<T: Owned>(
 
   if before.targets(id).get(number) is some(target) and target != empty_field {
     reaches_further(before.model(), top.index, id.index, target)
+
+    // The target was alive, so the thaw has left its slot alone.
+    prove before.model().is_alive(target)
+    prove after.model().slot(target) == before.model().slot(target)
   }
 
   if not copies.has(id) {
     shared_object_points_to_no_original(before, after, top, changing, copies, id.index)
   }
+
+  // A shared object's fields count as redirected too, since none leads to an original.
+  prove are_redirected(after.targets(drafted), before.targets(id), copies)
 }
 
 // Rule 10. No path from a draft's top leads to an original that was copied.
