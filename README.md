@@ -184,7 +184,7 @@ test/large_graphs.stet prints times for other shapes. With four million objects:
 
 ## What's proved and what's tested
 **Proved** of the tuned code itself, for any series of calls on a new heap:
-- `freeze` freezes all that an object reaches and nothing else, and returns how many that was. It changes no value or field, though it frees an abandoned cycle that it freezes.
+- `freeze` freezes all that an object reaches and nothing else, and returns how many weren't frozen already. It changes no value or field. If it freezes an abandoned cycle that nothing else points to, it frees it.
 - Two frozen objects share a count exactly when each reaches the other.
 - `reference_count` equals the roots and fields that enter the group from outside it.
 - A frozen object refuses all four writes. Until it's freed it stays frozen, with the same value, fields and leader.
@@ -192,17 +192,19 @@ test/large_graphs.stet prints times for other shapes. With four million objects:
 - `thaw` copies exactly the objects that top reaches and that reach a listed one, once each, and maps them to their copies. Each copy is new and mutable, with its original's value and with its fields redirected. The only new root is for top's copy, and no other object's value, fields or group changes. It makes its checks in the order that NOTES.md gives.
 - An unedited draft reads the same as its original along every path of fields, and no path from its top leads to an original that was copied.
 - `discard` frees exactly the objects that its root reaches and that nothing else needs, and returns how many. Whatever survives keeps its value and fields, and stays mutable if it was. Discarding a fresh draft restores the heap's size and every count.
-- `shrink` removes exactly the slots after the last live object, and returns how many. It frees no object, and each keeps its id, value, fields, leader and count, and stays frozen or mutable. A second one straight after returns 0. Afterward only the live objects' blocks count toward `:full`.
-- Nothing that a root reaches is ever freed, and no field leads to a freed object. An object is only alive if a root or a mutable object reaches it.
+- `shrink` removes exactly the slots after the last live object, and returns how many. It frees no object, and each keeps its id, value, fields, leader and count, and stays frozen or mutable. A second one straight after returns 0. Afterward freed blocks no longer count toward `:full`.
+- Nothing that a root reaches is ever freed, and no field leads to a freed object. A frozen object is only alive if a root or a mutable object reaches it, and a mutable one only if a root or a field refers to it.
 - A freed object's id never finds anything again, even if its slot is given back and then used again. `has`, the reads and the writes agree on which ids are alive.
 - Every id and root that a heap returns has its tag, which never changes. Given an id with another tag, `has` and `is_frozen` answer false, `release` and `discard` don't return, and every other call is refused, whether the id is its object or its target.
-- An accepted write stores what it was given, the reads return it, and no other value or field changes. `size`, and the number that `release` returns, are exact.
-- A call is only refused for the reason that it reports, and then changes nothing. A heap is only `:full` if it has 2^32 - 1 slots, or if two more words for each of the object's fields would take it past 2^32 - 1 words. A thaw is only `:full` if a new slot for each copy, or two words for each of their fields, would take it past those limits. These totals include what has been freed and is kept for reuse, and any retired slots that a shrink gave back.
+- An accepted `set_value`, `set_field` or `add_field` stores what it was given, the reads return it, and no other value or field changes. `size`, and the number that `release` returns, are exact.
+- A call is only refused for the reason that it reports, and then changes nothing.
+- A call is only `:full` if what it needs would take the heap past 2^32 - 1 slots, or past 16 GB of blocks, allowing 8 bytes for each field of the objects that it makes or grows. Those totals include freed slots and blocks that the heap has kept, and worn-out slots, which NOTES.md calls retired.
 
-That covers the shortcuts: the table of originals, references that wait to be counted, counts that outgrow their headers, runs that are freed whole, and a thaw's skipping of earlier freezes, even once their numbers have run out.
+The proofs cover the shortcuts that the code takes for speed, such as freeing a whole graph in slot order, and a thaw's skipping of earlier freezes. They hold for counts past 2^32, and after any number of freezes.
 
 **Where the proofs stop:**
 - They're about calls that return. That no call panics or loops forever is only tested. Indexes and arithmetic that aren't proved safe are checked at run time.
+- They don't rule out a leak. An abandoned mutable cycle stays alive, and keeps all that it reaches. You can abandon one without releasing a root, by overwriting the last field that leads into it, as when you edit a draft. Neither freezing nor discarding that draft then frees the cycle, or anything that it points to.
 - They suppose that no two heaps have the same tag, and say nothing about the chance of that. Two that do take each other's ids and roots for their own, and can free an object that you still hold. If you provide your own `Random`, the chance depends on it.
 - They suppose that each root that you release or discard came from that heap, and hasn't been given up before. Those calls check the first by the root's tag, and the compiler ensures the second, as test/misuse.sh checks.
 - All the calls are proved for a heap of Int. Other types of value run the same code.
@@ -212,15 +214,15 @@ That covers the shortcuts: the table of originals, references that wait to be co
 - That a freeze never rescans a frozen group, by spoiling that group's fields first.
 - That a thaw never reads an earlier freeze's fields, nor a discard those of a frozen object that it doesn't free, in the same way.
 - That a thaw's check for room is exact, and counts the slots and blocks that are kept for reuse. If it let through a draft that didn't fit, the thaw would panic.
-- That a shrink really frees the memory of the slots, blocks and scratch space, by reading a built program's resident memory.
+- That a shrink really frees the memory of the slots, blocks and scratch space, by reading a built program's resident memory. Those tests use large loads and no tasks. A program that uses tasks may see no fall until it sleeps.
 - That tags differ and use all 32 bits, and that ids from different heaps are different keys.
 - The message that `release` and `discard` panic with. They change nothing first, but no claim or test says so.
 - Running time, on graphs of a million objects.
 - That a call's work doesn't grow with the rest of the heap, by counting its steps.
-- That freed slots and words are reused, that vacant slots are reused in the same order after a shrink, and that the shortcuts are taken.
+- That freed slots and blocks are reused before the heap grows or is `:full`, that vacant slots are reused in the same order after a shrink, and that the shortcuts are taken.
 - That `edit_value` gives your function the object's value, and keeps its change. It's proved to change nothing else.
 - That the demo's helpers, and `add_child` above, leave nothing behind when they're refused.
-- That an abandoned mutable cycle stays until it's frozen or broken, with all that it reaches. No root reaches it, so the proofs would let a freeze free it early, or the last release of something that reaches it. For `discard` it's proved.
+- That an abandoned mutable cycle, and all that it reaches, is never freed early by `freeze`, or by a `release` or `set_field` that frees something that reaches it. For `discard` and `shrink` that's proved.
 
 The tests also compare the heap with a plain model that works everything out from reachability, on generated calls, random layered graphs, every graph of three objects and every graph of four that has no links from an object to itself. On larger graphs, such as grammars of 10,000 rules, they compare all but `thaw` and `discard` with a plain counting heap. Neither shares anything with the proofs.
 
