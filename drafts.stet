@@ -84,7 +84,7 @@ pub fn GraphHeap.discard(edit self, take root: Root<T>) -> ignorable Size {
   claim (old self).owns((old root).id) and (old self).is_alive((old root).id)
   claim if is_own_root { @follows(old self) and @keeps_values(old self) }
   claim if is_own_root {
-    has_discarded(@model(), before.without_root(start), start) and result == old @size - @size
+    has_discarded(@model(), before.without_root(start), [start]) and result == old @size - @size
   }
 
   // No discard frees anything that I can still reach.
@@ -93,10 +93,12 @@ pub fn GraphHeap.discard(edit self, take root: Root<T>) -> ignorable Size {
   spec var garbage = no_garbage()
   if @has(root.id) and not @is_frozen(root.id) {
     @graph.count_deferred()
-    found = Garbage.find(@graph, root.id.index)
+    found = Garbage.find(@graph, [root.id.index])
     spec garbage = found
     found.break_cycles(edit @graph)
-    proof if is_own_root { cycles_broken(found, @runs, @order, before, @model(), start) }
+    proof if is_own_root {
+      cycles_broken(found, @runs, @order, before, @model(), [start])
+    }
   } else {
     proof if is_own_root { frozen_root_has_no_garbage(before, start) }
   }
@@ -105,7 +107,7 @@ pub fn GraphHeap.discard(edit self, take root: Root<T>) -> ignorable Size {
   prove if is_own_root { @is_valid() and @root_count(root.id) > 0 }
   freed_count = @release(root)
   proof if is_own_root {
-    discarded(garbage, start, before, broken, @model(), @graph.counts())
+    discarded(garbage, [start], before, broken, @model(), @graph.counts())
   }
 
   freed_count

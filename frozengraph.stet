@@ -21,7 +21,7 @@ import ./heap/proofs/changes {
 }
 import ./heap/proofs/lifetimes {
   frozen_reach_frozen, has_same_objects, is_needed, is_needed_apart_from, keeps_survivors,
-  keeps_unreached, live_object_is_needed, newly_frozen_counted, reached_count,
+  keeps_all_unreached, keeps_unreached, live_object_is_needed, newly_frozen_counted, reached_count,
   reached_objects_survive, same_objects_have_same_counts, unreferenced_group_dies,
 }
 import ./heap/proofs/lists { added, is_distinct, updated }

@@ -180,7 +180,7 @@ pub proof fn discard_undoes_thaw<T: Owned>(
   require before.is_valid(), thawed.has_drafted(before, top, changing, copies), copies.has(top)
   require is_permutation(thawed.model().roots, before.model().roots + [draft])
   require after.follows(thawed),
-    has_discarded(after.model(), thawed.model().without_root(draft), draft)
+    has_discarded(after.model(), thawed.model().without_root(draft), [draft])
 
   claim after.size == before.size and after.has(id) == before.has(id)
   claim if before.reference_count(id) returns was and after.reference_count(id) returns now {

@@ -132,12 +132,12 @@ spec fn has_released(after: Model, before: Model, target: u32) -> Bool {
     }
 }
 
-// `before` has just lost one of start's roots. The only change is that each object that nothing
-// else needs has been freed. One that start doesn't reach counts as needing itself.
-spec fn has_discarded(after: Model, before: Model, start: u32) -> Bool {
+// `before` has just lost the starts' roots. The only change is that each object that nothing else
+// needs has been freed. One that no start reaches counts as needing itself.
+spec fn has_discarded(after: Model, before: Model, starts: [u32]) -> Bool {
   after.has_only_freed(before) and every object in 0..before.slots.size {
     if before.is_alive(object) {
-      after.is_alive(object) == is_needed_apart_from(before, start, object)
+      after.is_alive(object) == is_needed_apart_from(before, starts, object)
     }
   }
 }

@@ -1,17 +1,17 @@
-// Finds the mutable objects that only one root needs, and breaks their cycles, so that releasing
-// that root frees them by counting alone.
+// Finds the mutable objects that only some given roots need, and breaks their cycles, so that
+// releasing those roots frees them by counting alone.
 //
-// If an object's count is more than the root and the objects that it reaches account for, something
-// else holds it. That object and all that it reaches are needed, and the rest is garbage. A frozen
-// object never points to a mutable one, so none has to be read.
+// If an object's count is more than the roots and the objects that they reach account for,
+// something else holds it. That object and all that it reaches are needed, and the rest is garbage.
+// A frozen object never points to a mutable one, so none has to be read.
 
 part proofs/garbage_found, proofs/garbage_freed
 
 import ./field_pool { empty_field }
 import ./graph { Graph }
-import ./proofs/changes { field_replaced, reference_counted, root_removed }
+import ./proofs/changes { field_replaced, reference_counted, roots_removed }
 import ./proofs/lifetimes {
-  frozen_reach_frozen, is_needed_apart_from, keeps_unreached, reached_objects_survive,
+  frozen_reach_frozen, is_needed_apart_from, keeps_all_unreached, reached_objects_survive,
   live_object_is_needed, need_passes_on,
 }
 import ./proofs/lists { added, updated }
@@ -20,44 +20,44 @@ import ./proofs/reach { paths_kept, paths_stay_in, reaches_further, reaches_itse
 import ./walk { are_reached, is_in, walk }
 
 pub type Garbage {
-  // The mutable objects that the root reaches, in the order that a walk found them.
+  // The mutable objects that the roots reach, in the order that a walk found them.
   reached: Set<u32>,
   // Those that aren't garbage.
   needed: Set<u32>,
 }
 
-// `start` is the root's object, which is mutable. No reference may be waiting to be counted.
-pub fn Garbage.find(graph: Graph, start: u32) -> Garbage {
-  spec released = graph.model().without_root(start)
-  spec is_ready = can_discard(graph, start)
+// `starts` has each root's object. No reference may be waiting to be counted.
+pub fn Garbage.find(graph: Graph, starts: [u32]) -> Garbage {
+  spec released = graph.model().without_roots(starts)
+  spec is_ready = can_discard(graph, starts)
 
-  claim if is_ready { result.is_exact(released, start) }
+  claim if is_ready { result.is_exact(released, starts) }
 
-  reached = mutable_reach(graph, [start])
-  held = held_from_outside(graph, reached, start)
+  reached = mutable_reach(graph, starts)
+  held = held_from_outside(graph, reached, starts)
   needed = mutable_reach(graph, held)
   proof if is_ready {
-    root_removed(graph.model(), graph.counts(), start)
-    reach_outlasts_root(graph.model(), start, [start], reached)
-    reach_outlasts_root(graph.model(), start, held, needed)
-    garbage_found(Garbage { reached, needed }, released, start, held)
+    roots_removed(graph.model(), starts)
+    reach_outlasts_roots(graph.model(), starts, starts, reached)
+    reach_outlasts_roots(graph.model(), starts, held, needed)
+    garbage_found(Garbage { reached, needed }, released, starts, held)
   }
 
   Garbage { reached, needed }
 }
 
 fn mutable_reach(graph: Graph, starts: [u32]) -> Set<u32> {
-  claim if graph.is_well_formed() and every start in starts { graph.model().is_mutable(start) } {
+  claim if graph.is_well_formed() and every start in starts { graph.model().is_alive(start) } {
     is_mutable_reach(graph.model(), starts, result)
   }
 
   walk(graph, starts, target => not graph.headers[target].is_frozen())
 }
 
-// Returns the objects that have a reference besides one another's fields and one of start's roots.
-fn held_from_outside(graph: Graph, reached: Set<u32>, start: u32) -> List<u32> {
-  spec released = graph.model().without_root(start)
-  spec is_ready = can_discard(graph, start)
+// Returns the objects that have a reference besides one another's fields and the starts' roots.
+fn held_from_outside(graph: Graph, reached: Set<u32>, starts: [u32]) -> List<u32> {
+  spec released = graph.model().without_roots(starts)
+  spec is_ready = can_discard(graph, starts)
     and every object in reached { graph.model().is_mutable(object) }
 
   claim if is_ready {
@@ -67,11 +67,14 @@ fn held_from_outside(graph: Graph, reached: Set<u32>, start: u32) -> List<u32> {
   }
 
   var counts = List<Int>()
-  for object in reached { counts.push(graph.count(object) - Int(object == start)) }
-  proof if is_ready {
-    root_removed(graph.model(), graph.counts(), start)
-    count_begun(released, reached, graph.counts(), start, counts)
+  for object in reached { counts.push(graph.count(object)) }
+  for at, start in starts {
+    invariant if is_ready { leave_out(counts, graph.model(), reached, starts[..at]) }
+
+    if reached.position(start) is some(position) { counts[position] -= 1 }
   }
+
+  proof if is_ready { count_begun(graph.model(), reached, starts, counts) }
 
   for at in 0..reached.size {
     invariant if is_ready { are_unmet(counts, released, reached, at, 0) }
@@ -102,7 +105,8 @@ fn held_from_outside(graph: Graph, reached: Set<u32>, start: u32) -> List<u32> {
 }
 
 // Empties each field of the garbage that doesn't lead forward in the walk's order, as every cycle
-// has one. That frees nothing, since the walk first found each object by a field that does.
+// has one. That frees nothing, since each object has a root, or a field that does lead forward to
+// it.
 pub fn Garbage.break_cycles(self, edit graph: Graph) {
   spec before = (old graph).model()
   spec is_ready = (old graph).is_valid([])

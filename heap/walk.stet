@@ -5,15 +5,15 @@ import ./graph { Graph }
 import ./proofs/model { Model }
 import ./proofs/reach { reaches_further, reaches_itself }
 
-// Returns the starts, and all that they reach by way of objects that pass a test. The walk is
+// Returns the starts and all that they reach, going only by objects that pass a test. The walk is
 // breadth-first, so each object that isn't a start comes after one that points to it.
 pub fn walk(graph: Graph, starts: [u32], passes: fn(u32) -> Bool) -> Set<u32> {
   spec model = graph.model()
   spec is_ready = graph.is_well_formed() and every start in starts { model.is_alive(start) }
 
-  claim if starts.size > 0 { result.position(starts[0]) == 0 }
-  claim every start in starts { result.has(start) }
-  claim every object in result { starts.has(object) or passes(object) }
+  claim if starts.size > 0 and passes(starts[0]) { result.position(starts[0]) == 0 }
+  claim every start in starts { result.has(start) or not passes(start) }
+  claim every object in result { passes(object) }
   claim if is_ready { are_reached(model, starts, result) }
   claim if is_ready {
     every object in result {
@@ -25,18 +25,25 @@ pub fn walk(graph: Graph, starts: [u32], passes: fn(u32) -> Bool) -> Set<u32> {
 
   var found = Set<u32>(), next = 0
   for at, start in starts {
-    invariant if at > 0 { found.position(starts[0]) == 0 } else { found.size == 0 }
-    invariant every object: u32 { found.has(object) == starts[..at].has(object) }
+    invariant if at == 0 {
+      found.size == 0
+    } else if passes(starts[0]) {
+      found.position(starts[0]) == 0
+    }
 
-    found.add(start)
+    invariant every object: u32 {
+      found.has(object) == (starts[..at].has(object) and passes(object))
+    }
+
+    if passes(start) { found.add(start) }
   }
 
   prove every start in starts { model.reaches(start, start) } by { reaches_itself(model, start) }
   while next < found.size {
     invariant 0 <= next <= found.size
-    invariant if starts.size > 0 { found.position(starts[0]) == 0 }
-    invariant every start in starts { found.has(start) }
-    invariant every object in found { starts.has(object) or passes(object) }
+    invariant if starts.size > 0 and passes(starts[0]) { found.position(starts[0]) == 0 }
+    invariant every start in starts { found.has(start) or not passes(start) }
+    invariant every object in found { passes(object) }
     invariant if is_ready { are_reached(model, starts, found) }
     invariant if is_ready {
       every at in 0..next {
@@ -50,7 +57,7 @@ pub fn walk(graph: Graph, starts: [u32], passes: fn(u32) -> Bool) -> Set<u32> {
     spec earlier = found
     for number, target in graph.fields(source) {
       invariant extends(found, earlier)
-      invariant every object in found { starts.has(object) or passes(object) }
+      invariant every object in found { passes(object) }
       invariant if is_ready { are_reached(model, starts, found) }
       invariant if is_ready {
         every done in model.fields(source)[..number] {

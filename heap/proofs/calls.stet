@@ -100,10 +100,10 @@ proof fn cycles_broken(
   order: FreezeOrder,
   before: Model,
   broken: Model,
-  start: u32,
+  starts: [u32],
 ) {
   require before.is_sound(), runs.is_valid(before), order.is_valid(before)
-  require garbage.is_exact(before.without_root(start), start)
+  require garbage.is_exact(before.without_roots(starts), starts)
   require broken.is_sound(), garbage.is_broken_in(broken, before)
 
   claim runs.is_valid(broken) and order.is_valid(broken)
@@ -113,24 +113,25 @@ proof fn cycles_broken(
 
 proof fn discarded(
   garbage: Garbage,
-  start: u32,
+  starts: [u32],
   before: Model,
   broken: Model,
   after: Model,
   counts: [Int],
 ) {
-  spec released = before.without_root(start)
+  spec released = before.without_roots(starts)
 
-  require before.is_sound(), garbage.is_exact(released, start)
+  require before.is_sound(), garbage.is_exact(released, starts)
   require broken.is_sound(), garbage.is_broken_in(broken, before)
-  require has_released(after, broken.without_root(start), start)
+  require after.has_only_freed(broken.without_roots(starts))
+  require keeps_all_unreached(after, broken.without_roots(starts), starts)
   require after.is_sound(), after.is_counted(counts, [])
 
-  claim has_discarded(after, released, start)
+  claim has_discarded(after, released, starts)
   claim after.follows(before) and keeps_all_reached(after, before)
 
   groups_last(before, released)
   prove released.is_sound()
-  garbage_freed(garbage, start, released, broken.without_root(start), after, counts)
+  garbage_freed(garbage, starts, released, broken.without_roots(starts), after, counts)
   reached_objects_survive(before, after)
 }

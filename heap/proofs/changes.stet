@@ -62,13 +62,44 @@ pub proof fn root_removed(model: Model, counts: [Int], object: u32) {
   claim after.is_sound() and after.follows(model) and after.is_counted(counts, [object])
   claim model.is_alive(object)
 
-  groups_last(model, after)
-  root = Reference { source: program, number: after.root_count(object), target: object }
-  prove every leader in 0..model.slots.size {
+  root_stops_entering(model, object)
+}
+
+pub proof fn roots_removed(model: Model, objects: [u32]) {
+  spec after = model.without_roots(objects)
+
+  require model.is_sound(), model.has_roots(objects)
+  decreases objects.size
+
+  claim after.is_sound()
+  claim every object: u32 {
+    if model.is_mutable(object) {
+      model.entering(object).size == after.entering(object).size + objects.count_of(object)
+    }
+  }
+
+  if objects.last() is some(last) {
+    others = objects[..objects.size - 1]
+    prove objects == others + [last]
+    roots_removed(model, others)
+    root_stops_entering(model.without_roots(others), last)
+  }
+}
+
+proof fn root_stops_entering(model: Model, object: u32) {
+  spec after = model.without_root(object)
+
+  require model.is_sound(), model.roots.has(object)
+
+  claim after.is_sound() and after.follows(model)
+  claim every leader in 0..model.slots.size {
     model.entering(leader).size == after.entering(leader).size + Int(leader == model.leader(object))
   } by {
+    root = Reference { source: program, number: after.root_count(object), target: object }
     same_items(model.entering(leader), after.entering(leader) + if_entering(model, root, leader))
   }
+
+  groups_last(model, after)
 }
 
 pub proof fn fields_written(model: Model, object: Int, fields: [u32]) {

@@ -218,7 +218,7 @@ proof fn only_copies_are_unneeded<T: Owned>(
   }
 
   claim every object in 0..released.slots.size {
-    is_needed_apart_from(released, draft, object) == was.is_alive(object)
+    is_needed_apart_from(released, [draft], object) == was.is_alive(object)
   }
 
   draft_is_closed(before, after, top, changing, copies)
@@ -243,7 +243,7 @@ proof fn only_new_objects_are_unneeded(was: Model, counts: [Int], now: Model, st
   }
 
   claim every object in 0..now.slots.size {
-    is_needed_apart_from(now, start, object) == was.is_alive(object)
+    is_needed_apart_from(now, [start], object) == was.is_alive(object)
   }
 
   prove every from in 0..now.slots.size {
@@ -261,7 +261,7 @@ proof fn only_new_objects_are_unneeded(was: Model, counts: [Int], now: Model, st
   }
 
   prove every object in 0..now.slots.size {
-    if was.is_alive(object) { is_needed_apart_from(now, start, object) }
+    if was.is_alive(object) { is_needed_apart_from(now, [start], object) }
   } by {
     live_object_is_needed(was, counts, object)
   }

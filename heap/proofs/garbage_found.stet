@@ -1,30 +1,26 @@
-// Why the counts show which of the objects that a root reaches are garbage.
+// Why the counts show which of the objects that some roots reach are garbage.
 
 part of garbage
 
-spec fn can_discard(graph: Graph, start: u32) -> Bool {
-  graph.is_valid([])
-    and graph.deferred_count == 0
-    and graph.model().is_mutable(start)
-    and graph.roots.has(start)
+spec fn can_discard(graph: Graph, starts: [u32]) -> Bool {
+  graph.is_valid([]) and graph.deferred_count == 0 and graph.model().has_roots(starts)
 }
 
 pub spec fn Garbage.has(self, object: Int) -> Bool {
   is_in(@reached, object) and not is_in(@needed, object)
 }
 
-// The garbage is just the mutable objects that nothing needs, now that one of start's roots is
-// gone.
-pub spec fn Garbage.is_exact(self, model: Model, start: u32) -> Bool {
+// The garbage is just the mutable objects that nothing needs, now that the starts' roots are gone.
+pub spec fn Garbage.is_exact(self, model: Model, starts: [u32]) -> Bool {
   (every object in @reached { model.is_mutable(object) }) and every object in 0..model.slots.size {
-    @has(object) == (model.is_mutable(object) and not is_needed_apart_from(model, start, object))
+    @has(object) == (model.is_mutable(object) and not is_needed_apart_from(model, starts, object))
   }
 }
 
-// These are the starts and the mutable objects that they reach.
+// These are the mutable objects that the starts reach.
 spec fn is_mutable_reach(model: Model, starts: [u32], objects: Set<u32>) -> Bool {
   are_reached(model, starts, objects)
-    and (every start in starts { objects.has(start) })
+    and (every start in starts { objects.has(start) or model.is_frozen(start) })
     and every object in objects {
       model.is_mutable(object) and every target in model.fields(object) {
         if model.is_mutable(target) { objects.has(target) }
@@ -32,12 +28,12 @@ spec fn is_mutable_reach(model: Model, starts: [u32], objects: Set<u32>) -> Bool
     }
 }
 
-proof fn reach_outlasts_root(model: Model, root: u32, starts: [u32], objects: Set<u32>) {
+proof fn reach_outlasts_roots(model: Model, roots: [u32], starts: [u32], objects: Set<u32>) {
   require is_mutable_reach(model, starts, objects)
 
-  claim is_mutable_reach(model.without_root(root), starts, objects)
+  claim is_mutable_reach(model.without_roots(roots), starts, objects)
 
-  paths_kept(model, model.without_root(root))
+  paths_kept(model, model.without_roots(roots))
 }
 
 // It has a root, or a field of an object that wasn't reached points to it.
@@ -77,19 +73,27 @@ spec fn are_unmet(counts: [Int], model: Model, reached: Set<u32>, at: Int, numbe
     }
 }
 
-proof fn count_begun(model: Model, reached: Set<u32>, stored: [Int], start: u32, counts: [Int]) {
-  require model.is_sound(), model.is_counted(stored, [start]), model.is_mutable(start)
-  require counts.size == reached.size, every object in reached { model.is_mutable(object) }
-  require every position, count in counts {
-    stored.get(reached.key_at(position)) == count + Int(reached.key_at(position) == start)
+// Each count has all of its object's references, but the starts' roots.
+spec fn leave_out(counts: [Int], model: Model, reached: Set<u32>, starts: [u32]) -> Bool {
+  counts.size == reached.size and every position, count in counts {
+    object = reached.key_at(position)
+    count == model.entering(object).size - starts.count_of(object)
   }
+}
 
-  claim are_unmet(counts, model, reached, 0, 0)
+proof fn count_begun(model: Model, reached: Set<u32>, starts: [u32], counts: [Int]) {
+  spec released = model.without_roots(starts)
 
+  require model.is_sound(), model.has_roots(starts), leave_out(counts, model, reached, starts)
+  require every object in reached { model.is_mutable(object) }
+
+  claim are_unmet(counts, released, reached, 0, 0)
+
+  roots_removed(model, starts)
   prove every object in reached {
-    unmet(model, reached, 0, 0, object).size == model.entering(object).size
+    unmet(released, reached, 0, 0, object).size == released.entering(object).size
   } by {
-    same_items(unmet(model, reached, 0, 0, object), model.entering(object))
+    same_items(unmet(released, reached, 0, 0, object), released.entering(object))
   }
 }
 
@@ -168,36 +172,39 @@ proof fn unmet_means_held(model: Model, reached: Set<u32>, object: u32) {
   }
 }
 
-proof fn garbage_found(garbage: Garbage, model: Model, start: u32, held: [u32]) {
+proof fn garbage_found(garbage: Garbage, model: Model, starts: [u32], held: [u32]) {
   spec reached = garbage.reached
 
-  require model.is_sound(), is_mutable_reach(model, [start], reached)
+  require model.is_sound(), every start in starts { model.is_alive(start) }
+  require is_mutable_reach(model, starts, reached)
   require is_mutable_reach(model, held, garbage.needed)
   require every object: u32 {
     held.has(object) == (reached.has(object) and is_held(model, reached, object))
   }
 
-  claim garbage.is_exact(model, start)
+  claim garbage.is_exact(model, starts)
 
-  prove every object in 0..model.slots.size {
-    if model.is_mutable(object) and model.reaches(start, object) { is_in(reached, object) }
+  prove every start in starts {
+    every object in 0..model.slots.size {
+      if model.is_mutable(object) and model.reaches(start, object) { is_in(reached, object) }
+    }
   } by {
     paths_stay_in(model, model, it => is_in(reached, it) or model.is_frozen(it), start, object)
   }
 
-  prove every object in held { is_needed_apart_from(model, start, object) } by {
-    held_object_is_needed(model, reached, start, object)
+  prove every object in held { is_needed_apart_from(model, starts, object) } by {
+    held_object_is_needed(model, reached, starts, object)
   }
 
-  prove every object in garbage.needed { is_needed_apart_from(model, start, object) } by {
+  prove every object in garbage.needed { is_needed_apart_from(model, starts, object) } by {
     if held.first_where(it => model.reaches(it, object)) is some(holder) {
-      need_passes_on(model, start, holder, object)
+      need_passes_on(model, starts, holder, object)
     }
   }
 
   prove every object in 0..model.slots.size {
     if model.is_mutable(object) and not is_in(reached, object) {
-      is_needed_apart_from(model, start, object)
+      is_needed_apart_from(model, starts, object)
     }
   } by {
     reaches_itself(model, object)
@@ -212,13 +219,13 @@ proof fn garbage_found(garbage: Garbage, model: Model, start: u32, held: [u32]) 
   }
 }
 
-proof fn held_object_is_needed(model: Model, reached: Set<u32>, start: u32, object: u32) {
+proof fn held_object_is_needed(model: Model, reached: Set<u32>, starts: [u32], object: u32) {
   require model.is_sound(), model.is_mutable(object), is_held(model, reached, object)
   require every other in 0..model.slots.size {
-    if model.is_mutable(other) and model.reaches(start, other) { is_in(reached, other) }
+    if model.is_mutable(other) and model.any_reaches(starts, other) { is_in(reached, other) }
   }
 
-  claim is_needed_apart_from(model, start, object)
+  claim is_needed_apart_from(model, starts, object)
 
   prove every source in 0..model.slots.size {
     if model.points_to(source, object) {
@@ -237,7 +244,7 @@ pub proof fn frozen_root_has_no_garbage(model: Model, start: u32) {
 
   require model.is_sound(), model.is_frozen(start)
 
-  claim no_garbage().is_exact(released, start) and no_garbage().is_broken_in(model, model)
+  claim no_garbage().is_exact(released, [start]) and no_garbage().is_broken_in(model, model)
 
   frozen_reach_frozen(model, start)
   paths_kept(model, released)

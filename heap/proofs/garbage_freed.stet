@@ -32,43 +32,45 @@ pub spec fn Garbage.is_broken_in(self, after: Model, before: Model) -> Bool {
   @has_broken(after, before, @reached.size)
 }
 
-// `released` has lost one of start's roots, and `broken` is the same with its cycles broken.
+// `released` has lost the starts' roots, and `broken` is the same with its cycles broken.
 pub proof fn garbage_freed(
   garbage: Garbage,
-  start: u32,
+  starts: [u32],
   released: Model,
   broken: Model,
   after: Model,
   counts: [Int],
 ) {
-  require released.is_sound(), garbage.is_exact(released, start)
+  require released.is_sound(), garbage.is_exact(released, starts)
   require garbage.is_broken_in(broken, released)
   require after.is_sound(), after.is_counted(counts, []), after.has_only_freed(broken)
-  require keeps_unreached(after, broken, start)
+  require keeps_all_unreached(after, broken, starts)
 
   claim after.has_only_freed(released)
   claim every object in 0..after.slots.size {
-    if after.is_alive(object) { is_needed_apart_from(released, start, object) }
+    if after.is_alive(object) { is_needed_apart_from(released, starts, object) }
   }
 
   claim every object in 0..after.slots.size {
-    if is_needed_apart_from(released, start, object) { after.is_alive(object) }
+    if is_needed_apart_from(released, starts, object) { after.is_alive(object) }
   }
 
   prove every object in 0..after.slots.size {
     if garbage.has(object) { not after.is_alive(object) }
   } by {
-    garbage_dies(garbage, start, released, broken, after, counts, object)
+    garbage_dies(garbage, starts, released, broken, after, counts, object)
   }
 
   prove every object in 0..after.slots.size {
-    if after.is_alive(object) { is_needed_apart_from(released, start, object) }
+    if after.is_alive(object) { is_needed_apart_from(released, starts, object) }
   } by {
-    survivor_is_needed(start, released, after, counts, object)
+    survivor_is_needed(starts, released, after, counts, object)
   }
 
-  prove every object in 0..after.slots.size {
-    if broken.reaches(start, object) { released.reaches(start, object) }
+  prove every start in starts {
+    every object in 0..after.slots.size {
+      if broken.reaches(start, object) { released.reaches(start, object) }
+    }
   } by {
     breaking_adds_no_path(garbage, released, broken, start, object)
   }
@@ -95,14 +97,14 @@ proof fn breaking_adds_no_path(garbage: Garbage, before: Model, after: Model, fr
 // If it were alive, a reference would enter it, and that could only come from earlier garbage.
 proof fn garbage_dies(
   garbage: Garbage,
-  start: u32,
+  starts: [u32],
   released: Model,
   broken: Model,
   after: Model,
   counts: [Int],
   object: Int,
 ) {
-  require released.is_sound(), garbage.is_exact(released, start)
+  require released.is_sound(), garbage.is_exact(released, starts)
   require garbage.is_broken_in(broken, released), garbage.has(object)
   require after.is_sound(), after.is_counted(counts, []), after.has_only_freed(broken)
   decreases garbage.position(object) + 1
@@ -118,32 +120,38 @@ proof fn garbage_dies(
   reaches_itself(released, object)
   prove source != program and after.points_to(source, object) and after.is_mutable(source)
   if garbage.has(source) {
-    garbage_dies(garbage, start, released, broken, after, counts, source)
+    garbage_dies(garbage, starts, released, broken, after, counts, source)
   } else {
     reaches_further(released, source, source, object)
-    need_passes_on(released, start, source, object)
+    need_passes_on(released, starts, source, object)
   }
 }
 
 // If no unneeded mutable object is left, then no unneeded frozen one is either.
-proof fn survivor_is_needed(start: u32, released: Model, after: Model, counts: [Int], object: Int) {
+proof fn survivor_is_needed(
+  starts: [u32],
+  released: Model,
+  after: Model,
+  counts: [Int],
+  object: Int,
+) {
   require after.is_sound(), after.is_counted(counts, []), after.has_only_freed(released)
   require after.is_alive(object),
     every other in 0..after.slots.size {
-      if after.is_mutable(other) { is_needed_apart_from(released, start, other) }
+      if after.is_mutable(other) { is_needed_apart_from(released, starts, other) }
     }
 
-  claim is_needed_apart_from(released, start, object)
+  claim is_needed_apart_from(released, starts, object)
 
   live_object_is_needed(after, counts, object)
   prove every from in 0..after.slots.size {
     if (after.root_count(from) > 0 or after.is_mutable(from)) and after.reaches(from, object) {
-      is_needed_apart_from(released, start, object)
+      is_needed_apart_from(released, starts, object)
     }
   } by {
     paths_stay_in(after, released, it => after.is_alive(it), from, object)
 
     // A mutable survivor is needed, and so is all that it reaches.
-    if after.is_mutable(from) { need_passes_on(released, start, from, object) }
+    if after.is_mutable(from) { need_passes_on(released, starts, from, object) }
   }
 }

@@ -23,6 +23,13 @@ pub spec fn keeps_unreached(after: Model, before: Model, start: Int) -> Bool {
   }
 }
 
+// The same for several starts.
+pub spec fn keeps_all_unreached(after: Model, before: Model, starts: [u32]) -> Bool {
+  every object in 0..before.slots.size {
+    if before.is_alive(object) and not before.any_reaches(starts, object) { after.is_alive(object) }
+  }
+}
+
 pub proof fn reached_objects_survive(before: Model, after: Model) {
   require after.is_sound(), keeps_survivors(after, before)
 
@@ -56,18 +63,18 @@ pub spec fn is_needed(model: Model, object: Int) -> Bool {
   }
 }
 
-// A root reaches it, or a live object does that `start` doesn't reach.
-pub spec fn is_needed_apart_from(model: Model, start: Int, object: Int) -> Bool {
+// A root reaches it, or a live object does that none of the starts reaches.
+pub spec fn is_needed_apart_from(model: Model, starts: [u32], object: Int) -> Bool {
   any from in 0..model.slots.size {
-    (model.root_count(from) > 0 or (model.is_alive(from) and not model.reaches(start, from)))
+    (model.root_count(from) > 0 or (model.is_alive(from) and not model.any_reaches(starts, from)))
       and model.reaches(from, object)
   }
 }
 
-pub proof fn need_passes_on(model: Model, start: Int, source: Int, object: Int) {
-  require is_needed_apart_from(model, start, source), model.reaches(source, object)
+pub proof fn need_passes_on(model: Model, starts: [u32], source: Int, object: Int) {
+  require is_needed_apart_from(model, starts, source), model.reaches(source, object)
 
-  claim is_needed_apart_from(model, start, object)
+  claim is_needed_apart_from(model, starts, object)
 
   prove every from in 0..model.slots.size {
     if model.reaches(from, source) { model.reaches(from, object) }

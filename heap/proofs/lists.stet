@@ -23,6 +23,16 @@ pub spec fn without_one(items: [u32], item: u32) -> [u32] {
   if items.find(item) is some(at) { items.without(at) } else { items }
 }
 
+// A list with one less of an item for each time that it's in `taken`.
+pub spec fn without_each(items: [u32], taken: [u32]) -> [u32] {
+  claim every item: u32 {
+    result.count_of(item) == max(items.count_of(item) - taken.count_of(item), 0)
+  }
+
+  last = taken.last() else return items
+  without_one(without_each(items, taken[..taken.size - 1]), last)
+}
+
 pub spec fn is_distinct(items: [u32]) -> Bool {
   every later in 0..items.size {
     every at in 0..later { items[at] != items[later] }

@@ -5,7 +5,7 @@ part references
 
 import ../field_pool { empty_field }
 import ../header { last_generation }
-import ./lists { updated, without_one }
+import ./lists { updated, without_each, without_one }
 
 pub spec data Slot {
   generation: Int = -1,
@@ -52,6 +52,11 @@ pub spec fn Model.root_count(self, object: Int) -> Int {
   if u32.of(object) is some(index) { @roots.count_of(index) } else { 0 }
 }
 
+// Each of these objects has a root for each time that it's listed.
+pub spec fn Model.has_roots(self, objects: [u32]) -> Bool {
+  every object: u32 { objects.count_of(object) <= @roots.count_of(object) }
+}
+
 pub spec fn Model.points_to(self, source: Int, target: Int) -> Bool {
   target != empty_field and any field in @fields(source) { field == target }
 }
@@ -70,6 +75,10 @@ pub spec fn Model.reaches_in(self, from: Int, to: Int, steps: Int) -> Bool {
 
   if steps <= 0 { return from == to }
   any last in 0..@contents.size { @reaches_in(from, last, steps - 1) and @points_to(last, to) }
+}
+
+pub spec fn Model.any_reaches(self, starts: [u32], to: Int) -> Bool {
+  any start in starts { @reaches(start, to) }
 }
 
 // A field, which may be empty, or one of its target's roots.
@@ -198,6 +207,10 @@ pub spec fn Model.with_root(self, object: u32) -> Model {
 
 pub spec fn Model.without_root(self, object: u32) -> Model {
   Model { ..self, roots: without_one(@roots, object) }
+}
+
+pub spec fn Model.without_roots(self, objects: [u32]) -> Model {
+  Model { ..self, roots: without_each(@roots, objects) }
 }
 
 // The same, followed by the slots that a shrink has given back, as vacant ones. `generations` has
