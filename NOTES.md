@@ -18,6 +18,7 @@ None.
 12. Discarding a fresh draft restores the heap's size and every count, and no discard frees anything that I can still reach.
 13. A shrink frees no object. Each live one keeps its id, value, fields, group and count, and stays frozen or mutable as it was.
 14. A second shrink straight after the first returns 0.
+15. Giving up roots together frees just what discarding each would, and nothing that I can still reach. It takes linear time in the roots, the mutable objects that they reach, their fields and what's freed.
 
 ## Other rules
 - A heap is `:full` at 2^32 - 1 object slots, or 2^32 - 1 words of fields. Freed blocks count toward those words until a shrink. Up to four fields fit in an object's slot and take no words. More take the next power of two, so one object has at most 2^31.

@@ -43,6 +43,7 @@ An object has a value of your own type, and numbered fields that are empty or re
 | `release(root)` | Gives up a root, and returns how many objects that freed. |
 | `thaw(top, changing)` | Makes a mutable draft of a frozen graph, in which you can change the listed objects. Returns its root, and a map from originals to their copies. |
 | `discard(root)` | Gives up a root as `release` does, but frees mutable cycles too. |
+| `discard_all(roots)` | Gives up any number of roots together, and frees what discarding each would. |
 | `shrink()` | Gives back memory that the heap isn't using, and returns how many slots went. |
 | `value(id)`, `field(id, number)`, `field_count(id)` | Reads an object. |
 | `has(id)`, `is_frozen(id)`, `size` | Whether an object is alive, whether it's frozen, and how many are alive. |
@@ -52,7 +53,8 @@ A call that can't be done fails with a `Refusal`: `:frozen`, `:not_frozen`, `:fr
 
 - **Release or discard every root.** One that's just dropped, as when a failure leaves your function early, still compiles, and keeps its object until the heap is dropped. So link objects by their fields, and not by roots inside their values.
 - **Discard a mutable graph that you abandon.** Mutable objects are counted one by one, so after a `release`, an unfrozen cycle keeps itself alive until it's frozen or broken. You can still retain one of its objects, and discard that root.
-- **Use ids and roots only with their own heap.** Every other heap refuses them, even once their object is freed or their heap dropped. There `has` and `is_frozen` answer false, `release` and `discard` panic before they change anything, and the other calls fail with `:wrong_heap`. Ids from different heaps are unequal, and are different keys. Heaps are told apart by their 32-bit tags, so two given heaps are taken for one by a chance of 1 in 2^32, or about 4.3 billion.
+- **Don't discard many roots one by one.** Each `discard` searches all the mutable objects that its root reaches, so giving up a root for each rule of a tangled grammar takes quadratic time, which is over a minute for 20,000 rules. Put them in a list, and call `heap.discard_all(roots)`. That searches once, and takes a few milliseconds.
+- **Use ids and roots only with their own heap.** Every other heap refuses them, even once their object is freed or their heap dropped. There `has` and `is_frozen` answer false, `release`, `discard` and `discard_all` panic before they change anything, and the other calls fail with `:wrong_heap`. Ids from different heaps are unequal, and are different keys. Heaps are told apart by their 32-bit tags, so two given heaps are taken for one by a chance of 1 in 2^32, or about 4.3 billion.
 
 To release a root on a path that fails, catch the refusal and pass it on:
 
@@ -120,6 +122,8 @@ Top and the listed objects have to be frozen, or it fails with `:not_frozen`. If
 
 **`discard(root)`** takes any root. Of the objects that it reaches, it frees those that nothing else needs, and returns how many. An object is needed if another root reaches it, or if a live object that this root doesn't reach does, even an abandoned one. Whatever survives is unchanged.
 
+**`discard_all(roots)`** frees just what discarding each root would, in any order, and returns how many. The roots may be frozen or mutable, and several may be for one object.
+
 ## Giving memory back
 A heap keeps what it frees for reuse, and never shrinks by itself. Call **`shrink()`** after a large release or discard:
 
@@ -147,11 +151,11 @@ It gives back every slot after the last one that holds a live object, the heap's
 - **Resident memory may fall later, or by less.** Stet's allocator holds on to some of what's freed, for reuse. We've seen up to about 90 MB. A program that went on to sleep returned that within two seconds.
 
 ## Speed
-`freeze` is one depth-first search with union-find, and takes nearly linear time in the newly frozen objects and their fields. `release`, `set_field` and `freeze` take linear time in what they free, and `allocate` in its fields. `thaw`, `discard` and `shrink` are described below, and the rest take constant time. Times are amortized for calls that change the heap, since its lists sometimes have to grow. Nothing recurses, so a graph can be of any depth.
+`freeze` is one depth-first search with union-find, and takes nearly linear time in the newly frozen objects and their fields. `release`, `set_field` and `freeze` take linear time in what they free, and `allocate` in its fields. `thaw`, the discards and `shrink` are described below, and the rest take constant time. Times are amortized for calls that change the heap, since its lists sometimes have to grow. Nothing recurses, so a graph can be of any depth.
 
 The release that frees the object where a freeze started may also read all that it froze, once, to see whether it can all be freed together in slot order.
 
-`thaw` takes linear time in its list, and in the objects that top reaches and their fields. It leaves out whatever was frozen by an earlier freeze than every listed object, so revising a small layer costs nothing for the base under it. `discard` takes linear time in the mutable objects that it reaches and their fields, and frees frozen groups as `release` does. Both keep what they find in hash tables, which they drop when they return. In test/large_drafts.stet, thawing and discarding a layer of 200 objects takes 30 to 40 microseconds, on a base of a thousand or of a million. Copying the million too takes about 0.5 s, and discarding that takes 0.1 s, with a peak of about 220 MB for the whole program. A large tangle misses the cache, so one of four million objects with four fields each took 10 s to thaw and 4 s to discard.
+`thaw` takes linear time in its list, and in the objects that top reaches and their fields. It leaves out whatever was frozen by an earlier freeze than every listed object, so revising a small layer costs nothing for the base under it. `discard` takes linear time in the mutable objects that it reaches and their fields, and frees frozen groups as `release` does. `discard_all` does the same for all its roots at once, and also takes linear time in those. In test/large_discards.stet, giving up a million tangled rules with a root for each takes about a second. All three keep what they find in hash tables, which they drop when they return. In test/large_drafts.stet, thawing and discarding a layer of 200 objects takes 30 to 40 microseconds, on a base of a thousand or of a million. Copying the million too takes about 0.5 s, and discarding that takes 0.1 s, with a peak of about 220 MB for the whole program. A large tangle misses the cache, so one of four million objects with four fields each took 10 s to thaw and 4 s to discard.
 
 `shrink` takes linear time in the heap's slots and fields. It copies all that stays, so it takes that time even if there's nothing to give back, and may need that much more memory while it runs, or more for the blocks. bench/shrinks.stet measures it:
 

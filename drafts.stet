@@ -113,6 +113,75 @@ pub fn GraphHeap.discard(edit self, take root: Root<T>) -> ignorable Size {
   freed_count
 }
 
+// Gives up any number of roots together. It frees what discarding each would, and returns how many,
+// but searches only once. So it takes linear time in the roots, in the mutable objects that they
+// reach and their fields, and in what it frees. If a root is another heap's, it panics before it
+// changes anything.
+pub fn GraphHeap.discard_all(edit self, take roots: List<Root<T>>) -> ignorable Size {
+  spec ids = ids_of(old roots)
+  spec before = (old self).model()
+  spec are_own_roots = (old self).is_valid() and before.has_roots(indexes_of(ids))
+
+  claim if (old self).is_valid() {
+    every id in ids { (old self).is_alive(id) }
+  }
+
+  claim if are_own_roots { @follows(old self) and @keeps_values(old self) }
+  claim if are_own_roots {
+    has_discarded(@model(), before.without_roots(indexes_of(ids)), indexes_of(ids))
+      and result == old @size - @size
+  }
+
+  // No discard frees anything that I can still reach.
+  claim if are_own_roots { keeps_all_reached(@model(), before) }
+
+  if not roots.all(root => @has(root.id)) { panic("the root is from another heap") }
+
+  starts = roots.map(root => root.id.index)
+  prove starts == indexes_of(ids)
+  @graph.count_deferred()
+  garbage = Garbage.find(@graph, starts)
+  garbage.break_cycles(edit @graph)
+  proof if are_own_roots {
+    cycles_broken(garbage, @runs, @order, before, @model(), starts)
+  }
+
+  spec broken = @model()
+  freed_count = @release_all(roots)
+  proof if are_own_roots {
+    discarded(garbage, starts, before, broken, @model(), @graph.counts())
+    former_slots_follow(before, @model(), @graph.former.generations)
+  }
+
+  freed_count
+}
+
+// Returns how many objects that freed.
+fn GraphHeap.release_all(edit self, take roots: List<Root<T>>) -> Size {
+  spec ids = ids_of(old roots)
+  spec starts = indexes_of(ids)
+  spec is_ready = (old self).is_valid()
+    and (old self).model().has_roots(starts)
+    and every id in ids { (old self).is_alive(id) }
+
+  claim if is_ready { @has_released_all(old self, starts) }
+  claim result == old @size - @size
+
+  size_before = @size
+  for at, root in take roots {
+    invariant if is_ready { @has_released_all(old self, starts[..at]) }
+
+    spec earlier = self
+    proof if is_ready { next_root_is_held(old self, self, ids, at) }
+    @release(root)
+    proof if is_ready {
+      one_more_released((old self).model(), earlier.model(), @model(), starts[..at + 1])
+    }
+  }
+
+  size_before - @size
+}
+
 fn GraphHeap.frozen_index(self, id: Id<T>) -> u32 fails Refusal {
   index = @live_index(id)
   if not @is_frozen(id) { fail :not_frozen }

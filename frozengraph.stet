@@ -18,6 +18,7 @@ import ./heap/header { is_generation, pooled, row_size }
 import ./heap/memory { cut_to }
 import ./heap/proofs/changes {
   field_added, field_replaced, object_added, reference_counted, root_added, root_removed,
+  roots_removed,
 }
 import ./heap/proofs/lifetimes {
   frozen_reach_frozen, has_same_objects, is_needed, is_needed_apart_from, keeps_survivors,
@@ -76,8 +77,8 @@ pub unique type GraphHeap<T: Owned> {
   // The number of live objects.
   pub readonly size: Size,
 }
-  // `release` and `discard` claim the same, for a root of this heap's.
-  claim every pub method except [release, discard] {
+  // The calls that take roots claim the same, for roots of this heap's.
+  claim every pub method except [release, discard, discard_all] {
     if (old self).is_valid() { @follows(old self) }
   }
 

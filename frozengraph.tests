@@ -297,6 +297,16 @@ test "neither a thaw nor a discard reads the fields of an earlier freeze" {
   expect heap.discard(draft) == 3 and heap.discard(layer) == 3
 }
 
+test "giving up a frozen object's root with others doesn't read its fields" {
+  var heap = GraphHeap<Int>()
+  (base, _) = frozen_chain(edit heap, field_count: each(1, 5))
+  for edit row in heap.graph.rows { row.fill(1_000_000) }
+
+  (layer, _) = ring(edit heap, 3)
+  heap.add_field(layer.id, base.id)
+  expect heap.discard_all([heap.retain(base.id), layer]) == 3 and heap.reference_count(base.id) == 1
+}
+
 test "a discard goes by a count that has outgrown its header" {
   var heap = GraphHeap<Int>()
   (root, ids) = ring(edit heap, 2)

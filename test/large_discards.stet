@@ -33,10 +33,10 @@ fn give_up_grammar(size: Size, time_limit: Duration) {
   var heap = GraphHeap<Int>()
   roots = tangled_ring(edit heap, size)
   started = Clock.monotonic()
-  for root in take roots { heap.discard(root) }
+  freed_count = heap.discard_all(roots)
   time = Clock.monotonic() - started
   Console.print("giving up {size} rules: {time.ms()} ms")
-  check(heap.size == 0, "objects freed")
+  check(freed_count == size and heap.size == 0, "objects freed")
   check(time < time_limit, "the time to give up {size} rules")
 }
 

@@ -33,6 +33,7 @@ expect_error() {
 check 'heap.release(root)'
 expect_error use-after-move 'heap.release(root)' 'heap.release(root)'
 expect_error use-after-move 'heap.discard(root)' 'heap.release(root)'
+expect_error use-after-move 'heap.discard_all([root])' 'heap.release(root)'
 expect_error unmet-trait 'heap.release(copy root)'
 expect_error unmet-trait 'var twin = copy heap' 'twin.release(root)'
 expect_error private-field 'heap.release(frozengraph.Root { id: root.id })'

@@ -51,6 +51,18 @@ fn Pair.discard(edit self, root_number: Int) {
   expect @heap.discard(root) == @model.discard(object)
 }
 
+// The model discards them one by one.
+fn Pair.discard_all(edit self, picks: [u8]) {
+  var roots = List<Root<Int>>(), freed_count = 0
+  for pick in picks.first_items(@roots.size) {
+    root = @roots.remove(Int(pick) % @roots.size)
+    freed_count += @model.discard(@ids.find(root.id) else panic("each root's id was recorded"))
+    roots.push(root)
+  }
+
+  expect @heap.discard_all(roots) == freed_count
+}
+
 fn Pair.freeze(edit self, object: Int) {
   if not @model.objects[object].is_alive {
     expect @heap.freeze(@ids[object]) fails :freed
@@ -234,6 +246,7 @@ type Step =
   | retain(u8)
   | release(u8)
   | discard(u8)
+  | discard_all(List<u8>)
   | freeze(u8)
   | thaw(u8, List<u8>)
   | set_value(u8, Int)
@@ -248,6 +261,7 @@ fn Pair.apply(edit self, step: Step) {
     :retain(object) => @retain(@pick(object))
     :release(root) => if @roots.size > 0 { @release(Int(root) % @roots.size) }
     :discard(root) => if @roots.size > 0 { @discard(Int(root) % @roots.size) }
+    :discard_all(roots) => @discard_all(roots)
     :freeze(object) => @freeze(@pick(object))
     :thaw(top, changing) => @thaw(@pick(top), changing.map(n => @pick(n)))
     :set_value(object, value) => @set_value(@pick(object), value)
@@ -398,6 +412,27 @@ test "discarding each of those graphs, while its other objects are held or aband
       pair.discard(0)
       pair.expect_agreement()
     }
+  }
+}
+
+test "giving up any roots of a graph of three together, while the rest are held or abandoned" {
+  // Each object's root is given up, kept, or released beforehand.
+  fates = [each(0..3), each(0..3), each(0..3)]
+  is_last_frozen = each(false, true)
+  links = possible_links(3)
+  for bits in 0..(1 << links.size) {
+    var pair = graph_of(3, links, bits), picks = List<u8>()
+    if is_last_frozen { pair.freeze(2) }
+    for object in reverse 0..3 {
+      if fates[object] == 2 { pair.release(object) }
+    }
+
+    for at, fate in reverse fates.filter(fate => fate != 2) {
+      if fate == 0 { picks.push(u8(at)) }
+    }
+
+    pair.discard_all(picks)
+    pair.expect_agreement()
   }
 }
 

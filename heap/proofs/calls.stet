@@ -111,6 +111,70 @@ proof fn cycles_broken(
   runs_last(runs, before, broken)
 }
 
+// The only change is that the starts' roots have gone, and some of what they reached has been
+// freed.
+spec fn GraphHeap.has_released_all(self, before: GraphHeap<T>, starts: [u32]) -> Bool {
+  @is_valid()
+    and @tag == before.tag
+    and @graph.former.generations == before.graph.former.generations
+    and @keeps_values(before)
+    and has_freed_within(@model(), before.model().without_roots(starts), starts)
+}
+
+spec fn has_freed_within(after: Model, before: Model, starts: [u32]) -> Bool {
+  after.has_only_freed(before) and keeps_all_unreached(after, before, starts)
+}
+
+proof fn next_root_is_held<T: Owned>(
+  before: GraphHeap<T>,
+  heap: GraphHeap<T>,
+  ids: [Id<T>],
+  at: Int,
+) {
+  spec starts = indexes_of(ids)
+
+  require 0 <= at < ids.size, before.is_alive(ids[at]), before.model().has_roots(starts)
+  require heap.has_released_all(before, starts[..at])
+
+  claim heap.root_count(ids[at]) > 0
+
+  prove starts == starts[..at] + [starts[at]] + starts[at + 1..]
+  prove heap.model().roots.count_of(starts[at]) > 0
+}
+
+proof fn one_more_released(before: Model, earlier: Model, after: Model, starts: [u32]) {
+  spec last = starts[starts.size - 1]
+  spec others = starts[..starts.size - 1]
+
+  require starts.size > 0, has_freed_within(earlier, before.without_roots(others), others)
+  require earlier.is_sound(), earlier.roots.has(last)
+  require has_released(after, earlier.without_root(last), last)
+
+  claim has_freed_within(after, before.without_roots(starts), starts)
+
+  paths_kept(before, before.without_roots(others))
+  paths_kept(before, before.without_roots(starts))
+  paths_kept(earlier, earlier.without_root(last))
+  prove every object in 0..before.slots.size {
+    if earlier.reaches(last, object) { before.reaches(last, object) }
+  } by {
+    paths_stay_in(earlier, before, it => earlier.is_alive(it), last, object)
+  }
+
+  prove starts == others + [last]
+  prove after.has_only_freed(earlier.without_root(last))
+  prove after.has_only_freed(before.without_roots(starts))
+  prove every object in 0..before.slots.size {
+    if before.is_alive(object) and not before.any_reaches(starts, object) { after.is_alive(object) }
+  } by {
+    prove not before.reaches(last, object)
+    prove not before.without_roots(others).any_reaches(others, object)
+    prove earlier.is_alive(object) and not earlier.without_root(last).reaches(last, object)
+  }
+
+  prove keeps_all_unreached(after, before.without_roots(starts), starts)
+}
+
 proof fn discarded(
   garbage: Garbage,
   starts: [u32],
@@ -123,8 +187,7 @@ proof fn discarded(
 
   require before.is_sound(), garbage.is_exact(released, starts)
   require broken.is_sound(), garbage.is_broken_in(broken, before)
-  require after.has_only_freed(broken.without_roots(starts))
-  require keeps_all_unreached(after, broken.without_roots(starts), starts)
+  require has_freed_within(after, broken.without_roots(starts), starts)
   require after.is_sound(), after.is_counted(counts, [])
 
   claim has_discarded(after, released, starts)
