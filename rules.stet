@@ -220,3 +220,26 @@ pub proof fn shrink_changes_no_object<T: Owned>(
   padding_changes_nothing(after.model(), before.model())
   prove after.targets(id) == before.targets(id)
 }
+
+// Rule 15. Giving up some roots together, and then discarding one more, frees just what giving them
+// all up together would. So by induction, that's what discarding each frees, in any order. Besides
+// `before` being valid, this requires just what `discard_all` and `discard` claim.
+pub proof fn together_is_one_by_one<T: Owned>(
+  before: GraphHeap<T>,
+  middle: GraphHeap<T>,
+  after: GraphHeap<T>,
+  starts: [u32],
+  last: u32,
+) {
+  spec all = starts + [last]
+
+  require before.is_valid(), middle.follows(before), middle.model().roots.has(last)
+  require has_discarded(middle.model(), before.model().without_roots(starts), starts)
+  require has_discarded(after.model(), middle.model().without_root(last), [last])
+
+  claim has_discarded(after.model(), before.model().without_roots(all), all)
+
+  prove all[..all.size - 1] == starts
+  prove before.model().without_roots(all) == before.model().without_roots(starts).without_root(last)
+  same_objects_are_needed(before.model().without_roots(starts), middle.model(), starts, last)
+}

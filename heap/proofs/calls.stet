@@ -198,3 +198,76 @@ proof fn discarded(
   garbage_freed(garbage, starts, released, broken.without_roots(starts), after, counts)
   reached_objects_survive(before, after)
 }
+
+// `middle` is what a discard has left of `before`, and then both lose one of last's roots.
+proof fn same_objects_are_needed(before: Model, middle: Model, starts: [u32], last: u32) {
+  spec together = before.without_root(last)
+  spec in_turn = middle.without_root(last)
+  spec all = starts + [last]
+  spec size = before.slots.size
+
+  require middle.is_sound(), middle.roots.has(last), has_discarded(middle, before, starts)
+
+  claim every object in 0..size {
+    if before.is_alive(object) {
+      is_needed_apart_from(together, all, object)
+        == (middle.is_alive(object) and is_needed_apart_from(in_turn, [last], object))
+    }
+  }
+
+  paths_kept(before, together)
+  paths_kept(middle, in_turn)
+  reached_objects_survive(before, middle)
+  prove every from in 0..size {
+    every to in 0..size {
+      if middle.is_alive(from) { middle.reaches(from, to) == before.reaches(from, to) }
+    }
+  } by {
+    if before.reaches(from, to) {
+      paths_stay_in(before, middle, it => middle.is_alive(it), from, to)
+    }
+
+    if middle.reaches(from, to) {
+      paths_stay_in(middle, before, it => middle.is_alive(it), from, to)
+    }
+  }
+
+  prove every from in 0..size {
+    together.any_reaches(all, from)
+      == (before.any_reaches(starts, from) or before.reaches(last, from))
+  }
+
+  // Whatever needs an object when they all go together has outlived the first discard.
+  prove every from in 0..size {
+    if before.root_count(from) > 0
+        or (before.is_alive(from) and not before.any_reaches(starts, from)) {
+      middle.is_alive(from)
+    }
+  } by {
+    reaches_itself(before, from)
+  }
+
+  // A survivor that last doesn't reach was kept by a root or an object that last doesn't either.
+  prove every from in 0..size {
+    if middle.is_alive(from) and not before.reaches(last, from) {
+      is_needed_apart_from(together, all, from)
+    }
+  } by {
+    prove is_needed_apart_from(before, starts, from)
+    prove every keeper in 0..size {
+      if before.reaches(keeper, from) { keeper != last and not before.reaches(last, keeper) }
+    } by {
+      if before.reaches(last, keeper) { reaches_through(before, last, keeper, from) }
+    }
+  }
+
+  prove every from in 0..size {
+    every object in 0..size {
+      if is_needed_apart_from(together, all, from) and together.reaches(from, object) {
+        is_needed_apart_from(together, all, object)
+      }
+    }
+  } by {
+    need_passes_on(together, all, from, object)
+  }
+}
