@@ -30,6 +30,43 @@ stet run > output.txt
 printf 'the object has no field with that number\n3 objects\nterm\n2 freed\n3 freed\n' |
   diff - output.txt
 
+# This `revise` cuts the copy of list, which points at itself, off from the draft. The second time,
+# the grammar also holds a ring of a million.
+readme_block stet 3 | sed '/^fn main/,$d' > src/main.stet
+cat >> src/main.stet <<'END'
+fn add_ring(edit heap: GraphHeap<Text>, holder: Id<Text>, size: Int) {
+  var last = holder
+  for _ in 0..size {
+    next = heap.allocate("link")
+    heap.add_field(last, next.id)
+    last = next.id
+    heap.release(next)
+  }
+
+  heap.add_field(last, heap.field(holder, 1))
+}
+
+fn main() {
+  for ring_size in [0, 1_000_000] {
+    var heap = GraphHeap<Text>()
+    call = heap.allocate("call")
+    list = heap.allocate("list")
+    heap.add_field(call.id, list.id)
+    for target in [call.id, list.id] { heap.add_field(list.id, target) }
+    heap.release(list)
+    if ring_size > 0 { add_ring(edit heap, call.id, ring_size) }
+    heap.freeze(call.id)
+
+    revised = revise(edit heap, call.id, call.id, "apply")
+    id = revised.id
+    Console.print("{heap.value(id)} {heap.is_frozen(id)} {heap.field(id, 0) == id} {heap.size}")
+    Console.print("{heap.release(call)} {heap.release(revised)} {heap.size}")
+  }
+}
+END
+stet run > output.txt
+printf 'apply true true 3\n2 1 0\napply true true 1000003\n2 1000001 0\n' | diff - output.txt
+
 readme_block stet 4 > src/main.stet
 stet run > output.txt
 printf '0 slots\n2 slots\n' | diff - output.txt
