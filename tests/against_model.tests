@@ -1,7 +1,7 @@
 // Makes the same calls on a real heap and on the model, and compares all that a caller can see.
 
 import frozengraph { GraphHeap, Id, Refusal, Root }
-import random
+import random { Rng }
 import ./model { Model, Object }
 import ./two_heaps { expect_panic_at_foreign_root }
 
@@ -18,6 +18,8 @@ type Pair {
 fn Pair.new() -> Pair {
   Pair { heap: GraphHeap(), model: Model {}, ids: [], roots: [] }
 }
+
+fn Pair.object_of(self, id: Id<Int>) -> Int { @ids.find(id) else panic("each id was recorded") }
 
 fn Pair.allocate(edit self, field_count: Size) {
   root = @heap.allocate(@ids.size, field_count)
@@ -40,14 +42,14 @@ fn Pair.retain(edit self, object: Int) {
 
 fn Pair.release(edit self, root_number: Int) {
   root = @roots.remove(root_number)
-  object = @ids.find(root.id) else panic("each root's id was recorded")
+  object = @object_of(root.id)
   @model.objects[object].roots -= 1
   expect @heap.release(root) == @model.free_unreferenced()
 }
 
 fn Pair.discard(edit self, root_number: Int) {
   root = @roots.remove(root_number)
-  object = @ids.find(root.id) else panic("each root's id was recorded")
+  object = @object_of(root.id)
   expect @heap.discard(root) == @model.discard(object)
 }
 
@@ -56,7 +58,7 @@ fn Pair.discard_all(edit self, picks: [u8]) {
   var roots = List<Root<Int>>(), freed_count = 0
   for pick in picks.first_items(@roots.size) {
     root = @roots.remove(Int(pick) % @roots.size)
-    freed_count += @model.discard(@ids.find(root.id) else panic("each root's id was recorded"))
+    freed_count += @model.discard(@object_of(root.id))
     roots.push(root)
   }
 
@@ -344,6 +346,78 @@ test "drafts of tangled layers give the model's results" (seed: u32) {
   }
 
   pair.expect_no_leak()
+}
+
+// Makes random edits to a draft, whose objects are those from `first` on. Returns how many roots it
+// has added at the front of `roots`, which aren't the draft's.
+fn Pair.edit_draft(edit self, first: Int, edit rng: Rng) -> Int {
+  var added_count = 0
+  for _ in 0..rng.below(12) {
+    member = first + rng.below(@ids.size - first)
+    other_member = first + rng.below(@ids.size - first)
+    match rng.below(12) {
+      0 | 1 | 2 => @set_field(member, rng.below(3), none)
+      3 | 4 => @set_field(member, rng.below(3), other_member)
+      5 => @set_field(member, rng.below(3), rng.below(first))
+      6 | 7 => @add_field(member, other_member)
+      8 => @allocate(rng.below(3))
+      9 => @add_field(rng.below(first), member)
+      10 => if rng.below(2) == 0 { @freeze(member) }
+      else => if @model.objects[member].is_alive {
+        @retain(member)
+        @roots.insert(0, @roots.remove(@roots.size - 1))
+        added_count += 1
+      }
+    }
+  }
+
+  added_count
+}
+
+// Finishes a draft or gives it up, as README.md shows. The roots from `draft` on are its top's, and
+// those of the objects that were added to it.
+fn Pair.end_draft(edit self, draft: Int, is_finished: Bool) {
+  if is_finished { @freeze(@object_of(@roots[draft].id)) }
+  first = draft + Int(is_finished)
+  @discard_all(List.filled_by(@roots.size - first, at => u8(@roots.size - 1 - at)))
+}
+
+// Each of the draft's objects is alive just if a root reaches it, or a live one from outside does.
+fn Pair.expect_only_needed(self, first: Int) {
+  var needed = Set<Int>()
+  for at, object in @model.objects {
+    if object.roots > 0 or (at < first and @heap.has(@ids[at])) {
+      needed.add_all(@model.reachable_from(at))
+    }
+  }
+
+  for at in first..@ids.size { expect @heap.has(@ids[at]) == needed.has(at) }
+}
+
+test "however a draft is edited, ending it leaves nothing of it that isn't needed" (seed: u32) {
+  var rng = random.new(seed)
+  for _ in 0..10 {
+    var pair = Pair()
+    size = 1 + rng.below(6)
+    for _ in 0..size { pair.allocate(0) }
+    for _ in 0..size + rng.below(2 * size) { pair.add_field(rng.below(size), rng.below(size)) }
+    pair.freeze(0)
+    reached = pair.model.reachable_from(0).keys()
+    for _ in 1..size { pair.release(1) }
+
+    // An object outside the draft, which may be abandoned.
+    pair.allocate(0)
+    pair.add_field(size, size)
+    if rng.below(2) == 0 { pair.release(1) }
+
+    first = pair.ids.size
+    root_count = pair.roots.size
+    pair.thaw(0, List.filled_by(rng.below(3), _ => reached[rng.below(reached.size)]))
+    draft = root_count + pair.edit_draft(first, edit rng)
+    pair.end_draft(draft, is_finished: rng.below(2) == 0)
+    pair.expect_only_needed(first)
+    pair.expect_agreement()
+  }
 }
 
 // Generated steps seldom free the last slots and then fill them again, so this does.
