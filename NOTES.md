@@ -19,6 +19,7 @@ None.
 13. A shrink frees no object. Each live one keeps its id, value, fields, group and count, and stays frozen or mutable as it was.
 14. A second shrink straight after the first returns 0.
 15. Giving up roots together frees just what discarding each would, and nothing that I can still reach. It takes linear time in the roots, the mutable objects that they reach, their fields and what's freed.
+16. However I edit a draft's fields, finishing it or giving it up as README.md shows leaves no copy that nothing needs. A copy stays only if a root, or a live object from outside the draft, still reaches it.
 
 ## Other rules
 - A heap is `:full` at 2^32 - 1 object slots, or 2^32 - 1 words of fields. Freed blocks count toward those words until a shrink. Up to four fields fit in an object's slot and take no words. More take the next power of two, so one object has at most 2^31.

@@ -43,7 +43,7 @@ An object has a value of your own type, and numbered fields that are empty or re
 | `release(root)` | Gives up a root, and returns how many objects that freed. |
 | `thaw(top, changing)` | Makes a mutable draft of a frozen graph, in which you can change the listed objects. Returns its root, and a map from originals to their copies. |
 | `discard(root)` | Gives up a root as `release` does, but frees mutable cycles too. |
-| `discard_all(roots)` | Gives up any number of roots together, and frees what discarding each would. |
+| `discard_all(roots, copies = Map())` | Gives up any number of roots together, and frees what discarding each would. Given a thaw's map, it also frees the copies that nothing needs. |
 | `shrink()` | Gives back memory that the heap isn't using, and returns how many slots went. |
 | `value(id)`, `field(id, number)`, `field_count(id)` | Reads an object. |
 | `has(id)`, `is_frozen(id)`, `size` | Whether an object is alive, whether it's frozen, and how many are alive. |
@@ -73,7 +73,12 @@ fn add_child(edit heap: GraphHeap<Text>, parent: Id<Text>, name: Str) {
 ```
 
 ## Drafts
-To change part of a frozen graph, thaw it, edit the copies and freeze the draft. If that fails, discard the draft:
+To change part of a frozen graph, thaw it and edit the copies. Then end the draft in one of two ways:
+
+- **To finish it,** call `heap.freeze(draft.id)`, and then `heap.discard_all([], copies)`. You keep the draft's root.
+- **To give it up,** call `heap.discard_all([draft], copies)`.
+
+Always pass the map. An edit can cut a cycle of copies off from the draft's top, where neither `freeze` nor `discard` would find it. With the map, a copy only stays if a root reaches it, or a live object from outside the draft does.
 
 ```stet
 import local/frozengraph { GraphHeap, Id, Root }
@@ -86,10 +91,11 @@ fn revise(edit heap: GraphHeap<Text>, top: Id<Text>, rule: Id<Text>, name: Str) 
     heap.set_field(copies[rule], 0, draft.id)
     heap.freeze(draft.id)
   } catch refusal {
-    heap.discard(draft)  // A release would leave the draft's cycles behind.
+    heap.discard_all([draft], copies)
     fail refusal
   }
 
+  heap.discard_all([], copies)  // This frees any copies that the edits have cut off.
   draft
 }
 
@@ -116,13 +122,15 @@ fn main() {
 }
 ```
 
+**If you add objects to a draft, keep their roots until it ends,** and put them in the list: `heap.discard_all(added, copies)` after the freeze, or `added.push(draft)` first if you're giving up. Those that the finished draft reaches stay. The map doesn't know about them, so if you release their roots early and then cut off a cycle of them, it stays alive, with all that it reaches.
+
 **`thaw(top, changing)`** copies each object that top reaches and that reaches a listed one, once. An object reaches itself, and top always counts as listed. A copy is an ordinary mutable object, with its original's value and fields. A field whose target was copied points at the copy, and the others share the frozen target. Ids inside values aren't redirected. The map keeps nothing alive, and drafts are independent of each other and outlive their original.
 
 Top and the listed objects have to be frozen, or it fails with `:not_frozen`. If top doesn't reach one of them, it fails with `:not_reached`. It's only offered if your values can be copied.
 
 **`discard(root)`** takes any root. Of the objects that it reaches, it frees those that nothing else needs, and returns how many. An object is needed if another root reaches it, or if a live object that this root doesn't reach does, even an abandoned one. Whatever survives is unchanged.
 
-**`discard_all(roots)`** frees just what discarding each root would, in any order, and returns how many. The roots may be frozen or mutable, and several may be for one object.
+**`discard_all(roots, copies)`** frees just what discarding each root would, in any order, and returns how many. The roots may be frozen or mutable, and several may be for one object. Each copy in the map that's still alive counts as having one more root in the list, and those that have been freed are skipped. It panics before it changes anything if a root or a copy is another heap's.
 
 ## Giving memory back
 A heap keeps what it frees for reuse, and never shrinks by itself. Call **`shrink()`** after a large release or discard:
@@ -155,7 +163,7 @@ It gives back every slot after the last one that holds a live object, the heap's
 
 The release that frees the object where a freeze started may also read all that it froze, once, to see whether it can all be freed together in slot order.
 
-`thaw` takes linear time in its list, and in the objects that top reaches and their fields. It leaves out whatever was frozen by an earlier freeze than every listed object, so revising a small layer costs nothing for the base under it. `discard` takes linear time in the mutable objects that it reaches and their fields, and frees frozen groups as `release` does. `discard_all` does the same for all its roots at once, and also takes linear time in those. In test/large_discards.stet, giving up a million tangled rules with a root for each takes about a second. All three keep what they find in hash tables, which they drop when they return. In test/large_drafts.stet, thawing and discarding a layer of 200 objects takes 30 to 40 microseconds, on a base of a thousand or of a million. Copying the million too takes about 0.5 s, and discarding that takes 0.1 s, with a peak of about 220 MB for the whole program. A large tangle misses the cache, so one of four million objects with four fields each took 10 s to thaw and 4 s to discard.
+`thaw` takes linear time in its list, and in the objects that top reaches and their fields. It leaves out whatever was frozen by an earlier freeze than every listed object, so revising a small layer costs nothing for the base under it. `discard` takes linear time in the mutable objects that it reaches and their fields, and frees frozen groups as `release` does. `discard_all` does the same for all its roots and copies at once, and also takes linear time in those. So ending a draft takes linear time in the draft, counting any other mutable objects that you've pointed it at, and in what's freed. In test/large_discards.stet, giving up a million tangled rules with a root for each takes about a second. All three keep what they find in hash tables, which they drop when they return. In test/large_drafts.stet, thawing and discarding a layer of 200 objects takes 30 to 40 microseconds, on a base of a thousand or of a million. Copying the million too takes about 0.5 s, and discarding that takes 0.1 s, with a peak of about 220 MB for the whole program. A large tangle misses the cache, so one of four million objects with four fields each took 10 s to thaw and 4 s to discard.
 
 `shrink` takes linear time in the heap's slots and fields. It copies all that stays, so it takes that time even if there's nothing to give back, and may need that much more memory while it runs, or more for the blocks. bench/shrinks.stet measures it:
 

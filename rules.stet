@@ -234,12 +234,12 @@ pub proof fn together_is_one_by_one<T: Owned>(
   spec all = starts + [last]
 
   require before.is_valid(), middle.follows(before), middle.model().roots.has(last)
-  require has_discarded(middle.model(), before.model().without_roots(starts), starts)
+  require has_discarded(middle.model(), before.model().with_roots_of(middle.model()), starts)
   require has_discarded(after.model(), middle.model().without_root(last), [last])
 
-  claim has_discarded(after.model(), before.model().without_roots(all), all)
+  claim has_discarded(after.model(), before.model().with_roots_of(after.model()), all)
 
-  prove all[..all.size - 1] == starts
-  prove before.model().without_roots(all) == before.model().without_roots(starts).without_root(last)
-  same_objects_are_needed(before.model().without_roots(starts), middle.model(), starts, last)
+  released = before.model().with_roots_of(middle.model())
+  prove before.model().with_roots_of(after.model()) == released.without_root(last)
+  same_objects_are_needed(released, middle.model(), starts, last)
 }

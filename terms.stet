@@ -142,6 +142,23 @@ spec fn has_discarded(after: Model, before: Model, starts: [u32]) -> Bool {
   }
 }
 
+// The only change is that these ids' roots have gone, and that each object has been freed that they
+// or a live copy reached, and that nothing else needs.
+pub spec fn GraphHeap.has_discarded_all(
+  self,
+  before: GraphHeap<T>,
+  ids: [Id<T>],
+  copies: Map<Id<T>, Id<T>>,
+) -> Bool {
+  starts = indexes_of(ids) + indexes_of(before.live_among(copies.values()))
+  @follows(before)
+    and @keeps_values(before)
+    and is_permutation(@model().roots + indexes_of(ids), before.model().roots)
+    and has_discarded(@model(), before.model().with_roots_of(@model()), starts)
+}
+
+spec fn GraphHeap.live_among(self, ids: [Id<T>]) -> [Id<T>] { ids.filter(id => @is_alive(id)) }
+
 // The only change to the objects and their slots is that those after the last live object have
 // gone.
 pub spec fn GraphHeap.has_shrunk(self, before: GraphHeap<T>) -> Bool {

@@ -49,6 +49,30 @@ fn thaw_and_discard(
   (thawed - started, Clock.monotonic() - thawed)
 }
 
+// Cuts all the other copies off from top's, and then finishes one draft and gives up another.
+fn end_cut_drafts(edit heap: GraphHeap<Int>, top: Id<Int>, changing: Id<Int>, copy_count: Int) {
+  size = heap.size
+  for is_finished in [true, false] {
+    (draft, copies) = heap.thaw(top, [changing])
+    check(copies.size == copy_count, "objects copied")
+    for number in 0..heap.field_count(draft.id) { heap.set_field(draft.id, number, none) }
+
+    started = Clock.monotonic()
+    if is_finished {
+      heap.freeze(draft.id)
+      heap.discard_all([], copies)
+      check(heap.size == size + 1 and heap.release(draft) == 1, "a finished draft")
+    } else {
+      heap.discard_all([draft], copies)
+      check(heap.size == size, "a draft that was given up")
+    }
+
+    Console.print(
+      "  ending a draft of it all that was cut: {(Clock.monotonic() - started).ms()} ms"
+    )
+  }
+}
+
 // The base is a ring, and the layer is a chain whose objects each point into it.
 fn run(base_size: Size) {
   var heap = GraphHeap<Int>()
@@ -77,6 +101,7 @@ fn run(base_size: Size) {
   held = heap.retain(copies[ring[base_size / 2]])
   check(heap.discard(draft) == layer_size, "objects freed above a held ring")
   check(heap.freeze(held.id) == base_size and heap.discard(held) == base_size, "the held ring")
+  end_cut_drafts(edit heap, head.id, base.id, layer_size + base_size)
 }
 
 fn main() {

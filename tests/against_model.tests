@@ -13,6 +13,8 @@ type Pair {
   roots: List<Root<Int>>,
   // A heap only adds a slot when it has no vacant one.
   slot_count: Int = 0,
+  // The map from the latest thaw.
+  copies: Map<Id<Int>, Id<Int>> = Map(),
 }
 
 fn Pair.new() -> Pair {
@@ -53,16 +55,19 @@ fn Pair.discard(edit self, root_number: Int) {
   expect @heap.discard(root) == @model.discard(object)
 }
 
-// The model discards them one by one.
-fn Pair.discard_all(edit self, picks: [u8]) {
+// The model gives each live copy a root, and discards them all one by one.
+fn Pair.discard_all(edit self, picks: [u8], copies: Map<Id<Int>, Id<Int>> = Map()) {
   var roots = List<Root<Int>>(), freed_count = 0
+  live = copies.values().map(id => @object_of(id)).filter(at => @model.objects[at].is_alive)
+  for object in live { @model.objects[object].roots += 1 }
   for pick in picks.first_items(@roots.size) {
     root = @roots.remove(Int(pick) % @roots.size)
     freed_count += @model.discard(@object_of(root.id))
     roots.push(root)
   }
 
-  expect @heap.discard_all(roots) == freed_count
+  for object in live { freed_count += @model.discard(object) }
+  expect @heap.discard_all(roots, copies) == freed_count
 }
 
 fn Pair.freeze(edit self, object: Int) {
@@ -93,6 +98,7 @@ fn Pair.thaw(edit self, top: Int, changing: [Int]) {
 
   expect_same_paths(@heap, @ids[top], root.id, Set.of(copies.keys()))
   @roots.push(root)
+  @copies = copies
   @slot_count = max(@slot_count, @heap.size)
 }
 
@@ -249,6 +255,7 @@ type Step =
   | release(u8)
   | discard(u8)
   | discard_all(List<u8>)
+  | discard_copies(List<u8>)
   | freeze(u8)
   | thaw(u8, List<u8>)
   | set_value(u8, Int)
@@ -264,6 +271,7 @@ fn Pair.apply(edit self, step: Step) {
     :release(root) => if @roots.size > 0 { @release(Int(root) % @roots.size) }
     :discard(root) => if @roots.size > 0 { @discard(Int(root) % @roots.size) }
     :discard_all(roots) => @discard_all(roots)
+    :discard_copies(roots) => @discard_all(roots, @copies)
     :freeze(object) => @freeze(@pick(object))
     :thaw(top, changing) => @thaw(@pick(top), changing.map(n => @pick(n)))
     :set_value(object, value) => @set_value(@pick(object), value)
@@ -379,7 +387,7 @@ fn Pair.edit_draft(edit self, first: Int, edit rng: Rng) -> Int {
 fn Pair.end_draft(edit self, draft: Int, is_finished: Bool) {
   if is_finished { @freeze(@object_of(@roots[draft].id)) }
   first = draft + Int(is_finished)
-  @discard_all(List.filled_by(@roots.size - first, at => u8(@roots.size - 1 - at)))
+  @discard_all(List.filled_by(@roots.size - first, at => u8(@roots.size - 1 - at)), @copies)
 }
 
 // Each of the draft's objects is alive just if a root reaches it, or a live one from outside does.

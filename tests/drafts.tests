@@ -202,3 +202,61 @@ test "discarding another heap's root panics" {
     heap.discard(if is_frozen { root } else { other.allocate("twin") })
   })
 }
+
+// Freezes call: [list] and list: [call, list]. Returns call's root, which is the only one, and
+// list.
+fn frozen_call(edit heap: GraphHeap<Text>) -> (Root<Text>, Id<Text>) {
+  call = heap.allocate("call")
+  list = heap.allocate("list")
+  list_id = list.id
+  heap.add_field(call.id, list.id)
+  for target in [call.id, list.id] { heap.add_field(list.id, target) }
+  heap.release(list)
+  heap.freeze(call.id)
+  (call, list_id)
+}
+
+test "giving up a draft frees the copies that an edit has cut off" {
+  var heap = GraphHeap<Text>()
+  (call, _) = frozen_call(edit heap)
+  (draft, copies) = heap.thaw(call.id, [])
+  heap.set_field(draft.id, 0, none)
+  expect heap.discard_all([draft], copies) == 2
+  expect heap.size == 2 and heap.reference_count(call.id) == 1
+  for _, its_copy in copies { expect heap.value(its_copy) fails :freed }
+  expect heap.release(call) == 2
+}
+
+test "finishing a draft leaves a copy that was cut off, if a root reaches it" {
+  var heap = GraphHeap<Text>()
+  (call, list) = frozen_call(edit heap)
+  (draft, copies) = heap.thaw(call.id, [])
+  held = heap.retain(copies[list])
+  heap.set_field(draft.id, 0, none)
+  heap.freeze(draft.id)
+  expect heap.discard_all([], copies) == 0 and heap.size == 4
+  expect heap.is_frozen(draft.id) and heap.reference_count(draft.id) == 2
+  expect not heap.is_frozen(held.id) and fields_of(heap, held.id) == [draft.id, held.id]
+  expect heap.discard(held) == 1 and heap.release(draft) == 1
+}
+
+test "ending a draft leaves alone an object that has taken a freed copy's slot" {
+  var (heap, _, grammar) = frozen_grammar()
+  (draft, copies) = heap.thaw(grammar.program, [grammar.number])
+  heap.set_field(copies[grammar.product], 1, none)
+  expect not heap.has(copies[grammar.number])
+
+  cycle = heap.allocate("abandoned")
+  cycle_id = cycle.id
+  heap.add_field(cycle.id, cycle.id)
+  heap.release(cycle)
+  expect heap.discard_all([draft], copies) == 3 and heap.has(cycle_id)
+}
+
+test "ending another heap's draft panics" {
+  expect_panic_at_foreign_root(() => {
+    var (heap, _, _) = frozen_grammar()
+    var (other, _, grammar) = frozen_grammar()
+    heap.discard_all([], other.thaw(grammar.program, []).1)
+  })
+}

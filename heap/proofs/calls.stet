@@ -111,6 +111,40 @@ proof fn cycles_broken(
   runs_last(runs, before, broken)
 }
 
+spec fn GraphHeap.can_release(self, ids: [Id<T>]) -> Bool {
+  @is_valid() and @model().has_roots(indexes_of(ids)) and every id in ids { @is_alive(id) }
+}
+
+spec fn GraphHeap.has_only_retained(self, before: GraphHeap<T>, ids: [Id<T>]) -> Bool {
+  @is_valid()
+    and @tag == before.tag
+    and @size == before.size
+    and @graph.former.generations == before.graph.former.generations
+    and identical(@values, before.values)
+    and @model() == Model { ..before.model(), roots: before.model().roots + indexes_of(ids) }
+}
+
+proof fn copies_discarded<T: Owned>(
+  before: GraphHeap<T>,
+  held: GraphHeap<T>,
+  after: GraphHeap<T>,
+  ids: [Id<T>],
+  copies: Map<Id<T>, Id<T>>,
+) {
+  spec live = before.live_among(copies.values())
+  spec starts = indexes_of(ids) + indexes_of(live)
+
+  require before.can_release(ids), held.has_only_retained(before, live)
+  require after.follows(held), after.keeps_values(held)
+  require has_discarded(after.model(), held.model().without_roots(starts), starts)
+
+  claim after.has_discarded_all(before, ids, copies)
+  claim keeps_all_reached(after.model(), before.model())
+
+  prove held.model().without_roots(starts) == before.model().with_roots_of(after.model())
+  reached_objects_survive(before.model(), after.model())
+}
+
 // The only change is that the starts' roots have gone, and some of what they reached has been
 // freed.
 spec fn GraphHeap.has_released_all(self, before: GraphHeap<T>, starts: [u32]) -> Bool {

@@ -205,6 +205,10 @@ pub spec fn Model.with_root(self, object: u32) -> Model {
   Model { ..self, roots: @roots + [object] }
 }
 
+pub spec fn Model.with_roots_of(self, other: Model) -> Model {
+  Model { ..self, roots: other.roots }
+}
+
 pub spec fn Model.without_root(self, object: u32) -> Model {
   Model { ..self, roots: without_one(@roots, object) }
 }
