@@ -243,3 +243,47 @@ pub proof fn together_is_one_by_one<T: Owned>(
   prove before.model().with_roots_of(after.model()) == released.without_root(last)
   same_objects_are_needed(released, middle.model(), starts, last)
 }
+
+// Rule 16. However a draft has been edited or frozen, a copy only outlives its end if a root
+// reaches it, or a live object that isn't one of the copies does.
+pub proof fn no_copy_is_left_behind<T: Owned>(
+  before: GraphHeap<T>,
+  after: GraphHeap<T>,
+  ids: [Id<T>],
+  copies: Map<Id<T>, Id<T>>,
+  its_copy: Id<T>,
+) {
+  spec now = after.model()
+
+  require before.is_valid(), after.has_discarded_all(before, ids, copies)
+  require copies.values().has(its_copy), after.has(its_copy)
+
+  claim any from in 0..now.slots.size {
+    now.is_alive(from)
+      and now.reaches(from, its_copy.index)
+      and (now.root_count(from) > 0
+        or every id in copies.values() { id.index != from or not after.has(id) })
+  }
+
+  released = before.model().with_roots_of(now)
+  live = before.live_among(copies.values())
+  starts = indexes_of(ids) + indexes_of(live)
+  prove every id in copies.values() {
+    if after.is_alive(id) { released.any_reaches(starts, id.index) }
+  } by {
+    prove live.has(id) and starts.has(id.index)
+    reaches_itself(released, id.index)
+  }
+
+  prove is_needed_apart_from(released, starts, its_copy.index)
+  prove every from in 0..now.slots.size {
+    if (released.root_count(from) > 0
+          or (released.is_alive(from) and not released.any_reaches(starts, from)))
+        and released.reaches(from, its_copy.index) {
+      now.is_alive(from) and now.reaches(from, its_copy.index)
+    }
+  } by {
+    reaches_itself(released, from)
+    paths_stay_in(released, now, it => now.is_alive(it), from, its_copy.index)
+  }
+}
