@@ -6,7 +6,15 @@
 import frozengraph { GraphHeap, Id, Root }
 import io
 
-type Load = rings | blocks | small_values | live_ring
+type Load =
+  | rings
+  | blocks
+  | small_values
+  | live_ring
+  | rounds
+  | unshrunk_rounds
+  | reuse
+  | unshrunk_reuse
 
 data WrongResult { what: Text }
 data BadArguments {}
@@ -128,16 +136,44 @@ fn run_live_ring(size: Size) {
   check(heap.release(ring) == size, "objects freed")
 }
 
-fn main() {
+// Builds and frees a large ring again and again, beside a small one that stays. What the allocator
+// keeps of each varies, so this only prints the memory.
+fn run_rounds(edit heap: GraphHeap<Int>, size: Size, round_count: Int, does_shrink: Bool) {
+  _ = frozen_ring(edit heap, 0, small_size)
+  for round in 1..=round_count {
+    heap.release(frozen_ring(edit heap, 1, size))
+    before = resident_bytes()
+    if does_shrink {
+      check(heap.shrink() == size, "round {round}: slots given back")
+    }
+
+    Console.print("round {round}: {before / megabyte} MB to {resident_bytes() / megabyte} MB")
+  }
+}
+
+// The rest of the program then needs memory. The last line is the resident megabytes.
+fn run_reuse(edit heap: GraphHeap<Int>, size: Size, does_shrink: Bool) {
+  run_rounds(edit heap, size, 20, does_shrink)
+  lists = List.filled_by(100, at => List.filled(125_000, at + 1))
+  Console.print("{resident_bytes() / megabyte}")
+  check(lists.sum(list => list.sum()) == 5050 * 125_000 and heap.size == small_size, "what's kept")
+}
+
+pub fn run_load() {
   [name, number] = Env.args() else fail BadArguments {}
   load = Load.from_name("{name}") else fail BadArguments {}
   size = number.to_int() else fail BadArguments {}
   if size < 1 { fail BadArguments {} }
 
+  var heap = GraphHeap<Int>()
   match load {
     :rings => run_rings(size)
     :blocks => run_blocks(size)
     :small_values => run_small_values(size)
     :live_ring => run_live_ring(size)
+    :rounds | :unshrunk_rounds => run_rounds(edit heap, size, 60, does_shrink: load == :rounds)
+    :reuse | :unshrunk_reuse => run_reuse(edit heap, size, does_shrink: load == :reuse)
   }
 }
+
+fn main() { run_load() }
