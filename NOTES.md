@@ -20,6 +20,7 @@ None.
 14. A second shrink straight after the first returns 0.
 15. Giving up roots together frees just what discarding each would, and nothing that I can still reach. It takes linear time in the roots, the mutable objects that they reach, their fields and what's freed.
 16. However I edit a draft's fields, finishing it or giving it up as README.md shows leaves no copy that nothing needs. A copy stays only if a root, or a live object from outside the draft, still reaches it.
+17. The rest of my program can reuse the memory that a shrink gives back. Resident memory needn't fall.
 
 ## Other rules
 - A heap is `:full` at 2^32 - 1 object slots, or 2^32 - 1 words of fields. Freed blocks count toward those words until a shrink. Up to four fields fit in an object's slot and take no words. More take the next power of two, so one object has at most 2^31.

@@ -156,7 +156,29 @@ It gives back every slot after the last one that holds a live object, the heap's
 
 - **Live objects don't move, so vacant slots before the last live one stay,** and are reused as before. One object that outlives a large graph, and was allocated after it, can keep all of that graph's slots. An abandoned mutable cycle is alive, and does the same.
 - **The heap keeps 4 bytes for each slot that it gives back,** so that the id of a freed object still finds nothing once the slot is in use again.
-- **Resident memory may fall later, or by less.** Stet's allocator holds on to some of what's freed, for reuse. We've seen up to about 90 MB. A program that went on to sleep returned that within two seconds.
+- **The rest of your program can reuse what a shrink gives back, but the system may not get it.** Stet's allocator keeps some of what's freed, and more so in a program that uses tasks.
+
+### When shrinking helps
+Shrink when a heap has finished with a large graph, and won't soon need that room again. It helps if other parts of your program need memory next, if the graph had several million objects, or if the program has no tasks and only does this once.
+
+**Don't shrink a heap that's about to grow back. That can leave more resident than never shrinking,** since the allocator keeps the old lists and doesn't always fit the new ones in their place. Here a heap keeps a frozen ring of a thousand Ints, and 60 times builds, freezes and releases a large ring, and shrinks. These are resident megabytes on Linux, before and after the shrink:
+
+| The large ring | Tasks | Round 1 | Round 4 | Round 60 | Most after any shrink | With no shrinks |
+|-|-|-:|-:|-:|-:|-:|
+| 300,000 | no | 21 to 1 | 33 to 33 | 36 to 36 | 36 | 21 |
+| 300,000 | yes | 23 to 23 | 32 to 32 | 65 to 65 | 67 | 23 |
+| A million | no | 69 to 12 | 82 to 82 | 102 to 102 | 102 | 69 |
+| A million | yes | 67 to 67 | 81 to 81 | 128 to 128 | 136 | 67 |
+| Two million | no | 136 to 15 | 162 to 116 | 168 to 36 | 171 | 136 |
+| Two million | yes | 131 to 60 | 146 to 100 | 204 to 158 | 158 | 131 |
+| Four million | no | 262 to 23 | 291 to 64 | 291 to 60 | 64 | 262 |
+| Four million | yes | 258 to 51 | 272 to 83 | 286 to 97 | 98 | 258 |
+
+With tasks, the later rounds vary by about 10 MB from run to run. To repeat a row, build bench/shrinks.stet or bench/shrinks_with_tasks.stet, and run it with `rounds 1000000` or `unshrunk_rounds 1000000`.
+
+- **What's kept isn't lost.** After 20 rounds of a million, filling other lists with 95 MB of Ints left 104 MB resident, or 132 MB with tasks. Without the shrinks, both took 163 MB.
+- **A program with tasks gives it back when it sleeps.** After the 60 rounds of a million, a `tasks.sleep` of 3 s took it from 131 MB to 5 MB.
+- **Values that own memory can leave more.** One shrink after a ring of four million Texts of 40 bytes went from 343 MB to 48 MB, but with tasks only from 499 MB to 237 MB.
 
 ## Speed
 `freeze` is one depth-first search with union-find, and takes nearly linear time in the newly frozen objects and their fields. `release`, `set_field` and `freeze` take linear time in what they free, and `allocate` in its fields. `thaw`, the discards and `shrink` are described below, and the rest take constant time. Times are amortized for calls that change the heap, since its lists sometimes have to grow. Nothing recurses, so a graph can be of any depth.
@@ -226,7 +248,7 @@ The proofs cover the shortcuts that the code takes for speed, such as freeing a 
 - That a freeze never rescans a frozen group, by spoiling that group's fields first.
 - That a thaw never reads an earlier freeze's fields, nor a discard those of a frozen object that it doesn't free, in the same way.
 - That a thaw's check for room is exact, and counts the slots and blocks that are kept for reuse. If it let through a draft that didn't fit, the thaw would panic.
-- That a shrink really frees the memory of the slots, blocks and scratch space, by reading a built program's resident memory. Those tests use large loads and no tasks. A program that uses tasks may see no fall until it sleeps.
+- That a shrink really frees the memory of the slots, blocks and scratch space, by reading a built program's resident memory. The tests that it falls use large loads and no tasks. That the rest of the program can reuse it is tested with tasks and without.
 - That tags differ and use all 32 bits, and that ids from different heaps are different keys.
 - The message that `release` and `discard` panic with. They change nothing first, but no claim or test says so.
 - Running time, on graphs of a million objects.
