@@ -54,7 +54,7 @@ A call that can't be done fails with a `Refusal`: `:frozen`, `:not_frozen`, `:fr
 - **Release or discard every root.** One that's just dropped, as when a failure leaves your function early, still compiles, and keeps its object until the heap is dropped. So link objects by their fields, and not by roots inside their values.
 - **Discard a mutable graph that you abandon.** Mutable objects are counted one by one, so after a `release`, an unfrozen cycle keeps itself alive until it's frozen or broken. You can still retain one of its objects, and discard that root.
 - **Don't discard many roots one by one.** Each `discard` searches all the mutable objects that its root reaches, so giving up a root for each rule of a tangled grammar takes quadratic time, which is over a minute for 20,000 rules. Put them in a list, and call `heap.discard_all(roots)`. That searches once, and takes a few milliseconds.
-- **Use ids and roots only with their own heap.** Every other heap refuses them, even once their object is freed or their heap dropped. There `has` and `is_frozen` answer false, `release`, `discard` and `discard_all` panic before they change anything, and the other calls fail with `:wrong_heap`. Ids from different heaps are unequal, and are different keys. Heaps are told apart by their 32-bit tags, so two given heaps are taken for one by a chance of 1 in 2^32, or about 4.3 billion.
+- **Use ids and roots only with their own heap.** Every other heap refuses them, even once their object is freed or their heap dropped. There `has` and `is_frozen` answer false, `release`, `discard` and `discard_all` panic before they change anything, and the other calls fail with `:wrong_heap`. Ids from different heaps are unequal, and are different keys. Heaps are told apart by their 32-bit tags, so two given heaps are taken for one by a chance of 1 in 2^32, or about 4.3 billion. **That adds up if you have many heaps.** Among a thousand, the chance that some two share a tag is about 1 in 8,600, and among 100,000 it's about 69%. Those two give out equal ids, and take each other's ids and roots for their own. So if you mix the ids of many heaps, as keys in one map for example, keep your own record of each one's heap.
 
 To release a root on a path that fails, catch the refusal and pass it on:
 
@@ -155,6 +155,7 @@ fn main() {
 It gives back every slot after the last one that holds a live object, the heap's scratch space, and all the freed blocks of fields, wherever they lie. It's never refused, and changes no object, so ids, roots and open drafts stay good. The heap then grows again as needed.
 
 - **Live objects don't move, so vacant slots before the last live one stay,** and are reused as before. One object that outlives a large graph, and was allocated after it, can keep all of that graph's slots. An abandoned mutable cycle is alive, and does the same.
+- **Shrink before you allocate again.** A new object takes the slot that was freed last, which may be the heap's last slot, and then keeps all those before it. After you discard a mutable ring of four million, `shrink()` returns 4,000,000, but if you allocate one object first, it returns 0.
 - **The heap keeps 4 bytes for each slot that it gives back,** so that the id of a freed object still finds nothing once the slot is in use again.
 - **The rest of your program can reuse what a shrink gives back, but the system may not get it.** Stet's allocator keeps some of what's freed, and more so in a program that uses tasks.
 

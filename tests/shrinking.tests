@@ -103,6 +103,18 @@ test "an abandoned cycle outlives a shrink" {
   expect heap.discard(heap.retain(a_id)) == 2 and heap.shrink() == 2
 }
 
+test "an object that's allocated between a discard and a shrink can keep all the slots" {
+  var heap = GraphHeap<Int>()
+  var roots = List.filled_by(100, value => heap.allocate(value))
+  for at, root in roots { heap.add_field(root.id, roots[(at + 1) % 100].id) }
+  while roots.size > 1 { heap.release(roots.remove(1)) }
+  expect heap.discard(roots.remove(0)) == 100
+
+  does_allocate_first = each(false, true)
+  if does_allocate_first { _ = heap.allocate(0) }
+  expect heap.shrink() == if does_allocate_first { 0 } else { 100 }
+}
+
 test "a heap can shrink while a draft is open, and between drafts" {
   var heap = GraphHeap<Text>()
   a = heap.allocate("a")
