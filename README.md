@@ -227,10 +227,12 @@ test/large_graphs.stet prints times for other shapes. With four million objects:
 - `thaw` copies exactly the objects that top reaches and that reach a listed one, once each, and maps them to their copies. Each copy is new and mutable, with its original's value and with its fields redirected. The only new root is for top's copy, and no other object's value, fields or group changes. It makes its checks in the order that NOTES.md gives.
 - An unedited draft reads the same as its original along every path of fields, and no path from its top leads to an original that was copied.
 - `discard` frees exactly the objects that its root reaches and that nothing else needs, and returns how many. Whatever survives keeps its value and fields, and stays mutable if it was. Discarding a fresh draft restores the heap's size and every count.
+- `discard_all` gives up just the roots that it's given, frees exactly the objects that they or the map's live copies reach and that nothing else needs, and returns how many. Whatever survives is unchanged, as for `discard`. Giving up some roots together and then discarding one more frees the same objects as giving them all up together, which makes it the same as discarding each.
+- After `discard_all` with a thaw's map, however the draft was edited or frozen, a copy is only alive if a root reaches it, or a live object that isn't one of the copies does.
 - `shrink` removes exactly the slots after the last live object, and returns how many. It frees no object, and each keeps its id, value, fields, leader and count, and stays frozen or mutable. A second one straight after returns 0. Afterward freed blocks no longer count toward `:full`.
 - Nothing that a root reaches is ever freed, and no field leads to a freed object. A frozen object is only alive if a root or a mutable object reaches it, and a mutable one only if a root or a field refers to it.
 - A freed object's id never finds anything again, even if its slot is given back and then used again. `has`, the reads and the writes agree on which ids are alive.
-- Every id and root that a heap returns has its tag, which never changes. Given an id with another tag, `has` and `is_frozen` answer false, `release` and `discard` don't return, and every other call is refused, whether the id is its object or its target.
+- Every id and root that a heap returns has its tag, which never changes. Given an id with another tag, `has` and `is_frozen` answer false, `release`, `discard` and `discard_all` don't return, and every other call is refused, whether the id is its object or its target.
 - An accepted `set_value`, `set_field` or `add_field` stores what it was given, the reads return it, and no other value or field changes. `size`, and the number that `release` returns, are exact.
 - A call is only refused for the reason that it reports, and then changes nothing.
 - A call is only `:full` if what it needs would take the heap past 2^32 - 1 slots, or past 16 GB of blocks, allowing 8 bytes for each field of the objects that it makes or grows. Those totals include freed slots and blocks that the heap has kept, and worn-out slots, which NOTES.md calls retired.
@@ -239,7 +241,7 @@ The proofs cover the shortcuts that the code takes for speed, such as freeing a 
 
 **Where the proofs stop:**
 - They're about calls that return. That no call panics or loops forever is only tested. Indexes and arithmetic that aren't proved safe are checked at run time.
-- They don't rule out a leak. An abandoned mutable cycle stays alive, and keeps all that it reaches. You can abandon one without releasing a root, by overwriting the last field that leads into it, as when you edit a draft. Neither freezing nor discarding that draft then frees the cycle, or anything that it points to.
+- They don't rule out every leak. An abandoned mutable cycle stays alive, and keeps all that it reaches, even a draft's copies. You can abandon one without releasing a root, by overwriting the last field that leads into it. Ending a draft finds such a cycle only if a live copy or one of the roots that you pass reaches it.
 - They suppose that no two heaps have the same tag, and say nothing about the chance of that. Two that do take each other's ids and roots for their own, and can free an object that you still hold. If you provide your own `Random`, the chance depends on it.
 - They suppose that each root that you release or discard came from that heap, and hasn't been given up before. Those calls check the first by the root's tag, and the compiler ensures the second, as test/misuse.sh checks.
 - All the calls are proved for a heap of Int. Other types of value run the same code.
@@ -251,15 +253,15 @@ The proofs cover the shortcuts that the code takes for speed, such as freeing a 
 - That a thaw's check for room is exact, and counts the slots and blocks that are kept for reuse. If it let through a draft that didn't fit, the thaw would panic.
 - That a shrink really frees the memory of the slots, blocks and scratch space, by reading a built program's resident memory. The tests that it falls use large loads and no tasks. That the rest of the program can reuse it is tested with tasks and without.
 - That tags differ and use all 32 bits, and that ids from different heaps are different keys.
-- The message that `release` and `discard` panic with. They change nothing first, but no claim or test says so.
+- The messages that `release` and the discards panic with. They change nothing first, but no claim or test says so.
 - Running time, on graphs of a million objects.
-- That a call's work doesn't grow with the rest of the heap, by counting its steps.
+- That a call's work doesn't grow with the rest of the heap, and that giving up many roots takes linear time, by counting steps.
 - That freed slots and blocks are reused before the heap grows or is `:full`, that vacant slots are reused in the same order after a shrink, and that the shortcuts are taken.
 - That `edit_value` gives your function the object's value, and keeps its change. It's proved to change nothing else.
-- That the demo's helpers, and `add_child` above, leave nothing behind when they're refused.
-- That an abandoned mutable cycle, and all that it reaches, is never freed early by `freeze`, or by a `release` or `set_field` that frees something that reaches it. For `discard` and `shrink` that's proved.
+- That the demo's helpers, and `add_child` above, leave nothing behind when they're refused, and that `revise` above leaves nothing either way.
+- That an abandoned mutable cycle, and all that it reaches, is never freed early by `freeze`, or by a `release` or `set_field` that frees something that reaches it. For the discards and `shrink` that's proved.
 
-The tests also compare the heap with a plain model that works everything out from reachability, on generated calls, random layered graphs, every graph of three objects and every graph of four that has no links from an object to itself. On larger graphs, such as grammars of 10,000 rules, they compare all but `thaw` and `discard` with a plain counting heap. Neither shares anything with the proofs.
+The tests also compare the heap with a plain model that works everything out from reachability, on generated calls, random layered graphs, every graph of three objects and every graph of four that has no links from an object to itself. On larger graphs, such as grammars of 10,000 rules, they compare all but `thaw` and the discards with a plain counting heap. Neither shares anything with the proofs.
 
 ### Reading the proofs
 Start with rules.stet and the claims in frozengraph.stet and drafts.stet. terms.stet and heap/proofs/model.stet define their words. The rest of heap/proofs/ only matters when you change the code:
@@ -274,6 +276,6 @@ Start with rules.stet and the claims in frozengraph.stet and drafts.stet. terms.
 | heap/thawer.stet | originals_found |
 | heap/garbage.stet | garbage_found and garbage_freed |
 | frozengraph.stet | calls and lifetimes |
-| drafts.stet | copies and draft_paths for `thaw`, and calls for `discard` |
+| drafts.stet | copies and draft_paths for `thaw`, and calls for the discards |
 
 A helper's claims begin with `if is_ready`, where you might expect a `proved require`. That would pass up to `release`, and every program that calls it would have to prove where its root came from.

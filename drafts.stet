@@ -181,6 +181,7 @@ fn GraphHeap.retain_live(edit self, ids: [Id<T>]) -> List<Root<T>> {
   roots
 }
 
+// The rest of discard_all, once each root has been checked and each copy has one.
 fn GraphHeap.discard_together(edit self, take roots: List<Root<T>>) -> Size {
   spec ids = ids_of(old roots)
   spec before = (old self).model()

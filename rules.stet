@@ -85,7 +85,7 @@ pub proof fn freed_id_finds_nothing<T: Owned>(
 
 // Rule 8. An id that one heap has given out names nothing in another, whatever either has done
 // since. The writes, `retain` and `freeze` each claim to refuse such an id and change nothing, and
-// `release` claims not to return for its root.
+// `release` and the discards claim not to return for its root.
 pub proof fn heaps_stay_apart<T: Owned>(
   before: GraphHeap<T>,
   after: GraphHeap<T>,

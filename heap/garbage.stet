@@ -105,8 +105,8 @@ fn held_from_outside(graph: Graph, reached: Set<u32>, starts: [u32]) -> List<u32
 }
 
 // Empties each field of the garbage that doesn't lead forward in the walk's order, as every cycle
-// has one. That frees nothing, since each object has a root, or a field that does lead forward to
-// it.
+// has one. That frees nothing, since the walk began at each object that it didn't find by a field
+// that does, and those have roots.
 pub fn Garbage.break_cycles(self, edit graph: Graph) {
   spec before = (old graph).model()
   spec is_ready = (old graph).is_valid([])
