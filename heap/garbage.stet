@@ -38,6 +38,8 @@ pub fn Garbage.find(graph: Graph, starts: [u32]) -> Garbage {
   needed = mutable_reach(graph, held)
   proof if is_ready {
     roots_removed(graph.model(), starts)
+
+    // Both walks would have found the same without the roots.
     reach_outlasts_roots(graph.model(), starts, starts, reached)
     reach_outlasts_roots(graph.model(), starts, held, needed)
     garbage_found(Garbage { reached, needed }, released, starts, held)

@@ -80,7 +80,6 @@ pub proof fn roots_removed(model: Model, objects: [u32]) {
 
   if objects.last() is some(last) {
     others = objects[..objects.size - 1]
-    prove objects == others + [last]
     roots_removed(model, others)
     root_stops_entering(model.without_roots(others), last)
   }

@@ -206,8 +206,6 @@ proof fn garbage_found(garbage: Garbage, model: Model, starts: [u32], held: [u32
     if model.is_mutable(object) and not is_in(reached, object) {
       is_needed_apart_from(model, starts, object)
     }
-  } by {
-    reaches_itself(model, object)
   }
 
   prove every from in 0..model.slots.size {
