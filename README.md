@@ -38,7 +38,7 @@ An object has a value of your own type, and numbered fields that are empty or re
 | `allocate(value, field_count = 0)` | Creates a mutable object with empty fields, and returns its root. |
 | `set_value(id, value)`, `edit_value(id, change)` | Replaces a mutable object's value, or edits it in place. |
 | `set_field(id, number, target)`, `add_field(id, target)` | Writes a mutable object's field, or adds one. A target of `none` leaves it empty. |
-| `freeze(id)` | Freezes all that an object reaches, and returns how many weren't frozen already. |
+| `freeze(id)` | Freezes all that an object reaches, and returns how many weren't frozen already. On a frozen object it does nothing, and returns 0. |
 | `retain(id)` | Returns another root. |
 | `release(root)` | Gives up a root, and returns how many objects that freed. |
 | `thaw(top, changing)` | Makes a mutable draft of a frozen graph, in which you can change the listed objects. Returns its root, and a map from originals to their copies. |
@@ -49,7 +49,7 @@ An object has a value of your own type, and numbered fields that are empty or re
 | `has(id)`, `is_frozen(id)`, `size` | Whether an object is alive, whether it's frozen, and how many are alive. |
 | `group_leader(id)`, `reference_count(id)` | The member that stands for an object's group, and the group's count. |
 
-A call that can't be done fails with a `Refusal`: `:frozen`, `:not_frozen`, `:freed`, `:wrong_heap`, `:no_such_field`, `:not_reached` or `:full`.
+A call that can't be done fails with a `Refusal`: `:frozen`, `:not_frozen`, `:freed`, `:wrong_heap`, `:no_such_field`, `:not_reached` or `:full`. A heap is `:full` at 2^32 - 1 object slots, or 2^32 - 1 words of fields.
 
 - **Release or discard every root.** One that's just dropped, as when a failure leaves your function early, still compiles, and keeps its object until the heap is dropped. So link objects by their fields, and not by roots inside their values.
 - **Discard a mutable graph that you abandon.** Mutable objects are counted one by one, so after a `release`, an unfrozen cycle keeps itself alive until it's frozen or broken. You can still retain one of its objects, and discard that root.

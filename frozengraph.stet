@@ -253,7 +253,7 @@ pub fn GraphHeap.shrink(edit self) -> ignorable Size {
   claim if (old self).is_valid() { @has_shrunk(old self) }
   claim result == before.slots.size - @model().slots.size
 
-  // Rule 14, since every shrink leaves the heap like this.
+  // Rule 15, since every shrink leaves the heap like this.
   claim @model().ends_with_live_object()
   claim if before.ends_with_live_object() { result == 0 }
 

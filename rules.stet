@@ -16,8 +16,7 @@ pub proof fn groups_are_exact<T: Owned>(heap: GraphHeap<T>, a: Id<T>, b: Id<T>) 
   }
 }
 
-// Rules 4 and 11. A frozen object that's still alive is frozen, with the same value, fields and
-// leader.
+// Rule 4. A frozen object that's still alive is frozen, with the same value, fields and leader.
 pub proof fn frozen_object_never_changes<T: Owned>(
   before: GraphHeap<T>,
   after: GraphHeap<T>,
@@ -62,7 +61,7 @@ pub proof fn no_field_dangles<T: Owned>(heap: GraphHeap<T>, id: Id<T>, number: S
   }
 }
 
-// Rule 5. An object is only alive if a root reaches it, or a mutable object does.
+// Rule 6. An object is only alive if a root reaches it, or a mutable object does.
 pub proof fn nothing_frozen_leaks<T: Owned>(heap: GraphHeap<T>, id: Id<T>) {
   require heap.is_valid(), heap.has(id)
 
@@ -71,7 +70,7 @@ pub proof fn nothing_frozen_leaks<T: Owned>(heap: GraphHeap<T>, id: Id<T>) {
   live_object_is_needed(heap.model(), heap.graph.counts(), id.index)
 }
 
-// Rule 7. A freed object's id expires, stays expired, and finds nothing.
+// Rule 8. A freed object's id expires, stays expired, and finds nothing.
 pub proof fn freed_id_finds_nothing<T: Owned>(
   before: GraphHeap<T>,
   after: GraphHeap<T>,
@@ -83,7 +82,7 @@ pub proof fn freed_id_finds_nothing<T: Owned>(
   claim after.has_expired(id) and not after.has(id) and after.value(id) fails :freed
 }
 
-// Rule 8. An id that one heap has given out names nothing in another, whatever either has done
+// Rule 9. An id that one heap has given out names nothing in another, whatever either has done
 // since. The writes, `retain` and `freeze` each claim to refuse such an id and change nothing, and
 // `release` and the discards claim not to return for its root.
 pub proof fn heaps_stay_apart<T: Owned>(
@@ -103,7 +102,7 @@ pub proof fn heaps_stay_apart<T: Owned>(
   claim other.reference_count(id) fails :wrong_heap
 }
 
-// Rule 10. Each object that top reaches reads the same as what stands for it in the draft, and each
+// Rule 11. Each object that top reaches reads the same as what stands for it in the draft, and each
 // of its fields leads to another such pair. So they read the same along every path.
 pub proof fn draft_reads_the_same<T: Owned>(
   before: GraphHeap<T>,
@@ -147,7 +146,7 @@ pub proof fn draft_reads_the_same<T: Owned>(
   prove are_redirected(after.targets(drafted), before.targets(id), copies)
 }
 
-// Rule 10. No path from a draft's top leads to an original that was copied.
+// Rule 11. No path from a draft's top leads to an original that was copied.
 pub proof fn draft_avoids_originals<T: Owned>(
   before: GraphHeap<T>,
   after: GraphHeap<T>,
@@ -192,7 +191,7 @@ pub proof fn discard_undoes_thaw<T: Owned>(
   same_objects_have_same_counts(before.model(), after.model())
 }
 
-// Rule 13. A shrink frees no object, and each reads as it did.
+// Rule 15. A shrink frees no object, and each reads as it did.
 pub proof fn shrink_changes_no_object<T: Owned>(
   before: GraphHeap<T>,
   after: GraphHeap<T>,
@@ -221,7 +220,7 @@ pub proof fn shrink_changes_no_object<T: Owned>(
   prove after.targets(id) == before.targets(id)
 }
 
-// Rule 15. Giving up some roots together, and then discarding one more, frees just what giving them
+// Rule 13. Giving up some roots together, and then discarding one more, frees just what giving them
 // all up together would. So by induction, that's what discarding each frees, in any order. Besides
 // `before` being valid, this requires just what `discard_all` and `discard` claim.
 pub proof fn together_is_one_by_one<T: Owned>(
@@ -244,7 +243,7 @@ pub proof fn together_is_one_by_one<T: Owned>(
   same_objects_are_needed(released, middle.model(), starts, last)
 }
 
-// Rule 16. However a draft has been edited or frozen, a copy only outlives its end if a root
+// Rule 14. However a draft has been edited or frozen, a copy only outlives its end if a root
 // reaches it, or a live object that isn't one of the copies does.
 pub proof fn no_copy_is_left_behind<T: Owned>(
   before: GraphHeap<T>,

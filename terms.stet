@@ -2,7 +2,7 @@
 
 part of frozengraph
 
-// From NOTES.md. It's apart from the code's limits, so that a slip in those can't change the
+// From README.md. It's apart from the code's limits, so that a slip in those can't change the
 // claims.
 const address_limit = (1 << 32) - 1
 
