@@ -5,6 +5,7 @@
 
 import frozengraph { GraphHeap, Id, Root }
 import io
+import /test/support/programs { WrongResult, check }
 
 type Load =
   | rings
@@ -16,7 +17,6 @@ type Load =
   | reuse
   | unshrunk_reuse
 
-data WrongResult { what: Text }
 data BadArguments {}
 
 BadArguments is Shown {
@@ -27,10 +27,6 @@ data Shrunk { slot_count: Int, bytes_before: Int, bytes_after: Int }
 
 const megabyte = 1 << 20
 const small_size = 1000
-
-fn check(is_right: Bool, what: Str) {
-  if not is_right { fail WrongResult { what } }
-}
 
 fn resident_bytes() -> Int {
   status = io.read("/proc/self/status").utf8_lossy()

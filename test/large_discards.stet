@@ -4,17 +4,7 @@
 
 import frozengraph { GraphHeap, Root }
 import random
-
-data WrongResult { what: Text }
-data BadSize {}
-
-BadSize is Shown {
-  fn text(self) -> LogLine { "the number of rules has to be a positive integer" }
-}
-
-fn check(is_right: Bool, what: Str) {
-  if not is_right { fail WrongResult { what } }
-}
+import ./support/programs { check, size_argument }
 
 // Each rule points at the next, and at two random ones. Returns a root for each.
 fn tangled_ring(edit heap: GraphHeap<Int>, size: Size) -> List<Root<Int>> {
@@ -41,13 +31,7 @@ fn give_up_grammar(size: Size, time_limit: Duration) {
 }
 
 fn main() {
-  size = match Env.args() {
-    [] => 1_000_000
-    [argument] => argument.to_int() else fail BadSize {}
-    else => fail BadSize {}
-  }
-
-  if size < 1 { fail BadSize {} }
+  size = size_argument("the number of rules")
   give_up_grammar(20_000, 1s)
   give_up_grammar(size, 10s * size.ceil_div(1_000_000))
 }

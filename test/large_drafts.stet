@@ -4,20 +4,10 @@
 // Its one argument is the size of the base, which is a million by default.
 
 import frozengraph { GraphHeap, Id, Root }
-
-data WrongResult { what: Text }
-data BadSize {}
-
-BadSize is Shown {
-  fn text(self) -> LogLine { "the size of the base has to be a positive integer" }
-}
+import ./support/programs { check, size_argument }
 
 const layer_size = 200
 const round_count = 10_000
-
-fn check(is_right: Bool, what: Str) {
-  if not is_right { fail WrongResult { what } }
-}
 
 // Builds a mutable chain. Returns a root for its first object, and the ids of all of them.
 fn chain(edit heap: GraphHeap<Int>, size: Size) -> (Root<Int>, List<Id<Int>>) {
@@ -105,13 +95,7 @@ fn run(base_size: Size) {
 }
 
 fn main() {
-  size = match Env.args() {
-    [] => 1_000_000
-    [argument] => argument.to_int() else fail BadSize {}
-    else => fail BadSize {}
-  }
-
-  if size < 1 { fail BadSize {} }
+  size = size_argument("the size of the base")
   run(1000)
   run(size)
 }

@@ -5,21 +5,11 @@
 
 import frozengraph { GraphHeap, Id, Root }
 import random
+import ./support/programs { check, size_argument }
 
 type Shape = chain | ring | two_way_list | star | small_cycles | random_tangle
 
-data WrongResult { what: Text }
-data BadSize {}
-
-BadSize is Shown {
-  fn text(self) -> LogLine { "the number of objects has to be a positive integer" }
-}
-
 const small_cycle_size = 4
-
-fn check(is_right: Bool, what: Str) {
-  if not is_right { fail WrongResult { what } }
-}
 
 // Links the objects so that the first reaches all the others.
 fn link(edit heap: GraphHeap<Int>, ids: [Id<Int>], shape: Shape) {
@@ -107,13 +97,7 @@ fn column(time: Duration, size: Size) -> Text {
 }
 
 fn main() {
-  size = match Env.args() {
-    [] => 1_000_000
-    [argument] => argument.to_int() else fail BadSize {}
-    else => fail BadSize {}
-  }
-
-  if size < 1 { fail BadSize {} }
+  size = size_argument("the number of objects")
   Console.print("ns per object    build  freeze    free")
   for shape in Shape.all { run_shape(shape, size, has_holder: false) }
   run_layers(size)
