@@ -5,6 +5,7 @@ import ./heap/freeze_order { last_freeze }
 import ./heap/graph { large_count }
 import ./heap/header { generation_step, last_generation }
 import ./heap/runs { min_run_size }
+import ./test/support/chains { chain, ring }
 
 test "an object holds a value and its fields" {
   var heap = GraphHeap<Text>()
@@ -148,21 +149,6 @@ test "copies fit in new slots and vacant ones, but not in those that were retire
   wear_out_next_slot(edit heap)
   heap.release(heap.allocate(3))
   expect heap.graph.can_copy([large]) and not heap.graph.can_copy([small, small])
-}
-
-// Builds a mutable cycle. Returns a root for its first object, and the ids of all of them.
-fn ring(edit heap: GraphHeap<Int>, size: Int) -> (Root<Int>, List<Id<Int>>) {
-  root = heap.allocate(0)
-  var ids: List<Id<Int>> = [root.id]
-  for value in 1..size {
-    next = heap.allocate(value)
-    heap.add_field(ids[value - 1], next.id)
-    ids.push(next.id)
-    heap.release(next)
-  }
-
-  heap.add_field(ids[size - 1], root.id)
-  (root, ids)
 }
 
 test "a frozen cycle has one count, whichever member is held" {
@@ -454,15 +440,7 @@ test "an object that's allocated in the middle of a graph isn't freed with it" {
 
 // Builds and freezes a run in which each object points to the next, so each is its own group.
 fn frozen_chain(edit heap: GraphHeap<Int>, field_count: Size = 1) -> (Root<Int>, List<Id<Int>>) {
-  root = heap.allocate(0, field_count)
-  var ids: List<Id<Int>> = [root.id]
-  for value in 1..min_run_size {
-    next = heap.allocate(value, field_count)
-    heap.set_field(ids[value - 1], 0, next.id)
-    ids.push(next.id)
-    heap.release(next)
-  }
-
+  (root, ids) = chain(edit heap, min_run_size, field_count)
   heap.freeze(root.id)
   (root, ids)
 }

@@ -5,6 +5,7 @@
 
 import frozengraph { GraphHeap, Id, Root }
 import io
+import /test/support/chains { build_chain, set_next }
 import /test/support/programs { WrongResult, check }
 
 type Load =
@@ -58,18 +59,8 @@ fn frozen_ring<T: Owned + Copy>(
   field_count: Size = 1,
   base: Id<T>? = none,
 ) -> Root<T> {
-  root = heap.allocate(value, field_count)
-  var last = root.id
-  for _ in 1..size {
-    next = heap.allocate(value, field_count)
-    heap.set_field(last, 0, next.id)
-    for number in 1..field_count { heap.set_field(last, number, base) }
-
-    last = next.id
-    heap.release(next)
-  }
-
-  heap.set_field(last, 0, root.id)
+  (root, last) = build_chain(edit heap, size, field_count, _ => value, base)
+  set_next(edit heap, last, root.id)
   check(heap.freeze(root.id) == size, "objects frozen")
   root
 }

@@ -3,25 +3,12 @@
 //
 // Its one argument is the size of the base, which is a million by default.
 
-import frozengraph { GraphHeap, Id, Root }
+import frozengraph { GraphHeap, Id }
+import ./support/chains { chain, ring }
 import ./support/programs { check, size_argument }
 
 const layer_size = 200
 const round_count = 10_000
-
-// Builds a mutable chain. Returns a root for its first object, and the ids of all of them.
-fn chain(edit heap: GraphHeap<Int>, size: Size) -> (Root<Int>, List<Id<Int>>) {
-  root = heap.allocate(0)
-  var ids: List<Id<Int>> = [root.id]
-  for value in 1..size {
-    next = heap.allocate(value)
-    heap.add_field(ids[value - 1], next.id)
-    ids.push(next.id)
-    heap.release(next)
-  }
-
-  (root, ids)
-}
 
 // Returns how long that took for the thaw, and how long for the discard.
 fn thaw_and_discard(
@@ -66,11 +53,10 @@ fn end_cut_drafts(edit heap: GraphHeap<Int>, top: Id<Int>, changing: Id<Int>, co
 // The base is a ring, and the layer is a chain whose objects each point into it.
 fn run(base_size: Size) {
   var heap = GraphHeap<Int>()
-  (base, ring) = chain(edit heap, base_size)
-  heap.add_field(ring[base_size - 1], base.id)
+  (base, base_ids) = ring(edit heap, base_size)
   heap.freeze(base.id)
   (head, layer) = chain(edit heap, layer_size)
-  for at, id in layer { heap.add_field(id, ring[at * base_size / layer_size]) }
+  for at, id in layer { heap.add_field(id, base_ids[at * base_size / layer_size]) }
   heap.freeze(head.id)
 
   // If these searched the base, they'd take minutes.
@@ -88,7 +74,7 @@ fn run(base_size: Size) {
 
   // The copy of the ring survives while it's held, and can then be frozen and freed.
   (draft, copies) = heap.thaw(head.id, [base.id])
-  held = heap.retain(copies[ring[base_size / 2]])
+  held = heap.retain(copies[base_ids[base_size / 2]])
   check(heap.discard(draft) == layer_size, "objects freed above a held ring")
   check(heap.freeze(held.id) == base_size and heap.discard(held) == base_size, "the held ring")
   end_cut_drafts(edit heap, head.id, base.id, layer_size + base_size)
