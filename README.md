@@ -3,6 +3,7 @@ A heap for tangled data that's built once and then shared, such as a grammar or 
 
 Add it with `stet add PATH local/frozengraph`, where PATH is this folder. Each heap draws a random tag, so grant that in your package.stet, below the line that `stet add` wrote:
 
+<!-- example: grant -->
 ```text
 package local/frozengraph sha384:…
   may use Random
@@ -10,6 +11,7 @@ package local/frozengraph sha384:…
 
 Then this runs:
 
+<!-- example: first -->
 ```stet
 import local/frozengraph { GraphHeap }
 
@@ -58,6 +60,7 @@ A call that can't be done fails with a `Refusal`: `:frozen`, `:not_frozen`, `:fr
 
 To release a root on a path that fails, catch the refusal and pass it on:
 
+<!-- example: add_child -->
 ```stet
 import local/frozengraph { GraphHeap, Id }
 
@@ -80,6 +83,7 @@ To change part of a frozen graph, thaw it and edit the copies. Then end the draf
 
 Always pass the map. An edit can cut a cycle of copies off from the draft's top, where neither `freeze` nor `discard` would find it. With the map, a copy only stays if a root reaches it, or a live object from outside the draft does.
 
+<!-- example: revise -->
 ```stet
 import local/frozengraph { GraphHeap, Id, Root }
 
@@ -135,6 +139,7 @@ Top and the listed objects have to be frozen, or it fails with `:not_frozen`. If
 ## Giving memory back
 A heap keeps what it frees for reuse, and never shrinks by itself. Call **`shrink()`** after a large release or discard:
 
+<!-- example: shrink -->
 ```stet
 import local/frozengraph { GraphHeap }
 

@@ -8,31 +8,32 @@ project=$(mktemp -d)
 trap 'rm -rf "$project"' EXIT
 cd "$project"
 
-# Takes a language and a number, and prints that one of README.md's blocks of code.
-readme_block() {
-  awk -v fence="\`\`\`$1" -v number="$2" '
-    /^```$/ { is_inside = 0 }
-    is_inside { print }
-    $0 == fence && ++seen == number { is_inside = 1 }
+# Takes a name, and prints the block of code that follows <!-- example: NAME --> in README.md.
+example() {
+  awk -v marker="<!-- example: $1 -->" '
+    $0 == marker { is_found = 1; getline; next }
+    is_found && /^```$/ { exit }
+    is_found { print }
+    END { if (!is_found) { print "README.md has no " marker > "/dev/stderr"; exit 1 } }
   ' "$package/README.md"
 }
 
 stet new . tool empty
 stet add "$package" local/frozengraph
-readme_block text 1 | tail -n +2 >> package.stet
+example grant | tail -n +2 >> package.stet
 
-readme_block stet 1 > src/main.stet
+example first > src/main.stet
 stet run > output.txt
 printf '1\nthe object is frozen\n2 freed\n' | diff - output.txt
 
-readme_block stet 3 > src/main.stet
+example revise > src/main.stet
 stet run > output.txt
 printf 'the object has no field with that number\n3 objects\nterm\n2 freed\n3 freed\n' |
   diff - output.txt
 
 # This `revise` cuts the copy of list, which points at itself, off from the draft. The second time,
 # the grammar also holds a ring of a million.
-readme_block stet 3 | sed '/^fn main/,$d' > src/main.stet
+example revise | sed '/^fn main/,$d' > src/main.stet
 cat >> src/main.stet <<'END'
 fn add_ring(edit heap: GraphHeap<Text>, holder: Id<Text>, size: Int) {
   var last = holder
@@ -67,11 +68,11 @@ END
 stet run > output.txt
 printf 'apply true true 3\n2 1 0\napply true true 1000003\n2 1000001 0\n' | diff - output.txt
 
-readme_block stet 4 > src/main.stet
+example shrink > src/main.stet
 stet run > output.txt
 printf '0 slots\n2 slots\n' | diff - output.txt
 
-readme_block stet 2 > src/main.stet
+example add_child > src/main.stet
 cat >> src/main.stet <<'END'
 
 fn main() {
