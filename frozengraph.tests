@@ -6,6 +6,58 @@ import ./heap/graph { large_count }
 import ./heap/header { generation_step, last_generation }
 import ./heap/runs { min_run_size }
 import ./test/support/chains { chain, ring }
+import ./tests/support/tickets { Ticket }
+
+pub fn slot_of(id: Id<Int>) -> u32 { id.index }
+pub fn tag_of(heap: GraphHeap<Int>) -> edit u32 { heap.tag }
+pub fn graph_of(heap: GraphHeap<Int>) -> edit Graph { heap.graph }
+pub fn order_of(heap: GraphHeap<Int>) -> edit FreezeOrder { heap.order }
+pub fn values_of(heap: GraphHeap<Int>) -> [Int?] { heap.values }
+
+pub fn has_dropped_every_value(heap: GraphHeap<Int>) -> Bool {
+  heap.values.all(value => value is none)
+}
+
+// Whether the heap knows of a run whose top group has this object.
+pub fn leads_run(heap: GraphHeap<Int>, id: Id<Int>) -> Bool {
+  heap.runs.find(heap.graph, id.index) is not none
+}
+
+// A new heap that's `:full` at this many slots, or this many words of fields.
+pub fn limited_heap(max_slots: u32 = 0xffff_ffff, max_words: u32 = 0xffff_ffff) -> GraphHeap<Int> {
+  var heap = GraphHeap<Int>()
+  heap.graph = Graph { max_slots, pool: FieldPool(max_size: max_words) }
+  heap
+}
+
+// Makes room for this many slots, so that no list has to grow.
+pub fn reserve_slots(edit heap: GraphHeap<Int>, count: Size) {
+  heap.values.reserve(count)
+  heap.order.numbers.reserve(count)
+  heap.graph.headers.reserve(count)
+  heap.graph.rows.reserve(count)
+  heap.graph.vacant.reserve(count)
+}
+
+// Overwrites the count of an object that leads its group, since no test could retain one 2^32
+// times.
+pub fn set_count(edit heap: GraphHeap<Int>, leader: Id<Int>, count: Int) {
+  heap.graph.set_count(leader.index, count)
+}
+
+// Makes any call panic that follows a field of one of the objects so far. The number is neither an
+// object's index nor a position in the pool.
+pub fn spoil_fields(edit heap: GraphHeap<Int>) {
+  for edit row in heap.graph.rows { row.fill(1_000_000) }
+}
+
+// Makes the next object that's allocated the last that its slot will hold. Reusing a slot 2^26
+// times would take too long for a test.
+pub fn wear_out_next_slot(edit heap: GraphHeap<Int>) {
+  index = heap.graph.vacant.last() else panic("the test has freed an object")
+  edit header = heap.graph.headers[index]
+  header.stamp += last_generation - generation_step - header.generation()
+}
 
 test "an object holds a value and its fields" {
   var heap = GraphHeap<Text>()
@@ -42,8 +94,6 @@ test "a value that's none can be copied" {
   (draft, _) = heap.thaw(object.id, [])
   expect heap.value(draft.id) is none and heap.discard(draft) == 1
 }
-
-unique type Ticket { number: Int }
 
 test "a heap whose values can't be copied offers all but thaw" {
   var heap = GraphHeap<Ticket>()
@@ -89,7 +139,7 @@ test "a field can skip to an object that only its old target kept alive" {
   heap.set_field(head.id, 0, tail_id)
   expect heap.size == 2 and heap.reference_count(tail_id) == 1
   expect heap.release(head) == 2
-  expect heap.values.all(value => value is none)
+  expect has_dropped_every_value(heap)
 }
 
 test "a freed object isn't mistaken for the one that takes its slot" {
@@ -99,18 +149,10 @@ test "a freed object isn't mistaken for the one that takes its slot" {
   heap.release(first)
 
   second = heap.allocate(2)
-  expect second.id.index == stale.index and not heap.has(stale)
+  expect slot_of(second.id) == slot_of(stale) and not heap.has(stale)
   expect heap.value(stale) fails :freed
   expect heap.add_field(second.id, stale) fails :freed
   expect heap.field_count(second.id) == 0
-}
-
-// Makes the next object that's allocated the last that its slot will hold. Reusing a slot 2^26
-// times would take too long for a test.
-fn wear_out_next_slot(edit heap: GraphHeap<Int>) {
-  index = heap.graph.vacant.last() else panic("the test has freed an object")
-  edit header = heap.graph.headers[index]
-  header.stamp += last_generation - generation_step - header.generation()
 }
 
 test "a slot is retired before its generation can wrap around" {
@@ -118,12 +160,11 @@ test "a slot is retired before its generation can wrap around" {
   heap.release(heap.allocate(0))
   wear_out_next_slot(edit heap)
   expect heap.release(heap.allocate(1)) == 1
-  expect heap.allocate(2).id.index == 1
+  expect slot_of(heap.allocate(2).id) == 1
 }
 
 test "a full heap refuses to grow, until something is freed" {
-  var heap = GraphHeap<Int>()
-  heap.graph = Graph { max_slots: 2, pool: FieldPool(max_size: 8) }
+  var heap = limited_heap(max_slots: 2, max_words: 8)
   first = heap.allocate(1, field_count: 8)
   expect heap.allocate(2, field_count: 5) fails :full
 
@@ -138,17 +179,16 @@ test "a full heap refuses to grow, until something is freed" {
 }
 
 test "copies fit in new slots and vacant ones, but not in those that were retired" {
-  var heap = GraphHeap<Int>()
-  heap.graph = Graph { max_slots: 4, pool: FieldPool(max_size: 16) }
-  small = heap.allocate(0, field_count: 4).id.index
-  large = heap.allocate(1, field_count: 5).id.index
+  var heap = limited_heap(max_slots: 4, max_words: 16)
+  small = slot_of(heap.allocate(0, field_count: 4).id)
+  large = slot_of(heap.allocate(1, field_count: 5).id)
   heap.release(heap.allocate(2))
-  expect heap.graph.can_copy([small, large]) and not heap.graph.can_copy([large, large])
-  expect not heap.graph.can_copy([small, small, small])
+  expect graph_of(heap).can_copy([small, large]) and not graph_of(heap).can_copy([large, large])
+  expect not graph_of(heap).can_copy([small, small, small])
 
   wear_out_next_slot(edit heap)
   heap.release(heap.allocate(3))
-  expect heap.graph.can_copy([large]) and not heap.graph.can_copy([small, small])
+  expect graph_of(heap).can_copy([large]) and not graph_of(heap).can_copy([small, small])
 }
 
 test "a frozen cycle has one count, whichever member is held" {
@@ -163,7 +203,7 @@ test "a frozen cycle has one count, whichever member is held" {
   }
 
   expect heap.release(first) == 0 and heap.release(last) == size
-  expect heap.size == 0 and heap.values.all(value => value is none)
+  expect heap.size == 0 and has_dropped_every_value(heap)
 }
 
 test "freeing a group passes the release on" {
@@ -201,38 +241,36 @@ test "a freeze neither follows nor changes a group that was already frozen" {
   var heap = GraphHeap<Int>()
   (base, base_ids) = ring(edit heap, 4)
   heap.freeze(base.id)
-
-  // No object has this index, so following any field of the frozen group would panic.
-  for edit row in heap.graph.rows { row.fill(1_000_000) }
+  spoil_fields(edit heap)
 
   (layer, layer_ids) = ring(edit heap, 2)
   for id in base_ids { heap.add_field(layer_ids[1], id) }
-  heap.graph.count_deferred()
-  base_headers = copy heap.graph.headers[..4]
+  graph_of(edit heap).count_deferred()
+  base_headers = copy graph_of(heap).headers[..4]
   expect heap.freeze(layer.id) == 2 and heap.freeze(base.id) == 0
-  expect heap.graph.headers[..4] == base_headers
+  expect graph_of(heap).headers[..4] == base_headers
   expect heap.reference_count(base.id) == 5
 }
 
 // No test could freeze 2^32 times, so this starts just short of that.
 test "each object has the number of the freeze that froze it, until the numbers run out" {
   var heap = GraphHeap<Int>()
-  heap.order.latest = last_freeze - 2
+  order_of(edit heap).latest = last_freeze - 2
   var base: Id<Int>? = none
   for number in [last_freeze - 1, last_freeze, last_freeze] {
     (root, ids) = ring(edit heap, 3)
     heap.add_field(root.id, base)
     expect heap.freeze(root.id) == 3 and heap.freeze(root.id) == 0
-    expect ids.all(id => heap.order.numbers[id.index] == number)
+    expect ids.all(id => order_of(heap).numbers[slot_of(id)] == number)
     base = root.id
   }
 
-  expect heap.order.numbers[0] == last_freeze - 1
+  expect order_of(heap).numbers[0] == last_freeze - 1
 }
 
 test "a thaw copies the same objects once the freezes' numbers have run out" {
   var heap = GraphHeap<Int>(), layers = List<Id<Int>>()
-  heap.order.latest = last_freeze - each(u32(0), u32(2), u32(4))
+  order_of(edit heap).latest = last_freeze - each(u32(0), u32(2), u32(4))
   for _ in 0..4 {
     (root, _) = ring(edit heap, 2)
     heap.add_field(root.id, layers.last())
@@ -248,8 +286,7 @@ test "a thaw is refused as full only if the whole draft doesn't fit, and then ch
   spare_slots = each(u32(1), u32(2))
   spare_words = each(u32(15), u32(16))
   is_reused = each(false, true)
-  var heap = GraphHeap<Int>()
-  heap.graph = Graph { max_slots: 2 + spare_slots, pool: FieldPool(max_size: 16 + spare_words) }
+  var heap = limited_heap(max_slots: 2 + spare_slots, max_words: 16 + spare_words)
   top = heap.allocate(0, field_count: 5)
   leaf = heap.allocate(1, field_count: 8)
   heap.set_field(top.id, 0, leaf.id)
@@ -260,10 +297,10 @@ test "a thaw is refused as full only if the whole draft doesn't fit, and then ch
     expect heap.thaw(top.id, [leaf.id]).1.size == 2
     expect heap.thaw(leaf.id, [top.id]) fails :not_reached
   } else {
-    before = copy heap.graph
+    before = copy graph_of(heap)
     expect heap.thaw(top.id, [leaf.id]) fails :full
-    expect heap.graph.headers == before.headers and heap.graph.vacant == before.vacant
-    expect heap.graph.pool.words == before.pool.words and heap.size == 2
+    expect graph_of(heap).headers == before.headers and graph_of(heap).vacant == before.vacant
+    expect graph_of(heap).pool.words == before.pool.words and heap.size == 2
     expect heap.thaw(top.id, []).1.size == 1
   }
 }
@@ -271,9 +308,7 @@ test "a thaw is refused as full only if the whole draft doesn't fit, and then ch
 test "neither a thaw nor a discard reads the fields of an earlier freeze" {
   var heap = GraphHeap<Int>()
   (base, base_ids) = frozen_chain(edit heap, field_count: each(1, 5))
-
-  // This is neither an object's index nor a position in the pool.
-  for edit row in heap.graph.rows { row.fill(1_000_000) }
+  spoil_fields(edit heap)
 
   (layer, layer_ids) = ring(edit heap, 3)
   for at, id in base_ids { heap.add_field(layer_ids[at % 3], id) }
@@ -286,7 +321,7 @@ test "neither a thaw nor a discard reads the fields of an earlier freeze" {
 test "giving up a frozen object's root with others doesn't read its fields" {
   var heap = GraphHeap<Int>()
   (base, _) = frozen_chain(edit heap, field_count: each(1, 5))
-  for edit row in heap.graph.rows { row.fill(1_000_000) }
+  spoil_fields(edit heap)
 
   (layer, _) = ring(edit heap, 3)
   heap.add_field(layer.id, base.id)
@@ -296,9 +331,9 @@ test "giving up a frozen object's root with others doesn't read its fields" {
 test "a discard goes by a count that has outgrown its header" {
   var heap = GraphHeap<Int>()
   (root, ids) = ring(edit heap, 2)
-  heap.graph.count_deferred()
+  graph_of(edit heap).count_deferred()
   count = Int(large_count) + each(-1, 0, 1, 2)
-  heap.graph.set_count(ids[1].index, count)
+  set_count(edit heap, ids[1], count)
   expect heap.discard(root) == 0 and heap.reference_count(ids[1]) == count
   expect heap.field(ids[1], 0) == ids[0]
 }
@@ -308,8 +343,8 @@ test "a count can outgrow its header, and shrink again" {
   var heap = GraphHeap<Int>()
   (root, ids) = ring(edit heap, 2)
   start = Int(large_count) - 2
-  heap.graph.count_deferred()
-  for id in ids { heap.graph.set_count(id.index, start) }
+  graph_of(edit heap).count_deferred()
+  for id in ids { set_count(edit heap, id, start) }
 
   var roots = List<Root<Int>>()
   for extra in 1..=4 {
@@ -352,9 +387,9 @@ test "a graph that's frozen and released whole leaves its slots in order" {
   var heap = GraphHeap<Int>()
   for _ in 0..2 {
     (root, ids) = ring(edit heap, min_run_size)
-    expect ids.map(id => id.index).is_sorted()
+    expect ids.map(id => slot_of(id)).is_sorted()
     heap.freeze(root.id)
-    expect heap.release(root) == min_run_size and heap.values.all(value => value is none)
+    expect heap.release(root) == min_run_size and has_dropped_every_value(heap)
   }
 }
 
@@ -366,7 +401,7 @@ test "a run can still be freed whole after a shrink" {
   heap.release(before)
   heap.release(after)
   expect heap.shrink() == min_run_size
-  expect heap.runs.find(heap.graph, kept.id.index) is not none
+  expect leads_run(heap, kept.id)
   expect heap.release(kept) == min_run_size and heap.shrink() == 2 * min_run_size
 }
 
@@ -395,7 +430,7 @@ test "a worn-out slot is retired from a run too" {
   wear_out_next_slot(edit heap)
   (root, _) = ring(edit heap, min_run_size)
   heap.freeze(root.id)
-  expect heap.release(root) == min_run_size and not heap.graph.vacant.has(0)
+  expect heap.release(root) == min_run_size and not graph_of(heap).vacant.has(0)
 }
 
 // The proofs would still pass if other slots were retired with it.
@@ -409,7 +444,7 @@ test "retiring a slot leaves all the others for reuse" {
   (root, _) = ring(edit heap, each(1, 3, min_run_size))
   heap.freeze(root.id)
   heap.release(root)
-  expect heap.graph.vacant.size == slot_count - 1
+  expect graph_of(heap).vacant.size == slot_count - 1
 }
 
 test "releasing a run's neighbor leaves the run alone" {
@@ -451,7 +486,7 @@ test "a run isn't freed whole while a reference into it waits to be counted" {
   holder = heap.allocate(0)
   held = each(1, min_run_size - 1)
   heap.add_field(holder.id, ids[held])
-  expect heap.graph.deferred_count == 1
+  expect graph_of(heap).deferred_count == 1
 
   expect heap.release(root) == held and heap.value(ids[held]) == held
   expect heap.release(holder) == 1 + min_run_size - held
@@ -461,19 +496,19 @@ test "a run isn't freed whole if one of its counts has outgrown its header" {
   var heap = GraphHeap<Int>()
   (root, ids) = frozen_chain(edit heap)
   count = Int(large_count) + each(-1, 0, 1, 2)
-  heap.graph.set_count(ids[10].index, count)
+  set_count(edit heap, ids[10], count)
   expect heap.release(root) == 10 and heap.reference_count(ids[10]) == count - 1
 }
 
 test "a slot's next object doesn't inherit a large count" {
   var heap = GraphHeap<Int>()
   first = heap.allocate(0)
-  for count in [Int(large_count) + 50, 1] { heap.graph.set_count(first.id.index, count) }
+  for count in [Int(large_count) + 50, 1] { set_count(edit heap, first.id, count) }
   heap.release(first)
 
   second = heap.allocate(1)
   start = Int(large_count) - 3
-  heap.graph.set_count(second.id.index, start)
+  set_count(edit heap, second.id, start)
   for extra in 1..=5 {
     heap.add_field(second.id, second.id)
     expect heap.reference_count(second.id) == start + extra
@@ -512,7 +547,7 @@ test "every call refuses a freed id in a large heap, before and after its slot i
   successor = heap.allocate(-1, field_count: 1)
   for value in 0..1024 { roots.push(heap.allocate(value)) }
   expect_to_find_nothing(edit heap, stale, holder.id)
-  expect successor.id.index == stale.index and heap.reference_count(successor.id) == 1
+  expect slot_of(successor.id) == slot_of(stale) and heap.reference_count(successor.id) == 1
   expect roots.all(other => heap.has(other.id))
 }
 
@@ -553,21 +588,20 @@ test "a retired slot is given back, and comes back retired" {
   bits = each(0..16)
   max_slots = each(u32(4), u32(5))
   field_count = each(0, 5)
-  var heap = GraphHeap<Int>()
-  heap.graph = Graph { max_slots }
+  var heap = limited_heap(max_slots)
   stale = add_retired_slots(edit heap, 4, bits)
   expect heap.shrink() == 4 and heap.shrink() == 0
 
   usable = List.filled_by(max_slots, index => index).filter(index => ((bits >> index) & 1) == 0)
   for _ in 0..2 {
     roots = usable.map(index => heap.allocate(index, field_count))
-    expect roots.map(root => Int(root.id.index)) == usable
+    expect roots.map(root => Int(slot_of(root.id))) == usable
     expect roots.map(root => copy heap.value(root.id)) == usable
     expect stale.all(id => not heap.has(id))
 
-    slot_count = heap.graph.headers.size
+    slot_count = graph_of(heap).headers.size
     expect heap.allocate(0, field_count) fails :full
-    expect heap.graph.headers.size == slot_count
+    expect graph_of(heap).headers.size == slot_count
     for root in take roots { expect heap.freeze(root.id) == 1 and heap.release(root) == 1 }
 
     expect heap.shrink() == ((usable.last() else -1) + 1)
@@ -576,8 +610,7 @@ test "a retired slot is given back, and comes back retired" {
 
 test "a thaw counts the slots that were given back as room, unless they were retired" {
   bits = each(0..8)
-  var heap = GraphHeap<Int>()
-  heap.graph = Graph { max_slots: 5 }
+  var heap = limited_heap(max_slots: 5)
   (root, _) = ring(edit heap, 2)
   heap.freeze(root.id)
   _ = add_retired_slots(edit heap, 3, bits)
@@ -591,8 +624,7 @@ test "a thaw counts the slots that were given back as room, unless they were ret
 }
 
 test "an allocation that's refused brings no slot back" {
-  var heap = GraphHeap<Int>()
-  heap.graph = Graph { pool: FieldPool(max_size: 7) }
+  var heap = limited_heap(max_words: 7)
   heap.release(heap.allocate(0))
   expect heap.shrink() == 1
   expect heap.allocate(0, field_count: 5) fails :full
@@ -600,8 +632,7 @@ test "an allocation that's refused brings no slot back" {
 }
 
 test "freed blocks stop counting toward a full heap once it has shrunk, wherever they lay" {
-  var heap = GraphHeap<Int>()
-  heap.graph = Graph { pool: FieldPool(max_size: 64) }
+  var heap = limited_heap(max_words: 64)
   first = heap.allocate(0, field_count: 16)
   middle = heap.allocate(1, field_count: 9)
   last = heap.allocate(2, field_count: 8)
@@ -611,7 +642,7 @@ test "freed blocks stop counting toward a full heap once it has shrunk, wherever
   heap.release(last)
   expect heap.allocate(4, field_count: 32) fails :full
 
-  expect heap.shrink() == 0 and heap.graph.pool.words.size == 32
+  expect heap.shrink() == 0 and graph_of(heap).pool.words.size == 32
   expect heap.allocate(4, field_count: 32) succeeds
   expect heap.allocate(5, field_count: 5) fails :full
   expect heap.shrink() == 0 and heap.field(grown.id, 8) == middle.id
@@ -625,10 +656,10 @@ test "a shrink leaves just the slots up to the last live object, and the live bl
     slot_count = max(slot_count, roots.size)
     for _ in 0..rng.below(roots.size + 1) { heap.release(roots.remove(rng.below(roots.size))) }
 
-    kept = roots.map(root => root.id.index + 1).max() else 0
+    kept = roots.map(root => slot_of(root.id) + 1).max() else 0
     expect heap.shrink() == slot_count - kept
-    expect heap.values.size == kept and heap.order.numbers.size == kept
-    expect heap.graph.pool.words.size == roots.sum(root => match heap.field_count(root.id) {
+    expect values_of(heap).size == kept and order_of(heap).numbers.size == kept
+    expect graph_of(heap).pool.words.size == roots.sum(root => match heap.field_count(root.id) {
       0..=4 => 0
       5..=8 => 8
       9..=16 => 16
@@ -643,17 +674,17 @@ test "the vacant slots that stay are reused first, in the same order" {
   var heap = GraphHeap<Int>()
   var roots = List.filled_by(7, value => heap.allocate(value))
   for index in [2, 6, 0, 5, 3] {
-    heap.release(roots.remove(try roots.find_where(root => root.id.index == index)))
+    heap.release(roots.remove(try roots.find_where(root => slot_of(root.id) == index)))
   }
 
   expect heap.shrink() == 2
-  expect List.filled_by(6, value => heap.allocate(value).id.index) == [3, 0, 2, 5, 6, 7]
+  expect List.filled_by(6, value => slot_of(heap.allocate(value).id)) == [3, 0, 2, 5, 6, 7]
 }
 
 // Only a heap that has drawn the same tag could give out such an id.
 test "every call refuses an id whose slot the heap doesn't have" {
   var heap = GraphHeap<Int>(), larger = GraphHeap<Int>()
-  larger.tag = heap.tag
+  tag_of(edit larger) = tag_of(heap)
   holder = heap.allocate(0, field_count: 1)
   _ = larger.allocate(0)
   if each(false, true) { larger.release(larger.allocate(1)) }
@@ -662,7 +693,7 @@ test "every call refuses an id whose slot the heap doesn't have" {
 
 // The proofs would still pass if heaps often had the same tag.
 test "tags differ, and use all 32 bits evenly" {
-  tags = List.filled_by(2000, _ => GraphHeap<Int>().tag)
+  tags = List.filled_by(2000, _ => tag_of(GraphHeap<Int>()))
   expect Set.of(tags).size == 2000
   for bit in 0..32 {
     expect 900 < tags.count(tag => ((tag >> bit) & 1) == 1) < 1100
@@ -679,7 +710,7 @@ test "a heap stops growing once it frees as much as it builds" {
     if has_holder { heap.set_field(holder.id, 0, root.id) }
     heap.release(root)
     heap.release(holder)
-    sizes.push((heap.graph.headers.size, heap.graph.pool.words.size))
+    sizes.push((graph_of(heap).headers.size, graph_of(heap).pool.words.size))
   }
 
   expect sizes.all(size => size == (min_run_size + 1, 16 * min_run_size + 8))
@@ -689,9 +720,7 @@ test "a heap stops growing once it frees as much as it builds" {
 test "no kind of freeze reads a frozen object's fields" {
   var heap = GraphHeap<Int>()
   (base, base_ids) = frozen_chain(edit heap, field_count: each(1, 5))
-
-  // This is neither an object's index nor a position in the pool.
-  for edit row in heap.graph.rows { row.fill(1_000_000) }
+  spoil_fields(edit heap)
 
   size = each(2, 2000)
   (layer, layer_ids) = ring(edit heap, size)
@@ -710,12 +739,7 @@ fn in_short_turns(work: concurrent fn(edit GraphHeap<Int>) fails Refusal) {
   tasks.isolated(limits: tasks.Limits { cpu: :per_slice(turn_limit) }, () => {
     // Growing a list is only cheap on average, so each starts with enough room.
     var heap = GraphHeap<Int>()
-    room = 4 * crowd_size
-    heap.values.reserve(room)
-    heap.order.numbers.reserve(room)
-    heap.graph.headers.reserve(room)
-    heap.graph.rows.reserve(room)
-    heap.graph.vacant.reserve(room)
+    reserve_slots(edit heap, 4 * crowd_size)
     work(edit heap)
     end_turn()
   })

@@ -3,7 +3,7 @@
 import frozengraph { GraphHeap, Id, Refusal, Root }
 import random { Rng }
 import ./model { Model, Object }
-import ./two_heaps { expect_panic_at_foreign_root }
+import ./support/panics { expect_panic_at_foreign_root }
 
 // An object is known by its position in both `ids` and the model.
 type Pair {

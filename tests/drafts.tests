@@ -1,7 +1,7 @@
 // Examples of thawing and discarding.
 
 import frozengraph { GraphHeap, Id, Refusal, Root }
-import ./two_heaps { expect_panic_at_foreign_root }
+import ./support/panics { expect_panic_at_foreign_root }
 
 data Grammar {
   program: Id<Text>,

@@ -3,7 +3,7 @@
 import frozengraph { GraphHeap, Root }
 import random
 import tasks
-import ./two_heaps { expect_panic_at_foreign_root }
+import ./support/panics { expect_panic_at_foreign_root }
 
 test "roots that are given up together leave only what another root reaches" {
   var heap = GraphHeap<Text>()

@@ -1,6 +1,7 @@
 // Examples of shrinking.
 
 import frozengraph { GraphHeap, Root }
+import ./support/tickets { Ticket }
 
 // Allocates a, b, c, d and e.
 fn five_objects(
@@ -135,8 +136,6 @@ test "a heap can shrink while a draft is open, and between drafts" {
   expect second_copies.size == 3 and heap.freeze(second_draft.id) == 3
   expect copies.all((_, its_copy) => not heap.has(its_copy))
 }
-
-unique type Ticket { number: Int }
 
 test "a heap whose values can't be copied can shrink" {
   var heap = GraphHeap<Ticket>()

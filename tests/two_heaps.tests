@@ -1,9 +1,7 @@
 // Gives one heap the ids and roots of another.
 
 import frozengraph { GraphHeap, Refusal, Root }
-import runtime
-import sim
-import tasks
+import ./support/panics { expect_panic_at_foreign_root }
 
 // A heap whose only object has this value and one empty field.
 fn heap_of(value: Int) -> (GraphHeap<Int>, Root<Int>) {
@@ -57,12 +55,6 @@ test "a call reports its object first, then its field number, and then its targe
   b.freeze(y.id)
   expect b.set_field(y.id, 0, x.id) fails :frozen
   expect b.set_value(x.id, 9) fails :wrong_heap
-}
-
-pub fn expect_panic_at_foreign_root(work: concurrent fn() fails Refusal) {
-  sim.allow_panics(1)
-  expect tasks.isolated(() => work()) fails tasks.StopReport { .. }
-  expect runtime.last_stop() is some(stop) and stop.message.contains("another heap")
 }
 
 test "releasing another heap's root panics" {
