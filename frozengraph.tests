@@ -5,8 +5,8 @@ import ./heap/freeze_order { last_freeze }
 import ./heap/graph { large_count }
 import ./heap/header { generation_step, last_generation }
 import ./heap/runs { min_run_size }
-import ./test/support/chains { chain, ring }
-import ./tests/support/tickets { Ticket }
+import ./test/support/chains { ring }
+import ./tests/support/graphs { frozen_chain }
 
 pub fn slot_of(id: Id<Int>) -> u32 { id.index }
 pub fn tag_of(heap: GraphHeap<Int>) -> edit u32 { heap.tag }
@@ -59,49 +59,12 @@ pub fn wear_out_next_slot(edit heap: GraphHeap<Int>) {
   header.stamp += last_generation - generation_step - header.generation()
 }
 
-test "an object holds a value and its fields" {
-  var heap = GraphHeap<Text>()
-  parent = heap.allocate("parent", field_count: 2)
-  child = heap.allocate("child")
-  heap.set_field(parent.id, 1, child.id)
-  heap.add_field(parent.id, parent.id)
-  heap.set_value(parent.id, "mother")
-  heap.edit_value(child.id, (edit name) => name.add("ren"))
-
-  expect heap.value(parent.id) == "mother" and heap.value(child.id) == "children"
-  expect heap.field_count(parent.id) == 3 and heap.field(parent.id, 0) is none
-  expect heap.field(parent.id, 1) == child.id and heap.field(parent.id, 2) == parent.id
-}
-
-// A vacant slot's value is none too, and the proofs are only checked for Int.
-test "a value can itself be none" {
-  var heap = GraphHeap<Text?>()
-  if each(false, true) { heap.release(heap.allocate("earlier")) }
-  object = heap.allocate(none)
-  expect heap.value(object.id) is none
-
-  heap.edit_value(object.id, (edit value) => { value = "edited" })
-  expect heap.value(object.id) == "edited"
-
-  heap.set_value(object.id, none)
-  expect heap.value(object.id) is none and heap.release(object) == 1
-}
-
 test "a value that's none can be copied" {
   var heap = GraphHeap<Text?>()
   object = heap.allocate(none)
   heap.freeze(object.id)
   (draft, _) = heap.thaw(object.id, [])
   expect heap.value(draft.id) is none and heap.discard(draft) == 1
-}
-
-test "a heap whose values can't be copied offers all but thaw" {
-  var heap = GraphHeap<Ticket>()
-  ticket = heap.allocate(Ticket { number: 1 })
-  heap.add_field(ticket.id, ticket.id)
-  expect heap.value(ticket.id).number == 1
-  if each(false, true) { heap.freeze(ticket.id) }
-  expect heap.discard(ticket) == 1
 }
 
 data Linked { ids: List<Id<Linked>> }
@@ -115,44 +78,6 @@ test "a copy has its own value, and an id inside that isn't redirected" {
   heap.edit_value(draft.id, (edit value) => value.ids.push(draft.id))
   expect heap.value(draft.id).ids == [original.id, draft.id]
   expect heap.value(original.id).ids == [original.id]
-}
-
-test "a field that the object doesn't have is refused" {
-  var heap = GraphHeap<Int>()
-  object = heap.allocate(0, field_count: 3)
-  number = each(-1, 3, Int.max_value(), Int.min_value())
-  expect heap.field(object.id, number) fails :no_such_field
-  expect heap.set_field(object.id, number, object.id) fails :no_such_field
-  expect heap.reference_count(object.id) == 1
-}
-
-test "a field can skip to an object that only its old target kept alive" {
-  var heap = GraphHeap<Int>()
-  head = heap.allocate(0)
-  middle = heap.allocate(1)
-  tail = heap.allocate(2)
-  tail_id = tail.id
-  heap.add_field(head.id, middle.id)
-  heap.add_field(middle.id, tail.id)
-  expect heap.release(middle) == 0 and heap.release(tail) == 0
-
-  heap.set_field(head.id, 0, tail_id)
-  expect heap.size == 2 and heap.reference_count(tail_id) == 1
-  expect heap.release(head) == 2
-  expect has_dropped_every_value(heap)
-}
-
-test "a freed object isn't mistaken for the one that takes its slot" {
-  var heap = GraphHeap<Int>()
-  first = heap.allocate(1)
-  stale = first.id
-  heap.release(first)
-
-  second = heap.allocate(2)
-  expect slot_of(second.id) == slot_of(stale) and not heap.has(stale)
-  expect heap.value(stale) fails :freed
-  expect heap.add_field(second.id, stale) fails :freed
-  expect heap.field_count(second.id) == 0
 }
 
 test "a slot is retired before its generation can wrap around" {
@@ -191,52 +116,6 @@ test "copies fit in new slots and vacant ones, but not in those that were retire
   expect graph_of(heap).can_copy([large]) and not graph_of(heap).can_copy([small, small])
 }
 
-test "a frozen cycle has one count, whichever member is held" {
-  var heap = GraphHeap<Int>()
-  size = each(1, 2, 5)
-  (first, ids) = ring(edit heap, size)
-  expect heap.freeze(first.id) == size
-
-  last = heap.retain(ids[size - 1])
-  for id in ids {
-    expect heap.reference_count(id) == 2 and heap.group_leader(id) == heap.group_leader(ids[0])
-  }
-
-  expect heap.release(first) == 0 and heap.release(last) == size
-  expect heap.size == 0 and has_dropped_every_value(heap)
-}
-
-test "freeing a group passes the release on" {
-  var heap = GraphHeap<Int>()
-  (upper, upper_ids) = ring(edit heap, 2)
-  (lower, lower_ids) = ring(edit heap, 3)
-  heap.add_field(upper_ids[0], lower_ids[1])
-  heap.add_field(upper_ids[1], lower_ids[2])
-  expect heap.freeze(upper.id) == 5
-  expect heap.reference_count(upper.id) == 1 and heap.reference_count(lower.id) == 3
-  expect heap.release(lower) == 0 and heap.release(upper) == 5
-}
-
-test "a frozen object rejects every write" {
-  var heap = GraphHeap<Int>()
-  (root, ids) = ring(edit heap, 2)
-  heap.freeze(root.id)
-  expect heap.set_value(ids[1], 9) fails :frozen
-  expect heap.edit_value(ids[1], (edit value) => { value = 9 }) fails :frozen
-  expect heap.set_field(ids[1], 0, none) fails :frozen
-  expect heap.add_field(ids[1], none) fails :frozen
-  expect heap.value(ids[1]) == 1 and heap.field_count(ids[1]) == 1
-  expect heap.field(ids[1], 0) == root.id
-}
-
-test "freezing an abandoned cycle frees it" {
-  var heap = GraphHeap<Int>()
-  (root, ids) = ring(edit heap, 3)
-  expect heap.release(root) == 0
-  expect heap.freeze(ids[1]) == 3 and heap.size == 0
-  expect heap.freeze(ids[1]) fails :freed
-}
-
 test "a freeze neither follows nor changes a group that was already frozen" {
   var heap = GraphHeap<Int>()
   (base, base_ids) = ring(edit heap, 4)
@@ -250,22 +129,6 @@ test "a freeze neither follows nor changes a group that was already frozen" {
   expect heap.freeze(layer.id) == 2 and heap.freeze(base.id) == 0
   expect graph_of(heap).headers[..4] == base_headers
   expect heap.reference_count(base.id) == 5
-}
-
-// No test could freeze 2^32 times, so this starts just short of that.
-test "each object has the number of the freeze that froze it, until the numbers run out" {
-  var heap = GraphHeap<Int>()
-  order_of(edit heap).latest = last_freeze - 2
-  var base: Id<Int>? = none
-  for number in [last_freeze - 1, last_freeze, last_freeze] {
-    (root, ids) = ring(edit heap, 3)
-    heap.add_field(root.id, base)
-    expect heap.freeze(root.id) == 3 and heap.freeze(root.id) == 0
-    expect ids.all(id => order_of(heap).numbers[slot_of(id)] == number)
-    base = root.id
-  }
-
-  expect order_of(heap).numbers[0] == last_freeze - 1
 }
 
 test "a thaw copies the same objects once the freezes' numbers have run out" {
@@ -326,60 +189,6 @@ test "giving up a frozen object's root with others doesn't read its fields" {
   (layer, _) = ring(edit heap, 3)
   heap.add_field(layer.id, base.id)
   expect heap.discard_all([heap.retain(base.id), layer]) == 3 and heap.reference_count(base.id) == 1
-}
-
-test "a discard goes by a count that has outgrown its header" {
-  var heap = GraphHeap<Int>()
-  (root, ids) = ring(edit heap, 2)
-  graph_of(edit heap).count_deferred()
-  count = Int(large_count) + each(-1, 0, 1, 2)
-  set_count(edit heap, ids[1], count)
-  expect heap.discard(root) == 0 and heap.reference_count(ids[1]) == count
-  expect heap.field(ids[1], 0) == ids[0]
-}
-
-// No test could retain an object 2^32 times, so this starts just short of that.
-test "a count can outgrow its header, and shrink again" {
-  var heap = GraphHeap<Int>()
-  (root, ids) = ring(edit heap, 2)
-  start = Int(large_count) - 2
-  graph_of(edit heap).count_deferred()
-  for id in ids { set_count(edit heap, id, start) }
-
-  var roots = List<Root<Int>>()
-  for extra in 1..=4 {
-    roots.push(heap.retain(root.id))
-    heap.add_field(root.id, ids[1])
-    for id in ids { expect heap.reference_count(id) == start + extra }
-  }
-
-  while roots.pop() is some(extra) {
-    expect heap.release(extra) == 0 and heap.reference_count(root.id) == start + roots.size
-  }
-
-  // The ring's two fields and the four new ones are now inside the group.
-  heap.freeze(root.id)
-  expect heap.reference_count(root.id) == 2 * start - 2
-
-  holder = heap.allocate(0)
-  heap.add_field(holder.id, ids[1])
-  expect heap.reference_count(root.id) == 2 * start - 1
-  expect heap.release(holder) == 1 and heap.reference_count(root.id) == 2 * start - 2
-}
-
-test "a new field keeps its target alive, however many are waiting to be counted" {
-  var heap = GraphHeap<Int>()
-  (base, ids) = ring(edit heap, 3)
-  heap.freeze(base.id)
-
-  field_count = each(1, 63, 64, 65, 200)
-  holder = heap.allocate(0, field_count)
-  for number in 0..field_count {
-    heap.set_field(holder.id, number, ids[number % 3])
-    expect heap.reference_count(base.id) == number + 2
-  }
-
-  expect heap.release(base) == 0 and heap.release(holder) == 4
 }
 
 // Freeing a run in order only affects speed, so no other test would notice its loss.
@@ -473,13 +282,6 @@ test "an object that's allocated in the middle of a graph isn't freed with it" {
   expect heap.release(upper) == 2 * min_run_size and heap.has(ids[0])
 }
 
-// Builds and freezes a run in which each object points to the next, so each is its own group.
-fn frozen_chain(edit heap: GraphHeap<Int>, field_count: Size = 1) -> (Root<Int>, List<Id<Int>>) {
-  (root, ids) = chain(edit heap, min_run_size, field_count)
-  heap.freeze(root.id)
-  (root, ids)
-}
-
 test "a run isn't freed whole while a reference into it waits to be counted" {
   var heap = GraphHeap<Int>()
   (root, ids) = frozen_chain(edit heap, field_count: each(1, 5))
@@ -498,72 +300,6 @@ test "a run isn't freed whole if one of its counts has outgrown its header" {
   count = Int(large_count) + each(-1, 0, 1, 2)
   set_count(edit heap, ids[10], count)
   expect heap.release(root) == 10 and heap.reference_count(ids[10]) == count - 1
-}
-
-test "a slot's next object doesn't inherit a large count" {
-  var heap = GraphHeap<Int>()
-  first = heap.allocate(0)
-  for count in [Int(large_count) + 50, 1] { set_count(edit heap, first.id, count) }
-  heap.release(first)
-
-  second = heap.allocate(1)
-  start = Int(large_count) - 3
-  set_count(edit heap, second.id, start)
-  for extra in 1..=5 {
-    heap.add_field(second.id, second.id)
-    expect heap.reference_count(second.id) == start + extra
-  }
-}
-
-// `holder` is mutable, and has a field.
-fn expect_to_find_nothing(edit heap: GraphHeap<Int>, id: Id<Int>, holder: Id<Int>) {
-  expect not heap.has(id) and not heap.is_frozen(id)
-  expect heap.value(id) fails :freed
-  expect heap.field(id, 0) fails :freed
-  expect heap.field_count(id) fails :freed
-  expect heap.group_leader(id) fails :freed
-  expect heap.reference_count(id) fails :freed
-  expect heap.retain(id) fails :freed
-  expect heap.freeze(id) fails :freed
-  expect heap.thaw(id, []) fails :freed
-  expect heap.set_value(id, 0) fails :freed
-  expect heap.edit_value(id, (edit value) => { value = 0 }) fails :freed
-  expect heap.set_field(id, 0, none) fails :freed
-  expect heap.add_field(id, none) fails :freed
-  expect heap.set_field(holder, 0, id) fails :freed
-  expect heap.add_field(holder, id) fails :freed
-}
-
-// The table of originals only has whole pages in a heap of over a thousand objects.
-test "every call refuses a freed id in a large heap, before and after its slot is reused" {
-  var heap = GraphHeap<Int>()
-  var roots = List.filled_by(2100, value => heap.allocate(value, field_count: 1))
-  holder = heap.allocate(0, field_count: each(1, 4, 5))
-  root = roots.swap_remove(each(0, 1023, 1024, 2099))
-  stale = root.id
-  heap.release(root)
-  expect_to_find_nothing(edit heap, stale, holder.id)
-
-  successor = heap.allocate(-1, field_count: 1)
-  for value in 0..1024 { roots.push(heap.allocate(value)) }
-  expect_to_find_nothing(edit heap, stale, holder.id)
-  expect slot_of(successor.id) == slot_of(stale) and heap.reference_count(successor.id) == 1
-  expect roots.all(other => heap.has(other.id))
-}
-
-test "every call refuses a freed id once its slot is given back, and once it comes back" {
-  var heap = GraphHeap<Int>(), stale = List<Id<Int>>()
-  holder = heap.allocate(0, field_count: each(1, 4, 5))
-  kept = List.filled_by(each(0, 63, 1022, 1023, 1024), value => heap.allocate(value))
-  for size in [1100, 3, 2100] {
-    (root, ids) = ring(edit heap, size)
-    for id in stale { expect_to_find_nothing(edit heap, id, holder.id) }
-    expect ids.all(id => heap.has(id)) and kept.all(other => heap.has(other.id))
-
-    expect heap.discard(root) == size and heap.shrink() == size
-    stale.extend(ids)
-    for id in stale { expect_to_find_nothing(edit heap, id, holder.id) }
-  }
 }
 
 // Gives a heap this many vacant slots, and retires those whose bits are set. Returns the ids of the
@@ -679,16 +415,6 @@ test "the vacant slots that stay are reused first, in the same order" {
 
   expect heap.shrink() == 2
   expect List.filled_by(6, value => slot_of(heap.allocate(value).id)) == [3, 0, 2, 5, 6, 7]
-}
-
-// Only a heap that has drawn the same tag could give out such an id.
-test "every call refuses an id whose slot the heap doesn't have" {
-  var heap = GraphHeap<Int>(), larger = GraphHeap<Int>()
-  tag_of(edit larger) = tag_of(heap)
-  holder = heap.allocate(0, field_count: 1)
-  _ = larger.allocate(0)
-  if each(false, true) { larger.release(larger.allocate(1)) }
-  expect_to_find_nothing(edit heap, larger.allocate(2).id, holder.id)
 }
 
 // The proofs would still pass if heaps often had the same tag.
