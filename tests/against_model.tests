@@ -103,7 +103,7 @@ fn Pair.thaw(edit self, top: Int, changing: [Int]) {
 }
 
 // A shrink changes no object, so the model has nothing to do. It doesn't know which slot each
-// object has, so frozengraph.tests checks the exact result.
+// object has, so shrinking.tests checks the exact result.
 fn Pair.shrink(edit self) {
   live = @ids.filter(id => @heap.has(id))
   leaders = live.map(id => @heap.group_leader(id))

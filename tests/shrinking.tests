@@ -1,6 +1,7 @@
-// Examples of shrinking.
+// Giving memory back with `shrink`.
 
-import frozengraph { GraphHeap, Root }
+import frozengraph { GraphHeap, Root, graph_of, order_of, slot_of, values_of }
+import random
 import ./support/tickets { Ticket }
 
 // Allocates a, b, c, d and e.
@@ -149,4 +150,37 @@ test "an object whose value is none keeps its slot" {
   var heap = GraphHeap<Text?>()
   object = heap.allocate(none)
   expect heap.shrink() == 0 and heap.value(object.id) is none
+}
+
+test "a shrink leaves just the slots up to the last live object, and the live blocks" (seed: u32) {
+  var heap = GraphHeap<Int>(), rng = random.new(seed), roots = List<Root<Int>>(), slot_count = 0
+  for _ in 0..20 {
+    for value in 0..rng.below(8) { roots.push(heap.allocate(value, field_count: rng.below(20))) }
+
+    slot_count = max(slot_count, roots.size)
+    for _ in 0..rng.below(roots.size + 1) { heap.release(roots.remove(rng.below(roots.size))) }
+
+    kept = roots.map(root => slot_of(root.id) + 1).max() else 0
+    expect heap.shrink() == slot_count - kept
+    expect values_of(heap).size == kept and order_of(heap).numbers.size == kept
+    expect graph_of(heap).pool.words.size == roots.sum(root => match heap.field_count(root.id) {
+      0..=4 => 0
+      5..=8 => 8
+      9..=16 => 16
+      else => 32
+    })
+
+    slot_count = kept
+  }
+}
+
+test "the vacant slots that stay are reused first, in the same order" {
+  var heap = GraphHeap<Int>()
+  var roots = List.filled_by(7, value => heap.allocate(value))
+  for index in [2, 6, 0, 5, 3] {
+    heap.release(roots.remove(try roots.find_where(root => slot_of(root.id) == index)))
+  }
+
+  expect heap.shrink() == 2
+  expect List.filled_by(6, value => slot_of(heap.allocate(value).id)) == [3, 0, 2, 5, 6, 7]
 }

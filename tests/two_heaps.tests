@@ -1,6 +1,7 @@
 // Gives one heap the ids and roots of another.
 
-import frozengraph { GraphHeap, Refusal, Root }
+import frozengraph { GraphHeap, Refusal, Root, tag_of }
+import ./support/graphs { frozen_grammar }
 import ./support/panics { expect_panic_at_foreign_root }
 
 // A heap whose only object has this value and one empty field.
@@ -8,6 +9,16 @@ fn heap_of(value: Int) -> (GraphHeap<Int>, Root<Int>) {
   var heap = GraphHeap<Int>()
   root = heap.allocate(value, field_count: 1)
   (heap, root)
+}
+
+fn frozen_hen(edit heap: GraphHeap<Text>) -> Root<Text> {
+  hen = heap.allocate("hen")
+  egg = heap.allocate("egg")
+  heap.add_field(hen.id, egg.id)
+  heap.add_field(egg.id, hen.id)
+  heap.release(egg)
+  heap.freeze(hen.id)
+  hen
 }
 
 expect "{Refusal.wrong_heap}" == "the id is from another heap"
@@ -89,16 +100,6 @@ test "an id still belongs to its heap once its object is freed, and its heap dro
   expect not c.has(stale) and c.value(stale) fails :wrong_heap
 }
 
-fn frozen_hen(edit heap: GraphHeap<Text>) -> Root<Text> {
-  hen = heap.allocate("hen")
-  egg = heap.allocate("egg")
-  heap.add_field(hen.id, egg.id)
-  heap.add_field(egg.id, hen.id)
-  heap.release(egg)
-  heap.freeze(hen.id)
-  hen
-}
-
 test "each id that a heap returns is its own" {
   var first = GraphHeap<Text>(), second = GraphHeap<Text>()
   hen = frozen_hen(edit first)
@@ -113,4 +114,41 @@ test "each id that a heap returns is its own" {
   expect first.field(egg, 0) == hen.id
   expect first.release(retained) == 0
   expect first.release(hen) == 2 and second.release(other_hen) == 2
+}
+
+test "discarding another heap's root panics" {
+  is_frozen = each(false, true)
+  expect_panic_at_foreign_root(() => {
+    var (heap, _, _) = frozen_grammar()
+    var (other, root, _) = frozen_grammar()
+    _ = heap.allocate("twin")
+    heap.discard(if is_frozen { root } else { other.allocate("twin") })
+  })
+}
+
+test "ending another heap's draft panics" {
+  expect_panic_at_foreign_root(() => {
+    var (heap, _, _) = frozen_grammar()
+    var (other, _, grammar) = frozen_grammar()
+    heap.discard_all([], other.thaw(grammar.program, []).1)
+  })
+}
+
+test "giving up another heap's root among one's own panics" {
+  position = each(0..=2)
+  expect_panic_at_foreign_root(() => {
+    var heap = GraphHeap<Int>(), other = GraphHeap<Int>()
+    var roots: List<Root<Int>> = [heap.allocate(0), heap.allocate(1)]
+    roots.insert(position, other.allocate(0))
+    heap.discard_all(roots)
+  })
+}
+
+// The proofs would still pass if heaps often had the same tag.
+test "tags differ, and use all 32 bits evenly" {
+  tags = List.filled_by(2000, _ => tag_of(GraphHeap<Int>()))
+  expect Set.of(tags).size == 2000
+  for bit in 0..32 {
+    expect 900 < tags.count(tag => ((tag >> bit) & 1) == 1) < 1100
+  }
 }
