@@ -2,7 +2,7 @@
 
 import frozengraph { GraphHeap, Id, Root }
 import random { Rng }
-import ./plain_heap { PlainHeap }
+import ./support/plain_heap { PlainHeap }
 
 // An object is known by its position in both `ids` and the plain heap, which is also its value.
 type Twins { heap: GraphHeap<Int>, plain: PlainHeap, ids: List<Id<Int>>, rng: Rng }
