@@ -24,10 +24,10 @@ fn possible_links(size: Size) -> List<(Int, Int)> {
     .filter(((source, target)) => size == 3 or source != target)
 }
 
-// Makes random edits to a draft, whose objects are those from `first` on. Returns how many roots it
-// has added at the front of `roots`, which aren't the draft's.
-fn Pair.edit_draft(edit self, first: Int, edit rng: Rng) -> Int {
-  var added_count = 0
+// Makes random edits to a draft, whose objects are those from `first` on. Returns the objects that
+// it has added, each of which still has its root. Any root that it retains isn't the draft's.
+fn Pair.edit_draft(edit self, first: Int, edit rng: Rng) -> List<Int> {
+  var added = List<Int>()
   for _ in 0..rng.below(12) {
     member = first + rng.below(@ids.size - first)
     other_member = first + rng.below(@ids.size - first)
@@ -36,26 +36,27 @@ fn Pair.edit_draft(edit self, first: Int, edit rng: Rng) -> Int {
       3 | 4 => @set_field(member, rng.below(3), other_member)
       5 => @set_field(member, rng.below(3), rng.below(first))
       6 | 7 => @add_field(member, other_member)
-      8 => @allocate(rng.below(3))
+      8 => {
+        added.push(@ids.size)
+        @allocate(rng.below(3))
+      }
       9 => @add_field(rng.below(first), member)
       10 => if rng.below(2) == 0 { @freeze(member) }
-      else => if @model.objects[member].is_alive {
-        @retain(member)
-        @roots.insert(0, @roots.remove(@roots.size - 1))
-        added_count += 1
-      }
+      else => if @model.objects[member].is_alive { @retain(member) }
     }
   }
 
-  added_count
+  added
 }
 
-// Finishes a draft or gives it up, as README.md shows. The roots from `draft` on are its top's, and
-// those of the objects that were added to it.
-fn Pair.end_draft(edit self, draft: Int, is_finished: Bool) {
-  if is_finished { @freeze(@object_of(@roots[draft].id)) }
-  first = draft + Int(is_finished)
-  @discard_all(List.filled_by(@roots.size - first, at => u8(@roots.size - 1 - at)), @copies)
+// Finishes the latest draft or gives it up, as README.md shows.
+fn Pair.end_draft(edit self, top: Int, added: [Int], is_finished: Bool) {
+  if is_finished {
+    @freeze(top)
+    @discard_all(added, @copies)
+  } else {
+    @discard_all(added + [top], @copies)
+  }
 }
 
 // Each of the draft's objects is alive just if a root reaches it, or a live one from outside does.
@@ -156,10 +157,10 @@ test "however a draft is edited, ending it leaves nothing of it that isn't neede
     if rng.below(2) == 0 { pair.release(1) }
 
     first = pair.ids.size
-    root_count = pair.roots.size
     pair.thaw(0, List.filled_by(rng.below(3), _ => reached[rng.below(reached.size)]))
-    draft = root_count + pair.edit_draft(first, edit rng)
-    pair.end_draft(draft, is_finished: rng.below(2) == 0)
+    top = pair.object_of(pair.copies[pair.ids[0]])
+    added = pair.edit_draft(first, edit rng)
+    pair.end_draft(top, added, is_finished: rng.below(2) == 0)
     pair.expect_only_needed(first)
     pair.expect_agreement()
   }
@@ -223,17 +224,13 @@ test "giving up any roots of a graph of three together, while the rest are held 
   is_last_frozen = each(false, true)
   links = possible_links(3)
   for bits in 0..(1 << links.size) {
-    var pair = linked_pair(3, links, bits), picks = List<u8>()
+    var pair = linked_pair(3, links, bits)
     if is_last_frozen { pair.freeze(2) }
     for object in reverse 0..3 {
       if fates[object] == 2 { pair.release(object) }
     }
 
-    for at, fate in reverse fates.filter(fate => fate != 2) {
-      if fate == 0 { picks.push(u8(at)) }
-    }
-
-    pair.discard_all(picks)
+    pair.discard_all([2, 1, 0].filter(object => fates[object] == 0))
     pair.expect_agreement()
   }
 }

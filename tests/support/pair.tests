@@ -53,19 +53,20 @@ pub fn Pair.discard(edit self, root_number: Int) {
   expect @heap.discard(root) == @model.discard(object)
 }
 
-// The model gives each live copy a root, and discards them all one by one.
-pub fn Pair.discard_all(edit self, picks: [u8], copies: Map<Id<Int>, Id<Int>> = Map()) {
-  var roots = List<Root<Int>>(), freed_count = 0
+// Gives up one root of each of these objects together. The model gives each live copy a root, and
+// discards them all one by one.
+pub fn Pair.discard_all(edit self, objects: [Int], copies: Map<Id<Int>, Id<Int>> = Map()) {
+  roots = objects.map(object => @take_root(object))
   live = copies.values().map(id => @object_of(id)).filter(at => @model.objects[at].is_alive)
   for object in live { @model.objects[object].roots += 1 }
-  for pick in picks.first_items(@roots.size) {
-    root = @roots.remove(Int(pick) % @roots.size)
-    freed_count += @model.discard(@object_of(root.id))
-    roots.push(root)
-  }
 
-  for object in live { freed_count += @model.discard(object) }
+  var freed_count = 0
+  for object in objects + live { freed_count += @model.discard(object) }
   expect @heap.discard_all(roots, copies) == freed_count
+}
+
+fn Pair.take_root(edit self, object: Int) -> Root<Int> {
+  @roots.remove(@roots.find_where(root => root.id == @ids[object]) else panic("it has a root"))
 }
 
 pub fn Pair.freeze(edit self, object: Int) {
@@ -268,8 +269,8 @@ pub fn Pair.apply(edit self, step: Step) {
     :retain(object) => @retain(@pick(object))
     :release(root) => if @roots.size > 0 { @release(Int(root) % @roots.size) }
     :discard(root) => if @roots.size > 0 { @discard(Int(root) % @roots.size) }
-    :discard_all(roots) => @discard_all(roots)
-    :discard_copies(roots) => @discard_all(roots, @copies)
+    :discard_all(roots) => @discard_all(@pick_roots(roots))
+    :discard_copies(roots) => @discard_all(@pick_roots(roots), @copies)
     :freeze(object) => @freeze(@pick(object))
     :thaw(top, changing) => @thaw(@pick(top), changing.map(n => @pick(n)))
     :set_value(object, value) => @set_value(@pick(object), value)
@@ -284,6 +285,12 @@ pub fn Pair.apply(edit self, step: Step) {
 
 // Counts back from the newest object.
 pub fn Pair.pick(self, n: u8) -> Int { @ids.size - 1 - Int(n) % @ids.size }
+
+// Picks a different root for each number, while there are any left, and returns their objects.
+fn Pair.pick_roots(self, numbers: [u8]) -> List<Int> {
+  var held = @roots.map(root => @object_of(root.id))
+  numbers.first_items(held.size).map(n => held.remove(Int(n) % held.size))
+}
 
 // Makes every call with another heap's id, as its object and as each object's target.
 pub fn Pair.expect_to_refuse(edit self, foreign: Id<Int>) {
