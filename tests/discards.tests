@@ -37,6 +37,15 @@ test "roots that are given up together leave only what another root reaches" {
   expect heap.discard(other_c) == 1
 }
 
+test "a frozen group's roots can be given up together, a few at a time" {
+  var heap = GraphHeap<Text>()
+  (call, list) = frozen_call(edit heap)
+  first = heap.retain(list)
+  last = heap.retain(list)
+  expect heap.discard_all([call, first]) == 0 and heap.reference_count(list) == 1
+  expect heap.discard_all([last]) == 2
+}
+
 test "discarding a fresh draft undoes the thaw" {
   var (heap, _, grammar) = frozen_grammar()
   (draft_root, copies) = heap.thaw(grammar.program, [grammar.number])
@@ -117,4 +126,42 @@ test "ending a draft leaves alone an object that has taken a freed copy's slot" 
   heap.add_field(cycle.id, cycle.id)
   heap.release(cycle)
   expect heap.discard_all([draft], copies) == 3 and heap.has(cycle_id)
+}
+
+test "a draft's map frees nothing while its root is held, or once its slots have been given back" {
+  var heap = GraphHeap<Text>()
+  (call, _) = frozen_call(edit heap)
+  (draft, copies) = heap.thaw(call.id, [])
+  expect heap.discard_all([], copies) == 0 and heap.size == 4
+  expect copies.all((_, its_copy) => heap.has(its_copy) and not heap.is_frozen(its_copy))
+  expect heap.discard_all([draft], copies) == 2 and heap.shrink() == 2
+  expect heap.discard_all([], copies) == 0 and heap.size == 2
+}
+
+test "finishing a draft keeps the added objects that it reaches, and frees the others" {
+  var heap = GraphHeap<Text>()
+  (call, list) = frozen_call(edit heap)
+  (draft, copies) = heap.thaw(call.id, [])
+  extra = heap.allocate("extra")
+  spare = heap.allocate("spare")
+  heap.add_field(extra.id, draft.id)
+  for target in [spare.id, copies[list]] { heap.add_field(spare.id, target) }
+  heap.add_field(draft.id, extra.id)
+  group = [draft.id, copies[list], extra.id]
+
+  expect heap.freeze(draft.id) == 3
+  expect heap.discard_all([extra, spare], copies) == 1 and heap.size == 5
+  expect group.all(id => heap.group_leader(id) == heap.group_leader(draft.id))
+  expect counts_of(heap, group) == [1, 1, 1] and heap.release(draft) == 3
+}
+
+test "a draft that another one points into is only freed when both have been given up" {
+  var heap = GraphHeap<Text>()
+  (call, list) = frozen_call(edit heap)
+  (first, first_copies) = heap.thaw(call.id, [])
+  (second, second_copies) = heap.thaw(call.id, [])
+  heap.set_field(second.id, 0, first_copies[list])
+  expect heap.discard_all([first], first_copies) == 0 and heap.size == 6
+  expect heap.discard_all([second], second_copies) == 4
+  expect heap.size == 2 and heap.reference_count(call.id) == 1
 }

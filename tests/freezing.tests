@@ -65,3 +65,20 @@ test "each object has the number of the freeze that froze it, until the numbers 
 
   expect order_of(heap).numbers[0] == last_freeze - 1
 }
+
+test "a mutable object that points into a frozen group stays mutable, and keeps it alive" {
+  var heap = GraphHeap<Text>()
+  a = heap.allocate("a")
+  b = heap.allocate("b")
+  holder = heap.allocate("holder")
+  for (source, target) in [(a.id, b.id), (b.id, a.id), (holder.id, b.id)] {
+    heap.add_field(source, target)
+  }
+
+  heap.release(b)
+  expect heap.freeze(a.id) == 2 and not heap.is_frozen(holder.id)
+  expect heap.reference_count(a.id) == 2 and heap.release(a) == 0
+
+  heap.set_field(holder.id, 0, none)
+  expect heap.size == 1
+}

@@ -1,8 +1,16 @@
 // Running out of slots or of words for fields, and reusing them so as not to.
 
-import frozengraph { GraphHeap, graph_of, limited_heap }
+import frozengraph { GraphHeap, Refusal, graph_of, limited_heap }
 import /heap/runs { min_run_size }
 import ./support/graphs { frozen_chain }
+
+expect "{Refusal.full}" == "the heap has run out of 32-bit addresses for objects or fields"
+
+test "an object with more than 2^31 fields is refused, and takes no slot" {
+  var heap = GraphHeap<Text>()
+  expect heap.allocate("wide", field_count: (1 << 31) + 1) fails :full
+  expect heap.size == 0 and heap.shrink() == 0
+}
 
 test "a full heap refuses to grow, until something is freed" {
   var heap = limited_heap(max_slots: 2, max_words: 8)

@@ -2,7 +2,7 @@
 
 import frozengraph { GraphHeap, Refusal, Root, tag_of }
 import ./support/graphs { frozen_grammar }
-import ./support/panics { expect_panic_at_foreign_root }
+import ./support/panics { expect_panic, expect_panic_at_foreign_root }
 
 // A heap whose only object has this value and one empty field.
 fn heap_of(value: Int) -> (GraphHeap<Int>, Root<Int>) {
@@ -20,6 +20,8 @@ fn frozen_hen(edit heap: GraphHeap<Text>) -> Root<Text> {
   heap.freeze(hen.id)
   hen
 }
+
+type Call = discard | discard_all | discard_all_with_map | only_map
 
 expect "{Refusal.wrong_heap}" == "the id is from another heap"
 
@@ -127,7 +129,7 @@ test "discarding another heap's root panics" {
 }
 
 test "ending another heap's draft panics" {
-  expect_panic_at_foreign_root(() => {
+  expect_panic("the draft is from another heap", () => {
     var (heap, _, _) = frozen_grammar()
     var (other, _, grammar) = frozen_grammar()
     heap.discard_all([], other.thaw(grammar.program, []).1)
@@ -142,6 +144,25 @@ test "giving up another heap's root among one's own panics" {
     roots.insert(position, other.allocate(0))
     heap.discard_all(roots)
   })
+}
+
+test "a panic names another heap's root before its map, even if that draft has been discarded" {
+  call = each(Call.all)
+  expect_panic(
+    "the {if call == :only_map { "draft" } else { "root" }} is from another heap",
+    () => {
+      var (heap, _, _) = frozen_grammar()
+      var (other, root, _) = frozen_grammar()
+      (draft, copies) = other.thaw(root.id, [])
+      other.discard(draft)
+      match call {
+        :discard => heap.discard(root)
+        :discard_all => heap.discard_all([root])
+        :discard_all_with_map => heap.discard_all([root], copies)
+        :only_map => heap.discard_all([], copies)
+      }
+    },
+  )
 }
 
 // The proofs would still pass if heaps often had the same tag.
