@@ -283,7 +283,7 @@ pub fn GraphHeap.shrink(edit self) -> ignorable Size {
 pub inline fn GraphHeap.has(self, id: Id<T>) -> Bool {
   claim if @graph.is_well_formed() { result == @is_alive(id) }
 
-  @is_original(id) or @matches_header(id)
+  @is_first_in_slot(id) or @matches_header(id)
 }
 
 // Whether an object is alive and frozen.
@@ -548,10 +548,10 @@ fn GraphHeap.id_at(self, index: u32) -> Id<T> {
 }
 
 // Whether an object is alive, and the first that its slot has held. It doesn't read the header.
-inline fn GraphHeap.is_original(self, id: Id<T>) -> Bool {
+inline fn GraphHeap.is_first_in_slot(self, id: Id<T>) -> Bool {
   claim if @graph.is_well_formed() { result == (@is_alive(id) and id.generation == 0) }
 
-  id.heap_tag == @tag and id.generation == 0 and @graph.originals.has(id.index)
+  id.heap_tag == @tag and id.generation == 0 and @graph.first_objects.has(id.index)
 }
 
 // Whether an object is alive, for a caller that needs its header anyway.
@@ -593,7 +593,7 @@ inline fn GraphHeap.retain_quickly(edit self, target: Id<T>?) -> Bool {
   id = target else return true
   if id.heap_tag != @tag { return false }
   if id.generation != 0 { return @graph.retain_if_mutable(id.index, id.generation) }
-  @is_original(id) and @graph.retain_later(id.index)
+  @is_first_in_slot(id) and @graph.retain_later(id.index)
 }
 
 inline fn GraphHeap.check_target(self, target: Id<T>?) fails Refusal {

@@ -37,7 +37,7 @@ spec fn GraphHeap.history(self) -> Model { @graph.history() }
 // other heap has drawn the same one.
 pub spec fn GraphHeap.owns(self, id: Id<T>) -> Bool { id.heap_tag == @tag }
 
-// It goes by the header, and not by the table of originals.
+// It goes by the header, and not by the table of first objects.
 pub spec fn GraphHeap.is_alive(self, id: Id<T>) -> Bool {
   @owns(id) and @model().is_alive(id.index) and @model().slot(id.index).generation == id.generation
 }

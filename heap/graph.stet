@@ -10,7 +10,7 @@ import ./header {
   vacant_header,
 }
 import ./memory { cut_to }
-import ./originals { Originals }
+import ./first_objects { FirstObjects }
 import ./proofs/changes { fields_written, object_added }
 import ./proofs/lists { added, is_distinct, updated }
 import ./proofs/model { Model, Slot, is_in_group, share }
@@ -46,7 +46,7 @@ pub data Graph {
   // The first deferred_count of these each have a reference that their counts don't include yet.
   deferred: [u32; max_deferred] = [0; max_deferred],
   deferred_count: DeferredCount = 0,
-  originals: Originals = Originals(),
+  first_objects: FirstObjects = FirstObjects(),
   // The slots that can be reused. A freeze or a release borrows its end while it runs.
   vacant: List<u32> = [],
   // The slots after the last header that a shrink has given back.
@@ -152,7 +152,7 @@ inline fn Graph.occupy_next(edit self, size: u32, row: Row, field_count: ProofOn
   }
 
   index = u32(@headers.size)
-  @originals.add(index)
+  @first_objects.add(index)
   @rows.push(row)
   @headers.push(Header { stamp: pack(0, size), link: 1 })
   @contents = proof_only(@contents + [some(fields)])
@@ -185,8 +185,8 @@ inline fn Graph.restore_slot(edit self) {
 
   generation = @former.pop() else panic("the caller found one")
   index = u32(@headers.size)
-  @originals.add(index)
-  @originals.remove(index)
+  @first_objects.add(index)
+  @first_objects.remove(index)
   @rows.push(empty_row)
   @headers.push(vacant_header(generation))
   @contents = proof_only(@contents + [none])
@@ -227,7 +227,7 @@ pub fn Graph.drop_last_slots(edit self) -> Size {
   cut_to(edit @headers, kept)
   cut_to(edit @rows, kept)
   @contents = proof_only(@contents.first_items(kept))
-  @originals.cut_to(kept)
+  @first_objects.cut_to(kept)
   @vacant.retain(index => index < kept)
   @vacant.shrink_to_fit()
   proof if (old self).is_valid([]) {

@@ -365,7 +365,7 @@ inline fn clear_slot(edit graph: Graph, index: u32) -> Bool {
 
   header = graph.headers[index]
   if header.size() == pooled { graph.pool.free(graph.block(index)) }
-  if header.generation() == 0 { graph.originals.remove(index) }
+  if header.generation() == 0 { graph.first_objects.remove(index) }
   graph.contents = proof_only(updated(graph.contents, index, none))
   header.generation() == last_generation
 }

@@ -35,7 +35,7 @@ test "a freed object isn't mistaken for the one that takes its slot" {
   expect heap.field_count(second.id) == 0
 }
 
-// The table of originals only has whole pages in a heap of over a thousand objects.
+// The table of first objects only has whole pages in a heap of over a thousand objects.
 test "every call refuses a freed id in a large heap, before and after its slot is reused" {
   var heap = GraphHeap<Int>()
   var roots = List.filled_by(2100, value => heap.allocate(value, field_count: 1))

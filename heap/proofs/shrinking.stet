@@ -30,13 +30,13 @@ proof fn slots_dropped(before: Graph, after: Graph) {
   require after.contents == before.contents.first_items(kept), after.roots == before.roots
   require identical(after.pool, before.pool), identical(after.large_counts, before.large_counts)
   require after.vacant == before.vacant.filter(index => index < kept)
-  require after.originals.has_cut(before.originals, kept)
+  require after.first_objects.has_cut(before.first_objects, kept)
 
   claim before.model().is_padding_of(after.model())
   claim after.storage().is_valid() and can_reuse(after.vacant, after.model().slots)
   claim every at, count in after.stored_counts() { before.stored_counts().get(at) == count }
 
-  prove before.originals.is_valid(before.headers.size)
+  prove before.first_objects.is_valid(before.headers.size)
   prove is_distinct(after.vacant)
 }
 

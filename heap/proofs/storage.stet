@@ -68,13 +68,13 @@ spec fn with_waiting(counts: [Int], waiting: [u32], slots: [Slot]) -> [Int] {
   range_list(0, counts.size).map(leader => counts[leader] + share(waiting, slots, leader))
 }
 
-// All that decides where the fields are, and which objects are originals. Counting and freezing
-// change none of it.
+// All that decides where the fields are, and which objects are their slots' first. Counting and
+// freezing change none of it.
 pub spec type Storage {
   stamps: List<Stamp>,
   rows: List<Row>,
   pool: FieldPool,
-  originals: Originals,
+  first_objects: FirstObjects,
   contents: List<List<u32>?>,
 }
 
@@ -83,7 +83,7 @@ pub spec fn Graph.storage(self) -> Storage {
     stamps: without_flags(@headers),
     rows: @rows,
     pool: @pool,
-    originals: @originals,
+    first_objects: @first_objects,
     contents: @contents,
   }
 }
@@ -105,9 +105,9 @@ pub spec fn Storage.is_valid(self) -> Bool {
 
   @stamps.size == @rows.size == @contents.size
     and @pool.is_valid()
-    and @originals.is_valid(@stamps.size)
+    and @first_objects.is_valid(@stamps.size)
     and (every index: u32 {
-      @originals.lists(index)
+      @first_objects.lists(index)
         == (index < @stamps.size
           and @contents[index] is not none
           and @stamps[index].generation == 0)

@@ -6,7 +6,7 @@ import ./memory
 const page_size = 1024
 const page_words = page_size / 64
 
-pub type Originals {
+pub type FirstObjects {
   // A bit for each slot.
   words: List<u64>,
   // For each full page of slots, whether all of its bits are set.
@@ -14,7 +14,7 @@ pub type Originals {
 }
 
 // Whether a slot's bit is set.
-pub spec fn Originals.lists(self, index: Int) -> Bool {
+pub spec fn FirstObjects.lists(self, index: Int) -> Bool {
   opaque
 
   0 <= index < 64 * @words.size and has_bit(@words[index / 64], index % 64)
@@ -27,7 +27,7 @@ spec fn has_bit(word: u64, bit: Int) -> Bool {
 }
 
 // It has a bit for each slot, and a page is only called intact if it is.
-pub spec fn Originals.is_valid(self, slot_count: Int) -> Bool {
+pub spec fn FirstObjects.is_valid(self, slot_count: Int) -> Bool {
   opaque
 
   @words.size == (slot_count + 63) / 64
@@ -37,14 +37,14 @@ pub spec fn Originals.is_valid(self, slot_count: Int) -> Bool {
     }
 }
 
-pub fn Originals.new() -> Originals {
+pub fn FirstObjects.new() -> FirstObjects {
   claim result.is_valid(0)
   claim every index: u32 { not result.lists(index) }
 
-  Originals { words: [], intact_pages: [] }
+  FirstObjects { words: [], intact_pages: [] }
 }
 
-pub inline fn Originals.has(self, index: u32) -> Bool {
+pub inline fn FirstObjects.has(self, index: u32) -> Bool {
   claim every slot_count: Size {
     if @is_valid(slot_count) { result == @lists(index) }
   }
@@ -56,7 +56,7 @@ pub inline fn Originals.has(self, index: u32) -> Bool {
 }
 
 // Slots have to be added in order.
-pub inline fn Originals.add(edit self, index: u32) {
+pub inline fn FirstObjects.add(edit self, index: u32) {
   claim if (old self).is_valid(index) { @is_valid(index + 1) }
   claim if (old self).is_valid(index) {
     every other: u32 { @lists(other) == (other == index or (old self).lists(other)) }
@@ -66,13 +66,13 @@ pub inline fn Originals.add(edit self, index: u32) {
   @words[index / 64] |= u64(1) << (index % 64)
 }
 
-fn Originals.add_word(edit self) {
+fn FirstObjects.add_word(edit self) {
   page = @words[@intact_pages.size * page_words..]
   if page.size * 64 == page_size { @intact_pages.push(page.all(word => ~word == 0)) }
   @words.push(0)
 }
 
-pub inline fn Originals.remove(edit self, index: u32) {
+pub inline fn FirstObjects.remove(edit self, index: u32) {
   claim every slot_count: Size {
     if (old self).is_valid(slot_count) { @is_valid(slot_count) }
   }
@@ -86,14 +86,14 @@ pub inline fn Originals.remove(edit self, index: u32) {
 }
 
 // Forgets the slots from slot_count on, which have all been removed.
-pub fn Originals.cut_to(edit self, slot_count: Size) {
+pub fn FirstObjects.cut_to(edit self, slot_count: Size) {
   claim @has_cut(old self, slot_count)
 
   memory.cut_to(edit @words, (slot_count + 63) / 64)
   memory.cut_to(edit @intact_pages, slot_count / page_size)
 }
 
-pub spec fn Originals.has_cut(self, before: Originals, slot_count: Int) -> Bool {
+pub spec fn FirstObjects.has_cut(self, before: FirstObjects, slot_count: Int) -> Bool {
   (every old_count: Size {
     if before.is_valid(old_count) and slot_count <= old_count { @is_valid(slot_count) }
   })
