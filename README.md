@@ -240,7 +240,7 @@ test/large_graphs.stet prints times for other shapes. With four million objects:
 - Every id and root that a heap returns has its tag, which never changes. Given an id with another tag, `has` and `is_frozen` answer false, `release`, `discard` and `discard_all` don't return, and every other call is refused, whether the id is its object or its target.
 - An accepted `set_value`, `set_field` or `add_field` stores what it was given, the reads return it, and no other value or field changes. `size`, and the number that `release` returns, are exact.
 - A call is only refused for the reason that it reports, and then changes nothing.
-- A call is only `:full` if what it needs would take the heap past 2^32 - 1 slots, or past 16 GB of blocks, allowing 8 bytes for each field of the objects that it makes or grows. Those totals include freed slots and blocks that the heap has kept, and worn-out slots, which NOTES.md calls retired.
+- A call is only `:full` if what it needs would take the heap past 2^32 - 1 slots, or past 16 GB of blocks, allowing 8 bytes for each field of the objects that it makes or grows. Those totals include freed slots and blocks that the heap has kept, and the retired slots that NOTES.md describes.
 
 The proofs cover the shortcuts that the code takes for speed, such as freeing a whole graph in slot order, and a thaw's skipping of earlier freezes. They hold for counts past 2^32, and after any number of freezes.
 

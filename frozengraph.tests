@@ -49,7 +49,7 @@ pub fn spoil_fields(edit heap: GraphHeap<Int>) {
 
 // Makes the next object that's allocated the last that its slot will hold. Reusing a slot 2^26
 // times would take too long for a test.
-pub fn wear_out_next_slot(edit heap: GraphHeap<Int>) {
+pub fn retire_after_next_object(edit heap: GraphHeap<Int>) {
   index = heap.graph.vacant.last() else panic("the test has freed an object")
   edit header = heap.graph.headers[index]
   header.stamp += last_generation - generation_step - header.generation()

@@ -224,8 +224,14 @@ spec fn GraphHeap.has_copies(self, before: GraphHeap<T>, copies: Map<Id<T>, Id<T
     }
 }
 
+// The object is one of the map's copies.
 spec fn is_copy<T>(copies: Map<Id<T>, Id<T>>, object: Int) -> Bool {
   any _, its_copy in copies { its_copy.index == object }
+}
+
+// The object is one of those that were copied.
+spec fn is_original<T>(copies: Map<Id<T>, Id<T>>, object: Int) -> Bool {
+  any original, _ in copies { original.index == object }
 }
 
 // These are the original fields, but each whose target was copied points at the copy.

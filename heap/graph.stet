@@ -67,7 +67,7 @@ pub inline fn Graph.allocate(edit self, field_count: Size) -> u32? {
 
   if not @has_spare_slot() { return none }
   if field_count <= row_size {
-    return @occupy(u32(field_count), empty_row, proof_only(field_count))
+    return @restore_and_occupy(u32(field_count), empty_row, proof_only(field_count))
   }
 
   @allocate_pooled(field_count)
@@ -109,10 +109,16 @@ fn Graph.allocate_pooled(edit self, field_count: Size) -> u32? {
   }
 
   block = try @pool.allocate(field_count)
-  @occupy(pooled, row_for(block), proof_only(field_count))
+  @restore_and_occupy(pooled, row_for(block), proof_only(field_count))
 }
 
-inline fn Graph.occupy(edit self, size: u32, row: Row, field_count: ProofOnly<Size>) -> u32 {
+// Gives a new object a slot, and brings back a former one first if none is vacant.
+inline fn Graph.restore_and_occupy(
+  edit self,
+  size: u32,
+  row: Row,
+  field_count: ProofOnly<Size>,
+) -> u32 {
   spec fields = empty_fields(field_count)
   spec is_ready = (old self).is_valid([])
     and (old self).has_spare_slot()
@@ -123,7 +129,7 @@ inline fn Graph.occupy(edit self, size: u32, row: Row, field_count: ProofOnly<Si
   if @vacant.is_empty() and not @former.is_empty() { @restore_slots() }
   spec restored = self
   prove if is_ready { @is_valid([]) and @storage().is_spare(size, row, fields) }
-  index = @occupy_next(size, row, field_count)
+  index = @occupy_vacant_or_new(size, row, field_count)
   proof if is_ready {
     restored_and_occupied(old self, restored, self, index, field_count)
   }
@@ -131,8 +137,14 @@ inline fn Graph.occupy(edit self, size: u32, row: Row, field_count: ProofOnly<Si
   index
 }
 
-// The same, once no former slot has to come back first.
-inline fn Graph.occupy_next(edit self, size: u32, row: Row, field_count: ProofOnly<Size>) -> u32 {
+// Gives a new object the slot that was freed last, or else a new one. It's only right once no
+// former slot has to come back first.
+inline fn Graph.occupy_vacant_or_new(
+  edit self,
+  size: u32,
+  row: Row,
+  field_count: ProofOnly<Size>,
+) -> u32 {
   spec fields = empty_fields(field_count)
   spec is_ready = (old self).is_valid([])
     and (old self).has_spare_slot()

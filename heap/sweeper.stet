@@ -65,18 +65,18 @@ pub fn Sweeper.release<T: Owned>(
   if graph.release_if_shared(start) { return 0 }
 
   first_freed = graph.vacant.size
-  var next = first_freed, has_worn_out_slot = false
+  var next = first_freed, has_slot_to_retire = false
   spec counted = graph
   spec scope = Scope { model: before, start }
   spec var swept = graph
   prove if is_ready { before.entering(before.leader(start)).size == 0 }
-  prove if is_ready { can_sweep(graph, [start]) and has_no_worn_out_slot(graph) }
+  prove if is_ready { can_sweep(graph, [start]) and has_no_slot_to_retire(graph) }
   if runs.find(graph, start) is some(run) and run.has_one_reference(graph, edit @far_targets) {
     proof if is_ready {
       nothing_else_enters(run, before, graph.stored_counts(), start)
     }
 
-    has_worn_out_slot = free_run(edit graph, edit values, run)
+    has_slot_to_retire = free_run(edit graph, edit values, run)
     next = graph.vacant.size
     spec swept = graph
     proof if is_ready {
@@ -102,13 +102,13 @@ pub fn Sweeper.release<T: Owned>(
     has_swept(swept, counted) and has_dropped_values(values, old values, swept.model(), before)
   }
 
-  prove if is_ready { has_worn_out_slot or has_no_worn_out_slot(swept) }
-  has_worn_out_slot |= @drain(edit graph, edit values, next, proof_only(swept), proof_only(scope))
+  prove if is_ready { has_slot_to_retire or has_no_slot_to_retire(swept) }
+  has_slot_to_retire |= @drain(edit graph, edit values, next, proof_only(swept), proof_only(scope))
   prove if is_ready { can_sweep(graph, []) and has_swept(graph, counted) }
   prove if is_ready { keeps_unreached(graph.model(), before, start) }
 
   freed_count = graph.vacant.size - first_freed
-  if has_worn_out_slot { retire_worn_out_slots(edit graph, first_freed) }
+  if has_slot_to_retire { retire_slots(edit graph, first_freed) }
   freed_count
 }
 
@@ -127,10 +127,10 @@ inline fn free_run<T: Owned>(edit graph: Graph, edit values: [T?], run: Run) -> 
   }
 
   // In this order, the next objects get consecutive slots too.
-  var has_worn_out_slot = false
+  var has_slot_to_retire = false
   for index in reverse run.first..run.end {
     invariant if is_ready {
-      has_cleared(graph, old graph, index, run.end, has_worn_out_slot)
+      has_cleared(graph, old graph, index, run.end, has_slot_to_retire)
     }
 
     invariant if is_ready {
@@ -138,11 +138,11 @@ inline fn free_run<T: Owned>(edit graph: Graph, edit values: [T?], run: Run) -> 
     }
 
     vacate(edit graph, index)
-    has_worn_out_slot |= clear_slot(edit graph, index)
+    has_slot_to_retire |= clear_slot(edit graph, index)
     values[index] = none
   }
 
-  has_worn_out_slot
+  has_slot_to_retire
 }
 
 // Frees the objects that were vacated since `swept`, and any more that this leaves with no
@@ -172,9 +172,9 @@ inline fn Sweeper.drain<T: Owned>(
   }
 
   claim if is_ready { scope.covers(graph.model().slots, []) }
-  claim if is_ready and has_no_worn_out_slot(swept) { result or has_no_worn_out_slot(graph) }
+  claim if is_ready and has_no_slot_to_retire(swept) { result or has_no_slot_to_retire(graph) }
 
-  var next = first, has_worn_out_slot = false
+  var next = first, has_slot_to_retire = false
   spec var progress = progress_of(swept, scope)
   while next < graph.vacant.size {
     invariant progress.sweep.before == swept.model()
@@ -196,8 +196,8 @@ inline fn Sweeper.drain<T: Owned>(
       has_dropped_values(values, old values, graph.model(), swept.model())
     }
 
-    invariant if is_ready and has_no_worn_out_slot(swept) {
-      has_worn_out_slot or have_generations_left(progress.done, swept.model().slots)
+    invariant if is_ready and has_no_slot_to_retire(swept) {
+      has_slot_to_retire or have_generations_left(progress.done, swept.model().slots)
     }
 
     index = graph.vacant[next]
@@ -211,18 +211,18 @@ inline fn Sweeper.drain<T: Owned>(
     spec progress = progress.after_taking(index)
     @release_fields(edit graph, index, proof_only(progress))
     proof if is_ready { generation_is_kept(progress, graph, @far_targets, index) }
-    has_worn_out_slot |= clear_slot(edit graph, index)
+    has_slot_to_retire |= clear_slot(edit graph, index)
     values[index] = none
     waiting_limit = if next == graph.vacant.size { 0 } else { far_batch_size }
     if @far_targets.size > waiting_limit { @release_far_targets(edit graph, proof_only(progress)) }
   }
 
   proof if is_ready { drained(progress, graph) }
-  has_worn_out_slot
+  has_slot_to_retire
 }
 
 // Only looks at the slots that this release has freed, since any number of others may be vacant.
-fn retire_worn_out_slots(edit graph: Graph, first_freed: Size) {
+fn retire_slots(edit graph: Graph, first_freed: Size) {
   spec slots = (old graph).model().slots
 
   require first_freed <= graph.vacant.size
@@ -344,7 +344,7 @@ fn Sweeper.release_pooled_fields(
 }
 
 inline fn release_now(edit graph: Graph, target: u32) {
-  claim has_released(graph, old graph, target)
+  claim has_decremented_or_vacated(graph, old graph, target)
 
   if graph.release_if_shared(target) or graph.headers[target].is_vacant() { return }
   vacate(edit graph, target)

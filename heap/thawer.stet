@@ -45,9 +45,9 @@ pub fn find_originals(graph: Graph, order: FreezeOrder, top: u32, listed: [u32])
   sources = sources_within(graph, reached)
   spec ancestors = ancestors_within(model, listed, reached)
   proof if is_ready { ancestors_are_closed(model, listed, reached, sources, ends) }
-  is_copied = mark_ancestors(sources, ends, proof_only(ancestors))
+  is_original = mark_ancestors(sources, ends, proof_only(ancestors))
   proof if is_ready {
-    marks_are_exact(model, top, listed, reached, sources, ends, is_copied)
+    marks_are_exact(model, top, listed, reached, sources, ends, is_original)
   }
 
   var originals = List<u32>()
@@ -58,10 +58,10 @@ pub fn find_originals(graph: Graph, order: FreezeOrder, top: u32, listed: [u32])
     }
 
     invariant every object: u32 {
-      originals.has(object) == (reached.position(object) is some(n) and n < at and is_copied[n])
+      originals.has(object) == (reached.position(object) is some(n) and n < at and is_original[n])
     }
 
-    if is_copied[at] { originals.push(reached.key_at(at)) }
+    if is_original[at] { originals.push(reached.key_at(at)) }
   }
 
   originals

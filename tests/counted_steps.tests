@@ -1,7 +1,7 @@
 // Checks how much work the calls do. In a test, CPU time is counted in steps, which are calls and
 // loop passes, so it's the same on every machine. Each limit is on one turn of a task.
 
-import frozengraph { GraphHeap, Id, Refusal, Root, reserve_slots, wear_out_next_slot }
+import frozengraph { GraphHeap, Id, Refusal, Root, reserve_slots, retire_after_next_object }
 import random { Rng }
 import tasks
 import /heap/runs { min_run_size }
@@ -64,7 +64,7 @@ fn build_in_turns(edit heap: GraphHeap<Int>, base: [Id<Int>], edit rng: Rng) -> 
   top = heap.allocate(0)
   var ids: List<Id<Int>> = [top.id]
   for value in 0..rng.below(2 * min_run_size) {
-    if rng.below(min_run_size) == 0 { wear_out_next_slot(edit heap) }
+    if rng.below(min_run_size) == 0 { retire_after_next_object(edit heap) }
     object = heap.allocate(value, field_count: 1 + rng.below(8))
     heap.add_field(ids[rng.below(ids.size)], object.id)
     heap.add_field(object.id, base[rng.below(base.size)])
@@ -110,10 +110,10 @@ fn build_shape(edit heap: GraphHeap<Int>, shape: Shape) -> List<Root<Int>> {
 }
 
 test "a release that retires a slot doesn't look at the other vacant ones" {
-  is_worn_out = each(false, true)
+  does_retire = each(false, true)
   in_short_turns((edit heap) => {
     add_vacant_crowd(edit heap)
-    if is_worn_out { wear_out_next_slot(edit heap) }
+    if does_retire { retire_after_next_object(edit heap) }
     expect heap.release(heap.allocate(0)) == 1
   })
 }

@@ -1,6 +1,6 @@
 // Slots that have held their last generation of objects, and so can't be reused.
 
-import frozengraph { GraphHeap, Id, graph_of, limited_heap, slot_of, wear_out_next_slot }
+import frozengraph { GraphHeap, Id, graph_of, limited_heap, slot_of, retire_after_next_object }
 import /heap/runs { min_run_size }
 import /test/support/chains { ring }
 
@@ -12,7 +12,7 @@ fn add_retired_slots(edit heap: GraphHeap<Int>, slot_count: Size, bits: Int) -> 
   while roots.pop() is some(root) {
     heap.release(root)
     if ((bits >> roots.size) & 1) == 1 {
-      wear_out_next_slot(edit heap)
+      retire_after_next_object(edit heap)
       last = heap.allocate(0)
       stale.push(last.id)
       heap.release(last)
@@ -25,15 +25,15 @@ fn add_retired_slots(edit heap: GraphHeap<Int>, slot_count: Size, bits: Int) -> 
 test "a slot is retired before its generation can wrap around" {
   var heap = GraphHeap<Int>()
   heap.release(heap.allocate(0))
-  wear_out_next_slot(edit heap)
+  retire_after_next_object(edit heap)
   expect heap.release(heap.allocate(1)) == 1
   expect slot_of(heap.allocate(2).id) == 1
 }
 
-test "a worn-out slot is retired from a run too" {
+test "a slot is retired from a run too" {
   var heap = GraphHeap<Int>()
   heap.release(heap.allocate(0))
-  wear_out_next_slot(edit heap)
+  retire_after_next_object(edit heap)
   (root, _) = ring(edit heap, min_run_size)
   heap.freeze(root.id)
   expect heap.release(root) == min_run_size and not graph_of(heap).vacant.has(0)
@@ -46,7 +46,7 @@ test "retiring a slot leaves all the others for reuse" {
   roots = List.filled_by(slot_count, value => heap.allocate(value))
   for root in take roots { heap.release(root) }
 
-  wear_out_next_slot(edit heap)
+  retire_after_next_object(edit heap)
   (root, _) = ring(edit heap, each(1, 3, min_run_size))
   heap.freeze(root.id)
   heap.release(root)
@@ -61,7 +61,7 @@ test "copies fit in new slots and vacant ones, but not in those that were retire
   expect graph_of(heap).can_copy([small, large]) and not graph_of(heap).can_copy([large, large])
   expect not graph_of(heap).can_copy([small, small, small])
 
-  wear_out_next_slot(edit heap)
+  retire_after_next_object(edit heap)
   heap.release(heap.allocate(3))
   expect graph_of(heap).can_copy([large]) and not graph_of(heap).can_copy([small, small])
 }

@@ -2,12 +2,8 @@
 
 part of frozengraph
 
-spec fn is_copied<T>(copies: Map<Id<T>, Id<T>>, object: Int) -> Bool {
-  any original, _ in copies { original.index == object }
-}
-
 // Whatever points to an original reaches what it does, and so was copied too.
-proof fn source_is_copied<T: Owned>(
+proof fn source_is_original<T: Owned>(
   before: GraphHeap<T>,
   after: GraphHeap<T>,
   top: Id<T>,
@@ -21,7 +17,7 @@ proof fn source_is_copied<T: Owned>(
   require model.is_alive(source), model.reaches(top.index, source)
 
   claim every original, _ in copies {
-    if model.reaches(source, original.index) { is_copied(copies, source) }
+    if model.reaches(source, original.index) { is_original(copies, source) }
   } by {
     prove every listed in [top] + changing {
       if before.reaches(original, listed) { model.reaches(source, listed.index) }
@@ -50,10 +46,10 @@ proof fn shared_object_points_to_no_original<T: Owned>(
   spec model = before.model()
 
   require before.is_valid(), after.has_drafted(before, top, changing, copies)
-  require model.is_alive(source), model.reaches(top.index, source), not is_copied(copies, source)
+  require model.is_alive(source), model.reaches(top.index, source), not is_original(copies, source)
 
-  claim every target in model.fields(source) { not is_copied(copies, target) } by {
-    source_is_copied(before, after, top, changing, copies, source)
+  claim every target in model.fields(source) { not is_original(copies, target) } by {
+    source_is_original(before, after, top, changing, copies, source)
     reaches_itself(model, source)
     if target != empty_field { reaches_further(model, source, source, target) }
   }
@@ -62,7 +58,9 @@ proof fn shared_object_points_to_no_original<T: Owned>(
 // It's a copy, or a frozen object that the draft shares with the original.
 spec fn is_in_draft<T>(before: Model, top: u32, copies: Map<Id<T>, Id<T>>, object: Int) -> Bool {
   is_copy(copies, object)
-    or (before.is_frozen(object) and before.reaches(top, object) and not is_copied(copies, object))
+    or (before.is_frozen(object)
+      and before.reaches(top, object)
+      and not is_original(copies, object))
 }
 
 proof fn draft_is_closed<T: Owned>(
@@ -173,7 +171,7 @@ proof fn draft_reaches_copies<T: Owned>(
     }
   } by {
     reaches_further(was, top.index, source, target)
-    if is_copied(copies, source) {
+    if is_original(copies, source) {
       prove every original, its_copy in copies {
         if original.index == source { has_reached_copy(now, draft, copies, target) }
       } by {

@@ -63,7 +63,7 @@ spec fn have_generations_left(indexes: [u32], slots: [Slot]) -> Bool {
   }
 }
 
-// The graph is valid, but for worn-out slots in its vacant list.
+// The graph is valid, but its vacant list may have slots that have yet to be retired.
 spec fn can_sweep(graph: Graph, owed: [u32]) -> Bool {
   graph.storage().is_valid()
     and graph.model().is_sound()
@@ -72,7 +72,7 @@ spec fn can_sweep(graph: Graph, owed: [u32]) -> Bool {
     and are_vacant(graph.vacant, graph.model().slots)
 }
 
-spec fn has_no_worn_out_slot(graph: Graph) -> Bool {
+spec fn has_no_slot_to_retire(graph: Graph) -> Bool {
   have_generations_left(graph.vacant, graph.model().slots)
 }
 
@@ -96,7 +96,7 @@ spec fn has_cleared(
   before: Graph,
   first: Int,
   end: Int,
-  has_worn_out_slot: Bool,
+  has_slot_to_retire: Bool,
 ) -> Bool {
   graph.storage().is_valid()
     and has_freed_range(graph.model(), before.model(), first, end)
@@ -104,7 +104,7 @@ spec fn has_cleared(
     and are_vacant(graph.vacant, graph.model().slots)
     and usable_count(graph) == usable_count(before)
     and has_prefix(graph.vacant, before.vacant)
-    and (has_worn_out_slot or has_no_worn_out_slot(graph))
+    and (has_slot_to_retire or has_no_slot_to_retire(graph))
 }
 
 // An object that has lost its contents has lost its value too, and the others keep theirs.
@@ -124,7 +124,7 @@ pub spec fn has_dropped_values<T>(
 }
 
 // What release_now does.
-spec fn has_released(graph: Graph, before: Graph, target: u32) -> Bool {
+spec fn has_decremented_or_vacated(graph: Graph, before: Graph, target: u32) -> Bool {
   opaque
 
   model = before.model()
@@ -168,7 +168,7 @@ proof fn released(
 
   require 0 <= at < targets.size,
     progress.describes(before, owed),
-    has_released(after, before, targets[at])
+    has_decremented_or_vacated(after, before, targets[at])
 
   claim progress.describes(after, rest) and has_same_fields(after, before)
 
@@ -208,7 +208,7 @@ proof fn drained(progress: Progress, graph: Graph) {
 
   claim can_sweep(graph, []) and graph.model().has_only_freed(before)
   claim has_prefix(graph.vacant, progress.done) and progress.scope.covers(graph.model().slots, [])
-  claim if have_generations_left(progress.done, before.slots) { has_no_worn_out_slot(graph) }
+  claim if have_generations_left(progress.done, before.slots) { has_no_slot_to_retire(graph) }
 
   sweep_ended(progress.sweep, graph.model().slots, graph.stored_counts())
 }
