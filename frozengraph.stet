@@ -6,7 +6,8 @@
 
 pub module
 
-part drafts, rules, terms, heap/proofs/calls, heap/proofs/copies, heap/proofs/draft_paths
+part discards, drafts, rules, terms
+part heap/proofs/calls, heap/proofs/copies, heap/proofs/discarding, heap/proofs/draft_paths
 
 import clock { random_id }
 import ./heap/field_pool { empty_field }

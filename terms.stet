@@ -169,6 +169,14 @@ pub spec fn GraphHeap.has_shrunk(self, before: GraphHeap<T>) -> Bool {
     and every index, value in @values { identical(some(value), before.values.get(index)) }
 }
 
+spec fn ids_of<T>(roots: [Root<T>]) -> [Id<T>] {
+  opaque
+
+  claim result.size == roots.size and every at, id in result { id == roots[at].id }
+
+  roots.map(root => root.id)
+}
+
 spec fn indexes_of<T>(ids: [Id<T>]) -> [u32] {
   opaque
 

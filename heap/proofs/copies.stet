@@ -2,14 +2,6 @@
 
 part of frozengraph
 
-spec fn ids_of<T>(roots: [Root<T>]) -> [Id<T>] {
-  opaque
-
-  claim result.size == roots.size and every at, id in result { id == roots[at].id }
-
-  roots.map(root => root.id)
-}
-
 spec fn are_blank(fields: [u32], count: Int) -> Bool {
   fields.size == count and every field in fields { field == empty_field }
 }
