@@ -20,24 +20,14 @@ pub fn GraphHeap.discard(edit self, take root: Root<T>) -> ignorable Size {
   // No discard frees anything that I can still reach.
   claim if is_own_root { keeps_all_reached(@model(), before) }
 
-  spec var garbage = no_garbage()
-  if @has(root.id) and not @is_frozen(root.id) {
-    @graph.count_deferred()
-    found = Garbage.find(@graph, [root.id.index])
-    spec garbage = found
-    found.break_cycles(edit @graph)
-    proof if is_own_root {
-      cycles_broken(found, @runs, @order, before, @model(), [start])
-    }
-  } else {
-    proof if is_own_root { frozen_root_has_no_garbage(before, start) }
-  }
+  @check_root(root)
+  if not @is_frozen(root.id) { return @discard_roots_at([root.id.index]) }
 
-  spec broken = @model()
-  prove if is_own_root { @is_valid() and @root_count(root.id) > 0 }
+  // A frozen object reaches no mutable one, so a search would find nothing. It's skipped because it
+  // costs several times as much as a release.
   freed_count = @release(root)
   proof if is_own_root {
-    discarded(garbage, [start], before, broken, @model(), @graph.counts())
+    frozen_root_released(before, @model(), @graph.counts(), start)
   }
 
   freed_count
@@ -72,19 +62,24 @@ pub fn GraphHeap.discard_all(
   // No discard frees anything that I can still reach.
   claim if are_own_roots { keeps_all_reached(@model(), before) }
 
-  if not roots.all(root => @has(root.id)) { panic("the root is from another heap") }
+  for at, root in roots {
+    invariant every id in ids[..at] { @is_alive(id) }
+
+    @check_root(root)
+  }
+
   if copies.any((_, its_copy) => its_copy.heap_tag != @tag) {
     panic("the draft is from another heap")
   }
 
-  retained = @retain_live(copies.values())
+  roots.append(@retain_live(copies.values()))
+  starts = roots.map(root => root.id.index)
   spec held = self
-  spec extra = indexes_of(ids_of(retained))
-  spec retained_ids = ids_of(retained)
-  roots.append(retained)
-  prove ids_of(roots) == ids + retained_ids
-  prove indexes_of(ids_of(roots)) == indexes_of(ids) + extra
-  freed_count = @discard_together(roots)
+  prove if are_own_roots {
+    starts == indexes_of(ids) + indexes_of((old self).live_among(copies.values()))
+  }
+
+  freed_count = @discard_roots_at(starts)
   proof if are_own_roots { copies_discarded(old self, held, self, ids, copies) }
 
   freed_count
@@ -111,20 +106,18 @@ fn GraphHeap.retain_live(edit self, ids: [Id<T>]) -> List<Root<T>> {
   roots
 }
 
-// The rest of discard_all, once each root has been checked and each copy has one.
-fn GraphHeap.discard_together(edit self, take roots: List<Root<T>>) -> Size {
-  spec ids = ids_of(old roots)
+// What both discards do, once they've checked their roots. `starts` has each root's object.
+inline fn GraphHeap.discard_roots_at(edit self, starts: [u32]) -> Size {
   spec before = (old self).model()
-  spec is_ready = (old self).can_release(ids)
+  spec is_ready = (old self).can_release(starts)
 
   claim if is_ready { @follows(old self) and @keeps_values(old self) }
   claim if is_ready {
-    has_discarded(@model(), before.without_roots(indexes_of(ids)), indexes_of(ids))
+    has_discarded(@model(), before.without_roots(starts), starts)
+      and keeps_all_reached(@model(), before)
       and result == old @size - @size
   }
 
-  starts = roots.map(root => root.id.index)
-  prove starts == indexes_of(ids)
   @graph.count_deferred()
   garbage = Garbage.find(@graph, starts)
   garbage.break_cycles(edit @graph)
@@ -133,7 +126,7 @@ fn GraphHeap.discard_together(edit self, take roots: List<Root<T>>) -> Size {
   }
 
   spec broken = @model()
-  freed_count = @release_all(roots)
+  freed_count = @release_roots_at(starts)
   proof if is_ready {
     discarded(garbage, starts, before, broken, @model(), @graph.counts())
     former_slots_follow(before, @model(), @graph.former.generations)
@@ -143,23 +136,24 @@ fn GraphHeap.discard_together(edit self, take roots: List<Root<T>>) -> Size {
 }
 
 // Returns how many objects that freed.
-fn GraphHeap.release_all(edit self, take roots: List<Root<T>>) -> Size {
-  spec ids = ids_of(old roots)
-  spec starts = indexes_of(ids)
-  spec is_ready = (old self).can_release(ids)
+inline fn GraphHeap.release_roots_at(edit self, starts: [u32]) -> Size {
+  spec is_ready = (old self).can_release(starts)
 
   claim if is_ready { @has_released_all(old self, starts) }
   claim result == old @size - @size
 
   size_before = @size
-  for at, root in take roots {
+  for at, start in starts {
     invariant if is_ready { @has_released_all(old self, starts[..at]) }
 
-    spec earlier = self
-    proof if is_ready { next_root_is_held(old self, self, ids, at) }
-    @release(root)
+    // A root from a heap with the same tag could otherwise have its object freed twice.
+    if @graph.headers[start].is_vacant() { panic(foreign_root) }
+
+    spec earlier = @model()
+    proof if is_ready { next_root_is_held((old self).model(), earlier, starts, at) }
+    _ = @release_root_at(start)
     proof if is_ready {
-      one_more_released((old self).model(), earlier.model(), @model(), starts[..at + 1])
+      one_more_released((old self).model(), earlier, @model(), starts[..at + 1])
     }
   }
 

@@ -13,7 +13,7 @@ import clock { random_id }
 import ./heap/field_pool { empty_field }
 import ./heap/freeze_order { FreezeOrder, order_lasts, order_outlasts_shrink }
 import ./heap/freezer { Freezer }
-import ./heap/garbage { Garbage, frozen_root_has_no_garbage, garbage_freed, no_garbage }
+import ./heap/garbage { Garbage, garbage_freed }
 import ./heap/graph { Graph, words_needed }
 import ./heap/header { is_generation, pooled, row_size }
 import ./heap/memory { cut_to }
@@ -22,9 +22,10 @@ import ./heap/proofs/changes {
   roots_removed,
 }
 import ./heap/proofs/lifetimes {
-  frozen_reach_frozen, has_same_objects, is_needed, is_needed_apart_from, keeps_survivors,
-  keeps_all_unreached, keeps_unreached, live_object_is_needed, need_passes_on, newly_frozen_counted,
-  reached_count, reached_objects_survive, same_objects_have_same_counts, unreferenced_group_dies,
+  frozen_reach_frozen, has_same_objects, is_needed, is_needed_apart_from, just_the_needed_survive,
+  keeps_survivors, keeps_all_unreached, keeps_unreached, live_object_is_needed, need_passes_on,
+  newly_frozen_counted, reached_count, reached_objects_survive, same_objects_have_same_counts,
+  unreferenced_group_dies,
 }
 import ./heap/proofs/lists { added, is_distinct, updated }
 import ./heap/proofs/model { Model, Reference, Slot }
@@ -63,6 +64,8 @@ pub Refusal is Shown {
     }
   }
 }
+
+const foreign_root = "the root is from another heap"
 
 // It's unique because a copy would count roots that nobody holds.
 pub unique type GraphHeap<T: Owned> {
@@ -171,17 +174,8 @@ pub inline fn GraphHeap.release(edit self, take root: Root<T>) -> ignorable Size
     has_released(@model(), released, root.id.index) and result == old @size - @size
   }
 
-  // A root keeps its object alive, so only one from another heap can fail to match.
-  if not @matches_header(root.id) { panic("the root is from another heap") }
-
-  proof if is_own_root {
-    root_removed(@model(), @graph.counts(), root.id.index)
-    runs_last(@runs, @model(), released)
-    order_lasts(@order, @model(), released)
-  }
-
-  @graph.roots = proof_only(released.roots)
-  @release_index(root.id.index)
+  @check_root(root)
+  @release_root_at(root.id.index)
 }
 
 // Makes an object and all that it reaches immutable, and returns how many weren't frozen already.
@@ -497,6 +491,27 @@ fn GraphHeap.add_field_slowly(edit self, id: Id<T>, target: Id<T>?) fails Refusa
   }
 }
 
+// Gives up one of an object's roots, which the caller has checked and won't use again.
+inline fn GraphHeap.release_root_at(edit self, index: u32) -> Size {
+  spec is_ready = (old self).is_valid() and (old self).model().roots.has(index)
+  spec released = (old self).model().without_root(index)
+
+  claim if is_ready {
+    @follows(old self) and @keeps_values(old self) and has_released(@model(), released, index)
+  }
+
+  claim result == old @size - @size
+
+  proof if is_ready {
+    root_removed(@model(), @graph.counts(), index)
+    runs_last(@runs, @model(), released)
+    order_lasts(@order, @model(), released)
+  }
+
+  @graph.roots = proof_only(released.roots)
+  @release_index(index)
+}
+
 inline fn GraphHeap.release_index(edit self, index: u32) -> Size {
   claim if (old self).is_valid_owing([index]) and (old self).model().is_alive(index) {
     @follows(old self)
@@ -562,6 +577,13 @@ inline fn GraphHeap.matches_header(self, id: Id<T>) -> Bool {
   id.heap_tag == @tag
     and id.index < @graph.headers.size
     and @graph.headers[id.index].is_alive_for(id.generation)
+}
+
+// A root keeps its object alive, so only one from another heap can fail to match.
+inline fn GraphHeap.check_root(self, root: Root<T>) {
+  claim @is_alive(root.id)
+
+  if not @matches_header(root.id) { panic(foreign_root) }
 }
 
 inline fn GraphHeap.check_tag(self, id: Id<T>) fails Refusal {

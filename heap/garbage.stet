@@ -11,8 +11,7 @@ import ./field_pool { empty_field }
 import ./graph { Graph }
 import ./proofs/changes { field_replaced, reference_counted, roots_removed }
 import ./proofs/lifetimes {
-  frozen_reach_frozen, is_needed_apart_from, keeps_all_unreached, reached_objects_survive,
-  live_object_is_needed, need_passes_on,
+  is_needed_apart_from, just_the_needed_survive, keeps_all_unreached, need_passes_on,
 }
 import ./proofs/lists { added, updated }
 import ./proofs/model { Model, Reference, program, same_items, those }

@@ -19,8 +19,8 @@ proof fn cycles_broken(
   runs_last(runs, before, broken)
 }
 
-spec fn GraphHeap.can_release(self, ids: [Id<T>]) -> Bool {
-  @is_valid() and @model().has_roots(indexes_of(ids)) and every id in ids { @is_alive(id) }
+spec fn GraphHeap.can_release(self, starts: [u32]) -> Bool {
+  @is_valid() and @model().has_roots(starts)
 }
 
 spec fn GraphHeap.has_only_retained(self, before: GraphHeap<T>, ids: [Id<T>]) -> Bool {
@@ -42,7 +42,7 @@ proof fn copies_discarded<T: Owned>(
   spec live = before.live_among(copies.values())
   spec starts = indexes_of(ids) + indexes_of(live)
 
-  require before.can_release(ids), held.has_only_retained(before, live)
+  require before.can_release(indexes_of(ids)), held.has_only_retained(before, live)
   require after.follows(held), after.keeps_values(held)
   require has_discarded(after.model(), held.model().without_roots(starts), starts)
 
@@ -67,21 +67,14 @@ spec fn has_freed_within(after: Model, before: Model, starts: [u32]) -> Bool {
   after.has_only_freed(before) and keeps_all_unreached(after, before, starts)
 }
 
-proof fn next_root_is_held<T: Owned>(
-  before: GraphHeap<T>,
-  heap: GraphHeap<T>,
-  ids: [Id<T>],
-  at: Int,
-) {
-  spec starts = indexes_of(ids)
+proof fn next_root_is_held(before: Model, now: Model, starts: [u32], at: Int) {
+  require 0 <= at < starts.size, before.has_roots(starts)
+  require now.roots == before.without_roots(starts[..at]).roots
 
-  require 0 <= at < ids.size, before.is_alive(ids[at]), before.model().has_roots(starts)
-  require heap.has_released_all(before, starts[..at])
-
-  claim heap.root_count(ids[at]) > 0
+  claim now.roots.has(starts[at])
 
   prove starts == starts[..at] + [starts[at]] + starts[at + 1..]
-  prove heap.model().roots.count_of(starts[at]) > 0
+  prove now.roots.count_of(starts[at]) > 0
 }
 
 proof fn one_more_released(before: Model, earlier: Model, after: Model, starts: [u32]) {
@@ -138,6 +131,28 @@ proof fn discarded(
   groups_last(before, released)
   prove released.is_sound()
   garbage_freed(garbage, starts, released, broken.without_roots(starts), after, counts)
+  reached_objects_survive(before, after)
+}
+
+// A frozen object reaches no mutable one, so all of those are needed, and a release frees the rest.
+proof fn frozen_root_released(before: Model, after: Model, counts: [Int], start: u32) {
+  spec released = before.without_root(start)
+
+  require before.is_sound(), before.is_frozen(start), has_released(after, released, start)
+  require after.is_sound(), after.is_counted(counts, [])
+
+  claim has_discarded(after, released, [start]) and keeps_all_reached(after, before)
+
+  frozen_reach_frozen(before, start)
+  paths_kept(before, released)
+  prove after.has_only_freed(released)
+  prove every object in 0..after.slots.size {
+    if after.is_mutable(object) { is_needed_apart_from(released, [start], object) }
+  } by {
+    reaches_itself(released, object)
+  }
+
+  just_the_needed_survive([start], released, after, counts)
   reached_objects_survive(before, after)
 }
 

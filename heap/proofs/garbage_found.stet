@@ -233,20 +233,3 @@ proof fn held_object_is_needed(model: Model, reached: Set<u32>, starts: [u32], o
     reaches_further(model, source, source, object)
   }
 }
-
-pub spec fn no_garbage() -> Garbage { Garbage { reached: Set(), needed: Set() } }
-
-// A frozen object reaches no mutable one.
-pub proof fn frozen_root_has_no_garbage(model: Model, start: u32) {
-  spec released = model.without_root(start)
-
-  require model.is_sound(), model.is_frozen(start)
-
-  claim no_garbage().is_exact(released, [start]) and no_garbage().is_broken_in(model, model)
-
-  frozen_reach_frozen(model, start)
-  paths_kept(model, released)
-  prove every object in 0..model.slots.size { released.reaches(object, object) } by {
-    reaches_itself(released, object)
-  }
-}

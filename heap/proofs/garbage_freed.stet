@@ -61,12 +61,6 @@ pub proof fn garbage_freed(
     garbage_dies(garbage, starts, released, broken, after, counts, object)
   }
 
-  prove every object in 0..after.slots.size {
-    if after.is_alive(object) { is_needed_apart_from(released, starts, object) }
-  } by {
-    survivor_is_needed(starts, released, after, counts, object)
-  }
-
   prove every start in starts {
     every object in 0..after.slots.size {
       if broken.reaches(start, object) { released.reaches(start, object) }
@@ -75,7 +69,7 @@ pub proof fn garbage_freed(
     breaking_adds_no_path(garbage, released, broken, start, object)
   }
 
-  reached_objects_survive(released, after)
+  just_the_needed_survive(starts, released, after, counts)
 }
 
 proof fn breaking_adds_no_path(garbage: Garbage, before: Model, after: Model, from: Int, to: Int) {
@@ -124,34 +118,5 @@ proof fn garbage_dies(
   } else {
     reaches_further(released, source, source, object)
     need_passes_on(released, starts, source, object)
-  }
-}
-
-// If no unneeded mutable object is left, then no unneeded frozen one is either.
-proof fn survivor_is_needed(
-  starts: [u32],
-  released: Model,
-  after: Model,
-  counts: [Int],
-  object: Int,
-) {
-  require after.is_sound(), after.is_counted(counts, []), after.has_only_freed(released)
-  require after.is_alive(object),
-    every other in 0..after.slots.size {
-      if after.is_mutable(other) { is_needed_apart_from(released, starts, other) }
-    }
-
-  claim is_needed_apart_from(released, starts, object)
-
-  live_object_is_needed(after, counts, object)
-  prove every from in 0..after.slots.size {
-    if (after.root_count(from) > 0 or after.is_mutable(from)) and after.reaches(from, object) {
-      is_needed_apart_from(released, starts, object)
-    }
-  } by {
-    paths_stay_in(after, released, it => after.is_alive(it), from, object)
-
-    // A mutable survivor is needed, and so is all that it reaches.
-    if after.is_mutable(from) { need_passes_on(released, starts, from, object) }
   }
 }

@@ -118,6 +118,56 @@ pub proof fn live_object_is_needed(model: Model, counts: [Int], object: Int) {
   live_object_is_needed(model, counts, source)
 }
 
+// A release has freed just what nothing needs, if it has left no such object that's mutable.
+pub proof fn just_the_needed_survive(starts: [u32], released: Model, after: Model, counts: [Int]) {
+  require after.is_sound(), after.is_counted(counts, []), after.has_only_freed(released)
+  require keeps_all_unreached(after, released, starts)
+  require every object in 0..after.slots.size {
+    if after.is_mutable(object) { is_needed_apart_from(released, starts, object) }
+  }
+
+  claim every object in 0..after.slots.size {
+    if after.is_alive(object) { is_needed_apart_from(released, starts, object) }
+  } by {
+    survivor_is_needed(starts, released, after, counts, object)
+  }
+
+  claim every object in 0..after.slots.size {
+    if is_needed_apart_from(released, starts, object) { after.is_alive(object) }
+  }
+
+  reached_objects_survive(released, after)
+}
+
+// If no unneeded mutable object is left, then no unneeded frozen one is either.
+proof fn survivor_is_needed(
+  starts: [u32],
+  released: Model,
+  after: Model,
+  counts: [Int],
+  object: Int,
+) {
+  require after.is_sound(), after.is_counted(counts, []), after.has_only_freed(released)
+  require after.is_alive(object),
+    every other in 0..after.slots.size {
+      if after.is_mutable(other) { is_needed_apart_from(released, starts, other) }
+    }
+
+  claim is_needed_apart_from(released, starts, object)
+
+  live_object_is_needed(after, counts, object)
+  prove every from in 0..after.slots.size {
+    if (after.root_count(from) > 0 or after.is_mutable(from)) and after.reaches(from, object) {
+      is_needed_apart_from(released, starts, object)
+    }
+  } by {
+    paths_stay_in(after, released, it => after.is_alive(it), from, object)
+
+    // A mutable survivor is needed, and so is all that it reaches.
+    if after.is_mutable(from) { need_passes_on(released, starts, from, object) }
+  }
+}
+
 proof fn count_is_less(end: Int, fewer: fn(Int) -> Bool, more: fn(Int) -> Bool, extra: Int) {
   require more(extra),
     not fewer(extra),
