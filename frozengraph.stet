@@ -23,9 +23,8 @@ import ./heap/proofs/changes {
 }
 import ./heap/proofs/lifetimes {
   frozen_reach_frozen, has_same_objects, is_needed, is_needed_apart_from, just_the_needed_survive,
-  keeps_survivors, keeps_all_unreached, keeps_unreached, live_object_is_needed, need_passes_on,
-  newly_frozen_counted, reached_count, reached_objects_survive, same_objects_have_same_counts,
-  unreferenced_group_dies,
+  keeps_survivors, keeps_unreached, live_object_is_needed, need_passes_on, newly_frozen_counted,
+  reached_count, reached_objects_survive, same_objects_have_same_counts, unreferenced_group_dies,
 }
 import ./heap/proofs/lists { added, is_distinct, updated }
 import ./heap/proofs/model { Model, Reference, Slot }

@@ -126,7 +126,7 @@ spec fn has_released(after: Model, before: Model, target: u32) -> Bool {
 
   after.has_only_freed(before)
     and keeps_all_reached(after, before)
-    and keeps_unreached(after, before, target)
+    and keeps_unreached(after, before, [target])
     and every member in 0..before.slots.size {
       if before.leader(member) == leader { not after.is_alive(member) }
     }

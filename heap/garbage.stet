@@ -11,7 +11,7 @@ import ./field_pool { empty_field }
 import ./graph { Graph }
 import ./proofs/changes { field_replaced, reference_counted, roots_removed }
 import ./proofs/lifetimes {
-  is_needed_apart_from, just_the_needed_survive, keeps_all_unreached, need_passes_on,
+  is_needed_apart_from, just_the_needed_survive, keeps_unreached, need_passes_on,
 }
 import ./proofs/lists { added, updated }
 import ./proofs/model { Model, Reference, program, same_items, those }

@@ -54,7 +54,7 @@ pub fn Sweeper.release<T: Owned>(
 
   claim if is_ready { @is_idle() and graph.is_valid([]) }
   claim if is_ready { graph.model().has_only_freed(before) }
-  claim if is_ready { keeps_unreached(graph.model(), before, start) }
+  claim if is_ready { keeps_unreached(graph.model(), before, [start]) }
   claim if is_ready and before.entering(before.leader(start)).size > 0 { graph.model() == before }
   claim if is_ready { result == before.live_count() - graph.model().live_count() }
   claim if is_ready {
@@ -105,7 +105,7 @@ pub fn Sweeper.release<T: Owned>(
   prove if is_ready { has_slot_to_retire or has_no_slot_to_retire(swept) }
   has_slot_to_retire |= @drain(edit graph, edit values, next, proof_only(swept), proof_only(scope))
   prove if is_ready { can_sweep(graph, []) and has_swept(graph, counted) }
-  prove if is_ready { keeps_unreached(graph.model(), before, start) }
+  prove if is_ready { keeps_unreached(graph.model(), before, [start]) }
 
   freed_count = graph.vacant.size - first_freed
   if has_slot_to_retire { retire_slots(edit graph, first_freed) }

@@ -1,6 +1,15 @@
-// Why the steps of a write, a release or a freeze add up to what it claims.
+// Why the steps of a call add up to what it claims. The thaw and the discards have their own files.
 
 part of frozengraph
+
+// What each step of a thaw or a discard leaves alone. The heap is valid, with the same tag and
+// former slots, and each live object has the value that it had.
+spec fn GraphHeap.has_only_changed_model(self, before: GraphHeap<T>) -> Bool {
+  @is_valid()
+    and @tag == before.tag
+    and @graph.former.generations == before.graph.former.generations
+    and @keeps_values(before)
+}
 
 spec fn GraphHeap.has_added_field(self, before: GraphHeap<T>, id: Id<T>, target: Id<T>?) -> Bool {
   before.is_mutable(id)
@@ -52,7 +61,7 @@ proof fn swept(before: Graph, after: Graph, runs: Runs, order: FreezeOrder, targ
     order.is_valid(model),
     model.is_alive(target)
   require after.is_valid([]), after.model().has_only_freed(model)
-  require keeps_unreached(after.model(), model, target)
+  require keeps_unreached(after.model(), model, [target])
   require model.entering(model.leader(target)).size == 0 or after.model() == model
 
   claim runs.is_valid(after.model())

@@ -128,11 +128,7 @@ proof fn copy_linked<T: Owned>(
 }
 
 spec fn GraphHeap.has_only_written_fields(self, before: GraphHeap<T>, id: Id<T>) -> Bool {
-  @is_valid()
-    and @tag == before.tag
-    and @graph.former.generations == before.graph.former.generations
-    and @model() == before.model().with_fields(id.index, @targets(id))
-    and @keeps_values(before)
+  @has_only_changed_model(before) and @model() == before.model().with_fields(id.index, @targets(id))
 }
 
 // Each of these mutable objects has a root, and a field points to each but the first.
@@ -145,11 +141,8 @@ spec fn GraphHeap.can_release_all_but_first(self, ids: [Id<T>]) -> Bool {
 }
 
 spec fn GraphHeap.has_only_released(self, before: GraphHeap<T>, objects: [u32]) -> Bool {
-  @is_valid()
-    and @tag == before.tag
-    and @graph.former.generations == before.graph.former.generations
+  @has_only_changed_model(before)
     and @model() == Model { ..before.model(), roots: @model().roots }
-    and @keeps_values(before)
     and every object: u32 {
       before.model().roots.count_of(object)
         == @model().roots.count_of(object) + objects.count_of(object)

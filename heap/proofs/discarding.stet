@@ -24,11 +24,7 @@ spec fn GraphHeap.can_release(self, starts: [u32]) -> Bool {
 }
 
 spec fn GraphHeap.has_only_retained(self, before: GraphHeap<T>, ids: [Id<T>]) -> Bool {
-  @is_valid()
-    and @tag == before.tag
-    and @size == before.size
-    and @graph.former.generations == before.graph.former.generations
-    and identical(@values, before.values)
+  @has_only_changed_model(before)
     and @model() == Model { ..before.model(), roots: before.model().roots + indexes_of(ids) }
 }
 
@@ -56,15 +52,12 @@ proof fn copies_discarded<T: Owned>(
 // The only change is that the starts' roots have gone, and some of what they reached has been
 // freed.
 spec fn GraphHeap.has_released_all(self, before: GraphHeap<T>, starts: [u32]) -> Bool {
-  @is_valid()
-    and @tag == before.tag
-    and @graph.former.generations == before.graph.former.generations
-    and @keeps_values(before)
+  @has_only_changed_model(before)
     and has_freed_within(@model(), before.model().without_roots(starts), starts)
 }
 
 spec fn has_freed_within(after: Model, before: Model, starts: [u32]) -> Bool {
-  after.has_only_freed(before) and keeps_all_unreached(after, before, starts)
+  after.has_only_freed(before) and keeps_unreached(after, before, starts)
 }
 
 proof fn next_root_is_held(before: Model, now: Model, starts: [u32], at: Int) {
@@ -107,7 +100,7 @@ proof fn one_more_released(before: Model, earlier: Model, after: Model, starts: 
     prove earlier.is_alive(object) and not earlier.without_root(last).reaches(last, object)
   }
 
-  prove keeps_all_unreached(after, before.without_roots(starts), starts)
+  prove keeps_unreached(after, before.without_roots(starts), starts)
 }
 
 proof fn discarded(

@@ -44,7 +44,7 @@ pub proof fn garbage_freed(
   require released.is_sound(), garbage.is_exact(released, starts)
   require garbage.is_broken_in(broken, released)
   require after.is_sound(), after.is_counted(counts, []), after.has_only_freed(broken)
-  require keeps_all_unreached(after, broken, starts)
+  require keeps_unreached(after, broken, starts)
 
   claim after.has_only_freed(released)
   claim every object in 0..after.slots.size {

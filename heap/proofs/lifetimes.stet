@@ -14,17 +14,10 @@ pub spec fn keeps_survivors(after: Model, before: Model) -> Bool {
   }
 }
 
-// Each object that `start` didn't reach is still alive.
-pub spec fn keeps_unreached(after: Model, before: Model, start: Int) -> Bool {
+// Each object that none of the starts reached is still alive.
+pub spec fn keeps_unreached(after: Model, before: Model, starts: [u32]) -> Bool {
   opaque
 
-  every object in 0..before.slots.size {
-    if before.is_alive(object) and not before.reaches(start, object) { after.is_alive(object) }
-  }
-}
-
-// The same for several starts.
-pub spec fn keeps_all_unreached(after: Model, before: Model, starts: [u32]) -> Bool {
   every object in 0..before.slots.size {
     if before.is_alive(object) and not before.any_reaches(starts, object) { after.is_alive(object) }
   }
@@ -121,7 +114,7 @@ pub proof fn live_object_is_needed(model: Model, counts: [Int], object: Int) {
 // A release has freed just what nothing needs, if it has left no such object that's mutable.
 pub proof fn just_the_needed_survive(starts: [u32], released: Model, after: Model, counts: [Int]) {
   require after.is_sound(), after.is_counted(counts, []), after.has_only_freed(released)
-  require keeps_all_unreached(after, released, starts)
+  require keeps_unreached(after, released, starts)
   require every object in 0..after.slots.size {
     if after.is_mutable(object) { is_needed_apart_from(released, starts, object) }
   }
