@@ -31,6 +31,19 @@ const prefetch_distance = 32
 // The list is empty between calls. It's kept so that a small release needn't allocate.
 pub type Sweeper { far_targets: List<u32> }
 
+// The objects that have been vacated, and whose fields have yet to be released. They're at the end
+// of the vacant list, so a long chain needs no recursion.
+type Queue {
+  // Where they begin in that list.
+  first: Size,
+  // Whether a slot that this release has freed before them has to be retired.
+  has_slot_to_retire: Bool,
+  // The graph before any of them was vacated, and what the release may free. Only proofs read
+  // these.
+  swept: ProofOnly<Graph>,
+  scope: ProofOnly<Scope>,
+}
+
 pub fn Sweeper.new() -> Sweeper {
   claim result.is_idle()
 
@@ -64,48 +77,18 @@ pub fn Sweeper.release<T: Owned>(
   graph.count_deferred()
   if graph.release_if_shared(start) { return 0 }
 
-  first_freed = graph.vacant.size
-  var next = first_freed, has_slot_to_retire = false
+  // That was the group's last reference.
+  prove if is_ready {
+    before.entering(before.leader(start)).size == 0 and can_free(graph, start)
+  }
+
   spec counted = graph
-  spec scope = Scope { model: before, start }
-  spec var swept = graph
-  prove if is_ready { before.entering(before.leader(start)).size == 0 }
-  prove if is_ready { can_sweep(graph, [start]) and has_no_slot_to_retire(graph) }
-  if runs.find(graph, start) is some(run) and run.has_one_reference(graph, edit @far_targets) {
-    proof if is_ready {
-      nothing_else_enters(run, before, graph.stored_counts(), start)
-    }
+  first_freed = graph.vacant.size
+  queue = @begin_freeing(edit graph, edit values, runs, start)
+  has_slot_to_retire = @drain(edit graph, edit values, queue)
 
-    has_slot_to_retire = free_run(edit graph, edit values, run)
-    next = graph.vacant.size
-    spec swept = graph
-    proof if is_ready {
-      run_freed(before, graph.model(), graph.stored_counts(), run, start)
-      run_covered(before, start, run, graph.model().slots)
-      progress_begun(graph, scope, @far_targets)
-    }
-
-    @release_far_targets(edit graph, proof_only(progress_of(swept, scope)))
-  } else {
-    vacate(edit graph, start)
-    proof if is_ready {
-      progress_begun(swept, scope, [start])
-      released(progress_of(swept, scope), swept, graph, [], [start], 0)
-    }
-  }
-
-  prove if is_ready {
-    progress_of(swept, scope).describes(graph, []) and has_same_fields(graph, swept)
-  }
-
-  prove if is_ready {
-    has_swept(swept, counted) and has_dropped_values(values, old values, swept.model(), before)
-  }
-
-  prove if is_ready { has_slot_to_retire or has_no_slot_to_retire(swept) }
-  has_slot_to_retire |= @drain(edit graph, edit values, next, proof_only(swept), proof_only(scope))
-  prove if is_ready { can_sweep(graph, []) and has_swept(graph, counted) }
-  prove if is_ready { keeps_unreached(graph.model(), before, [start]) }
+  // The counts are right again, and only objects that start reached have gone.
+  prove if is_ready { has_freed(graph, counted, start, has_slot_to_retire) }
 
   freed_count = graph.vacant.size - first_freed
   if has_slot_to_retire { retire_slots(edit graph, first_freed) }
@@ -114,8 +97,77 @@ pub fn Sweeper.release<T: Owned>(
 
 pub spec fn Sweeper.is_idle(self) -> Bool { @far_targets.size == 0 }
 
-// Frees a run's objects, and returns whether any of their slots has to be retired.
-inline fn free_run<T: Owned>(edit graph: Graph, edit values: [T?], run: Run) -> Bool {
+// If start's reference was the only one into a run, all of that is freed at once, in slot order.
+// Otherwise just start is queued, and the rest will be found by following fields.
+inline fn Sweeper.begin_freeing<T: Owned>(
+  edit self,
+  edit graph: Graph,
+  edit values: [T?],
+  runs: Runs,
+  start: u32,
+) -> Queue {
+  spec before = (old graph).model()
+  spec is_ready = (old self).is_idle() and can_free(old graph, start) and runs.is_valid(before)
+
+  claim if is_ready { @is_idle() and result.has_begun(graph, old graph, start) }
+  claim if is_ready {
+    has_dropped_values(values, old values, result.swept.model(), before)
+  }
+
+  if runs.find(graph, start) is some(run) and run.has_one_reference(graph, edit @far_targets) {
+    @free_run(edit graph, edit values, run, proof_only(start))
+  } else {
+    queue_object(edit graph, start)
+  }
+}
+
+// Frees a run, and releases the fields that left it, whose targets are in far_targets. Queues each
+// object that this leaves with no reference.
+inline fn Sweeper.free_run<T: Owned>(
+  edit self,
+  edit graph: Graph,
+  edit values: [T?],
+  run: Run,
+  start: ProofOnly<u32>,
+) -> Queue {
+  spec before = (old graph).model()
+  spec is_ready = can_free_run(old graph, start, run, old @far_targets)
+
+  claim if is_ready { @is_idle() and result.has_begun(graph, old graph, start) }
+  claim if is_ready {
+    has_dropped_values(values, old values, result.swept.model(), before)
+  }
+
+  has_slot_to_retire = clear_run(edit graph, edit values, run)
+  proof if is_ready {
+    run_cleared(old graph, graph, start, run, has_slot_to_retire)
+  }
+
+  queue = Queue.after(graph, has_slot_to_retire, proof_only(Scope { model: before, start }))
+  @release_far_targets(edit graph, proof_only(progress_of(queue.swept, queue.scope)))
+  queue
+}
+
+// Queues an object whose group has lost its last reference.
+inline fn queue_object(edit graph: Graph, start: u32) -> Queue {
+  spec is_ready = can_free(old graph, start)
+
+  claim if is_ready { result.has_begun(graph, old graph, start) }
+  claim result.swept.model() == (old graph).model()
+
+  queue = Queue.after(graph, false, proof_only(Scope { model: graph.model(), start }))
+  vacate(edit graph, start)
+  proof if is_ready { start_vacated(old graph, graph, start) }
+  queue
+}
+
+// An empty queue, which begins after the slots that are vacant now.
+inline fn Queue.after(graph: Graph, has_slot_to_retire: Bool, scope: ProofOnly<Scope>) -> Queue {
+  Queue { first: graph.vacant.size, has_slot_to_retire, swept: proof_only(graph), scope }
+}
+
+// Clears a run's slots, and returns whether any has to be retired.
+inline fn clear_run<T: Owned>(edit graph: Graph, edit values: [T?], run: Run) -> Bool {
   spec before = (old graph).model()
   spec is_ready = (old graph).is_well_formed()
     and run.first <= run.end
@@ -145,23 +197,17 @@ inline fn free_run<T: Owned>(edit graph: Graph, edit values: [T?], run: Run) -> 
   has_slot_to_retire
 }
 
-// Frees the objects that were vacated since `swept`, and any more that this leaves with no
-// references. Returns whether any of their slots has to be retired.
-// The end of the vacant list doubles as the work queue, so a long chain needs no recursion.
+// Frees the queue's objects, and any more that this leaves with no references. Returns whether any
+// slot that the release has freed has to be retired.
 inline fn Sweeper.drain<T: Owned>(
   edit self,
   edit graph: Graph,
   edit values: [T?],
-  first: Size,
-  swept: ProofOnly<Graph>,
-  scope: ProofOnly<Scope>,
+  queue: Queue,
 ) -> Bool {
-  spec is_ready = (old self).is_idle()
-    and progress_of(swept, scope).describes(old graph, [])
-    and has_same_fields(old graph, swept)
-    and swept.storage().is_valid()
-    and swept.deferred_count == 0
-    and swept.vacant.size == first
+  spec swept = queue.swept
+  spec scope = queue.scope
+  spec is_ready = (old self).is_idle() and queue.describes(old graph)
 
   claim if is_ready {
     @is_idle() and can_sweep(graph, []) and has_swept(graph, swept)
@@ -172,9 +218,9 @@ inline fn Sweeper.drain<T: Owned>(
   }
 
   claim if is_ready { scope.covers(graph.model().slots, []) }
-  claim if is_ready and has_no_slot_to_retire(swept) { result or has_no_slot_to_retire(graph) }
+  claim if is_ready { result or has_no_slot_to_retire(graph) }
 
-  var next = first, has_slot_to_retire = false
+  var next = queue.first, has_slot_to_retire = false
   spec var progress = progress_of(swept, scope)
   while next < graph.vacant.size {
     invariant progress.sweep.before == swept.model()
@@ -196,7 +242,7 @@ inline fn Sweeper.drain<T: Owned>(
       has_dropped_values(values, old values, graph.model(), swept.model())
     }
 
-    invariant if is_ready and has_no_slot_to_retire(swept) {
+    invariant if is_ready and not queue.has_slot_to_retire {
       has_slot_to_retire or have_generations_left(progress.done, swept.model().slots)
     }
 
@@ -218,7 +264,7 @@ inline fn Sweeper.drain<T: Owned>(
   }
 
   proof if is_ready { drained(progress, graph) }
-  has_slot_to_retire
+  queue.has_slot_to_retire | has_slot_to_retire
 }
 
 // Only looks at the slots that this release has freed, since any number of others may be vacant.

@@ -76,6 +76,49 @@ spec fn has_no_slot_to_retire(graph: Graph) -> Bool {
   have_generations_left(graph.vacant, graph.model().slots)
 }
 
+// The counts are up to date, and the reference that's being released is its group's last.
+spec fn can_free(graph: Graph, start: u32) -> Bool {
+  graph.is_well_formed()
+    and can_sweep(graph, [start])
+    and has_no_slot_to_retire(graph)
+    and graph.model().is_alive(start)
+    and graph.stored_counts().get(graph.model().leader(start)) == 1
+}
+
+// It's also the only one that enters a run, and `exits` has the targets of the fields that leave.
+spec fn can_free_run(graph: Graph, start: u32, run: Run, exits: [u32]) -> Bool {
+  model = graph.model()
+  can_free(graph, start)
+    and run.is_true(model, model.leader(start))
+    and run.sum(model, graph.stored_counts()) == 1
+    and exits == run.leaving(run.targets(model))
+}
+
+// The queue has each object that has been vacated since `swept`, and no release is owed.
+spec fn Queue.describes(self, graph: Graph) -> Bool {
+  progress_of(@swept, @scope).describes(graph, [])
+    and has_same_fields(graph, @swept)
+    and @swept.storage().is_valid()
+    and @swept.deferred_count == 0
+    and @swept.vacant.size == @first
+    and (@has_slot_to_retire or has_no_slot_to_retire(@swept))
+}
+
+// It's the queue for a release of `start` from `before`.
+spec fn Queue.has_begun(self, graph: Graph, before: Graph, start: u32) -> Bool {
+  @describes(graph)
+    and has_swept(@swept, before)
+    and @scope == Scope { model: before.model(), start }
+}
+
+// What a release of `start` has done once its queue is empty.
+spec fn has_freed(graph: Graph, before: Graph, start: u32, has_slot_to_retire: Bool) -> Bool {
+  can_sweep(graph, [])
+    and has_swept(graph, before)
+    and keeps_unreached(graph.model(), before.model(), [start])
+    and (has_slot_to_retire or has_no_slot_to_retire(graph))
+}
+
 // What a release of a target leaves alone.
 spec fn has_same_fields(graph: Graph, before: Graph) -> Bool {
   identical(graph.storage(), before.storage())
@@ -180,6 +223,35 @@ proof fn released(
     targets[at],
     rest,
   )
+}
+
+// Vacating the start pays the one release that was owed.
+proof fn start_vacated(before: Graph, after: Graph, start: u32) {
+  spec scope = Scope { model: before.model(), start }
+
+  require can_free(before, start), has_vacated(after, before, start)
+
+  claim progress_of(before, scope).describes(after, [])
+
+  progress_begun(before, scope, [start])
+  released(progress_of(before, scope), before, after, [], [start], 0)
+}
+
+// Once a run has gone, the counts are right but for the fields that left it.
+proof fn run_cleared(before: Graph, after: Graph, start: u32, run: Run, has_slot_to_retire: Bool) {
+  spec model = before.model()
+  spec scope = Scope { model, start }
+  spec exits = run.leaving(run.targets(model))
+
+  require can_free_run(before, start, run, exits), after.deferred_count == 0
+  require has_cleared(after, before, run.first, run.end, has_slot_to_retire)
+
+  claim progress_of(after, scope).describes(after, exits)
+
+  nothing_else_enters(run, model, before.stored_counts(), start)
+  run_freed(model, after.model(), after.stored_counts(), run, start)
+  run_covered(model, start, run, after.model().slots)
+  progress_begun(after, scope, exits)
 }
 
 proof fn taken(progress: Progress, graph: Graph, owed: [u32], index: u32) {
