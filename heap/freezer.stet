@@ -16,6 +16,7 @@ part proofs/stacks, proofs/stack_steps, proofs/union_find
 
 import ./field_pool { empty_field }
 import ./freeze_order { FreezeOrder, order_extended }
+import ./freeze_totals { Totals }
 import ./graph { Graph, can_reuse, fields_are_pooled, row_is_padded }
 import ./header { Header, Stamp, pooled, row_size, unpack }
 import ./proofs/agenda {
@@ -28,7 +29,7 @@ import ./proofs/search {
   Node, Search, Tally, cycle_closed, group_opened, group_sealed, groups_united, run_found, sealed,
   sealed_group_met, search_begun, search_ended,
 }
-import ./runs { Run, Runs, min_run_size, runs_last }
+import ./runs { Runs, runs_last }
 
 // How many of an object's pooled fields are stacked at a time.
 const refill_size = 64
@@ -66,8 +67,6 @@ pub fn Freezer.new() -> Freezer {
 pub spec fn Freezer.is_idle(self) -> Bool { @groups.size == 0 and @pooled_fields.size == 0 }
 
 // Freezes a mutable object and all that it reaches. Returns how many objects that froze.
-// The open groups' members are kept at the end of the vacant list, which will need that room to
-// free them anyway.
 pub fn Freezer.freeze(
   edit self,
   edit graph: Graph,
@@ -94,27 +93,60 @@ pub fn Freezer.freeze(
 
   graph.count_deferred()
   order.begin_freeze()
+  totals = @search_from(edit graph, edit order, start)
+
+  // Only mutable objects have changed, so the earlier runs and freezes' numbers are still true.
+  proof if is_ready {
+    freezer_finished(self, graph)
+    runs_last(runs, before, graph.model())
+    if (old order).is_valid(before) {
+      order_extended(old order, order, before, graph.model(), @search.tally.visited)
+    }
+  }
+
+  if totals.run() is some(run) {
+    proof if is_ready { run_found(@search, graph.model(), run) }
+    runs.add(graph, start, run)
+  }
+
+  totals.frozen_count
+}
+
+// Follows every field that leads on from start, and returns once it has sealed start's own group.
+// The open groups' members are kept at the end of the vacant list, which will need that room to
+// free them anyway.
+inline fn Freezer.search_from(
+  edit self,
+  edit graph: Graph,
+  edit order: FreezeOrder,
+  start: u32,
+) -> Totals {
+  spec before = (old graph).model()
+  spec is_ready = (old self).can_begin(old graph, start)
+
+  claim if is_ready {
+    @is_at(graph, [], @agenda.stacked.size) and @has_begun_at(before, start)
+  }
+
+  claim @vacant_before == old graph.vacant
+  claim result.agree_with(@search.tally) and order.has_numbered(old order, @search.tally.visited)
+
   order.add(start)
   @begin(graph, start)
-  var group = @open_group(edit graph, start, 0), frozen_count = 1
+  var group = @open_group(edit graph, start, 0), totals = Totals(start)
   var top = @stack_fields(graph, group, is_large: false)
-  var lowest = start, highest = start, cycle_count = 0, group_count = 0
   loop {
-    invariant if is_ready { @is_at(graph, @groups + [group], top) }
+    // The stacks stand for a search from start, and the totals and the numbers keep up with it.
     invariant if is_ready {
-      @search.tally.before == before and @search.tally.start == start
+      @is_at(graph, @groups + [group], top) and @has_begun_at(before, start)
     }
 
-    invariant @search.tally.agrees(frozen_count, cycle_count, group_count, lowest, highest)
-
-    // Each object is numbered as the search visits it.
-    invariant order.has_numbered(old order, @search.tally.visited)
+    invariant totals.agree_with(@search.tally)
+      and order.has_numbered(old order, @search.tally.visited)
 
     while top > group.first_target {
       invariant if is_ready { @is_at(graph, @groups + [group], top) }
-
-      // The counters keep up with the search.
-      invariant @search.tally.agrees(frozen_count, cycle_count, group_count, lowest, highest)
+      invariant totals.agree_with(@search.tally)
 
       top -= 1
       target = @targets[top]
@@ -128,15 +160,14 @@ pub fn Freezer.freeze(
         @pass_over(graph, group, target)
       } else if header.is_linked() {
         @close_cycle(edit graph, edit group, target)
-        cycle_count += 1
+        totals.cycle_count += 1
       } else {
         proof if is_ready { field_reached(self, graph, group, target) }
         order.add(target)
         @groups.push(group)
         group = @open_group(edit graph, target, top)
-        top = @stack_fields(graph, group, frozen_count > large_freeze)
-        (lowest, highest) = (min(lowest, target), max(highest, target))
-        frozen_count += 1
+        top = @stack_fields(graph, group, totals.frozen_count > large_freeze)
+        totals.add_object(target)
       }
     }
 
@@ -144,28 +175,12 @@ pub fn Freezer.freeze(
       top = @refill(graph, top, proof_only(group))
     } else {
       @seal_group(edit graph, group)
-      group_count += 1
+      totals.group_count += 1
       group = @groups.pop() else break
     }
   }
 
-  proof if is_ready {
-    freezer_finished(self, graph, top)
-    runs_last(runs, before, graph.model())
-    if (old order).is_valid(before) {
-      order_extended(old order, order, before, graph.model(), @search.tally.visited)
-    }
-  }
-
-  if frozen_count >= min_run_size and highest - lowest + 1 == frozen_count {
-    // One field was found to lie inside a group for each cycle, and one for each union.
-    uncounted_fields = cycle_count + frozen_count - group_count
-    run = Run { first: lowest, end: highest + 1, uncounted_fields }
-    proof if is_ready { run_found(@search, graph.model(), run) }
-    runs.add(graph, start, run)
-  }
-
-  frozen_count
+  totals
 }
 
 inline fn Freezer.has_pooled_fields_in(self, newest: OpenGroup) -> Bool {

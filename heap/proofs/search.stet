@@ -24,21 +24,6 @@ pub spec data Tally {
   group_count: Int = 0,
 }
 
-// The freezer keeps these numbers in place of a Tally.
-pub spec fn Tally.agrees(
-  self,
-  visited_count: Int,
-  cycle_count: Int,
-  group_count: Int,
-  lowest: u32,
-  highest: u32,
-) -> Bool {
-  @visited.size == visited_count
-    and @cycle_count == cycle_count
-    and @group_count == group_count
-    and every object in @visited { lowest <= object <= highest }
-}
-
 pub spec data Search {
   tally: Tally,
   nodes: List<Node>,

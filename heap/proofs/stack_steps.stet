@@ -112,11 +112,11 @@ proof fn newest_finished(freezer: Freezer, graph: Graph, newest: OpenGroup) {
   group_sealed(search)
 }
 
-proof fn freezer_finished(freezer: Freezer, graph: Graph, top: Int) {
+proof fn freezer_finished(freezer: Freezer, graph: Graph) {
   spec tally = freezer.search.tally
   spec after = graph.model()
 
-  require freezer.is_at(graph, [], top),
+  require freezer.is_at(graph, [], freezer.agenda.stacked.size),
     tally.visited.size > 0,
     can_reuse(freezer.vacant_before, tally.before.slots)
 

@@ -152,6 +152,18 @@ spec fn PooledFields.hold(self, words: [u32], fields: [u32], number: Int) -> Boo
     and words[@next..@end] == fields[number..]
 }
 
+spec fn Freezer.can_begin(self, graph: Graph, start: u32) -> Bool {
+  @is_idle()
+    and graph.is_valid([])
+    and graph.deferred_count == 0
+    and graph.model().is_mutable(start)
+    and graph.roots.has(start)
+}
+
+spec fn Freezer.has_begun_at(self, before: Model, start: u32) -> Bool {
+  @search.tally.before == before and @search.tally.start == start
+}
+
 spec fn Freezer.can_open(self, graph: Graph, index: u32, top: Int) -> Bool {
   @is_at(graph, @groups, @agenda.stacked.size)
     and @search.can_open(@next_field(), index)
@@ -203,13 +215,7 @@ spec fn are_followers(headers: [Header], before: [Header], members: [u32], leade
 // This and the next only change what proofs read, so they compile to nothing.
 inline fn Freezer.begin(edit self, graph: Graph, start: u32) {
   claim @search.tally == Tally { before: graph.model(), start } and @vacant_before == graph.vacant
-  claim if (old self).is_idle()
-      and graph.is_valid([])
-      and graph.deferred_count == 0
-      and graph.model().is_mutable(start)
-      and graph.roots.has(start) {
-    @can_open(graph, start, 0)
-  }
+  claim if (old self).can_begin(graph, start) { @can_open(graph, start, 0) }
 
   proof if graph.is_valid([]) { search_begun(graph.model(), graph.counts(), start) }
   @search = proof_only(Search.new(graph.model(), graph.counts(), start))
