@@ -19,7 +19,6 @@ import ./heap/header { is_generation, pooled, row_size }
 import ./heap/memory { cut_to }
 import ./heap/proofs/changes {
   field_added, field_replaced, object_added, reference_counted, root_added, root_removed,
-  roots_removed,
 }
 import ./heap/proofs/lifetimes {
   frozen_reach_frozen, has_same_objects, is_needed, is_needed_apart_from, just_the_needed_survive,

@@ -17,7 +17,7 @@ part proofs/stacks, proofs/stack_steps, proofs/union_find
 import ./field_pool { empty_field }
 import ./freeze_order { FreezeOrder, order_extended }
 import ./freeze_totals { Totals }
-import ./graph { Graph, can_reuse, fields_are_pooled, row_is_padded }
+import ./graph { Graph, can_reuse, fields_are_pooled }
 import ./header { Header, Stamp, pooled, row_size, unpack }
 import ./proofs/agenda {
   Agenda, Rest, agenda_outlasts_union, field_popped, fields_last_first, fields_listed,

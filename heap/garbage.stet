@@ -9,13 +9,13 @@ part proofs/garbage_found, proofs/garbage_freed
 
 import ./field_pool { empty_field }
 import ./graph { Graph }
-import ./proofs/changes { field_replaced, reference_counted, roots_removed }
+import ./proofs/changes { field_replaced, roots_removed }
 import ./proofs/lifetimes {
   is_needed_apart_from, just_the_needed_survive, keeps_unreached, need_passes_on,
 }
 import ./proofs/lists { added, updated }
 import ./proofs/model { Model, Reference, program, same_items, those }
-import ./proofs/reach { paths_kept, paths_stay_in, reaches_further, reaches_itself, stays_in }
+import ./proofs/reach { paths_kept, paths_stay_in, reaches_further, reaches_itself }
 import ./walk { are_reached, is_in, walk }
 
 pub type Garbage {

@@ -14,13 +14,13 @@
 part graph/counts, graph/fields, graph/shrinking, graph/slots, proofs/shrinking, proofs/storage
 
 import ./field_pool { Block, FieldPool, capacity_for, empty_field }
+import ./first_objects { FirstObjects }
 import ./former_slots { FormerSlots }
 import ./header {
   Header, Stamp, is_generation, last_generation, mutable_stamp, pack, pooled, row_size, unpack,
   vacant_header,
 }
 import ./memory { cut_to }
-import ./first_objects { FirstObjects }
 import ./proofs/changes { fields_written, object_added }
 import ./proofs/lists { added, is_distinct, updated }
 import ./proofs/model { Model, Slot, is_in_group, share }

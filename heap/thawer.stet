@@ -10,7 +10,7 @@ import ./freeze_order { FreezeOrder }
 import ./graph { Graph }
 import ./proofs/lists { is_distinct }
 import ./proofs/model { Model }
-import ./proofs/reach { last_step, paths_stay_in, reaches_further, reaches_itself, reaches_through }
+import ./proofs/reach { last_step, paths_stay_in, reaches_further, reaches_through }
 import ./walk { are_reached, is_in, walk }
 
 // Returns the objects that top reaches and that reach a listed one, starting with top, which has to

@@ -6,7 +6,7 @@ import ./lists { added, updated }
 import ./model {
   Model, Reference, Slot, count_by_targets, program, same_items, share, is_in_group, those,
 }
-import ./reach { groups_last, paths_stay_in, reaches_further, reaches_itself, reaches_through }
+import ./reach { groups_last, paths_stay_in, reaches_further, reaches_through }
 
 // A release that's under way. An object is first vacated, and its fields are dropped later. Their
 // targets are then owed a release each.
