@@ -23,8 +23,8 @@ pub fn GraphHeap.discard(edit self, take root: Root<T>) -> ignorable Size {
   @check_root(root)
   if not @is_frozen(root.id) { return @discard_roots_at([root.id.index]) }
 
-  // A frozen object reaches no mutable one, so a search would find nothing. It's skipped because it
-  // costs several times as much as a release.
+  // A frozen object reaches no mutable one, so a search would find nothing. Skipping it keeps this
+  // about as quick as a release.
   freed_count = @release(root)
   proof if is_own_root {
     frozen_root_released(before, @model(), @graph.counts(), start)

@@ -165,6 +165,15 @@ test "a panic names another heap's root before its map, even if that draft has b
   )
 }
 
+test "a root from a heap with the same tag can't have an object freed twice" {
+  expect_panic_at_foreign_root(() => {
+    var (heap, root) = heap_of(1)
+    var twin = GraphHeap<Int>()
+    tag_of(edit twin) = tag_of(heap)
+    heap.discard_all([root, twin.allocate(2)])
+  })
+}
+
 // The proofs would still pass if heaps often had the same tag.
 test "tags differ, and use all 32 bits evenly" {
   tags = List.filled_by(2000, _ => tag_of(GraphHeap<Int>()))
