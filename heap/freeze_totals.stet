@@ -9,19 +9,9 @@ pub data Totals {
   lowest: u32,
   highest: u32,
   // The fields that led back to an open group.
-  cycle_count: Int = 0,
+  cycle_count: Int,
   // The groups that have been sealed.
-  group_count: Int = 0,
-}
-
-// The totals for a search that has only visited its start.
-pub inline fn Totals.new(start: u32) -> Totals {
-  Totals { frozen_count: 1, lowest: start, highest: start }
-}
-
-pub inline fn Totals.add_object(edit self, index: u32) {
-  (@lowest, @highest) = (min(@lowest, index), max(@highest, index))
-  @frozen_count += 1
+  group_count: Int,
 }
 
 // Returns the run that a finished search has frozen, if its objects fill enough consecutive slots.

@@ -128,14 +128,19 @@ inline fn Freezer.search_from(
     @is_at(graph, [], @agenda.stacked.size) and @has_begun_at(before, start)
   }
 
-  claim @vacant_before == old graph.vacant
+  claim @groups.size == 0 and @vacant_before == old graph.vacant
   claim result.agree_with(@search.tally) and order.has_numbered(old order, @search.tally.visited)
 
   order.add(start)
   @begin(graph, start)
-  var group = @open_group(edit graph, start, 0), totals = Totals(start)
+  var group = @open_group(edit graph, start, 0)
   var top = @stack_fields(graph, group, is_large: false)
+
+  // These are only gathered at the end, since counting in a record made the loop a little slower.
+  var frozen_count = 1, lowest = start, highest = start, cycle_count = 0, group_count = 0
   loop {
+    spec totals = Totals { frozen_count, lowest, highest, cycle_count, group_count }
+
     // The stacks stand for a search from start, and the totals and the numbers keep up with it.
     invariant if is_ready {
       @is_at(graph, @groups + [group], top) and @has_begun_at(before, start)
@@ -145,8 +150,10 @@ inline fn Freezer.search_from(
       and order.has_numbered(old order, @search.tally.visited)
 
     while top > group.first_target {
+      spec now = Totals { frozen_count, lowest, highest, cycle_count, group_count }
+
       invariant if is_ready { @is_at(graph, @groups + [group], top) }
-      invariant totals.agree_with(@search.tally)
+      invariant now.agree_with(@search.tally)
 
       top -= 1
       target = @targets[top]
@@ -160,14 +167,15 @@ inline fn Freezer.search_from(
         @pass_over(graph, group, target)
       } else if header.is_linked() {
         @close_cycle(edit graph, edit group, target)
-        totals.cycle_count += 1
+        cycle_count += 1
       } else {
         proof if is_ready { field_reached(self, graph, group, target) }
         order.add(target)
         @groups.push(group)
         group = @open_group(edit graph, target, top)
-        top = @stack_fields(graph, group, totals.frozen_count > large_freeze)
-        totals.add_object(target)
+        top = @stack_fields(graph, group, frozen_count > large_freeze)
+        (lowest, highest) = (min(lowest, target), max(highest, target))
+        frozen_count += 1
       }
     }
 
@@ -175,12 +183,12 @@ inline fn Freezer.search_from(
       top = @refill(graph, top, proof_only(group))
     } else {
       @seal_group(edit graph, group)
-      totals.group_count += 1
+      group_count += 1
       group = @groups.pop() else break
     }
   }
 
-  totals
+  Totals { frozen_count, lowest, highest, cycle_count, group_count }
 }
 
 inline fn Freezer.has_pooled_fields_in(self, newest: OpenGroup) -> Bool {
