@@ -32,7 +32,7 @@ import ./heap/proofs/reach {
   groups_last, paths_kept, paths_stay_in, reaches_further, reaches_itself, reaches_through,
 }
 import ./heap/runs { Runs, runs_last, runs_outlast_shrink }
-import ./heap/sweeper { Sweeper }
+import ./heap/sweeper { Sweeper, has_dropped_values }
 import ./heap/thawer { are_originals, find_originals, original_has_source }
 
 // Names an object without keeping it alive. Once the object is freed, its id never finds anything
@@ -535,6 +535,10 @@ fn GraphHeap.release_slowly(edit self, index: u32) -> Size {
   @size -= freed_count
   proof if (old self).is_valid_owing([index]) and (old self).model().is_alive(index) {
     swept(old @graph, @graph, @runs, @order, index)
+    values_outlast_release((old self).model(), @model(), old @values, @values)
+
+    // The proof finds this by itself, but only after a long search.
+    former_slots_follow((old self).model(), @model(), @graph.former.generations)
   }
 
   freed_count

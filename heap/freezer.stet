@@ -150,10 +150,7 @@ inline fn Freezer.search_from(
       and order.has_numbered(old order, @search.tally.visited)
 
     while top > group.first_target {
-      spec now = Totals { frozen_count, lowest, highest, cycle_count, group_count }
-
       invariant if is_ready { @is_at(graph, @groups + [group], top) }
-      invariant now.agree_with(@search.tally)
 
       top -= 1
       target = @targets[top]

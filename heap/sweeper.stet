@@ -238,6 +238,7 @@ inline fn Sweeper.drain<T: Owned>(
       graph.storage().is_valid() and (@is_idle() or next < graph.vacant.size)
     }
 
+    // Each value goes when its object's fields do.
     invariant if is_ready {
       has_dropped_values(values, old values, graph.model(), swept.model())
     }

@@ -127,6 +127,7 @@ fn Graph.restore_slots(edit self) {
   claim if is_ready { @has_restored(old self) }
 
   while @vacant.is_empty() and not @former.is_empty() {
+    // Only retired slots have come back, until the one that ends the loop.
     invariant if is_ready { @has_restored(old self) }
 
     @restore_slot()

@@ -77,6 +77,13 @@ proof fn swept(before: Graph, after: Graph, runs: Runs, order: FreezeOrder, targ
   }
 }
 
+proof fn values_outlast_release<T>(before: Model, after: Model, earlier: [T?], values: [T?]) {
+  require before.is_sound(), after.is_sound(), after.has_only_freed(before)
+  require has_values(before.slots, earlier), has_dropped_values(values, earlier, after, before)
+
+  claim has_values(after.slots, values)
+}
+
 proof fn values_outlast_freeze<T>(before: Model, after: Model, start: u32, values: [T?]) {
   require after.has_frozen(before, start), has_values(before.slots, values)
 

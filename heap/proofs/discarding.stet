@@ -65,9 +65,6 @@ proof fn next_root_is_held(before: Model, now: Model, starts: [u32], at: Int) {
   require now.roots == before.without_roots(starts[..at]).roots
 
   claim now.roots.has(starts[at])
-
-  prove starts == starts[..at] + [starts[at]] + starts[at + 1..]
-  prove now.roots.count_of(starts[at]) > 0
 }
 
 proof fn one_more_released(before: Model, earlier: Model, after: Model, starts: [u32]) {
@@ -80,7 +77,6 @@ proof fn one_more_released(before: Model, earlier: Model, after: Model, starts: 
 
   claim has_freed_within(after, before.without_roots(starts), starts)
 
-  paths_kept(before, before.without_roots(others))
   paths_kept(before, before.without_roots(starts))
   paths_kept(earlier, earlier.without_root(last))
   prove every object in 0..before.slots.size {
@@ -89,15 +85,10 @@ proof fn one_more_released(before: Model, earlier: Model, after: Model, starts: 
     paths_stay_in(earlier, before, it => earlier.is_alive(it), last, object)
   }
 
-  prove starts == others + [last]
-  prove after.has_only_freed(earlier.without_root(last))
-  prove after.has_only_freed(before.without_roots(starts))
   prove every object in 0..before.slots.size {
     if before.is_alive(object) and not before.any_reaches(starts, object) { after.is_alive(object) }
   } by {
-    prove not before.reaches(last, object)
     prove not before.without_roots(others).any_reaches(others, object)
-    prove earlier.is_alive(object) and not earlier.without_root(last).reaches(last, object)
   }
 
   prove keeps_unreached(after, before.without_roots(starts), starts)

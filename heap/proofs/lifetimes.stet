@@ -128,8 +128,6 @@ pub proof fn just_the_needed_survive(starts: [u32], released: Model, after: Mode
   claim every object in 0..after.slots.size {
     if is_needed_apart_from(released, starts, object) { after.is_alive(object) }
   }
-
-  reached_objects_survive(released, after)
 }
 
 // If no unneeded mutable object is left, then no unneeded frozen one is either.

@@ -37,7 +37,6 @@ proof fn slots_dropped(before: Graph, after: Graph) {
   claim every at, count in after.stored_counts() { before.stored_counts().get(at) == count }
 
   prove before.first_objects.is_valid(before.headers.size)
-  prove is_distinct(after.vacant)
 }
 
 // After the earlier generations come those of the slots from `first` on, with the lowest last.
